@@ -9,3 +9,11 @@ pub data Rect is Json { left: Int, top: Int, right: Int, bottom: Int }
 pub fn Rect.width(self) -> Int { @right - @left }
 
 pub fn Rect.height(self) -> Int { @bottom - @top }
+
+// Whether the two are at most `distance` apart, both across the page and down it.
+pub fn Rect.is_near(self, other: Rect, distance: Int) -> Bool {
+  @left <= other.right + distance
+    and other.left <= @right + distance
+    and @top <= other.bottom + distance
+    and other.top <= @bottom + distance
+}

@@ -1,0 +1,95 @@
+// Turns a page's rules into rulings: groups of rules that touch, with their slips straightened out.
+
+import graph
+import ./geometry { Rect }
+import ./segments { Segment, Segments, join }
+
+// Rules that were nearly in line are exactly in line here, and those that nearly met do meet.
+pub data Ruling { horizontal: Segments, vertical: Segments }
+
+// Groups the rules that are within `tolerance` of each other, directly or through other rules. Each
+// group is straightened alone, so that one table's rules never move another's.
+pub fn find(rules: [Rect], tolerance: Size) -> List<Ruling> {
+  // Joining first leaves far fewer rules to compare, when each cell draws its own four sides.
+  var joined = horizontals(rules, tolerance).list.map(rule => rule.as_horizontal())
+    + verticals(rules, tolerance).list.map(rule => rule.as_vertical())
+  joined.sort_by(rule => rule.top)
+
+  var touching = graph.UnionFind.new()
+  for at, rule in joined {
+    for later in at + 1..joined.size {
+      if joined[later].top > rule.bottom + tolerance { break }
+      if rule.is_near(joined[later], tolerance) { _ = touching.union(at, later) }
+    }
+  }
+
+  var groups = Map<Size, List<Rect>>()
+  for at, rule in joined { groups.get_or_insert(touching.find(at), []).push(rule) }
+  groups.map((_, group) => straighten(group, tolerance))
+}
+
+// A rule with no length has no direction, so it is in neither this set nor the next.
+fn horizontals(rules: [Rect], tolerance: Size) -> Segments {
+  wide = rules.filter(rule => rule.width() > 0)
+  join(wide.map(rule => Segment { position: rule.top, from: rule.left, to: rule.right }), tolerance)
+}
+
+fn verticals(rules: [Rect], tolerance: Size) -> Segments {
+  tall = rules.filter(rule => rule.height() > 0)
+  join(
+    tall.map(rule => Segment { position: rule.left, from: rule.top, to: rule.bottom }),
+    tolerance,
+  )
+}
+
+fn straighten(group: [Rect], tolerance: Size) -> Ruling {
+  horizontal = horizontals(group, tolerance)
+  vertical = verticals(group, tolerance)
+  rows = tracks(horizontal, tolerance)
+  columns = tracks(vertical, tolerance)
+  Ruling {
+    horizontal: snap(horizontal, rows, columns, tolerance),
+    vertical: snap(vertical, columns, rows, tolerance),
+  }
+}
+
+// Parallel rules, at positions from `low` to `high`, that count as one line. The line is where the
+// longest of them is, so that an underline can't move the border beneath it.
+data Track { low: Int, high: Int, longest: Segment }
+
+fn tracks(rules: Segments, tolerance: Size) -> List<Track> {
+  var found = List<Track>()
+  for rule in rules.list {
+    if edit found.last() is some(track) and rule.position <= track.high + tolerance {
+      track.high = rule.position
+      if rule.length() > track.longest.length() { track.longest = rule }
+    } else {
+      found.push(Track { low: rule.position, high: rule.position, longest: rule })
+    }
+  }
+
+  found
+}
+
+// Moves each rule onto its track's line, and its ends onto the crossing lines that they are near.
+fn snap(rules: Segments, own: [Track], crossing: [Track], tolerance: Size) -> Segments {
+  aligned = rules.list.map(rule => {
+    track = own[own.partition_point(each => each.high < rule.position)]
+    Segment { ..rule, position: track.longest.position }
+  })
+
+  // An end that is near two crossing lines reaches the farther one.
+  snapped = join(aligned, tolerance).list.map(rule => {
+    from = tracks_near(crossing, rule.from, tolerance).first()?.longest.position else rule.from
+    to = tracks_near(crossing, rule.to, tolerance).last()?.longest.position else rule.to
+    Segment { position: rule.position, from, to }
+  })
+
+  // A tick no longer than the tolerance shrinks to nothing.
+  join(snapped.filter(rule => rule.length() > 0))
+}
+
+fn tracks_near(all: [Track], at: Int, tolerance: Size) -> [Track] {
+  start = all.partition_point(track => track.high + tolerance < at)
+  all[start..all.partition_point(track => track.low - tolerance <= at)]
+}
