@@ -17,3 +17,14 @@ pub fn Rect.is_near(self, other: Rect, distance: Int) -> Bool {
     and @top <= other.bottom + distance
     and other.top <= @bottom + distance
 }
+
+pub fn Rect.has_area(self) -> Bool { @left < @right and @top < @bottom }
+
+// The right and bottom edges are left out, so a point on a border is in just one of its two cells.
+pub fn Rect.has(self, point: Point) -> Bool {
+  @left <= point.x < @right and @top <= point.y < @bottom
+}
+
+pub fn Rect.contains(self, inner: Rect) -> Bool {
+  @left <= inner.left and inner.right <= @right and @top <= inner.top and inner.bottom <= @bottom
+}

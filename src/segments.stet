@@ -39,3 +39,5 @@ pub fn Segments.covers(self, part: Segment) -> Bool {
   after = @list.partition_point(each => (each.position, each.from) <= (part.position, part.from))
   after > 0 and @list[after - 1].position == part.position and part.to <= @list[after - 1].to
 }
+
+pub fn Segments.positions(self) -> List<Int> { @list.map(each => each.position) }

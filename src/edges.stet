@@ -1,0 +1,35 @@
+// The lines that cut one axis into rows, or into columns.
+
+pub type Edges { pub readonly list: List<Int> }
+  claim @list.size >= 2
+  claim every i in 0..@list.size, j in i + 1..@list.size { @list[i] < @list[j] }
+
+// Cuts `low..high` at each of the positions that is inside it.
+pub fn Edges.between(low: Int, high: Int, positions: [Int]) -> Edges {
+  require low < high
+  claim result.runs(low, high)
+  claim every position in positions {
+    if low <= position <= high { result.list.has(position) }
+  }
+
+  var list: List<Int> = [low]
+  ascending = positions.sorted()
+  for at, position in ascending {
+    invariant every done in ascending[..at] {
+      if low <= done < high { list.has(done) }
+    }
+
+    invariant list[list.size - 1] == low or ascending[..at].has(list[list.size - 1])
+
+    if list[list.size - 1] < position < high { list.push(position) }
+  }
+
+  list.push(high)
+  Edges { list }
+}
+
+pub fn Edges.interval_count(self) -> Size { @list.size - 1 }
+
+pub spec fn Edges.runs(self, low: Int, high: Int) -> Bool {
+  @list[0] == low and @list[@list.size - 1] == high
+}
