@@ -33,3 +33,13 @@ pub fn Edges.interval_count(self) -> Size { @list.size - 1 }
 pub spec fn Edges.runs(self, low: Int, high: Int) -> Bool {
   @list[0] == low and @list[@list.size - 1] == high
 }
+
+// Returns the number of the interval that has `position`. The last edge counts as the start of an
+// interval past the end.
+pub fn Edges.interval_at(self, position: Int) -> Size {
+  require @list[0] <= position
+  claim result < @list.size
+  claim every at, edge in @list { (edge <= position) == (at <= result) }
+
+  @list.partition_point(edge => edge <= position) - 1
+}

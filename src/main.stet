@@ -2,14 +2,15 @@ import cli
 import io
 import json
 import ./page
-import ./report { Report }
+import ./rebuild { Distance, Settings }
 
 // Rebuilds the tables on a page from its rules and word boxes.
 data Options {
   file: cli.FileOrDash?,  // the page, as JSON. Without it, standard input is read
+  tolerance: Distance = rebuild.default_tolerance,  // rules up to N units apart touch or line up
 }
 
-Options is cli.Cli { file as "FILE" }
+Options is cli.Cli { file as "FILE", tolerance as "--tolerance N" }
 
 fn main() -> u8 {
   options = cli.read<Options>("retable") catch e { return cli.report(e) }
@@ -18,7 +19,8 @@ fn main() -> u8 {
   }
 
   input = page.parse(source) catch e { return io.report(1, "retable: {e}") }
-  output = json.pretty(json.encode(Report { unplaced_words: input.words }))
+  rebuilt = rebuild.rebuild(input, Settings { tolerance: options.tolerance })
+  output = json.pretty(json.encode(rebuilt))
   io.write_stdout(output + "\n") catch e { return io.report(3, "retable: output was lost: {e}") }
 
   0

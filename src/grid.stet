@@ -1,0 +1,130 @@
+// The rows and columns that a tiling's borders make, and which of them each tile spans.
+
+import json { Json }
+import ./edges { Edges }
+import ./geometry { Point, Rect }
+import ./tiling { Tile, Tiling }
+
+// Rows and columns are counted from 0.
+pub data Span is Json { row: Size, column: Size, row_span: Size, column_span: Size }
+
+pub spec fn Span.covers(self, row: Int, column: Int) -> Bool {
+  @row <= row < @row + @row_span and @column <= column < @column + @column_span
+}
+
+spec fn Span.matches(self, box: Rect, rows: Edges, columns: Edges) -> Bool {
+  rows.list.get(@row) == box.top
+    and rows.list.get(@row + @row_span) == box.bottom
+    and columns.list.get(@column) == box.left
+    and columns.list.get(@column + @column_span) == box.right
+}
+
+// Each span has at least one slot of the grid and none outside it, and each slot is in one span.
+pub spec fn is_exact_cover(spans: [Span], row_count: Int, column_count: Int) -> Bool {
+  (every span in spans {
+    span.row < span.row + span.row_span <= row_count
+      and span.column < span.column + span.column_span <= column_count
+  })
+    and every row in 0..row_count, column in 0..column_count {
+      spans.count(span => span.covers(row, column)) == 1
+    }
+}
+
+// A cell's number is its position in `tiles` and in `spans`.
+pub type Grid {
+  pub readonly frame: Rect,
+  pub readonly rows: Edges,
+  pub readonly columns: Edges,
+  pub readonly tiles: List<Tile>,
+  pub readonly spans: List<Span>,
+  cells_by_row: List<List<Size>>,  // The cells that reach into each row, from left to right.
+}
+  claim @spans.size == @tiles.size
+  claim is_exact_cover(@spans, @rows.list.size - 1, @columns.list.size - 1)
+
+pub fn Grid.of(cells: Tiling) -> Grid {
+  claim result.frame == cells.frame and result.tiles == cells.tiles
+
+  frame = cells.frame
+  tiles = cells.tiles
+  rows = Edges.between(
+    frame.top,
+    frame.bottom,
+    tiles.map(tile => tile.box.top) + tiles.map(tile => tile.box.bottom),
+  )
+
+  columns = Edges.between(
+    frame.left,
+    frame.right,
+    tiles.map(tile => tile.box.left) + tiles.map(tile => tile.box.right),
+  )
+
+  spans = tiles.map(tile => span_of(tile.box, rows, columns))
+
+  prove every at, tile in tiles { spans[at].matches(tile.box, rows, columns) }
+  prove every row in 0..rows.list.size - 1, column in 0..columns.list.size - 1 {
+    spans.count(span => span.covers(row, column)) == 1
+  } by {
+    slot_is_like_its_corner(tiles, spans, rows, columns, row, column)
+  }
+
+  cells_by_row = index_by_row(spans, rows.interval_count())
+  Grid { frame, rows, columns, tiles, spans, cells_by_row }
+}
+
+// As many spans cover a slot as there are tiles that have its top left corner.
+proof fn slot_is_like_its_corner(
+  tiles: [Tile],
+  spans: [Span],
+  rows: Edges,
+  columns: Edges,
+  row: Int,
+  column: Int,
+) {
+  require 0 <= row < rows.list.size, 0 <= column < columns.list.size, spans.size == tiles.size
+  require every at, tile in tiles { spans[at].matches(tile.box, rows, columns) }
+  claim spans.count(span => span.covers(row, column))
+    == tiling.tiles_at(tiles, Point { x: columns.list[column], y: rows.list[row] })
+
+  last = tiles.size - 1
+  if last >= 0 {
+    slot_is_like_its_corner(tiles[..last], spans[..last], rows, columns, row, column)
+    prove spans[last].covers(row, column)
+      == tiles[last].box.has(Point { x: columns.list[column], y: rows.list[row] })
+  }
+}
+
+fn span_of(box: Rect, rows: Edges, columns: Edges) -> Span {
+  row = rows.interval_at(box.top)
+  column = columns.interval_at(box.left)
+  Span {
+    row,
+    column,
+    row_span: rows.interval_at(box.bottom) - row,
+    column_span: columns.interval_at(box.right) - column,
+  }
+}
+
+fn index_by_row(spans: [Span], row_count: Size) -> List<List<Size>> {
+  var by_row = List.filled(row_count, List<Size>())
+  for cell, span in spans {
+    for row in span.row..span.row + span.row_span { by_row[row].push(cell) }
+  }
+
+  for edit cells in by_row { cells.sort_by(cell => spans[cell].column) }
+  by_row
+}
+
+// Returns the number of the cell that covers a slot.
+pub fn Grid.cell_in(self, row: Size, column: Size) -> Size {
+  require row < @rows.interval_count(), column < @columns.interval_count()
+
+  cells = @cells_by_row[row]
+  cells[cells.partition_point(cell => @spans[cell].column <= column) - 1]
+}
+
+pub fn Grid.cell_at(self, point: Point) -> Size {
+  require @frame.has(point)
+
+  @cell_in(@rows.interval_at(point.y), @columns.interval_at(point.x))
+}
