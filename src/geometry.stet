@@ -28,3 +28,9 @@ pub fn Rect.has(self, point: Point) -> Bool {
 pub fn Rect.contains(self, inner: Rect) -> Bool {
   @left <= inner.left and inner.right <= @right and @top <= inner.top and inner.bottom <= @bottom
 }
+
+pub fn Rect.area(self) -> i128 { i128(@width()) * @height() }
+
+pub fn Rect.center(self) -> Point {
+  Point { x: (@left + @right).floor_div(2), y: (@top + @bottom).floor_div(2) }
+}

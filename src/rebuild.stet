@@ -4,9 +4,11 @@ import ./enclosure
 import ./frames
 import ./geometry { Rect }
 import ./grid { Grid }
-import ./page { Page }
+import ./page { Page, Word }
+import ./placement { total_count }
 import ./report { Cell, Column, Report, Row, Table }
 import ./rulings { Ruling }
+import ./text
 
 pub type Distance = Int where 0 <= it < 1 << 32
 
@@ -17,15 +19,22 @@ pub data Settings { tolerance: Distance = default_tolerance }
 data Outline { frame: Rect, ruling: Ruling }
 
 pub fn rebuild(input: Page, settings: Settings = Settings {}) -> Report {
+  claim every word: Word { result.appearances(word) == input.words.count_of(word) }
   claim every each in result.tables { each.covers_its_grid() }
 
   outlines = find_outlines(input, settings)
+  piles = placement.by_frame(input.words, outlines.map(outline => outline.frame))
   var tables = List<Table>()
   for id, outline in outlines {
-    tables.push(build_table(id, Grid.of(enclosure.enclosed_cells(outline.ruling, outline.frame))))
+    invariant every word: Word {
+      tables.sum(each => each.appearances(word)) == total_count(piles[..id], word)
+    }
+
+    layout = Grid.of(enclosure.enclosed_cells(outline.ruling, outline.frame))
+    tables.push(build_table(id, layout, piles[id]))
   }
 
-  Report { tables, unplaced_words: input.words }
+  Report { tables, unplaced_words: piles[outlines.size] }
 }
 
 // Returns the tables' outlines in reading order.
@@ -36,14 +45,18 @@ fn find_outlines(input: Page, settings: Settings) -> List<Outline> {
   outlines.sorted_by(each => (each.frame.top, each.frame.left))
 }
 
-fn build_table(id: Size, layout: Grid) -> Table {
+fn build_table(id: Size, layout: Grid, words: [Word]) -> Table {
+  claim every word: Word { result.appearances(word) == words.count_of(word) }
   claim result.covers_its_grid()
 
   ys = layout.rows.list
   xs = layout.columns.list
+  piles = placement.by_cell(words, layout)
   cells = List.filled_by(layout.tiles.size, at => Cell {
     span: layout.spans[at],
     box: layout.tiles[at].box,
+    text: text.joined(piles[at]),
+    words: piles[at],
   })
 
   prove cells.map(cell => cell.span) == layout.spans

@@ -32,3 +32,34 @@ test "tables come in reading order, and a lone rule isn't one" {
   expect tables.map(each => (each.id, each.box))
     == [(0, drawn_box(8, 0, 11, 2)), (1, drawn_box(0, 1, 3, 3))]
 }
+
+// The cells' texts, with `|` between cells and `/` between rows.
+fn Table.summary(self) -> Text {
+  rows = @cells.chunks_by(cell => cell.span.row)
+  rows.map(row => row.map(cell => cell.text).join("|")).join(" / ")
+}
+
+test "words go in the cell that they are in, and the rest are unplaced" {
+  found = rebuild(drawn(`
+    Table 1
+    +---------+-----+
+    | Big red | 12  |
+    | pen     +-----+ note
+    |         |     |
+    +---------+-----+
+    `))
+
+  expect found.tables.map(each => each.summary()) == ["Big red\npen|12 / "]
+  expect found.unplaced_words.map(word => word.text) == ["Table", "1", "note"]
+}
+
+test "a word that is centered on a rule goes to the right of it, once" {
+  var input = drawn(`
+    +---+---+
+    |   |   |
+    +---+---+
+    `)
+
+  input.words = [Word { id: 0, text: "on", box: drawn_box(3, 1, 5, 1) }]
+  expect rebuild(input).tables.map(each => each.summary()) == ["|on"]
+}

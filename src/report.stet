@@ -20,7 +20,16 @@ pub data Row is Json { top: Int, bottom: Int }
 
 pub data Column is Json { left: Int, right: Int }
 
-pub data Cell is Json { span: Span, box: Rect }
+// `words` are in the order of the input, and `text` has them in reading order.
+pub data Cell is Json { span: Span, box: Rect, text: Text, words: List<Word> }
+
+pub spec fn Report.appearances(self, word: Word) -> Int {
+  @tables.sum(each => each.appearances(word)) + @unplaced_words.count_of(word)
+}
+
+pub spec fn Table.appearances(self, word: Word) -> Int {
+  @cells.sum(cell => cell.words.count_of(word))
+}
 
 pub spec fn Table.covers_its_grid(self) -> Bool {
   grid.is_exact_cover(@cells.map(cell => cell.span), @rows.size, @columns.size)

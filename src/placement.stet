@@ -1,0 +1,44 @@
+// Shares out the words. A word belongs where its center is.
+
+import ./geometry { Rect }
+import ./grid { Grid }
+import ./page { Word }
+
+pub spec fn total_count(piles: [List<Word>], word: Word) -> Int {
+  piles.sum(pile => pile.count_of(word))
+}
+
+// Returns the words of each frame, and then those that are in none. Where frames overlap, the
+// smallest gets the word.
+pub fn by_frame(words: [Word], frames: [Rect]) -> List<List<Word>> {
+  claim result.size == frames.size + 1
+  claim every word: Word { total_count(result, word) == words.count_of(word) }
+
+  smallest_first = List.filled_by(frames.size, at => at).sorted_by(at => frames[at].area())
+  deal(words, frames.size + 1, word => {
+    center = word.box.center()
+    smallest_first.first_where(at => frames[at].has(center)) else frames.size
+  })
+}
+
+// Returns the words of each cell. Their centers have to be in the grid's frame.
+pub fn by_cell(words: [Word], layout: Grid) -> List<List<Word>> {
+  claim result.size == layout.tiles.size
+  claim every word: Word { total_count(result, word) == words.count_of(word) }
+
+  deal(words, layout.tiles.size, word => layout.cell_at(word.box.center()))
+}
+
+fn deal(words: [Word], pile_count: Size, pile_of: fn(Word) -> Int) -> List<List<Word>> {
+  claim result.size == pile_count
+  claim every word: Word { total_count(result, word) == words.count_of(word) }
+
+  var piles = List.filled(pile_count, List<Word>())
+  for at, next in words {
+    invariant every word: Word { total_count(piles, word) == words[..at].count_of(word) }
+
+    piles[pile_of(next)].push(next)
+  }
+
+  piles
+}
