@@ -43,3 +43,7 @@ pub fn Edges.interval_at(self, position: Int) -> Size {
 
   @list.partition_point(edge => edge <= position) - 1
 }
+
+pub fn Edges.intervals(self) -> List<(Int, Int)> {
+  List.filled_by(@interval_count(), at => (@list[at], @list[at + 1]))
+}

@@ -34,3 +34,17 @@ pub fn Rect.area(self) -> i128 { i128(@width()) * @height() }
 pub fn Rect.center(self) -> Point {
   Point { x: (@left + @right).floor_div(2), y: (@top + @bottom).floor_div(2) }
 }
+
+pub type Side = left | top | right | bottom
+
+pub Side is Json
+
+// Returns one side, as a rectangle with no width or no height.
+pub fn Rect.side(self, side: Side) -> Rect {
+  match side {
+    :left => Rect { ..self, right: @left }
+    :top => Rect { ..self, bottom: @top }
+    :right => Rect { ..self, left: @right }
+    :bottom => Rect { ..self, top: @bottom }
+  }
+}

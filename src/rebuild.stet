@@ -1,8 +1,9 @@
 // Rebuilds a page's tables, by putting the other modules' steps in order.
 
+import ./doubts
 import ./enclosure
 import ./frames
-import ./geometry { Rect }
+import ./geometry { Rect, Side }
 import ./grid { Grid }
 import ./page { Page, Word }
 import ./placement { total_count }
@@ -30,8 +31,7 @@ pub fn rebuild(input: Page, settings: Settings = Settings {}) -> Report {
       tables.sum(each => each.appearances(word)) == total_count(piles[..id], word)
     }
 
-    layout = Grid.of(enclosure.enclosed_cells(outline.ruling, outline.frame))
-    tables.push(build_table(id, layout, piles[id]))
+    tables.push(build_table(id, outline, piles[id]))
   }
 
   Report { tables, unplaced_words: piles[outlines.size] }
@@ -45,16 +45,21 @@ fn find_outlines(input: Page, settings: Settings) -> List<Outline> {
   outlines.sorted_by(each => (each.frame.top, each.frame.left))
 }
 
-fn build_table(id: Size, layout: Grid, words: [Word]) -> Table {
+fn build_table(id: Size, outline: Outline, words: [Word]) -> Table {
   claim every word: Word { result.appearances(word) == words.count_of(word) }
   claim result.covers_its_grid()
 
-  ys = layout.rows.list
-  xs = layout.columns.list
+  layout = Grid.of(enclosure.enclosed_cells(outline.ruling, outline.frame))
+  var found = doubts.about_rules(outline.ruling, layout)
+  if text.usual_height(words) is some(height) { found += doubts.about_slivers(layout, height) }
+
   piles = placement.by_cell(words, layout)
   cells = List.filled_by(layout.tiles.size, at => Cell {
     span: layout.spans[at],
     box: layout.tiles[at].box,
+    unruled_sides: Side.all.filter(
+      side => not outline.ruling.covers(layout.tiles[at].box.side(side))
+    ),
     text: text.joined(piles[at]),
     words: piles[at],
   })
@@ -63,8 +68,9 @@ fn build_table(id: Size, layout: Grid, words: [Word]) -> Table {
   Table {
     id,
     box: layout.frame,
-    rows: List.filled_by(ys.size - 1, at => Row { top: ys[at], bottom: ys[at + 1] }),
-    columns: List.filled_by(xs.size - 1, at => Column { left: xs[at], right: xs[at + 1] }),
+    rows: layout.rows.intervals().map(((top, bottom)) => Row { top, bottom }),
+    columns: layout.columns.intervals().map(((left, right)) => Column { left, right }),
     cells,
+    doubts: found,
   }
 }

@@ -1,7 +1,8 @@
 // The output: what was recovered from a page.
 
 import json { Json }
-import ./geometry { Rect }
+import ./doubts { Doubt }
+import ./geometry { Rect, Side }
 import ./grid { Span }
 import ./page { Word }
 
@@ -14,14 +15,20 @@ pub data Table is Json {
   rows: List<Row>,
   columns: List<Column>,
   cells: List<Cell>,
+  doubts: List<Doubt>,
 }
 
 pub data Row is Json { top: Int, bottom: Int }
 
 pub data Column is Json { left: Int, right: Int }
 
-// `words` are in the order of the input, and `text` has them in reading order.
-pub data Cell is Json { span: Span, box: Rect, text: Text, words: List<Word> }
+pub data Cell is Json {
+  span: Span,
+  box: Rect,
+  unruled_sides: List<Side>,  // The sides that no rule covers in full.
+  text: Text,                 // The words, in reading order.
+  words: List<Word>,          // In the order of the input.
+}
 
 pub spec fn Report.appearances(self, word: Word) -> Int {
   @tables.sum(each => each.appearances(word)) + @unplaced_words.count_of(word)

@@ -5,15 +5,37 @@ import ./geometry { Rect }
 import ./segments { Segment, Segments, join }
 
 // Rules that were nearly in line are exactly in line here, and those that nearly met do meet.
-pub data Ruling { horizontal: Segments, vertical: Segments }
+pub data Ruling {
+  horizontal: Segments,
+  vertical: Segments,
+  drifting: List<Rect> = [],  // Rules that were joined to others further off than the tolerance.
+}
+
+// Makes a ruling of the rules as they are, whether or not they touch.
+pub fn Ruling.exactly(rules: [Rect]) -> Ruling {
+  Ruling { horizontal: horizontals(rules, 0), vertical: verticals(rules, 0) }
+}
+
+pub fn Ruling.rules(self) -> List<Rect> {
+  @horizontal.list.map(rule => rule.as_horizontal())
+    + @vertical.list.map(rule => rule.as_vertical())
+}
+
+// Whether all of a horizontal or vertical line is ruled.
+pub fn Ruling.covers(self, line: Rect) -> Bool {
+  if line.height() == 0 {
+    @horizontal.covers(Segment.horizontal(line))
+  } else {
+    @vertical.covers(Segment.vertical(line))
+  }
+}
 
 // Groups the rules that are within `tolerance` of each other, directly or through other rules. Each
 // group is straightened alone, so that one table's rules never move another's.
 pub fn find(rules: [Rect], tolerance: Size) -> List<Ruling> {
   // Joining first leaves far fewer rules to compare, when each cell draws its own four sides.
-  var joined = horizontals(rules, tolerance).list.map(rule => rule.as_horizontal())
-    + verticals(rules, tolerance).list.map(rule => rule.as_vertical())
-  joined.sort_by(rule => rule.top)
+  page = Ruling { horizontal: horizontals(rules, tolerance), vertical: verticals(rules, tolerance) }
+  joined = page.rules().sorted_by(rule => rule.top)
 
   var touching = graph.UnionFind.new()
   for at, rule in joined {
@@ -30,16 +52,11 @@ pub fn find(rules: [Rect], tolerance: Size) -> List<Ruling> {
 
 // A rule with no length has no direction, so it is in neither this set nor the next.
 fn horizontals(rules: [Rect], tolerance: Size) -> Segments {
-  wide = rules.filter(rule => rule.width() > 0)
-  join(wide.map(rule => Segment { position: rule.top, from: rule.left, to: rule.right }), tolerance)
+  join(rules.filter(rule => rule.width() > 0).map(rule => Segment.horizontal(rule)), tolerance)
 }
 
 fn verticals(rules: [Rect], tolerance: Size) -> Segments {
-  tall = rules.filter(rule => rule.height() > 0)
-  join(
-    tall.map(rule => Segment { position: rule.left, from: rule.top, to: rule.bottom }),
-    tolerance,
-  )
+  join(rules.filter(rule => rule.height() > 0).map(rule => Segment.vertical(rule)), tolerance)
 }
 
 fn straighten(group: [Rect], tolerance: Size) -> Ruling {
@@ -50,6 +67,8 @@ fn straighten(group: [Rect], tolerance: Size) -> Ruling {
   Ruling {
     horizontal: snap(horizontal, rows, columns, tolerance),
     vertical: snap(vertical, columns, rows, tolerance),
+    drifting: drifting(rows, tolerance).map(rule => rule.as_horizontal())
+      + drifting(columns, tolerance).map(rule => rule.as_vertical()),
   }
 }
 
@@ -69,6 +88,10 @@ fn tracks(rules: Segments, tolerance: Size) -> List<Track> {
   }
 
   found
+}
+
+fn drifting(all: [Track], tolerance: Size) -> List<Segment> {
+  all.filter(track => track.high - track.low > tolerance).map(track => track.longest)
 }
 
 // Moves each rule onto its track's line, and its ends onto the crossing lines that they are near.

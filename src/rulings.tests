@@ -4,10 +4,7 @@ fn down(x: Int, top: Int, bottom: Int) -> Rect { Rect { left: x, top, right: x, 
 
 // Each ruling's rules, with the horizontal ones first.
 fn straightened(rules: [Rect], tolerance: Size = 3) -> List<List<Rect>> {
-  find(rules, tolerance).map(ruling => {
-    ruling.horizontal.list.map(rule => rule.as_horizontal())
-      + ruling.vertical.list.map(rule => rule.as_vertical())
-  })
+  find(rules, tolerance).map(ruling => ruling.rules())
 }
 
 test "pieces that are nearly in line join where the longest is" {

@@ -5,6 +5,14 @@ import ./geometry { Rect }
 // A horizontal segment's position is its y, and its ends are x's. A vertical one's are the reverse.
 pub data Segment { position: Int, from: Int, to: Int }
 
+pub fn Segment.horizontal(line: Rect) -> Segment {
+  Segment { position: line.top, from: line.left, to: line.right }
+}
+
+pub fn Segment.vertical(line: Rect) -> Segment {
+  Segment { position: line.left, from: line.top, to: line.bottom }
+}
+
 pub fn Segment.length(self) -> Int { @to - @from }
 
 pub fn Segment.as_horizontal(self) -> Rect {

@@ -27,3 +27,8 @@ fn share_a_line(a: Rect, b: Rect) -> Bool {
 pub fn joined(words: [Word]) -> Text {
   lines(words).map(line => line.map(word => word.text).join(" ")).join("\n")
 }
+
+// The median height of the words, which gives the page's units a scale.
+pub fn usual_height(words: [Word]) -> Int? {
+  words.map(word => word.box.height()).sorted().get(words.size / 2)
+}
