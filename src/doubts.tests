@@ -16,7 +16,7 @@ test "a cleanly ruled table has no doubts" { expect doubts_of(drawn(clean)).is_e
 
 test "a missing corner becomes a cell with open sides" {
   input = drawn(`
-    .   +---+
+        +---+
         | b |
     +---+---+
     | c | d |

@@ -1,18 +1,61 @@
 // Decides which rulings are tables, and where each one's outer border is.
 
 import ./geometry { Rect }
+import ./page { Word }
 import ./rulings { Ruling }
+import ./segments { Segment, Segments }
 
-// Returns the rectangle between the outermost rules, or none if they leave no room for a cell.
-pub fn frame_of(ruling: Ruling) -> Rect? {
+// A table's outer border, which may be partly undrawn, and its rules.
+pub data Outline { frame: Rect, ruling: Ruling }
+
+// The frame is at the outermost rules. But many tables have no border on some sides, so it takes in
+// what most of the rules run on past, if there are words there.
+pub fn outline_of(ruling: Ruling, words: [Word], tolerance: Size) -> Outline? {
+  // Two rules are more often a chart's axes, or part of the page's design.
+  if ruling.horizontal.list.size + ruling.vertical.list.size < 3 { return none }
+
   xs = ruling.vertical.positions()
   ys = ruling.horizontal.positions()
-  frame = Rect {
+  ruled = Rect {
     left: try xs.first(),
     top: try ys.first(),
     right: try xs.last(),
     bottom: try ys.last(),
   }
 
-  if frame.has_area() { frame } else { none }
+  reach = Rect {
+    left: usual_start(ruling.horizontal, ruled.left),
+    top: usual_start(ruling.vertical, ruled.top),
+    right: usual_end(ruling.horizontal, ruled.right),
+    bottom: usual_end(ruling.vertical, ruled.bottom),
+  }
+
+  var frame = ruled
+  if has_words(Rect { ..reach, right: ruled.left }, words) { frame.left = reach.left }
+  if has_words(Rect { ..reach, bottom: ruled.top }, words) { frame.top = reach.top }
+  if has_words(Rect { ..reach, left: ruled.right }, words) { frame.right = reach.right }
+  if has_words(Rect { ..reach, top: ruled.bottom }, words) { frame.bottom = reach.bottom }
+  if not frame.has_area() { return none }
+
+  Outline { frame, ruling: ruling.snapped_to(frame, tolerance) }
+}
+
+// How far back more than half of the rules that meet `line` go.
+fn usual_start(rules: Segments, line: Int) -> Int {
+  starts = meeting(rules, line).map(rule => rule.from).sorted()
+  starts.get(starts.size / 2) else line
+}
+
+// How far on more than half of the rules that meet `line` go.
+fn usual_end(rules: Segments, line: Int) -> Int {
+  ends = meeting(rules, line).map(rule => rule.to).sorted().reversed()
+  ends.get(ends.size / 2) else line
+}
+
+fn meeting(rules: Segments, line: Int) -> List<Segment> {
+  rules.list.filter(rule => rule.from <= line <= rule.to)
+}
+
+fn has_words(area: Rect, words: [Word]) -> Bool {
+  area.has_area() and words.any(word => area.has(word.box.center()))
 }

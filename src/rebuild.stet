@@ -2,7 +2,7 @@
 
 import ./doubts
 import ./enclosure
-import ./frames
+import ./frames { Outline }
 import ./geometry { Rect, Side }
 import ./grid { Grid }
 import ./page { Page, Word }
@@ -16,8 +16,6 @@ pub type Distance = Int where 0 <= it < 1 << 32
 pub const default_tolerance = 3
 
 pub data Settings { tolerance: Distance = default_tolerance }
-
-data Outline { frame: Rect, ruling: Ruling }
 
 pub fn rebuild(input: Page, settings: Settings = Settings {}) -> Report {
   claim every word: Word { result.appearances(word) == input.words.count_of(word) }
@@ -40,7 +38,7 @@ pub fn rebuild(input: Page, settings: Settings = Settings {}) -> Report {
 // Returns the tables' outlines in reading order.
 fn find_outlines(input: Page, settings: Settings) -> List<Outline> {
   outlines = rulings.find(input.rules, settings.tolerance)
-    .filter_map(ruling => { Outline { frame: try frames.frame_of(ruling), ruling } })
+    .filter_map(ruling => frames.outline_of(ruling, input.words, settings.tolerance))
 
   outlines.sorted_by(each => (each.frame.top, each.frame.left))
 }

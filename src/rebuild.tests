@@ -63,3 +63,47 @@ test "a word that is centered on a rule goes to the right of it, once" {
   input.words = [Word { id: 0, text: "on", box: drawn_box(3, 1, 5, 1) }]
   expect rebuild(input).tables.map(each => each.summary()) == ["|on"]
 }
+
+fn summaries(input: Page) -> List<Text> { rebuild(input).tables.map(each => each.summary()) }
+
+test "a table with no outer border ends where its rules do" {
+  expect summaries(drawn(`
+       |   |
+     a | b | c
+    ---+---+---
+     d | e | f
+       |   |
+    `))
+    == ["a|b|c / d|e|f"]
+}
+
+test "rules that end unevenly at an open side still divide its rows" {
+  var input = drawn(`
+    ----+---
+      a | b
+     ---+---
+      c | d
+    ----+---
+    `)
+
+  input.rules.push(Rect { left: 6, top: 40, right: 20, bottom: 40 })
+  expect summaries(input) == ["a|b / c|d"]
+}
+
+test "a table doesn't grow where one rule runs on, or where there are no words" {
+  expect summaries(drawn(`
+    ---+---+------
+       | a | note
+    ---+---+
+    `))
+    == ["a"]
+}
+
+test "a chart's axes aren't a table" {
+  expect summaries(drawn(`
+    |
+    | rising
+    +--------
+    `))
+    .is_empty()
+}

@@ -30,6 +30,25 @@ pub fn Ruling.covers(self, line: Rect) -> Bool {
   }
 }
 
+// Moves the ends that are near a side of the frame onto it, as if that side were ruled.
+pub fn Ruling.snapped_to(self, frame: Rect, tolerance: Size) -> Ruling {
+  Ruling {
+    horizontal: snap_to_sides(@horizontal, frame.left, frame.right, tolerance),
+    vertical: snap_to_sides(@vertical, frame.top, frame.bottom, tolerance),
+    drifting: @drifting,
+  }
+}
+
+fn snap_to_sides(rules: Segments, low: Int, high: Int, tolerance: Size) -> Segments {
+  snapped = rules.list.map(rule => Segment {
+    position: rule.position,
+    from: if (rule.from - low).abs() <= tolerance and low < rule.to { low } else { rule.from },
+    to: if (rule.to - high).abs() <= tolerance and rule.from < high { high } else { rule.to },
+  })
+
+  join(snapped)
+}
+
 // Groups the rules that are within `tolerance` of each other, directly or through other rules. Each
 // group is straightened alone, so that one table's rules never move another's.
 pub fn find(rules: [Rect], tolerance: Size) -> List<Ruling> {
