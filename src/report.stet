@@ -25,7 +25,7 @@ pub data Column is Json { left: Int, right: Int }
 pub data Cell is Json {
   span: Span,
   box: Rect,
-  unruled_sides: List<Side>,  // The sides that no rule covers in full.
+  unruled_sides: List<Side>,  // The sides that the table's rules don't cover in full.
   text: Text,                 // The words, in reading order.
   words: List<Word>,          // In the order of the input.
 }
