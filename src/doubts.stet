@@ -5,12 +5,13 @@ import ./geometry { Rect, Side }
 import ./grid { Grid }
 import ./rulings { Ruling }
 
-pub table Kind     | message: Str {
-  open_side        | "No rule closes all of this side, so the table was ended here."
-  irregular_region | "The rules enclose a region that isn't a rectangle, so it was cut here. A rule may be missing."
-  loose_rule       | "Part of this rule borders no cell and was ignored. It may be an underline, or a border that stops short."
-  drifting_rule    | "Rules that stray further than the tolerance were joined into this one. They may be separate borders."
-  sliver           | "This row or column is too thin for text. Its two sides may be one double or misaligned rule."
+pub table Kind      | message: Str {
+  open_side         | "No rule closes all of this side, so the table was ended here."
+  irregular_region  | "The rules enclose a region that isn't a rectangle, so it was cut here. A rule may be missing."
+  loose_rule        | "Part of this rule borders no cell and was ignored. It may be an underline, or a border that stops short."
+  drifting_rule     | "Rules that stray further than the tolerance were joined into this one. They may be separate borders."
+  sliver            | "This row or column is too thin for text. Its two sides may be one double or misaligned rule."
+  overlapping_table | "Another table overlaps this one without being inside one cell. The smaller table got the words here."
 }
 
 // `box` is the part of the page that the doubt is about.

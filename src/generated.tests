@@ -110,6 +110,14 @@ fn scrawled_page(seed: u64) -> Page {
     )
   }
 
+  // Small boxes between the lattice's lines, which may become nested tables.
+  for _ in 0..rng.below(4) {
+    left = rng.below(8) * 12 + 4
+    top = rng.below(8) * 12 + 4
+    box = Rect { left, top, right: left + 4 + 12 * rng.below(2), bottom: top + 4 }
+    drawn.rules += geometry.Side.all.map(side => box.side(side))
+  }
+
   for id in 0..rng.below(80) {
     left = rng.below(12) * 9 + rng.below(2)
     top = rng.below(25) * 4
@@ -192,4 +200,19 @@ test "reordering the rules and moving the page only moves the tables" (
     == before.map(each => each.cells.map(cell => (cell.span, cell.text, moved(cell.box, x, y))))
   expect after.map(each => each.doubts.map(doubt => (doubt.kind, doubt.box)))
     == before.map(each => each.doubts.map(doubt => (doubt.kind, moved(doubt.box, x, y))))
+}
+
+test "on any page, a nested table is inside the cell that lists it" (
+  seed: u64,
+  tolerance: Tolerance,
+) {
+  tables = rebuild.rebuild(scrawled_page(seed), rebuild.Settings { tolerance }).tables
+  for inner in tables {
+    parent = inner.parent else continue
+    cell = tables[parent.table_id].cells[parent.cell]
+    expect cell.box.contains(inner.box) and cell.nested_tables.has(inner.id)
+  }
+
+  expect tables.sum(each => each.cells.sum(cell => cell.nested_tables.size))
+    == tables.count(each => each.parent is not none)
 }

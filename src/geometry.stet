@@ -48,3 +48,20 @@ pub fn Rect.side(self, side: Side) -> Rect {
     :bottom => Rect { ..self, top: @bottom }
   }
 }
+
+pub fn Rect.top_left(self) -> Point { Point { x: @left, y: @top } }
+
+// Whether each reaches into the other. Sharing an edge isn't enough.
+pub fn Rect.overlaps(self, other: Rect) -> Bool {
+  @left < other.right and other.left < @right and @top < other.bottom and other.top < @bottom
+}
+
+// The part that two overlapping rectangles share.
+pub fn Rect.intersection(self, other: Rect) -> Rect {
+  Rect {
+    left: max(@left, other.left),
+    top: max(@top, other.top),
+    right: min(@right, other.right),
+    bottom: min(@bottom, other.bottom),
+  }
+}

@@ -1,13 +1,14 @@
 // Rebuilds a page's tables, by putting the other modules' steps in order.
 
-import ./doubts
+import ./doubts { Doubt }
 import ./enclosure
 import ./frames { Outline }
-import ./geometry { Rect, Side }
+import ./geometry { Side }
 import ./grid { Grid }
+import ./nesting { Nesting }
 import ./page { Page, Word }
 import ./placement { total_count }
-import ./report { Cell, Column, Report, Row, Table }
+import ./report { Cell, CellId, Column, Report, Row, Table }
 import ./rulings { Ruling }
 import ./text
 
@@ -17,22 +18,31 @@ pub const default_tolerance = 3
 
 pub data Settings { tolerance: Distance = default_tolerance }
 
+// A table whose cells are settled, but not yet filled.
+data Draft { ruling: Ruling, layout: Grid, nesting: Nesting, doubts: List<Doubt> }
+
 pub fn rebuild(input: Page, settings: Settings = Settings {}) -> Report {
   claim every word: Word { result.appearances(word) == input.words.count_of(word) }
   claim every each in result.tables { each.covers_its_grid() }
 
   outlines = find_outlines(input, settings)
   piles = placement.by_frame(input.words, outlines.map(outline => outline.frame))
+  ruled = outlines.map(outline => Grid.of(enclosure.enclosed_cells(outline.ruling, outline.frame)))
+  nestings = nesting.find(ruled)
+  drafts = List.filled_by(outlines.size, id => {
+    draft_table(outlines[id].ruling, ruled[id], nestings[id], piles[id])
+  })
+
   var tables = List<Table>()
-  for id, outline in outlines {
+  for id in 0..drafts.size {
     invariant every word: Word {
       tables.sum(each => each.appearances(word)) == total_count(piles[..id], word)
     }
 
-    tables.push(build_table(id, outline, piles[id]))
+    tables.push(fill_table(id, drafts, piles[id]))
   }
 
-  Report { tables, unplaced_words: piles[outlines.size] }
+  Report { tables, unplaced_words: piles[drafts.size] }
 }
 
 // Returns the tables' outlines in reading order.
@@ -43,32 +53,49 @@ fn find_outlines(input: Page, settings: Settings) -> List<Outline> {
   outlines.sorted_by(each => (each.frame.top, each.frame.left))
 }
 
-fn build_table(id: Size, outline: Outline, words: [Word]) -> Table {
+fn draft_table(ruling: Ruling, layout: Grid, relations: Nesting, words: [Word]) -> Draft {
+  var found = doubts.about_rules(ruling, layout)
+  if text.usual_height(words) is some(height) { found += doubts.about_slivers(layout, height) }
+  found += relations.overlaps.map(area => Doubt(:overlapping_table, area))
+  Draft { ruling, layout, nesting: relations, doubts: found }
+}
+
+fn fill_table(id: Size, drafts: [Draft], words: [Word]) -> Table {
   claim every word: Word { result.appearances(word) == words.count_of(word) }
   claim result.covers_its_grid()
 
-  layout = Grid.of(enclosure.enclosed_cells(outline.ruling, outline.frame))
-  var found = doubts.about_rules(outline.ruling, layout)
-  if text.usual_height(words) is some(height) { found += doubts.about_slivers(layout, height) }
-
+  draft = drafts[id]
+  layout = draft.layout
   piles = placement.by_cell(words, layout)
-  cells = List.filled_by(layout.tiles.size, at => Cell {
-    span: layout.spans[at],
-    box: layout.tiles[at].box,
-    unruled_sides: Side.all.filter(
-      side => not outline.ruling.covers(layout.tiles[at].box.side(side))
-    ),
-    text: text.joined(piles[at]),
-    words: piles[at],
+  nested = draft.nesting.children.group_by(child => cell_around(drafts, id, child))
+  cells = List.filled_by(layout.tiles.size, at => {
+    box = layout.tiles[at].box
+    Cell {
+      span: layout.spans[at],
+      box,
+      unruled_sides: Side.all.filter(side => not draft.ruling.covers(box.side(side))),
+      text: text.joined(piles[at]),
+      words: piles[at],
+      nested_tables: nested.get(at) else [],
+    }
   })
 
   prove cells.map(cell => cell.span) == layout.spans
   Table {
     id,
     box: layout.frame,
+    parent: draft.nesting.parent.map(outer => CellId {
+      table_id: outer,
+      cell: cell_around(drafts, outer, id),
+    }),
     rows: layout.rows.intervals().map(((top, bottom)) => Row { top, bottom }),
     columns: layout.columns.intervals().map(((left, right)) => Column { left, right }),
     cells,
-    doubts: found,
+    doubts: draft.doubts,
   }
+}
+
+// The cell of table `outer` that table `inner` is nested in.
+fn cell_around(drafts: [Draft], outer: Size, inner: Size) -> Size {
+  drafts[outer].layout.cell_at(drafts[inner].layout.frame.top_left())
 }

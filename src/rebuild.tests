@@ -86,7 +86,7 @@ test "rules that end unevenly at an open side still divide its rows" {
     ----+---
     `)
 
-  input.rules.push(Rect { left: 6, top: 40, right: 20, bottom: 40 })
+  input.rules.push(geometry.Rect { left: 6, top: 40, right: 20, bottom: 40 })
   expect summaries(input) == ["a|b / c|d"]
 }
 

@@ -12,11 +12,15 @@ pub data Report is Json { tables: List<Table>, unplaced_words: List<Word> }
 pub data Table is Json {
   id: Size,
   box: Rect,
+  parent: CellId?,  // The cell that it is nested in.
   rows: List<Row>,
   columns: List<Column>,
   cells: List<Cell>,
   doubts: List<Doubt>,
 }
+
+// `cell` is a position in that table's cells.
+pub data CellId is Json { table_id: Size, cell: Size }
 
 pub data Row is Json { top: Int, bottom: Int }
 
@@ -28,6 +32,7 @@ pub data Cell is Json {
   unruled_sides: List<Side>,  // The sides that the table's rules don't cover in full.
   text: Text,                 // The words, in reading order.
   words: List<Word>,          // In the order of the input.
+  nested_tables: List<Size>,
 }
 
 pub spec fn Report.appearances(self, word: Word) -> Int {
