@@ -1,5 +1,6 @@
 // Rebuilds a page's tables, by putting the other modules' steps in order.
 
+import ./doubtful_words
 import ./doubts { Doubt }
 import ./enclosure
 import ./frames { Outline }
@@ -42,7 +43,9 @@ pub fn rebuild(input: Page, settings: Settings = Settings {}) -> Report {
     tables.push(fill_table(id, drafts, piles[id]))
   }
 
-  Report { tables, unplaced_words: piles[drafts.size] }
+  unplaced_words = piles[drafts.size]
+  doubtful = doubtful_words.find(tables, unplaced_words, settings.tolerance)
+  Report { tables, unplaced_words, doubtful_words: doubtful }
 }
 
 // Returns the tables' outlines in reading order.

@@ -1,12 +1,17 @@
 // The output: what was recovered from a page.
 
 import json { Json }
+import ./doubtful_words { DoubtfulWord }
 import ./doubts { Doubt }
 import ./geometry { Rect, Side }
 import ./grid { Span }
 import ./page { Word }
 
-pub data Report is Json { tables: List<Table>, unplaced_words: List<Word> }
+pub data Report is Json {
+  tables: List<Table>,
+  unplaced_words: List<Word>,
+  doubtful_words: List<DoubtfulWord>,
+}
 
 // A table's id is its position in the report.
 pub data Table is Json {
