@@ -1,0 +1,138 @@
+// Finds the vertical gaps that run through the text of one ruled column.
+
+import ./geometry { Rect }
+
+// Text in one line that has no wide space in it. It is inner if the line has text on both its
+// sides.
+data Phrase { left: Int, right: Int, is_inner: Bool }
+
+// The text of a column, in phrases that are at least `min_width` apart. Every list is sorted.
+type Profile {
+  min_width: Int,
+  phrases: List<Phrase>,
+  phrase_ends: List<Int>,
+  space_starts: List<Int>,  // Of the spaces between two phrases of one line.
+  space_ends: List<Int>,
+}
+
+data Gap {
+  x: Int,  // Where a break would go.
+  width: Int,
+  support: Int,          // How many lines of text have it between two of their phrases.
+  blockers: Int,         // How many have a phrase in it.
+  continues_line: Bool,  // Whether it has just one of the column lines that the table already has.
+}
+
+// The x's at which to break the column, and those at which there may be a break. Both ascend.
+pub data Breaks { clear: List<Int>, unclear: List<Int> }
+
+// `lines` has the boxes of each line of text, from left to right. `known` has the table's column
+// lines so far, in order, and a break goes on one of them if it can.
+pub fn find(lines: [List<Rect>], min_width: Int, known: [Int]) -> Breaks {
+  require min_width > 0
+
+  var clear = List<Int>()
+  strict = Profile.of(lines, min_width)
+  for gap in strict.gaps(known) {
+    // A heading that is set to the left of its figures makes two gaps, but not two columns. So
+    // unless a rule says otherwise, one line has to show text on both sides of a new column.
+    if gap.is_clear() and strict.leaves_text(gap.x, clear, needs_inner: not gap.continues_line) {
+      insert_in_order(edit clear, gap.x)
+    }
+  }
+
+  var all = copy clear
+  lenient = Profile.of(lines, (2 * min_width).ceil_div(3))
+  for gap in lenient.gaps(known) {
+    if gap.is_possible() and lenient.leaves_text(gap.x, all, needs_inner: false) {
+      insert_in_order(edit all, gap.x)
+    }
+  }
+
+  Breaks { clear, unclear: all.filter(x => not clear.has(x)) }
+}
+
+// One wide space proves nothing, unless a column line from another part of the table leads to it.
+fn Gap.is_clear(self) -> Bool { @support > @blockers and (@support >= 2 or @continues_line) }
+
+fn Gap.is_possible(self) -> Bool { @support > @blockers or @support >= 2 }
+
+pub fn insert_in_order(edit xs: List<Int>, x: Int) {
+  at = xs.partition_point(other => other < x)
+  if xs.get(at) != x { xs.insert(at, x) }
+}
+
+// Joins the boxes of one line wherever they are less than `min_width` apart.
+pub fn phrase_extents(line: [Rect], min_width: Int) -> List<(Int, Int)> {
+  var found = List<(Int, Int)>()
+  for box in line {
+    if edit found.last() is some(last) and box.left - last.1 < min_width {
+      last.1 = max(last.1, box.right)
+    } else {
+      found.push((box.left, box.right))
+    }
+  }
+
+  found
+}
+
+fn Profile.of(lines: [List<Rect>], min_width: Int) -> Profile {
+  var phrases = List<Phrase>(), space_starts = List<Int>(), space_ends = List<Int>()
+  for line in lines {
+    extents = phrase_extents(line, min_width)
+    for at, (left, right) in extents {
+      phrases.push(Phrase { left, right, is_inner: 0 < at < extents.size - 1 })
+      if at > 0 { space_ends.push(left) }
+      if at < extents.size - 1 { space_starts.push(right) }
+    }
+  }
+
+  Profile {
+    min_width,
+    phrases: phrases.sorted_by(phrase => phrase.left),
+    phrase_ends: phrases.map(phrase => phrase.right).sorted(),
+    space_starts: space_starts.sorted(),
+    space_ends: space_ends.sorted(),
+  }
+}
+
+// Slides a window that is `min_width` wide across the column. A gap is where it has just left one
+// phrase behind, and next meets another. Returns those that some line supports, the best first.
+fn Profile.gaps(self, known: [Int]) -> List<Gap> {
+  var found = List<Gap>()
+  for at, left in @phrase_ends {
+    started = @phrases.partition_point(phrase => phrase.left < left + @min_width)
+    right = @phrases.get(started)?.left else break
+    if @phrase_ends.get(at + 1) is some(next_end) and next_end + @min_width <= right { continue }
+
+    support = @space_starts.partition_point(start => start <= left)
+      - @space_ends.partition_point(end => end < left + @min_width)
+    if support == 0 { continue }
+
+    middle = left + (right - left) / 2
+    inside = known[known.partition_point(x => x < left)..known.partition_point(x => x <= right)]
+    found.push(Gap {
+      x: inside.min_by(x => (x - middle).abs()) else middle,
+      width: right - left,
+      support,
+      blockers: started - (at + 1),
+      continues_line: inside.size == 1,
+    })
+  }
+
+  found.sorted_by(gap => (gap.blockers - gap.support, -gap.width))
+}
+
+// Whether a break at `x` leaves a whole phrase between itself and each of its neighbors in
+// `breaks`.
+fn Profile.leaves_text(self, x: Int, breaks: [Int], needs_inner: Bool) -> Bool {
+  at = breaks.partition_point(other => other < x)
+  (at == 0 or @has_phrase(breaks[at - 1], x, needs_inner))
+    and (at == breaks.size or @has_phrase(x, breaks[at], needs_inner))
+}
+
+fn Profile.has_phrase(self, left: Int, right: Int, needs_inner: Bool) -> Bool {
+  first = @phrases.partition_point(phrase => phrase.left < left)
+  end = @phrases.partition_point(phrase => phrase.left < right)
+  @phrases[first..end].any(phrase => phrase.right <= right and (phrase.is_inner or not needs_inner))
+}

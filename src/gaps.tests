@@ -1,0 +1,62 @@
+import ./pictures { drawn }
+import ./text
+
+// A picture's characters are 8 wide, so by default a gap takes two spaces.
+fn breaks_in(picture: Str, known: [Int] = [], min_width: Int = 13) -> Breaks {
+  lines = text.lines(drawn(picture).words).map(line => line.map(word => word.box))
+  find(lines, min_width, known)
+}
+
+const ragged = `
+  a b c    1
+  d      234
+  `
+
+test "a break goes in the middle of the gap that all the lines share" {
+  expect breaks_in(ragged) == Breaks { clear: [48], unclear: [] }
+}
+
+test "a break continues a line that the table already has" {
+  expect breaks_in(ragged, [0, 42, 100]) == Breaks { clear: [42], unclear: [] }
+}
+
+test "a gap that is a little too narrow is unclear, and a much narrower one is nothing" {
+  expect breaks_in(ragged, min_width: 16).clear == [48]
+  expect breaks_in(ragged, min_width: 17) == Breaks { clear: [], unclear: [48] }
+  expect breaks_in(ragged, min_width: 25) == Breaks { clear: [], unclear: [] }
+}
+
+test "a gap in one line is unclear, unless one known line leads to it" {
+  expect breaks_in("a    b") == Breaks { clear: [], unclear: [24] }
+  expect breaks_in("a    b", [20]) == Breaks { clear: [20], unclear: [] }
+  expect breaks_in("a    b", [12, 20]) == Breaks { clear: [], unclear: [20] }
+}
+
+test "a gap is clear when more lines have it than cross it" {
+  expect breaks_in("across\na    b\nc    d").clear == [24]
+  expect breaks_in("across\nacross\na    b\nc    d") == Breaks { clear: [], unclear: [24] }
+  expect breaks_in("across\nacross\na    b") == Breaks { clear: [], unclear: [] }
+}
+
+test "columns that are never both filled are told apart by their headings" {
+  expect breaks_in(`
+    day  in  out
+    mon  12
+    tue      345
+    `)
+    == Breaks { clear: [32, 64], unclear: [] }
+}
+
+test "a heading to the left of its figures doesn't get a column of its own" {
+  expect breaks_in(`
+    day  sum
+    mon       12
+    tue       34
+    `)
+    == Breaks { clear: [32], unclear: [72] }
+}
+
+test "indented lines and empty columns have no gaps" {
+  expect breaks_in("a\n     b\na\n     b") == Breaks { clear: [], unclear: [] }
+  expect breaks_in("") == Breaks { clear: [], unclear: [] }
+}
