@@ -10,6 +10,7 @@
 1. Every word appears exactly once, in a cell or in the list of unplaced words.
 2. The cells of a table cover its grid without overlapping.
 3. An unruled column break is never placed through a word.
-4. A table that is cleanly ruled comes back with exactly the cells and spans that were drawn.
+4. A table that is cleanly ruled, with no clear gaps in its columns, comes back with exactly the
+   cells and spans that were drawn.
 5. A cell border that nobody drew is never passed off as a drawn one.
 6. The order in which the rules are listed, and where the table is on the page, don't change it.

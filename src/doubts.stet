@@ -12,6 +12,8 @@ pub table Kind      | message: Str {
   drifting_rule     | "Rules that stray further than the tolerance were joined into this one. They may be separate borders."
   sliver            | "This row or column is too thin for text. Its two sides may be one double or misaligned rule."
   overlapping_table | "Another table overlaps this one without being inside one cell. The smaller table got the words here."
+  crossed_gap       | "The column has a clear gap here, but something in this cell crosses it, so the cell was left whole."
+  unclear_gap       | "There may be a column break here, but the gap is narrow or too few lines show it, so none was made."
 }
 
 // `box` is the part of the page that the doubt is about.
@@ -21,14 +23,15 @@ pub fn Doubt.new(kind: Kind, box: Rect) -> Doubt { Doubt { kind, box, message: k
 
 // Compares the cells that a ruling encloses with the rules that were drawn.
 pub fn about_rules(ruling: Ruling, layout: Grid) -> List<Doubt> {
-  boxes = layout.tiles.map(tile => tile.box)
+  boxes = layout.cells.tiles.map(tile => tile.box)
   borders = Ruling.exactly(boxes.flat_map(box => Side.all.map(side => box.side(side))))
-  open_sides = Side.all.map(side => layout.frame.side(side)).filter(line => not ruling.covers(line))
+  open_sides =
+    Side.all.map(side => layout.frame().side(side)).filter(line => not ruling.covers(line))
 
   // A region is only ever cut across, so the cell below a cut has a top that isn't fully ruled.
   cuts = boxes
     .map(box => box.side(:top))
-    .filter(line => line.top != layout.frame.top and not ruling.covers(line))
+    .filter(line => line.top != layout.frame().top and not ruling.covers(line))
 
   open_sides.map(line => Doubt(:open_side, line))
     + cuts.map(line => Doubt(:irregular_region, line))
@@ -38,8 +41,9 @@ pub fn about_rules(ruling: Ruling, layout: Grid) -> List<Doubt> {
 
 // Finds the rows and columns that are less than half as thick as the text is high.
 pub fn about_slivers(layout: Grid, text_height: Int) -> List<Doubt> {
-  rows = layout.rows.intervals().map(((top, bottom)) => Rect { ..layout.frame, top, bottom })
-  columns = layout.columns.intervals().map(((left, right)) => Rect { ..layout.frame, left, right })
+  rows = layout.rows.intervals().map(((top, bottom)) => Rect { ..layout.frame(), top, bottom })
+  columns =
+    layout.columns.intervals().map(((left, right)) => Rect { ..layout.frame(), left, right })
   thin = rows.filter(row => 2 * row.height() < text_height)
     + columns.filter(column => 2 * column.width() < text_height)
 

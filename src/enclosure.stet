@@ -14,6 +14,7 @@ import ./tiling { Band, Tiling }
 pub fn enclosed_cells(ruling: Ruling, frame: Rect) -> Tiling {
   require frame.has_area()
   claim result.frame == frame
+  claim every tile in result.tiles { not tile.after_break }
 
   rows = Edges.between(frame.top, frame.bottom, ruling.horizontal.positions())
   var bands = List<Band>(), strip_count = 0

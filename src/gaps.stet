@@ -26,6 +26,9 @@ data Gap {
 // The x's at which to break the column, and those at which there may be a break. Both ascend.
 pub data Breaks { clear: List<Int>, unclear: List<Int> }
 
+// A space between words is well under their height, even in a typewriter's font.
+pub fn usual_min_width(text_height: Int) -> Int { text_height + 1 }
+
 // `lines` has the boxes of each line of text, from left to right. `known` has the table's column
 // lines so far, in order, and a break goes on one of them if it can.
 pub fn find(lines: [List<Rect>], min_width: Int, known: [Int]) -> Breaks {

@@ -216,3 +216,17 @@ test "on any page, a nested table is inside the cell that lists it" (
   expect tables.sum(each => each.cells.sum(cell => cell.nested_tables.size))
     == tables.count(each => each.parent is not none)
 }
+
+test "on any page, an inner side with no rule is a break, and cuts no word" (
+  seed: u64,
+  tolerance: Tolerance,
+) {
+  input = scrawled_page(seed)
+  for each in rebuild.rebuild(input, rebuild.Settings { tolerance }).tables {
+    for cell in each.cells {
+      if cell.box.left == each.box.left or not cell.unruled_sides.has(:left) { continue }
+      expect cell.after_break
+      expect not input.words.any(word => word.box.overlaps(cell.box.side(:left)))
+    }
+  }
+}

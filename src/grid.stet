@@ -30,20 +30,19 @@ pub spec fn is_exact_cover(spans: [Span], row_count: Int, column_count: Int) -> 
     }
 }
 
-// A cell's number is its position in `tiles` and in `spans`.
+// A cell's number is its position among the tiles and in `spans`.
 pub type Grid {
-  pub readonly frame: Rect,
+  pub readonly cells: Tiling,
   pub readonly rows: Edges,
   pub readonly columns: Edges,
-  pub readonly tiles: List<Tile>,
   pub readonly spans: List<Span>,
   cells_by_row: List<List<Size>>,  // The cells that reach into each row, from left to right.
 }
-  claim @spans.size == @tiles.size
+  claim @spans.size == @cells.tiles.size
   claim is_exact_cover(@spans, @rows.list.size - 1, @columns.list.size - 1)
 
 pub fn Grid.of(cells: Tiling) -> Grid {
-  claim result.frame == cells.frame and result.tiles == cells.tiles
+  claim result.cells == cells
 
   frame = cells.frame
   tiles = cells.tiles
@@ -69,7 +68,7 @@ pub fn Grid.of(cells: Tiling) -> Grid {
   }
 
   cells_by_row = index_by_row(spans, rows.interval_count())
-  Grid { frame, rows, columns, tiles, spans, cells_by_row }
+  Grid { cells, rows, columns, spans, cells_by_row }
 }
 
 // As many spans cover a slot as there are tiles that have its top left corner.
@@ -115,6 +114,10 @@ fn index_by_row(spans: [Span], row_count: Size) -> List<List<Size>> {
   by_row
 }
 
+pub fn Grid.frame(self) -> Rect { @cells.frame }
+
+pub fn Grid.box_of(self, cell: Size) -> Rect { @cells.tiles[cell].box }
+
 // Returns the number of the cell that covers a slot.
 pub fn Grid.cell_in(self, row: Size, column: Size) -> Size {
   require row < @rows.interval_count(), column < @columns.interval_count()
@@ -124,7 +127,7 @@ pub fn Grid.cell_in(self, row: Size, column: Size) -> Size {
 }
 
 pub fn Grid.cell_at(self, point: Point) -> Size {
-  require @frame.has(point)
+  require @frame().has(point)
 
   @cell_in(@rows.interval_at(point.y), @columns.interval_at(point.x))
 }

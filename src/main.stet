@@ -2,15 +2,19 @@ import cli
 import io
 import json
 import ./page
-import ./rebuild { Distance, Settings }
+import ./rebuild { Distance, GapWidth, Settings }
 
 // Rebuilds the tables on a page from its rules and word boxes.
 data Options {
   file: cli.FileOrDash?,  // the page, as JSON. Without it, standard input is read
   tolerance: Distance = rebuild.default_tolerance,  // rules up to N units apart touch or line up
+  // split columns at gaps N units wide. By default, wider than the text is high
+  min_gap: GapWidth?,
 }
 
-Options is cli.Cli { file as "FILE", tolerance as "--tolerance N" }
+Options is cli.Cli {
+  file as "FILE", tolerance as "--tolerance N", min_gap as "--min-gap N"
+}
 
 fn main() -> u8 {
   options = cli.read<Options>("retable") catch e { return cli.report(e) }
@@ -19,7 +23,8 @@ fn main() -> u8 {
   }
 
   input = page.parse(source) catch e { return io.report(1, "retable: {e}") }
-  rebuilt = rebuild.rebuild(input, Settings { tolerance: options.tolerance })
+  rebuilt =
+    rebuild.rebuild(input, Settings { tolerance: options.tolerance, min_gap: options.min_gap })
   output = json.pretty(json.encode(rebuilt))
   io.write_stdout(output + "\n") catch e { return io.report(3, "retable: output was lost: {e}") }
 

@@ -23,10 +23,10 @@ pub fn by_frame(words: [Word], frames: [Rect]) -> List<List<Word>> {
 
 // Returns the words of each cell. Their centers have to be in the grid's frame.
 pub fn by_cell(words: [Word], layout: Grid) -> List<List<Word>> {
-  claim result.size == layout.tiles.size
+  claim result.size == layout.spans.size
   claim every word: Word { total_count(result, word) == words.count_of(word) }
 
-  deal(words, layout.tiles.size, word => layout.cell_at(word.box.center()))
+  deal(words, layout.spans.size, word => layout.cell_at(word.box.center()))
 }
 
 fn deal(words: [Word], pile_count: Size, pile_of: fn(Word) -> Int) -> List<List<Word>> {

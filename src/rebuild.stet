@@ -12,12 +12,16 @@ import ./placement { total_count }
 import ./report { Cell, CellId, Column, Report, Row, Table }
 import ./rulings { Ruling }
 import ./text
+import ./tiling
+import ./unruled
 
 pub type Distance = Int where 0 <= it < 1 << 32
 
+pub type GapWidth = Int where 1 <= it < 1 << 32
+
 pub const default_tolerance = 3
 
-pub data Settings { tolerance: Distance = default_tolerance }
+pub data Settings { tolerance: Distance = default_tolerance, min_gap: GapWidth? = none }
 
 // A table whose cells are settled, but not yet filled.
 data Draft { ruling: Ruling, layout: Grid, nesting: Nesting, doubts: List<Doubt> }
@@ -25,17 +29,28 @@ data Draft { ruling: Ruling, layout: Grid, nesting: Nesting, doubts: List<Doubt>
 pub fn rebuild(input: Page, settings: Settings = Settings {}) -> Report {
   claim every word: Word { result.appearances(word) == input.words.count_of(word) }
   claim every each in result.tables { each.covers_its_grid() }
+  claim every each in result.tables { each.breaks_miss_all(input.words) }
 
   outlines = find_outlines(input, settings)
   piles = placement.by_frame(input.words, outlines.map(outline => outline.frame))
   ruled = outlines.map(outline => Grid.of(enclosure.enclosed_cells(outline.ruling, outline.frame)))
   nestings = nesting.find(ruled)
-  drafts = List.filled_by(outlines.size, id => {
-    draft_table(outlines[id].ruling, ruled[id], nestings[id], piles[id])
-  })
+  var drafts = List<Draft>()
+  for id, outline in outlines {
+    invariant every draft in drafts {
+      tiling.breaks_miss_all(draft.layout.cells.tiles, input.words)
+    }
+
+    nested = nestings[id].children.map(child => outlines[child].frame)
+    plan = unruled.plan(ruled[id], piles[id], nested, settings.min_gap)
+    layout = plan.apply(ruled[id], input.words)
+    found = ruled_doubts(outline.ruling, ruled[id], nestings[id], piles[id]) + plan.doubts(layout)
+    drafts.push(Draft { ruling: outline.ruling, layout, nesting: nestings[id], doubts: found })
+  }
 
   var tables = List<Table>()
   for id in 0..drafts.size {
+    invariant every each in tables { each.breaks_miss_all(input.words) }
     invariant every word: Word {
       tables.sum(each => each.appearances(word)) == total_count(piles[..id], word)
     }
@@ -56,27 +71,31 @@ fn find_outlines(input: Page, settings: Settings) -> List<Outline> {
   outlines.sorted_by(each => (each.frame.top, each.frame.left))
 }
 
-fn draft_table(ruling: Ruling, layout: Grid, relations: Nesting, words: [Word]) -> Draft {
+fn ruled_doubts(ruling: Ruling, layout: Grid, relations: Nesting, words: [Word]) -> List<Doubt> {
   var found = doubts.about_rules(ruling, layout)
   if text.usual_height(words) is some(height) { found += doubts.about_slivers(layout, height) }
-  found += relations.overlaps.map(area => Doubt(:overlapping_table, area))
-  Draft { ruling, layout, nesting: relations, doubts: found }
+  found + relations.overlaps.map(area => Doubt(:overlapping_table, area))
 }
 
 fn fill_table(id: Size, drafts: [Draft], words: [Word]) -> Table {
   claim every word: Word { result.appearances(word) == words.count_of(word) }
   claim result.covers_its_grid()
+  claim result.cells.size == drafts[id].layout.cells.tiles.size
+  claim every at, tile in drafts[id].layout.cells.tiles {
+    result.cells[at].box == tile.box and result.cells[at].after_break == tile.after_break
+  }
 
   draft = drafts[id]
   layout = draft.layout
   piles = placement.by_cell(words, layout)
   nested = draft.nesting.children.group_by(child => cell_around(drafts, id, child))
-  cells = List.filled_by(layout.tiles.size, at => {
-    box = layout.tiles[at].box
+  cells = List.filled_by(layout.spans.size, at => {
+    box = layout.box_of(at)
     Cell {
       span: layout.spans[at],
       box,
       unruled_sides: Side.all.filter(side => not draft.ruling.covers(box.side(side))),
+      after_break: layout.cells.tiles[at].after_break,
       text: text.joined(piles[at]),
       words: piles[at],
       nested_tables: nested.get(at) else [],
@@ -86,7 +105,7 @@ fn fill_table(id: Size, drafts: [Draft], words: [Word]) -> Table {
   prove cells.map(cell => cell.span) == layout.spans
   Table {
     id,
-    box: layout.frame,
+    box: layout.frame(),
     parent: draft.nesting.parent.map(outer => CellId {
       table_id: outer,
       cell: cell_around(drafts, outer, id),
@@ -100,5 +119,5 @@ fn fill_table(id: Size, drafts: [Draft], words: [Word]) -> Table {
 
 // The cell of table `outer` that table `inner` is nested in.
 fn cell_around(drafts: [Draft], outer: Size, inner: Size) -> Size {
-  drafts[outer].layout.cell_at(drafts[inner].layout.frame.top_left())
+  drafts[outer].layout.cell_at(drafts[inner].layout.frame().top_left())
 }

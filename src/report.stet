@@ -6,6 +6,7 @@ import ./doubts { Doubt }
 import ./geometry { Rect, Side }
 import ./grid { Span }
 import ./page { Word }
+import ./tiling
 
 pub data Report is Json {
   tables: List<Table>,
@@ -35,6 +36,7 @@ pub data Cell is Json {
   span: Span,
   box: Rect,
   unruled_sides: List<Side>,  // The sides that the table's rules don't cover in full.
+  after_break: Bool,          // Whether its left side is an unruled column break.
   text: Text,                 // The words, in reading order.
   words: List<Word>,          // In the order of the input.
   nested_tables: List<Size>,
@@ -50,4 +52,12 @@ pub spec fn Table.appearances(self, word: Word) -> Int {
 
 pub spec fn Table.covers_its_grid(self) -> Bool {
   grid.is_exact_cover(@cells.map(cell => cell.span), @rows.size, @columns.size)
+}
+
+pub spec fn Table.breaks_miss_all(self, words: [Word]) -> Bool {
+  every cell in @cells {
+    if cell.after_break {
+      tiling.misses_all(cell.box.left, cell.box.top, cell.box.bottom, words)
+    }
+  }
 }

@@ -2,8 +2,10 @@
 
 import ./edges { Edges }
 import ./geometry { Point, Rect }
+import ./page { Word }
 
-pub data Tile { box: Rect }
+// `after_break` says that its left side is an unruled column break.
+pub data Tile { box: Rect, after_break: Bool = false }
 
 pub type Tiling { pub readonly frame: Rect, pub readonly tiles: List<Tile> }
   claim @frame.has_area()
@@ -25,6 +27,7 @@ pub fn stack(frame: Rect, rows: Edges, bands: [Band]) -> Tiling {
   proved require bands.size == rows.interval_count()
   proved require every band in bands { band.edges.runs(frame.left, frame.right) }
   claim result.frame == frame
+  claim every tile in result.tiles { not tile.after_break }
 
   var tiles = List<Tile>()
   var latest = Map<(Size, Int), Size>()  // The latest tile with a given region and left side.
@@ -61,4 +64,45 @@ pub fn stack(frame: Rect, rows: Edges, bands: [Band]) -> Tiling {
 
 fn is_right_above(upper: Rect, lower: Rect) -> Bool {
   upper.left == lower.left and upper.right == lower.right and upper.bottom == lower.top
+}
+
+// Whether a vertical line at `x`, from `top` to `bottom`, passes through none of the words.
+pub spec fn misses_all(x: Int, top: Int, bottom: Int, words: [Word]) -> Bool {
+  every word in words {
+    x <= word.box.left or word.box.right <= x or bottom <= word.box.top or word.box.bottom <= top
+  }
+}
+
+pub spec fn breaks_miss_all(tiles: [Tile], words: [Word]) -> Bool {
+  every tile in tiles {
+    if tile.after_break {
+      misses_all(tile.box.left, tile.box.top, tile.box.bottom, words)
+    }
+  }
+}
+
+// Cuts in two, at `x`, each tile that `is_chosen` picks, unless that would cut one of the words.
+pub fn Tiling.split_at(self, x: Int, words: [Word], is_chosen: fn(Rect) -> Bool) -> Tiling {
+  claim result.frame == @frame
+  claim if breaks_miss_all(@tiles, words) { breaks_miss_all(result.tiles, words) }
+
+  in_the_way = words.filter(word => word.box.left < x < word.box.right)
+  var tiles = List<Tile>()
+  for at, tile in @tiles {
+    invariant every each in tiles { each.box.has_area() and @frame.contains(each.box) }
+    invariant every point: Point { tiles_at(tiles, point) == tiles_at(@tiles[..at], point) }
+    invariant if breaks_miss_all(@tiles, words) { breaks_miss_all(tiles, words) }
+
+    box = tile.box
+    if box.left < x < box.right
+        and is_chosen(box)
+        and not in_the_way.any(word => word.box.top < box.bottom and box.top < word.box.bottom) {
+      tiles.push(Tile { ..tile, box: Rect { ..box, right: x } })
+      tiles.push(Tile { box: Rect { ..box, left: x }, after_break: true })
+    } else {
+      tiles.push(tile)
+    }
+  }
+
+  Tiling { frame: @frame, tiles }
 }

@@ -1,0 +1,113 @@
+import ./page { Page }
+import ./pictures { drawn }
+import ./rebuild { Settings }
+import ./report { Table }
+
+fn first_table(input: Page, settings: Settings = Settings {}) -> Table {
+  rebuild.rebuild(input, settings).tables[0]
+}
+
+// Each row's cells, with a `>` for each further column that one spans.
+fn Table.sketch(self) -> List<Text> {
+  @cells.chunks_by(cell => cell.span.row).map(row => {
+    row.map(cell => cell.text + ">".repeat(cell.span.column_span - 1)).join("|")
+  })
+}
+
+fn Table.doubt_kinds(self) -> List<doubts.Kind> { @doubts.map(doubt => doubt.kind) }
+
+const prices = `
+  +----------------+
+  | Item     Price |
+  +----------------+
+  | Red pen     12 |
+  +----------------+
+  | Ink            |
+  +----------------+
+  `
+
+test "a clear gap splits every cell of its column" {
+  found = first_table(drawn(prices))
+  expect found.sketch() == ["Item|Price", "Red pen|12", "Ink|"]
+  expect found.cells.map(cell => cell.after_break) == [false, true, false, true, false, true]
+  expect found.cells[1].unruled_sides == [:left]
+}
+
+test "the least gap can be set" {
+  expect first_table(drawn(prices), Settings { min_gap: 60 }).columns.size == 1
+}
+
+test "a heading across the gap spans it, even if the break would fall between its words" {
+  found = first_table(drawn(`
+    +-----------+
+    | Unit cost |
+    +-----------+
+    | low   top |
+    +-----------+
+    | 123   456 |
+    +-----------+
+    `))
+
+  expect found.sketch() == ["Unit cost>", "low|top", "123|456"]
+  expect found.doubt_kinds() == [:crossed_gap]
+}
+
+test "breaks continue the rules of a heading" {
+  found = first_table(drawn(`
+    +---+-----+---+
+    | a | b   | c |
+    +---+-----+---+
+    | d   e     f |
+    +-------------+
+    `))
+
+  expect found.sketch() == ["a|b|c", "d|e|f"]
+  expect found.doubts.is_empty()
+}
+
+test "a word that hangs into the next cell keeps the break out of that cell too" {
+  var input = drawn(`
+    +--------+
+    | a    b |
+    +--------+
+    | c    d |
+    +--------+
+    `)
+
+  input.words.push(Word {
+    id: 4,
+    text: "note",
+    box: Rect { left: 30, top: 0, right: 50, bottom: 9 },
+  })
+
+  found = first_table(input)
+  expect found.sketch() == ["a b>", "c|d"]
+  expect found.doubt_kinds() == [:crossed_gap]
+}
+
+test "a break doesn't cut a nested table" {
+  found = first_table(drawn(`
+    +-------------+
+    | a         b |
+    | c         d |
+    +-------------+
+    | +---------+ |
+    | |         | |
+    | +---------+ |
+    +-------------+
+    `))
+
+  expect found.sketch() == ["a\nc|b\nd", ">"]
+  expect found.cells[2].nested_tables == [1]
+}
+
+test "a gap in a single line is only a doubt" {
+  found = first_table(drawn(`
+    +--------+
+    | a    b |
+    +--------+
+    `))
+
+  expect found.sketch() == ["a b"]
+  expect found.doubts == [Doubt(:unclear_gap, Rect { left: 40, top: 8, right: 40, bottom: 40 })]
+}
