@@ -7,6 +7,7 @@ import ./report { Table }
 
 pub table Reason | message: Str {
   crosses_border | "It reaches past the border of its cell. It was put in the cell that has its center."
+  crosses_gap    | "It lies across a gap between columns, and may belong to just one of them."
   overlaps_table | "It reaches into the table, but its center is outside, so it is unplaced."
 }
 
@@ -35,10 +36,15 @@ fn DoubtfulWord.new(word: Word, table_id: Size, cell: Size?, reason: Reason) -> 
 pub fn find(tables: [Table], unplaced: [Word], tolerance: Size) -> List<DoubtfulWord> {
   var found = List<DoubtfulWord>()
   for each in tables {
+    crossed = each.doubts.filter(doubt => doubt.kind is :crossed_gap).map(doubt => doubt.box)
+    crossed_by_top = crossed.group_by(line => line.top)
     for at, cell in each.cells {
       for word in cell.words {
         if not cell.box.contains(core(word.box, tolerance)) {
           found.push(DoubtfulWord(word, each.id, at, :crosses_border))
+        } else if crossed_by_top.get(cell.box.top) is some(lines)
+            and lines.any(line => line.overlaps(word.box)) {
+          found.push(DoubtfulWord(word, each.id, at, :crosses_gap))
         }
       }
     }

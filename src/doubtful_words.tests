@@ -26,3 +26,17 @@ test "a word that crosses a rule is doubtful, however small it is" {
 test "an unplaced word that reaches into a table is doubtful" {
   expect doubts_about(64, 90) == [(:overlaps_table, none)]
 }
+
+test "a word that lies across a gap between columns is doubtful" {
+  found = rebuild.rebuild(drawn(`
+    +---------+
+    | a     b |
+    | c     d |
+    +---------+
+    | x total |
+    +---------+
+    `))
+
+  expect found.doubtful_words.map(each => (each.text, each.reason, each.cell))
+    == [("total", :crosses_gap, 2)]
+}

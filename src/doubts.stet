@@ -3,7 +3,9 @@
 import json { Json }
 import ./geometry { Rect, Side }
 import ./grid { Grid }
+import ./page { Word }
 import ./rulings { Ruling }
+import ./text
 
 pub table Kind      | message: Str {
   open_side         | "No rule closes all of this side, so the table was ended here."
@@ -14,6 +16,7 @@ pub table Kind      | message: Str {
   overlapping_table | "Another table overlaps this one without being inside one cell. The smaller table got the words here."
   crossed_gap       | "The column has a clear gap here, but something in this cell crosses it, so the cell was left whole."
   unclear_gap       | "There may be a column break here, but the gap is narrow or too few lines show it, so none was made."
+  unruled_rows      | "Every filled cell of this row has several lines. They were kept together, but may be separate rows."
 }
 
 // `box` is the part of the page that the doubt is about.
@@ -48,4 +51,24 @@ pub fn about_slivers(layout: Grid, text_height: Int) -> List<Doubt> {
     + columns.filter(column => 2 * column.width() < text_height)
 
   thin.map(box => Doubt(:sliver, box))
+}
+
+// Finds the rows whose text may be several rows with no rules between them. `cell_words` has each
+// cell's words.
+pub fn about_unruled_rows(layout: Grid, cell_words: [List<Word>]) -> List<Doubt> {
+  var line_counts = List.filled(layout.rows.interval_count(), List<Int>())
+  for cell, span in layout.spans {
+    if span.row_span == 1 and not cell_words[cell].is_empty() {
+      line_counts[span.row].push(text.lines(cell_words[cell]).size)
+    }
+  }
+
+  var found = List<Doubt>()
+  for row, (top, bottom) in layout.rows.intervals() {
+    if line_counts[row].size >= 2 and line_counts[row].all(count => count >= 2) {
+      found.push(Doubt(:unruled_rows, Rect { ..layout.frame(), top, bottom }))
+    }
+  }
+
+  found
 }

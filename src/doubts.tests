@@ -65,3 +65,16 @@ test "rules that are only joined through others are a doubt" {
 
   expect doubts_of(input) == [(:drifting_rule, drawn_box(0, 0, 8, 0))]
 }
+
+test "a row is a doubt if all its text has several lines, but not if one cell wraps" {
+  expect doubts_of(drawn(`
+    +---+---+
+    | a | b |
+    | c | d |
+    +---+---+
+    | e | f |
+    | g |   |
+    +---+---+
+    `))
+    == [(:unruled_rows, drawn_box(0, 0, 8, 3))]
+}

@@ -113,7 +113,7 @@ fn fill_table(id: Size, drafts: [Draft], words: [Word]) -> Table {
     rows: layout.rows.intervals().map(((top, bottom)) => Row { top, bottom }),
     columns: layout.columns.intervals().map(((left, right)) => Column { left, right }),
     cells,
-    doubts: draft.doubts,
+    doubts: draft.doubts + doubts.about_unruled_rows(layout, piles),
   }
 }
 
