@@ -17,6 +17,8 @@ pub table Kind      | message: Str {
   crossed_gap       | "The column has a clear gap here, but something in this cell crosses it, so the cell was left whole."
   unclear_gap       | "There may be a column break here, but the gap is narrow or too few lines show it, so none was made."
   unruled_rows      | "Every filled cell of this row has several lines. They were kept together, but may be separate rows."
+  header_rows       | "These rows were taken as headers from their spans and text, but there may be more or fewer."
+  header_columns    | "These columns were taken as headers from their spans and text, but there may be fewer."
 }
 
 // `box` is the part of the page that the doubt is about.

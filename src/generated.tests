@@ -91,7 +91,9 @@ test "a ruled table comes back as it was drawn" (merges: List<Merge>, origin: i1
     expect rebuilt.cells[id].unruled_sides.is_empty()
   }
 
-  expect rebuilt.doubts.is_empty() and found.unplaced_words.is_empty()
+  // The rules settle the cells, but not which of them are headers.
+  expect rebuilt.doubts.all(doubt => doubt.kind is :header_rows | :header_columns)
+  expect found.unplaced_words.is_empty() and found.doubtful_words.is_empty()
 }
 
 // Scrawls rules and words on a small page, where many of them meet. Rules keep close to a lattice.

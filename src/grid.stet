@@ -8,6 +8,18 @@ import ./tiling { Tile, Tiling }
 // Rows and columns are counted from 0.
 pub data Span is Json { row: Size, column: Size, row_span: Size, column_span: Size }
 
+pub fn Span.end_row(self) -> Int { @row + @row_span }
+
+pub fn Span.end_column(self) -> Int { @column + @column_span }
+
+pub fn Span.has_columns_of(self, other: Span) -> Bool {
+  @column <= other.column and other.end_column() <= @end_column()
+}
+
+pub fn Span.transposed(self) -> Span {
+  Span { row: @column, column: @row, row_span: @column_span, column_span: @row_span }
+}
+
 pub spec fn Span.covers(self, row: Int, column: Int) -> Bool {
   @row <= row < @row + @row_span and @column <= column < @column + @column_span
 }

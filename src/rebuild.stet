@@ -6,6 +6,7 @@ import ./enclosure
 import ./frames { Outline }
 import ./geometry { Side }
 import ./grid { Grid }
+import ./headers
 import ./nesting { Nesting }
 import ./page { Page, Word }
 import ./placement { total_count }
@@ -21,7 +22,12 @@ pub type GapWidth = Int where 1 <= it < 1 << 32
 
 pub const default_tolerance = 3
 
-pub data Settings { tolerance: Distance = default_tolerance, min_gap: GapWidth? = none }
+pub data Settings {
+  tolerance: Distance = default_tolerance,
+  min_gap: GapWidth? = none,
+  header_rows: Size? = none,
+  header_columns: Size? = none,
+}
 
 // A table whose cells are settled, but not yet filled.
 data Draft { ruling: Ruling, layout: Grid, nesting: Nesting, doubts: List<Doubt> }
@@ -55,7 +61,7 @@ pub fn rebuild(input: Page, settings: Settings = Settings {}) -> Report {
       tables.sum(each => each.appearances(word)) == total_count(piles[..id], word)
     }
 
-    tables.push(fill_table(id, drafts, piles[id]))
+    tables.push(fill_table(id, drafts, piles[id], settings))
   }
 
   unplaced_words = piles[drafts.size]
@@ -77,7 +83,7 @@ fn ruled_doubts(ruling: Ruling, layout: Grid, relations: Nesting, words: [Word])
   found + relations.overlaps.map(area => Doubt(:overlapping_table, area))
 }
 
-fn fill_table(id: Size, drafts: [Draft], words: [Word]) -> Table {
+fn fill_table(id: Size, drafts: [Draft], words: [Word], settings: Settings) -> Table {
   claim every word: Word { result.appearances(word) == words.count_of(word) }
   claim result.covers_its_grid()
   claim result.cells.size == drafts[id].layout.cells.tiles.size
@@ -88,15 +94,21 @@ fn fill_table(id: Size, drafts: [Draft], words: [Word]) -> Table {
   draft = drafts[id]
   layout = draft.layout
   piles = placement.by_cell(words, layout)
+  texts = piles.map(pile => text.joined(pile))
+  headings = headers.find(layout, texts, settings.header_rows, settings.header_columns)
   nested = draft.nesting.children.group_by(child => cell_around(drafts, id, child))
   cells = List.filled_by(layout.spans.size, at => {
     box = layout.box_of(at)
+    span = layout.spans[at]
     Cell {
-      span: layout.spans[at],
+      span,
       box,
       unruled_sides: Side.all.filter(side => not draft.ruling.covers(box.side(side))),
       after_break: layout.cells.tiles[at].after_break,
-      text: text.joined(piles[at]),
+      text: texts[at],
+      role: headings.role_of(span),
+      column_path: headings.column_path(span, layout, texts),
+      row_path: headings.row_path(span, layout, texts),
       words: piles[at],
       nested_tables: nested.get(at) else [],
     }
@@ -110,10 +122,12 @@ fn fill_table(id: Size, drafts: [Draft], words: [Word]) -> Table {
       table_id: outer,
       cell: cell_around(drafts, outer, id),
     }),
+    header_rows: headings.rows,
+    header_columns: headings.columns,
     rows: layout.rows.intervals().map(((top, bottom)) => Row { top, bottom }),
     columns: layout.columns.intervals().map(((left, right)) => Column { left, right }),
     cells,
-    doubts: draft.doubts + doubts.about_unruled_rows(layout, piles),
+    doubts: draft.doubts + doubts.about_unruled_rows(layout, piles) + headings.doubts,
   }
 }
 

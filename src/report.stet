@@ -5,6 +5,7 @@ import ./doubtful_words { DoubtfulWord }
 import ./doubts { Doubt }
 import ./geometry { Rect, Side }
 import ./grid { Span }
+import ./headers { Role }
 import ./page { Word }
 import ./tiling
 
@@ -19,6 +20,8 @@ pub data Table is Json {
   id: Size,
   box: Rect,
   parent: CellId?,  // The cell that it is nested in.
+  header_rows: Size,
+  header_columns: Size,
   rows: List<Row>,
   columns: List<Column>,
   cells: List<Cell>,
@@ -38,7 +41,10 @@ pub data Cell is Json {
   unruled_sides: List<Side>,  // The sides that the table's rules don't cover in full.
   after_break: Bool,          // Whether its left side is an unruled column break.
   text: Text,                 // The words, in reading order.
-  words: List<Word>,          // In the order of the input.
+  role: Role,
+  column_path: List<Text>,  // The headings above it, from the top down.
+  row_path: List<Text>,     // The headings to its left.
+  words: List<Word>,        // In the order of the input.
   nested_tables: List<Size>,
 }
 

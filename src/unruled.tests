@@ -49,7 +49,7 @@ test "a heading across the gap spans it, even if the break would fall between it
     `))
 
   expect found.sketch() == ["Unit cost>", "low|top", "123|456"]
-  expect found.doubt_kinds() == [:crossed_gap]
+  expect found.doubt_kinds() == [:crossed_gap, :header_rows]
 }
 
 test "breaks continue the rules of a heading" {

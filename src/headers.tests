@@ -1,0 +1,99 @@
+import ./pictures { drawn }
+import ./rebuild { Settings }
+import ./report { Table }
+
+fn table_in(picture: Str, settings: Settings = Settings {}) -> Table {
+  rebuild.rebuild(drawn(picture), settings).tables[0]
+}
+
+// Each body cell, as "row path / column path = text".
+fn Table.facts(self) -> List<Text> {
+  @cells.filter(cell => cell.role is :body).map(cell => {
+    "{cell.row_path.join(">")} / {cell.column_path.join(">")} = {cell.text}"
+  })
+}
+
+fn Table.doubt_kinds(self) -> List<doubts.Kind> { @doubts.map(doubt => doubt.kind) }
+
+const sales = `
+  +-------+------+---------+-----+
+  | Area  | Town | Sales   | All |
+  |       |      +----+----+ tax |
+  |       |      | Q1 | Q2 |     |
+  +-------+------+----+----+-----+
+  | North | Oslo | 1  | 2  | 3   |
+  |       +------+----+----+-----+
+  |       | Alta | 4       | 5   |
+  +-------+------+---------+-----+
+  `
+
+test "a cell's paths have the headings that cover all of it" {
+  found = table_in(sales)
+  expect (found.header_rows, found.header_columns) == (2, 2)
+  expect found.facts() == [
+    "North>Oslo / Sales>Q1 = 1",
+    "North>Oslo / Sales>Q2 = 2",
+    "North>Oslo / All tax = 3",
+    "North>Alta / Sales = 4",
+    "North>Alta / All tax = 5",
+  ]
+
+  expect found.doubt_kinds() == [:header_columns]
+}
+
+test "the counts of headers can be given, even if a table is smaller" {
+  found = table_in(sales, Settings { header_rows: 0, header_columns: 1 })
+  expect found.facts().last() == "North /  = 5"
+  expect found.doubts.is_empty()
+
+  all_headers = table_in(sales, Settings { header_rows: 9, header_columns: 9 })
+  expect (all_headers.header_rows, all_headers.header_columns) == (4, 5)
+}
+
+fn under_a_wide_heading(second_row: Str) -> Table {
+  table_in(
+    `
+      +---+-------------+
+      |   | Price       |
+      +---+------+------+
+      |   | second_row_ |
+      +---+------+------+
+      | a | 7    | 8    |
+      +---+------+------+
+      `.replace("second_row_", second_row)
+  )
+}
+
+test "labels and years under a wide heading are headers, figures aren't, and either is a doubt" {
+  expect under_a_wide_heading("low  | high").facts() == ["a / Price>low = 7", "a / Price>high = 8"]
+  expect under_a_wide_heading("2025 | 2026").header_rows == 2
+  expect under_a_wide_heading("$1.5 | 3000").header_rows == 1
+  expect under_a_wide_heading(each("low  | high", "$1.5 | 3000")).doubt_kinds() == [:header_rows]
+}
+
+test "a short title doesn't hide the headings below it" {
+  found = table_in(`
+    +-------------+
+    | Shop        |
+    +-------------+
+    | Item   Cost |
+    +-------------+
+    | Pen      12 |
+    +-------------+
+    `)
+
+  expect found.facts() == ["Pen / Cost = 12"]
+}
+
+test "a table always keeps a row and a column for its body" {
+  expect table_in("+---+\n| a |\n+---+").facts() == [" /  = a"]
+  expect table_in(`
+    +---+---+
+    | a | b |
+    |   +---+
+    |   | c |
+    +---+---+
+    `)
+      .facts()
+    == ["a / b = c"]
+}
