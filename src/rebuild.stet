@@ -12,6 +12,7 @@ import ./page { Page, Word }
 import ./placement { total_count }
 import ./report { Cell, CellId, Column, Report, Row, Table }
 import ./rulings { Ruling }
+import ./stacks
 import ./text
 import ./tiling
 import ./unruled
@@ -71,10 +72,13 @@ pub fn rebuild(input: Page, settings: Settings = Settings {}) -> Report {
 
 // Returns the tables' outlines in reading order.
 fn find_outlines(input: Page, settings: Settings) -> List<Outline> {
-  outlines = rulings.find(input.rules, settings.tolerance)
-    .filter_map(ruling => frames.outline_of(ruling, input.words, settings.tolerance))
-
-  outlines.sorted_by(each => (each.frame.top, each.frame.left))
+  groups = rulings.find(input.rules, settings.tolerance)
+  crossed = groups.filter_map(ruling => frames.outline_of(ruling, input.words, settings.tolerance))
+  lone_rules =
+    groups.filter(ruling => ruling.vertical.list.is_empty()).flat_map(ruling => ruling.rules())
+  taken = crossed.map(outline => outline.frame)
+  stacked = stacks.find(lone_rules, input.words, taken, settings.tolerance, settings.min_gap)
+  (crossed + stacked).sorted_by(each => (each.frame.top, each.frame.left))
 }
 
 fn ruled_doubts(ruling: Ruling, layout: Grid, relations: Nesting, words: [Word]) -> List<Doubt> {
