@@ -1,21 +1,31 @@
 import cli
 import io
 import json
+import ./listing
 import ./page
 import ./rebuild { Distance, GapWidth, Settings }
 
+type Format = json | text
+
 // Rebuilds the tables on a page from its rules and word boxes.
 data Options {
-  file: cli.FileOrDash?,  // the page, as JSON. Without it, standard input is read
-  tolerance: Distance = rebuild.default_tolerance,  // rules up to N units apart touch or line up
-  // split columns at gaps N units wide. By default, wider than the text is high
-  header_rows: Size?,  // take the first N rows of every table as headers, and don't infer them
-  header_columns: Size?,  // the same for the first N columns
+  // the page, as JSON. Without it, standard input is read
+  file: cli.FileOrDash?,
+  // json for programs, or text for people
+  format: Format = :json,
+  // rules up to N units apart touch or line up
+  tolerance: Distance = rebuild.default_tolerance,
+  // split columns at gaps N units wide, and not at those wider than the text is high
   min_gap: GapWidth?,
+  // take the first N rows of every table as headers, instead of inferring how many
+  header_rows: Size?,
+  // the same for the first N columns
+  header_columns: Size?,
 }
 
 Options is cli.Cli {
   file as "FILE",
+  format as "--format",
   tolerance as "--tolerance N",
   min_gap as "--min-gap N",
   header_rows as "--header-rows N",
@@ -36,7 +46,11 @@ fn main() -> u8 {
     header_columns: options.header_columns,
   })
 
-  output = json.pretty(json.encode(rebuilt))
+  output = match options.format {
+    :json => json.pretty(json.encode(rebuilt))
+    :text => listing.write(rebuilt)
+  }
+
   io.write_stdout(output + "\n") catch e { return io.report(3, "retable: output was lost: {e}") }
 
   0

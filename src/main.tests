@@ -33,6 +33,32 @@ test "a bad page exits with 1, and a bad command line with 2" with scenarios {
       stderr: "retable: \"missing.json\": no such file or folder\n",
     }
 
-    expect run_command("--nope").exit_code == 2
+    expect run_command(each("--nope", "--tolerance=-1", "--min-gap 0", "--format xml")).exit_code
+      == 2
+  })
+}
+
+// A box of two rows, whose middle rule stops 3 short, with a gap of 20 in words that are 10 high.
+const two_rows = `
+  {"rules": [{"x1": 0, "y1": 0, "x2": 60, "y2": 0}, {"x1": 3, "y1": 20, "x2": 60, "y2": 20},
+             {"x1": 0, "y1": 40, "x2": 60, "y2": 40},
+             {"x1": 0, "y1": 0, "x2": 0, "y2": 40}, {"x1": 60, "y1": 0, "x2": 60, "y2": 40}],
+   "words": [{"text": "a", "left": 10, "top": 5, "right": 20, "bottom": 15},
+             {"text": "b", "left": 40, "top": 5, "right": 50, "bottom": 15},
+             {"text": "c", "left": 10, "top": 25, "right": 20, "bottom": 35},
+             {"text": "d", "left": 40, "top": 25, "right": 50, "bottom": 35}]}
+  `
+
+fn listed(options: Str) -> Text {
+  run_command("--format text {options}", input: two_rows).stdout
+}
+
+test "each option reaches the rebuilding" with scenarios {
+  with_tool(() => {
+    expect listed("").ends_with("row 1, column 1: d  [c; b]\n")
+    expect listed("--tolerance 2").starts_with("Table 0: 1 row, 2 columns")
+    expect listed("--min-gap 21").starts_with("Table 0: 2 rows, 1 column,")
+    expect listed("--header-rows 0").ends_with("d  [c]\n")
+    expect listed("--header-columns 0").ends_with("d  [b]\n")
   })
 }
