@@ -15,6 +15,7 @@ pub table Kind      | message: Str {
   sliver            | "This row or column is too thin for text. Its two sides may be one double or misaligned rule."
   overlapping_table | "Another table overlaps this one without being inside one cell. The smaller table got the words here."
   crossed_gap       | "The column has a clear gap here, but something in this cell crosses it, so the cell was left whole."
+  spanning_heading  | "This was taken as a heading over all the unruled columns below it, but may name just one."
   unclear_gap       | "There may be a column break here, but the gap is narrow or too few lines show it, so none was made."
   unruled_rows      | "Every filled cell of this row has several lines. They were kept together, but may be separate rows."
   header_rows       | "These rows were taken as headers from their spans and text, but there may be more or fewer."

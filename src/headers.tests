@@ -73,13 +73,13 @@ test "labels and years under a wide heading are headers, figures aren't, and eit
 
 test "a short title doesn't hide the headings below it" {
   found = table_in(`
-    +-------------+
-    | Shop        |
-    +-------------+
-    | Item   Cost |
-    +-------------+
-    | Pen      12 |
-    +-------------+
+    +------+------+
+    | Shop |      |
+    +------+------+
+    | Item | Cost |
+    +------+------+
+    | Pen  |   12 |
+    +------+------+
     `)
 
   expect found.facts() == ["Pen / Cost = 12"]

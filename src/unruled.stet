@@ -9,8 +9,12 @@ import ./placement
 import ./text
 import ./tiling { breaks_miss_all }
 
-// A ruled cell's number and box, and its lines of text, each with its boxes from left to right.
-data RuledCell { number: Size, box: Rect, lines: List<List<Rect>> }
+data RuledCell {
+  number: Size,
+  box: Rect,
+  lines: List<List<Rect>>,  // The boxes of each line of text, from left to right.
+  has_table: Bool = false,  // If so, the nested table's frame counts as a line.
+}
 
 // The ruled cells that have the same left and right sides, from the top down.
 data RuledColumn { cells: List<RuledCell>, min_gap: Int }
@@ -19,28 +23,34 @@ data RuledColumn { cells: List<RuledCell>, min_gap: Int }
 // through.
 data Cut { x: Int, free_cells: Set<Size>, through: List<Rect> }
 
-pub type Plan { cuts: List<Cut>, unclear: List<Doubt> }
+pub type Plan { cuts: List<Cut>, guesses: List<Doubt> }
 
 // Looks for gaps among the table's own words, and the frames of the tables that are nested in it.
 pub fn plan(ruled: Grid, words: [Word], nested: [Rect], min_gap: Int?) -> Plan {
-  var found = Plan { cuts: [], unclear: [] }, known = ruled.columns.list
+  var found = Plan { cuts: [], guesses: [] }, known = ruled.columns.list
   for column in ruled_columns(ruled, words, nested, min_gap) {
-    breaks = gaps.find(column.cells.flat_map(cell => cell.lines), column.min_gap, known)
+    headings = column.spanning_headings()
+    rest = column.cells.filter(cell => not headings.has(cell.number))
+    breaks = gaps.find(rest.flat_map(cell => cell.lines), column.min_gap, known)
     for x in breaks.clear {
-      free = column.cells.filter(cell => cell.has_room_at(x, column.min_gap))
+      free = rest.filter(cell => cell.has_room_at(x, column.min_gap))
       found.cuts.push(Cut {
         x,
         free_cells: Set.of(free.map(cell => cell.number)),
-        through: column.cells.map(cell => cell.box),
+        through: rest.map(cell => cell.box),
       })
 
       gaps.insert_in_order(edit known, x)
     }
 
+    if not breaks.clear.is_empty() {
+      found.guesses += headings.map(cell => Doubt(:spanning_heading, ruled.box_of(cell)))
+    }
+
     top = column.cells[0].box.top
     bottom = column.cells[column.cells.size - 1].box.bottom
     for x in breaks.unclear {
-      found.unclear.push(Doubt(:unclear_gap, Rect { left: x, top, right: x, bottom }))
+      found.guesses.push(Doubt(:unclear_gap, Rect { left: x, top, right: x, bottom }))
     }
   }
 
@@ -56,7 +66,11 @@ fn ruled_columns(ruled: Grid, words: [Word], nested: [Rect], min_gap: Int?) -> L
     lines: text.lines(piles[number]).map(line => line.map(word => word.box)),
   })
 
-  for frame in nested { cells[ruled.cell_at(frame.top_left())].lines.push([frame]) }
+  for frame in nested {
+    edit cell = cells[ruled.cell_at(frame.top_left())]
+    cell.lines.push([frame])
+    cell.has_table = true
+  }
 
   columns = cells.group_by(cell => (cell.box.left, cell.box.right)).filter_map((_, group) => {
     height = try text.usual_height(group.flat_map(cell => piles[cell.number]))
@@ -64,6 +78,26 @@ fn ruled_columns(ruled: Grid, words: [Word], nested: [Rect], min_gap: Int?) -> L
   })
 
   columns.sorted_by(column => column.cells[0].box.width())
+}
+
+// The cells above the first wide space whose text is centered, or starts at the left. A heading is
+// often too short to reach across the gaps below it, and would otherwise name one column by chance.
+fn RuledColumn.spanning_headings(self) -> Set<Size> {
+  first_spaced = @cells.find_where(cell => cell.has_wide_space(@min_gap)) else return Set()
+  margin = @cells[first_spaced..].flat_map(cell => cell.lines).map(line => line[0].left).min()
+    else panic("a cell with a space has a line")
+  headings = @cells[..first_spaced].filter(cell => {
+    line = cell.lines.first() else return false
+    (left, right) = gaps.phrase_extents(line, @min_gap)[0]
+    is_centered = (left + right - cell.box.left - cell.box.right).abs() < 2 * @min_gap
+    not cell.has_table and (is_centered or left < margin + @min_gap)
+  })
+
+  Set.of(headings.map(cell => cell.number))
+}
+
+fn RuledCell.has_wide_space(self, min_gap: Int) -> Bool {
+  @lines.any(line => gaps.phrase_extents(line, min_gap).size > 1)
 }
 
 // The space between two words of one phrase isn't room.
@@ -88,9 +122,9 @@ pub fn Plan.apply(self, ruled: Grid, page_words: [Word]) -> Grid {
   Grid.of(cells)
 }
 
-// Explains the gaps that were unclear, and each cell that a break had to pass over.
+// Explains each cell that a break had to pass over, and what the plan had to guess.
 pub fn Plan.doubts(self, split: Grid) -> List<Doubt> {
   wanted = @cuts.flat_map(cut => cut.through.map(box => Rect { ..box, left: cut.x, right: cut.x }))
   missing = wanted.filter(line => split.box_of(split.cell_at(line.top_left())).left != line.left)
-  missing.map(line => Doubt(:crossed_gap, line)) + @unclear
+  missing.map(line => Doubt(:crossed_gap, line)) + @guesses
 }

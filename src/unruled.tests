@@ -37,19 +37,42 @@ test "the least gap can be set" {
   expect first_table(drawn(prices), Settings { min_gap: 60 }).columns.size == 1
 }
 
-test "a heading across the gap spans it, even if the break would fall between its words" {
+test "a phrase across the gap spans it, even if the break would fall between its words" {
   found = first_table(drawn(`
-    +-----------+
-    | Unit cost |
     +-----------+
     | low   top |
     +-----------+
     | 123   456 |
     +-----------+
+    | Unit cost |
+    +-----------+
     `))
 
-  expect found.sketch() == ["Unit cost>", "low|top", "123|456"]
-  expect found.doubt_kinds() == [:crossed_gap, :header_rows]
+  expect found.sketch() == ["low|top", "123|456", "Unit cost>"]
+  expect found.doubt_kinds() == [:crossed_gap]
+}
+
+fn under_heading(heading: Str) -> Table {
+  first_table(
+    drawn(
+      `
+        +-----------------+
+        | heading_heading |
+        +-----------------+
+        | a             b |
+        +-----------------+
+        | 1             2 |
+        +-----------------+
+        `.replace("heading_heading", heading.pad_end(15))
+    )
+  )
+}
+
+test "a short heading spans the columns below it, if it is centered or at the left" {
+  found = under_heading(each("      Top", "Top"))
+  expect found.sketch() == ["Top>", "a|b", "1|2"]
+  expect found.doubt_kinds() == [:spanning_heading, :header_rows]
+  expect under_heading("            Top").sketch() == ["|Top", "a|b", "1|2"]
 }
 
 test "breaks continue the rules of a heading" {
