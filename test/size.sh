@@ -1,0 +1,45 @@
+#!/bin/sh
+# Runs the built program on pages that are far larger than any real one, and checks what it finds.
+set -eu
+
+# Writes page.json by running some awk, which draws with rule, box and word.
+draw() {
+  awk '
+    function rule(x1, y1, x2, y2) {
+      printf "%s{\"x1\":%d,\"y1\":%d,\"x2\":%d,\"y2\":%d}\n", rules++ ? "," : "", x1, y1, x2, y2 > "rules"
+    }
+    function box(l, t, r, b) { rule(l, t, r, t); rule(l, b, r, b); rule(l, t, l, b); rule(r, t, r, b) }
+    function word(x, y) {
+      printf "%s{\"text\":\"w\",\"left\":%d,\"top\":%d,\"right\":%d,\"bottom\":%d}\n",
+        words++ ? "," : "", x, y, x + 10, y + 10 > "words"
+    }
+    BEGIN { '"$1"' }'
+  { echo '{"rules":['; cat rules; echo '],"words":['; cat words; echo ']}'; } > page.json
+}
+
+# Expects so many tables of one shape, and so many cells that hold one word.
+expect_tables() {
+  "$PROGRAM" page.json --format text > out
+  tables=$(grep -c "^Table .*: $2," out)
+  cells=$(grep -Ec ': w(  | <|$)' out)
+  [ "$tables $cells" = "$1 $3" ] || { echo "$2: found $tables tables and $cells cells"; exit 1; }
+}
+
+draw 'for (y = 0; y < 6000; y += 20) for (x = 0; x < 12000; x += 40) {
+  box(x, y, x + 40, y + 20); word(x + 5, y + 5)
+}'
+expect_tables 1 '300 rows, 300 columns' 90000
+
+draw 'for (y = 0; y <= 20000; y += 20) rule(0, y, 4000, y)
+  for (y = 0; y < 20000; y += 20) for (x = 0; x < 4000; x += 40) word(x + 5, y + 5)'
+expect_tables 1 '1,000 rows, 100 columns' 100000
+
+draw 'for (y = 0; y < 5000; y += 50) for (x = 0; x < 10000; x += 100) {
+  box(x, y, x + 80, y + 20); box(x, y + 20, x + 80, y + 40)
+  word(x + 5, y + 5); word(x + 45, y + 5); word(x + 5, y + 25); word(x + 45, y + 25)
+}'
+expect_tables 10000 '2 rows, 2 columns' 40000
+
+draw 'for (at = 0; at < 100000; at += 20) { box(at, at, 300000 - at, 300000 - at); word(at + 5, at + 5) }'
+expect_tables 5000 '1 row, 1 column' 5000
+grep -q '^Table 4999: .* nested in table 4998$' out
