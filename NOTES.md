@@ -14,3 +14,37 @@
    cells and spans that were drawn.
 5. A cell border that nobody drew is never passed off as a drawn one.
 6. The order in which the rules are listed, and where the table is on the page, don't change it.
+
+## Other rules that a user would notice
+Rules and tables
+- Rules within the tolerance of each other, directly or through others, belong to one table, and
+  those that line up are moved to where the longest is. A rule with no length is ignored.
+- It takes three rules to make a table. A plain box, even a page's border, is a table of one cell.
+- A table grows past its outermost rule where most of the crossing rules run on and there are words.
+- A missing corner becomes a cell, and a region that isn't a rectangle is cut across into several.
+- Horizontal rules with matching ends are a table if most lines have a wide gap in at least two of
+  the bands between them. Prose ends such a table, and none is looked for inside a ruled one.
+- A table is nested if all of it is in one cell, clear of that cell's rules. If it touches them, its
+  rules are the outer table's.
+- Tables and cells are listed from the top down, and then from left to right.
+
+Words
+- A word belongs to the smallest table, and then the cell, that has its center. A center that is on
+  a border goes to the right or below.
+- A word is doubtful if it crosses a border by more than the tolerance, or a quarter of its own size.
+
+Unruled columns
+- A gap is clear if more lines of text have it than cross it, and two lines have it. One is enough if
+  a column line from elsewhere in the table runs into the gap, and the break then continues that line.
+- Two breaks need a line with text between and on both sides of them, unless one continues a line.
+- A gap of two thirds the width, or one that too few lines have, is a doubt and not a break.
+- A cell is left whole if any of its text, any other word or a nested table is in the break's way.
+  So is a heading above the first gap, if it is centered or at the left.
+- Rows are never split without a rule. A row whose cells all have several lines is a doubt.
+
+Headers
+- The first row is a header, and so is each next one that a header reaches into, or whose labels
+  divide a heading or name a blank column. A label has a letter, or is a year from 1900 to 2099.
+- The first column is a header, and so is each next one whose labels divide a heading.
+- The last row and the last column are headers only if an option says so.
+- A path has the headings that cover all of a cell, without the blank ones.
