@@ -68,6 +68,6 @@ These are proved of the report, for every page and every setting:
 
 The rest is only tested: that the cells are the ones that were drawn, that a word is in the right
 cell, that every undrawn side is marked and every unruled break too, which gaps count as clear,
-nesting, headers, doubts, and writing the report as JSON or text. So is the absence of crashes. The
-tests use drawn examples, generated tables with shaky rules, random scrawls, and pages of up to
-100,000 words or 10,000 tables, which take about a second each.
+nesting, headers, doubts, reading the page's JSON, and writing the report out. So is the absence of
+crashes. The tests use drawn examples, generated tables with shaky rules, random scrawls, and pages
+of up to 100,000 words or 10,000 tables, which take about a second each.

@@ -100,8 +100,6 @@ proof fn slot_is_like_its_corner(
   last = tiles.size - 1
   if last >= 0 {
     slot_is_like_its_corner(tiles[..last], spans[..last], rows, columns, row, column)
-    prove spans[last].covers(row, column)
-      == tiles[last].box.has(Point { x: columns.list[column], y: rows.list[row] })
   }
 }
 

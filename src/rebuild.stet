@@ -118,7 +118,6 @@ fn fill_table(id: Size, drafts: [Draft], words: [Word], settings: Settings) -> T
     }
   })
 
-  prove cells.map(cell => cell.span) == layout.spans
   Table {
     id,
     box: layout.frame(),

@@ -33,6 +33,8 @@ pub fn stack(frame: Rect, rows: Edges, bands: [Band]) -> Tiling {
   var latest = Map<(Size, Int), Size>()  // The latest tile with a given region and left side.
   for row, band in bands {
     invariant every tile in tiles { tile.box.has_area() and frame.contains(tile.box) }
+
+    // The tiles so far cover the frame above this band once, and nothing else.
     invariant every point: Point {
       tiles_at(tiles, point) == Int(frame.has(point) and point.y < rows.list[row])
     }
@@ -40,7 +42,6 @@ pub fn stack(frame: Rect, rows: Edges, bands: [Band]) -> Tiling {
     top = rows.list[row]
     bottom = rows.list[row + 1]
     for at in 0..band.edges.interval_count() {
-      invariant every tile in tiles { tile.box.has_area() and frame.contains(tile.box) }
       invariant every point: Point {
         tiles_at(tiles, point) == Int(
           frame.has(point)
@@ -89,9 +90,7 @@ pub fn Tiling.split_at(self, x: Int, words: [Word], is_chosen: fn(Rect) -> Bool)
   in_the_way = words.filter(word => word.box.left < x < word.box.right)
   var tiles = List<Tile>()
   for at, tile in @tiles {
-    invariant every each in tiles { each.box.has_area() and @frame.contains(each.box) }
     invariant every point: Point { tiles_at(tiles, point) == tiles_at(@tiles[..at], point) }
-    invariant if breaks_miss_all(@tiles, words) { breaks_miss_all(tiles, words) }
 
     box = tile.box
     if box.left < x < box.right
