@@ -1,6 +1,8 @@
+import ./listing
 import ./page { Page }
 import ./pictures { drawn }
 import ./rebuild
+import ./typesetting { line, typeset }
 
 fn texts_of(input: Page) -> List<List<Text>> {
   rebuild.rebuild(input).tables.map(each => each.cells.map(cell => cell.text))
@@ -72,4 +74,122 @@ test "underlines in a ruled table aren't another table" {
     +--------+
     `))
     == [["a\nc", "b\nd"]]
+}
+
+test "a wrapped label doesn't cut a table short" {
+  input = typeset(
+    300,
+    [0, 20, 40, 74, 94],
+    [
+      line(5, [(5, "Product"), (165, "Units"), (260, "Revenue")]),
+      line(25, [(5, "Alpha"), (180, "12"), (270, "1,340")]),
+      line(45, [(5, "Beta with a"), (185, "7"), (280, "980")]),
+      line(59, [(5, "long name")]),
+      line(79, [(5, "Gamma"), (180, "31"), (270, "2,115")]),
+    ],
+  )
+
+  expect listing.write(rebuild.rebuild(input)) == `
+    Table 0: 4 rows, 3 columns, at (0, 0)-(300, 94)
+      row 0, column 0: Product  (header)
+      row 0, column 1: Units  (header)
+      row 0, column 2: Revenue  (header)
+      row 1, column 0: Alpha  (header)
+      row 1, column 1: 12  [Alpha; Units]
+      row 1, column 2: 1,340  [Alpha; Revenue]
+      row 2, column 0: Beta with a / long name  (header)
+      row 2, column 1: 7  [Beta with a long name; Units]
+      row 2, column 2: 980  [Beta with a long name; Revenue]
+      row 3, column 0: Gamma  (header)
+      row 3, column 1: 31  [Gamma; Units]
+      row 3, column 2: 2,115  [Gamma; Revenue]
+      Doubt at (0, 0)-(0, 94): No rule closes all of this side, so the table was ended here.
+      Doubt at (300, 0)-(300, 94): No rule closes all of this side, so the table was ended here.
+    `
+}
+
+test "a wrapped heading doesn't hide a table" {
+  input = typeset(
+    300,
+    [0, 36, 56],
+    [
+      line(6, [(280, "Net")]),
+      line(20, [(5, "Product"), (165, "Units"), (260, "revenue")]),
+      line(41, [(5, "Alpha"), (180, "12"), (270, "1,340")]),
+    ],
+  )
+
+  expect listing.write(rebuild.rebuild(input)) == `
+    Table 0: 2 rows, 3 columns, at (0, 0)-(300, 56)
+      row 0, column 0: Product  (header)
+      row 0, column 1: Units  (header)
+      row 0, column 2: Net / revenue  (header)
+      row 1, column 0: Alpha  (header)
+      row 1, column 1: 12  [Alpha; Units]
+      row 1, column 2: 1,340  [Alpha; Net revenue]
+      Doubt at (0, 0)-(0, 56): No rule closes all of this side, so the table was ended here.
+      Doubt at (300, 0)-(300, 56): No rule closes all of this side, so the table was ended here.
+    `
+}
+
+test "a row is kept even if its figure shares no line with its label" {
+  input = typeset(
+    200,
+    [0, 20, 40, 74],
+    [
+      line(5, [(5, "Item"), (175, "Cost")]),
+      line(25, [(5, "Rent"), (180, "800")]),
+      line(45, [(5, "Wages and")]),
+      line(52, [(180, "950")]),
+      line(59, [(5, "salaries")]),
+    ],
+  )
+
+  expect listing.write(rebuild.rebuild(input)) == `
+    Table 0: 3 rows, 2 columns, at (0, 0)-(200, 74)
+      row 0, column 0: Item  (header)
+      row 0, column 1: Cost  (header)
+      row 1, column 0: Rent  (header)
+      row 1, column 1: 800  [Rent; Cost]
+      row 2, column 0: Wages and / salaries  (header)
+      row 2, column 1: 950  [Wages and salaries; Cost]
+      Doubt at (0, 0)-(0, 74): No rule closes all of this side, so the table was ended here.
+      Doubt at (200, 0)-(200, 74): No rule closes all of this side, so the table was ended here.
+    `
+}
+
+test "prose ends a table, even under a numbered heading" {
+  input = typeset(
+    200,
+    [0, 20, 40, 90, 110, 130],
+    [
+      line(5, [(5, "Item"), (175, "Cost")]),
+      line(25, [(5, "Rent"), (180, "800")]),
+      line(52, [(5, "2.1"), (40, "Income")]),
+      line(66, [(5, "Receipts rose in every month")]),
+      line(95, [(5, "Item"), (180, "Sum")]),
+      line(115, [(5, "Fees"), (180, "120")]),
+    ],
+  )
+
+  expect listing.write(rebuild.rebuild(input)) == `
+    Table 0: 2 rows, 2 columns, at (0, 0)-(200, 40)
+      row 0, column 0: Item  (header)
+      row 0, column 1: Cost  (header)
+      row 1, column 0: Rent  (header)
+      row 1, column 1: 800  [Rent; Cost]
+      Doubt at (0, 0)-(0, 40): No rule closes all of this side, so the table was ended here.
+      Doubt at (200, 0)-(200, 40): No rule closes all of this side, so the table was ended here.
+
+    Table 1: 2 rows, 2 columns, at (0, 90)-(200, 130)
+      row 0, column 0: Item  (header)
+      row 0, column 1: Sum  (header)
+      row 1, column 0: Fees  (header)
+      row 1, column 1: 120  [Fees; Sum]
+      Doubt at (0, 90)-(0, 130): No rule closes all of this side, so the table was ended here.
+      Doubt at (200, 90)-(200, 130): No rule closes all of this side, so the table was ended here.
+
+    Unplaced words
+      2.1 Income Receipts rose in every month
+    `
 }

@@ -1,0 +1,28 @@
+// Lets a test place its text to the unit, where a picture's characters would be too coarse.
+//
+// A letter is 5 units wide and 10 high, and a space is 3 wide. So a gap of 11 splits a column.
+
+import ./geometry { Rect }
+import ./page { Page, Word }
+
+pub data Phrase { text: Text, left: Int, top: Int }
+
+// Phrases at one height, each with its left end.
+pub fn line(top: Int, phrases: [(Int, Str)]) -> List<Phrase> {
+  phrases.map(((left, text)) => Phrase { text, left, top })
+}
+
+// A page whose only rules run from 0 to `width`, one at each of `rule_ys`.
+pub fn typeset(width: Int, rule_ys: [Int], lines: [List<Phrase>]) -> Page {
+  var words = List<Word>()
+  for phrase in lines.flat_map(each => each) {
+    var left = phrase.left
+    for text in phrase.text.words() {
+      box = Rect { left, top: phrase.top, right: left + 5 * text.size, bottom: phrase.top + 10 }
+      words.push(Word { id: words.size, text, box })
+      left = box.right + 3
+    }
+  }
+
+  Page { rules: rule_ys.map(y => Rect { left: 0, top: y, right: width, bottom: y }), words }
+}
