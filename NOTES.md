@@ -14,6 +14,8 @@
    cells and spans that were drawn.
 5. A cell border that nobody drew is never passed off as a drawn one.
 6. The order in which the rules are listed, and where the table is on the page, don't change it.
+7. With only horizontal rules, a row with text in several columns is never lost because text wraps
+   within its column.
 
 ## Other rules that a user would notice
 Rules and tables
@@ -22,8 +24,11 @@ Rules and tables
 - It takes three rules to make a table. A plain box, even a page's border, is a table of one cell.
 - A table grows past its outermost rule where most of the crossing rules run on and there are words.
 - A missing corner becomes a cell, and a region that isn't a rectangle is cut across into several.
-- Horizontal rules with matching ends are a table if most lines have a wide gap in at least two of
-  the bands between them. Prose ends such a table, and none is looked for inside a ruled one.
+- A *lane* is an upright strip, at least as wide as a gap that splits a column, that runs from top to
+  bottom through some words, touches none, and has some on each side. They needn't be on one line.
+- Horizontal rules with matching ends are a table if at least two of the bands between them show
+  columns. A band does if its words have a lane, or most of its lines have a wide gap. Any other band
+  of several lines is prose, which ends such a table. None is looked for inside a ruled one.
 - A table is nested if all of it is in one cell, clear of that cell's rules. If it touches them, its
   rules are the outer table's.
 - Tables and cells are listed from the top down, and then from left to right.

@@ -4,13 +4,14 @@
 import ./frames { Outline }
 import ./gaps
 import ./geometry { Rect }
+import ./lanes
 import ./page { Word }
 import ./rulings { Ruling }
 import ./text
 
 // What lies between one rule and the next of the same width.
 type Filling =
-  | columns   // Most of its lines have a wide gap.
+  | columns   // Its words have a lane, or most of its lines have a wide gap.
   | one_line  // One line with no gap, or nothing, which can be a row but doesn't show a table.
   | other     // Prose, or a table with vertical rules.
 
@@ -69,6 +70,9 @@ fn filling_of(band: Rect, words_by_height: [Word], taken: [Rect], min_gap: Int?)
   words = words_by_height[first..end].filter(word => band.has(word.box.center()))
   height = text.usual_height(words) else return :one_line
   width = min_gap else gaps.usual_min_width(height)
+  if lanes.has_lane(words, width) { return :columns }
+
+  // One line that spans the columns closes every lane, but the others may still show them.
   lines = text.lines(words)
   with_gaps = lines.count(line => gaps.phrase_extents(line.map(word => word.box), width).size > 1)
   if 2 * with_gaps > lines.size { :columns } else if lines.size == 1 { :one_line } else { :other }

@@ -193,3 +193,16 @@ test "prose ends a table, even under a numbered heading" {
       2.1 Income Receipts rose in every month
     `
 }
+
+test "a band with no lane shows columns if most of its lines have a gap" {
+  expect texts_of(drawn(`
+    --------
+     a    b
+    --------
+     1    2
+     across
+     3    4
+    --------
+    `))
+    == [["a", "b", "1 2\nacross\n3 4"]]
+}
