@@ -25,6 +25,14 @@ fn any_alignments(count: Size, edit rng: Rng) -> List<Alignment> {
 // How each column is set. The first row has the headings.
 data Style { headings: List<Alignment>, body: List<Alignment>, vertical: List<Alignment> }
 
+fn any_style(column_count: Size, edit rng: Rng) -> Style {
+  Style {
+    headings: any_alignments(column_count, edit rng),
+    body: any_alignments(column_count, edit rng),
+    vertical: any_alignments(column_count, edit rng),
+  }
+}
+
 // The text of each cell of each row, in lines of uneven length. Each cell has its own letter.
 fn any_rows(row_count: Size, column_count: Size, edit rng: Rng) -> List<List<Text>> {
   List.filled_by(row_count, row => List.filled_by(column_count, column => {
@@ -71,14 +79,46 @@ test "a row with text in several columns is kept, however that text wraps" (
     for _ in 0..rng.below(column_count - 1) { row[rng.below(column_count)] = "" }
   }
 
-  found = rebuild.rebuild(set_table(rows, Style {
-    headings: any_alignments(column_count, edit rng),
-    body: any_alignments(column_count, edit rng),
-    vertical: any_alignments(column_count, edit rng),
-  }))
-
+  found = rebuild.rebuild(set_table(rows, any_style(column_count, edit rng)))
   expect found.tables.size == 1
   found_rows = found.tables[0].cells.chunks_by(cell => cell.span.row)
   expect found_rows.map(row => row.flat_map(cell => cell.text.words().list()).sorted())
     == rows.map(row => row.flat_map(cell => cell.words().list()).sorted())
+}
+
+// Blanks some of the figures, but leaves one in each row and each column.
+fn thin_out(edit rows: List<List<Text>>, edit rng: Rng) {
+  kept_in_row = rows.map(row => 1 + rng.below(row.size - 1))
+  kept_in_column = rows[0].map(_ => 1 + rng.below(rows.size - 1))
+  for row in 1..rows.size {
+    for column in 1..rows[row].size {
+      is_kept = kept_in_row[row] == column or kept_in_column[column] == row or rng.below(2) == 0
+      if not is_kept { rows[row][column] = "" }
+    }
+  }
+}
+
+test "every figure is under its own heading, however each is set" (
+  row_count: Count,
+  column_count: Count,
+  has_blank_corner: Bool,
+  seed: u64,
+) {
+  var rng = random.new(seed)
+  var rows = any_rows(row_count, column_count, edit rng)
+  thin_out(edit rows, edit rng)
+
+  // It takes two headings to make a lane, and two lines of text to make a gap clear.
+  if has_blank_corner and column_count > 2 { rows[0][0] = "" }
+  var total: List<Text> = List.filled(column_count, "")
+  total[0] = "Total"
+  total[column_count - 1] = "100"
+  rows += [total, total]
+
+  found = rebuild.rebuild(set_table(rows, any_style(column_count, edit rng)))
+  expect found.tables.size == 1
+  cells = found.tables[0].cells
+  expect cells.chunks_by(cell => cell.span.row).map(row => row.map(cell => cell.text)) == rows
+  expect cells.all(cell => cell.span.column_span == 1)
+  expect not found.tables[0].doubts.any(doubt => doubt.kind is :unclear_gap | :crossed_gap)
 }
