@@ -5,6 +5,13 @@
   the page. Is there an extractor whose format it should read instead?
 - Rules and boxes don't say which rows are headers, so they are inferred from the spans. Is that
   enough, or should the input carry fonts?
+- Gaps between pairs are judged like any others, so one that only the headings' line has is a doubt,
+  and its two pairs share a column. Should a pairing be enough to make it a break?
+- One long phrase can join two columns into one block. A break between them could leave figures with
+  no heading, so it is only a doubt. The table's first block is taken for labels and still split, or
+  a long label under a blank corner would merge them with the first figures. Is that right?
+- A row whose only text is one wrapped label can't be told from prose, so it ends a table that has
+  only horizontal rules, and a single row beyond it is unplaced. Should that be a doubt?
 
 ## Rules that must always hold
 1. Every word appears exactly once, in a cell or in the list of unplaced words.
@@ -16,6 +23,8 @@
 6. The order in which the rules are listed, and where the table is on the page, don't change it.
 7. With only horizontal rules, a row with text in several columns is never lost because text wraps
    within its column.
+8. Where headings and blocks pair off, every figure is under its own heading, whether the headings
+   are set left, centered or right.
 
 ## Other rules that a user would notice
 Rules and tables
@@ -41,11 +50,23 @@ Words
 Unruled columns
 - A gap is clear if more lines of text have it than cross it, and two lines have it. One is enough if
   a column line from elsewhere in the table runs into the gap, and the break then continues that line.
-- Two breaks need a line with text between and on both sides of them, unless one continues a line.
+- Two breaks need a line with text between and on both sides of them, unless one continues a line
+  or a pair lies between them.
 - A gap of two thirds the width, or one that too few lines have, is a doubt and not a break.
 - A cell is left whole if any of its text, any other word or a nested table is in the break's way.
   So is a heading above the first gap, if it is centered or at the left.
 - Rows are never split without a rule. A row whose cells all have several lines is a doubt.
+
+Headings and blocks
+- In a ruled column, the lanes of the topmost cell that has any divide it into *headings*. The lanes
+  of all the words below that cell divide them into *blocks*. A nested table's words don't count.
+- They pair off from the left if there are as many of each. With one heading fewer, the first block
+  has none. The pairing stands only if a lane parts each pair, or that first block, from the next.
+- Then no break and no doubt falls between a heading and its block, or the block's shorter lines.
+  The gaps between pairs, and all gaps where no pairing stands, are judged as above.
+- A clear gap inside a block is a break if the heading spans it, or the block is the table's first.
+  Otherwise it is a doubt.
+- A break that continues a drawn rule stays, whatever the pairing.
 
 Headers
 - The first row is a header, and so is each next one that a header reaches into, or whose labels

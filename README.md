@@ -60,6 +60,15 @@ position in `cells`. A `box` has `left`, `top`, `right` and `bottom`.
 A doubtful word only refers to a word, which is still in its cell or among the unplaced. NOTES.md
 has the rules by which the program guesses.
 
+## Tables with no vertical rules
+Text may wrap within its column, but prose between two rules ends a table. So does a row whose only
+text is one wrapped label.
+
+Headings pair off in order with the blocks of text below them, whether they are set left, centered
+or right. That takes as many headings as blocks, or one fewer under a blank corner, and a gap between
+each pair and the next. When the counts don't match, a heading that stands to one side of its figures
+may still be parted from them.
+
 ## What is proved, and what is only tested
 These are proved of the report, for every page and every setting:
 - Every word appears exactly once, in a cell or among the unplaced words.
@@ -67,7 +76,8 @@ These are proved of the report, for every page and every setting:
 - A side that is marked as an unruled column break passes through no word on the page.
 
 The rest is only tested: that the cells are the ones that were drawn, that a word is in the right
-cell, that every undrawn side is marked and every unruled break too, which gaps count as clear,
-nesting, headers, doubts, reading the page's JSON, and writing the report out. So is the absence of
-crashes. The tests use drawn examples, generated tables with shaky rules, random scrawls, and pages
-of up to 100,000 words or 10,000 tables, which take about a second each.
+cell, that every undrawn side is marked and every unruled break too, which gaps count as clear, that
+wrapped text loses no row, that a figure is under its own heading, nesting, headers, doubts, reading
+the page's JSON, and writing the report out. So is the absence of crashes. The tests use drawn
+examples, generated tables with shaky rules or with wrapped text in every alignment, random scrawls,
+and pages of up to 100,000 words or 10,000 tables, which take about a second each.

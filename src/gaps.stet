@@ -1,18 +1,24 @@
 // Finds the vertical gaps that run through the text of one ruled column.
 
 import ./geometry { Rect }
+import ./lanes { Extent }
+import ./pairing { Pair }
 
 // Text in one line that has no wide space in it. It is inner if the line has text on both its
 // sides.
 data Phrase { left: Int, right: Int, is_inner: Bool }
+
+// Spaces that each lie between two phrases of one line. Both lists are sorted.
+type Spaces { starts: List<Int>, ends: List<Int> }
 
 // The text of a column, in phrases that are at least `min_width` apart. Every list is sorted.
 type Profile {
   min_width: Int,
   phrases: List<Phrase>,
   phrase_ends: List<Int>,
-  space_starts: List<Int>,  // Of the spaces between two phrases of one line.
-  space_ends: List<Int>,
+  spaces: Spaces,
+  pairs: List<Pair>,
+  spaces_in_pairs: Spaces,  // Those that are inside one heading or one block.
 }
 
 data Gap {
@@ -21,6 +27,8 @@ data Gap {
   support: Int,          // How many lines of text have it between two of their phrases.
   blockers: Int,         // How many have a phrase in it.
   continues_line: Bool,  // Whether it has just one of the column lines that the table already has.
+  pair: Pair?,           // The one that it is inside.
+  is_margin: Bool,       // Whether it is in a pair, whose text no line has on both its sides.
 }
 
 // The x's at which to break the column, and those at which there may be a break. Both ascend.
@@ -30,23 +38,33 @@ pub data Breaks { clear: List<Int>, unclear: List<Int> }
 pub fn usual_min_width(text_height: Int) -> Int { text_height + 1 }
 
 // `lines` has the boxes of each line of text, from left to right. `known` has the table's column
-// lines so far, in order, and a break goes on one of them if it can.
-pub fn find(lines: [List<Rect>], min_width: Int, known: [Int]) -> Breaks {
+// lines so far, in order, and a break goes on one of them if it can. `drawn` has those that are
+// rules.
+pub fn find(
+  lines: [List<Rect>],
+  min_width: Int,
+  known: [Int],
+  drawn: [Int],
+  pairs: [Pair],
+) -> Breaks {
   require min_width > 0
 
   var clear = List<Int>()
-  strict = Profile.of(lines, min_width)
+  strict = Profile.of(lines, min_width, pairs)
   for gap in strict.gaps(known) {
+    if gap.parts_a_pair() and not drawn.has(gap.x) { continue }
+
     // A heading that is set to the left of its figures makes two gaps, but not two columns. So
-    // unless a rule says otherwise, one line has to show text on both sides of a new column.
+    // unless a rule or a pair shows a new column, one line has to have text on both sides of it.
     if gap.is_clear() and strict.leaves_text(gap.x, clear, needs_inner: not gap.continues_line) {
       insert_in_order(edit clear, gap.x)
     }
   }
 
   var all = copy clear
-  lenient = Profile.of(lines, (2 * min_width).ceil_div(3))
+  lenient = Profile.of(lines, (2 * min_width).ceil_div(3), pairs)
   for gap in lenient.gaps(known) {
+    if gap.is_margin { continue }
     if gap.is_possible() and lenient.leaves_text(gap.x, all, needs_inner: false) {
       insert_in_order(edit all, gap.x)
     }
@@ -59,6 +77,13 @@ pub fn find(lines: [List<Rect>], min_width: Int, known: [Int]) -> Breaks {
 fn Gap.is_clear(self) -> Bool { @support > @blockers and (@support >= 2 or @continues_line) }
 
 fn Gap.is_possible(self) -> Bool { @support > @blockers or @support >= 2 }
+
+// One long phrase can join two columns into one block, which then has a real gap. A break there is
+// harmless if the heading spans it, or if it only sets off the rows' labels.
+fn Gap.parts_a_pair(self) -> Bool {
+  pair = @pair else return false
+  @is_margin or not (pair.heading.crosses(@x) or pair.has_labels)
+}
 
 pub fn insert_in_order(edit xs: List<Int>, x: Int) {
   at = xs.partition_point(other => other < x)
@@ -79,23 +104,40 @@ pub fn phrase_extents(line: [Rect], min_width: Int) -> List<(Int, Int)> {
   found
 }
 
-fn Profile.of(lines: [List<Rect>], min_width: Int) -> Profile {
-  var phrases = List<Phrase>(), space_starts = List<Int>(), space_ends = List<Int>()
+fn Spaces.of(spaces: [Extent]) -> Spaces {
+  Spaces {
+    starts: spaces.map(space => space.left).sorted(),
+    ends: spaces.map(space => space.right).sorted(),
+  }
+}
+
+// How many reach from `left` to `right`. None may be narrower than that.
+fn Spaces.count_over(self, left: Int, right: Int) -> Int {
+  @starts.partition_point(start => start <= left) - @ends.partition_point(end => end < right)
+}
+
+fn Profile.of(lines: [List<Rect>], min_width: Int, pairs: [Pair]) -> Profile {
+  var phrases = List<Phrase>(), spaces = List<Extent>()
   for line in lines {
     extents = phrase_extents(line, min_width)
     for at, (left, right) in extents {
       phrases.push(Phrase { left, right, is_inner: 0 < at < extents.size - 1 })
-      if at > 0 { space_ends.push(left) }
-      if at < extents.size - 1 { space_starts.push(right) }
+      if at > 0 { spaces.push(Extent { left: extents[at - 1].1, right: left }) }
     }
   }
+
+  spaces_in_pairs = spaces.filter(space => {
+    pair = pairing.pair_across(pairs, space.left) else return false
+    pair.heading.contains(space) or pair.block.contains(space)
+  })
 
   Profile {
     min_width,
     phrases: phrases.sorted_by(phrase => phrase.left),
     phrase_ends: phrases.map(phrase => phrase.right).sorted(),
-    space_starts: space_starts.sorted(),
-    space_ends: space_ends.sorted(),
+    spaces: Spaces.of(spaces),
+    pairs,
+    spaces_in_pairs: Spaces.of(spaces_in_pairs),
   }
 }
 
@@ -108,18 +150,21 @@ fn Profile.gaps(self, known: [Int]) -> List<Gap> {
     right = @phrases.get(started)?.left else break
     if @phrase_ends.get(at + 1) is some(next_end) and next_end + @min_width <= right { continue }
 
-    support = @space_starts.partition_point(start => start <= left)
-      - @space_ends.partition_point(end => end < left + @min_width)
+    support = @spaces.count_over(left, left + @min_width)
     if support == 0 { continue }
 
     middle = left + (right - left) / 2
     inside = known[known.partition_point(x => x < left)..known.partition_point(x => x <= right)]
+    x = inside.min_by(line => (line - middle).abs()) else middle
+    pair = pairing.pair_across(@pairs, x)
     found.push(Gap {
-      x: inside.min_by(x => (x - middle).abs()) else middle,
+      x,
       width: right - left,
       support,
       blockers: started - (at + 1),
       continues_line: inside.size == 1,
+      pair,
+      is_margin: pair is not none and @spaces_in_pairs.count_over(left, left + @min_width) == 0,
     })
   }
 
@@ -135,6 +180,8 @@ fn Profile.leaves_text(self, x: Int, breaks: [Int], needs_inner: Bool) -> Bool {
 }
 
 fn Profile.has_phrase(self, left: Int, right: Int, needs_inner: Bool) -> Bool {
+  if pairing.has_pair_between(@pairs, left, right) { return true }
+
   first = @phrases.partition_point(phrase => phrase.left < left)
   end = @phrases.partition_point(phrase => phrase.left < right)
   @phrases[first..end].any(phrase => phrase.right <= right and (phrase.is_inner or not needs_inner))

@@ -4,10 +4,19 @@
 import ./gaps
 import ./page { Word }
 
-// Divides the words at each lane that is at least `min_width` wide. Returns the left and right ends
-// of the parts, in order.
-pub fn divide(words: [Word], min_width: Int) -> List<(Int, Int)> {
-  gaps.phrase_extents(words.map(word => word.box).sorted_by(box => box.left), min_width)
+// How far some text reaches across the page.
+pub data Extent { left: Int, right: Int }
+
+pub fn Extent.crosses(self, x: Int) -> Bool { @left < x < @right }
+
+pub fn Extent.contains(self, inner: Extent) -> Bool {
+  @left <= inner.left and inner.right <= @right
+}
+
+// Divides the words at each lane that is at least `min_width` wide, from left to right.
+pub fn divide(words: [Word], min_width: Int) -> List<Extent> {
+  boxes = words.map(word => word.box).sorted_by(box => box.left)
+  gaps.phrase_extents(boxes, min_width).map(((left, right)) => Extent { left, right })
 }
 
 pub fn has_lane(words: [Word], min_width: Int) -> Bool { divide(words, min_width).size > 1 }

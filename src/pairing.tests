@@ -1,4 +1,5 @@
 import ./listing
+import ./pictures { drawn }
 import ./rebuild
 import ./typesetting { line, typeset }
 
@@ -124,4 +125,153 @@ test "a heading over an empty column keeps it" {
       Doubt at (0, 0)-(0, 60): No rule closes all of this side, so the table was ended here.
       Doubt at (400, 0)-(400, 60): No rule closes all of this side, so the table was ended here.
     `
+}
+
+// Takes each line of the picture as a ruled cell. Returns where each heading and its block start.
+fn starts_in(picture: Str, min_width: Int = 13) -> List<(Int, Int)>? {
+  cells = drawn(picture).words.group_by(word => word.box.top).values()
+  found = try find(cells, min_width, is_first_column: true)
+  found.pairs.map(pair => (pair.heading.left, pair.block.left))
+}
+
+test "the headings are in the topmost cell that has a lane" {
+  expect starts_in("A title\na    b\n 1    2") == [(0, 8), (40, 48)]
+}
+
+test "nothing pairs off if there are too few blocks, or two too many" {
+  expect starts_in(each("a  b", "a  b  c\n1     2", "      a  b\n1  2  3  4")) is none
+}
+
+test "a pairing stands only if a lane parts each pair, or the first block, from the next" {
+  picture = each("a     b\n   1     2", "   a      b\n1     2     3")
+  expect starts_in(picture, min_width: 16) is not none
+  expect starts_in(picture, min_width: 17) is none
+}
+
+// The cells of each row, and the x of each unclear gap.
+fn rebuilt(picture: Str) -> (List<Text>, List<Int>) {
+  found = rebuild.rebuild(drawn(picture)).tables[0]
+  rows = found.cells.chunks_by(cell => cell.span.row)
+  unclear = found.doubts.filter(doubt => doubt.kind is :unclear_gap)
+  (rows.map(row => row.map(cell => cell.text).join("|")), unclear.map(doubt => doubt.box.left))
+}
+
+test "short figures stay under a heading that only the longest reaches" {
+  expect rebuilt(`
+    +-------------------+
+    | a   sum         c |
+    +-------------------+
+    | d     1000000   1 |
+    | e           2   3 |
+    | f           4   5 |
+    +-------------------+
+    `)
+    == (["a|sum|c", "d\ne\nf|1000000\n2\n4|1\n3\n5"], [])
+}
+
+test "a pair is a column even if no line has text on both its sides" {
+  expect rebuilt(`
+    +---------------+
+    |      out   in |
+    +---------------+
+    | mon  12       |
+    | tue        34 |
+    +---------------+
+    `)
+    == (["|out|in", "mon\ntue|12|34"], [])
+}
+
+test "headings that share no line aren't taken for one that spans" {
+  expect rebuilt(`
+    +-----------+
+    | day       |
+    |       sum |
+    +-----------+
+    | mon    12 |
+    | tue    34 |
+    +-----------+
+    `)
+    == (["day|sum", "mon\ntue|12\n34"], [])
+}
+
+test "a gap between pairs that only one line has is a doubt" {
+  expect rebuilt(`
+    +-----------+
+    | day   sum |
+    +-----------+
+    | mon       |
+    |        12 |
+    +-----------+
+    `)
+    == (["day sum", "mon\n12"], [52])
+}
+
+test "a break that continues a drawn rule stays, whatever the pairing" {
+  expect rebuilt(`
+    +-----+-----+----+
+    | day | out | in |
+    +-----+-----+----+
+    | mon   12       |
+    +----------------+
+    | tue         34 |
+    +----------------+
+    `)
+    == (["day|out|in", "mon|12|", "tue||34"], [])
+}
+
+test "an unruled break from elsewhere in the table doesn't part a pair" {
+  expect rebuilt(`
+    +-----+-----------+
+    | a   | b       c |
+    | d   | e       f |
+    +-----+-----------+
+    | day   sum       |
+    +-----------------+
+    | mon          12 |
+    | tue          34 |
+    +-----------------+
+    `)
+    == (["a\nd|b\ne|c\nf", "day|sum", "mon\ntue|12\n34"], [])
+}
+
+test "a gap inside a block is only a doubt if a break would leave figures with no heading" {
+  expect rebuilt(`
+    +-----------------+
+    | a   sum         |
+    +-----------------+
+    | b         $   1 |
+    | c         $   2 |
+    | d         $3000 |
+    +-----------------+
+    `)
+    == (["a|sum", "b\nc\nd|$ 1\n$ 2\n$3000"], [116])
+}
+
+test "a block is split at a clear gap that its heading spans" {
+  expect rebuilt(`
+    +-----------+
+    | a   sales |
+    +-----------+
+    | b   1   2 |
+    | c   3   4 |
+    | d   5   6 |
+    +-----------+
+    | e   later |
+    +-----------+
+    `)
+    == (["a|sales", "b\nc\nd|1\n3\n5|2\n4\n6", "e|later"], [])
+}
+
+test "labels are parted from the figures that one long label reaches" {
+  expect rebuilt(`
+    +------------------+
+    |      2025   2026 |
+    +------------------+
+    | a       1      2 |
+    | b       3      4 |
+    +------------------+
+    | Creditors        |
+    +------------------+
+    `)
+    == (["|2025|2026", "a\nb|1\n3|2\n4", "Creditors|"], [])
 }

@@ -5,6 +5,7 @@ import ./gaps
 import ./geometry { Rect }
 import ./grid { Grid }
 import ./page { Word }
+import ./pairing { Pairing }
 import ./placement
 import ./text
 import ./tiling { breaks_miss_all }
@@ -17,7 +18,7 @@ data RuledCell {
 }
 
 // The ruled cells that have the same left and right sides, from the top down.
-data RuledColumn { cells: List<RuledCell>, min_gap: Int }
+data RuledColumn { cells: List<RuledCell>, min_gap: Int, paired: Pairing? }
 
 // A clear gap at `x`, the ruled cells that have room for a break there, and all that it runs
 // through.
@@ -31,7 +32,9 @@ pub fn plan(ruled: Grid, words: [Word], nested: [Rect], min_gap: Int?) -> Plan {
   for column in ruled_columns(ruled, words, nested, min_gap) {
     headings = column.spanning_headings()
     rest = column.cells.filter(cell => not headings.has(cell.number))
-    breaks = gaps.find(rest.flat_map(cell => cell.lines), column.min_gap, known)
+    lines = rest.flat_map(cell => cell.lines)
+    pairs = column.paired?.pairs else []
+    breaks = gaps.find(lines, column.min_gap, known, drawn: ruled.columns.list, pairs)
     for x in breaks.clear {
       free = rest.filter(cell => cell.has_room_at(x, column.min_gap))
       found.cuts.push(Cut {
@@ -73,8 +76,11 @@ fn ruled_columns(ruled: Grid, words: [Word], nested: [Rect], min_gap: Int?) -> L
   }
 
   columns = cells.group_by(cell => (cell.box.left, cell.box.right)).filter_map((_, group) => {
-    height = try text.usual_height(group.flat_map(cell => piles[cell.number]))
-    RuledColumn { cells: group, min_gap: min_gap else gaps.usual_min_width(height) }
+    cell_words = group.map(cell => piles[cell.number])
+    height = try text.usual_height(cell_words.flat_map(pile => pile))
+    width = min_gap else gaps.usual_min_width(height)
+    is_first = group[0].box.left == ruled.frame().left
+    RuledColumn { cells: group, min_gap: width, paired: pairing.find(cell_words, width, is_first) }
   })
 
   columns.sorted_by(column => column.cells[0].box.width())
@@ -83,7 +89,10 @@ fn ruled_columns(ruled: Grid, words: [Word], nested: [Rect], min_gap: Int?) -> L
 // The cells above the first wide space whose text is centered, or starts at the left. A heading is
 // often too short to reach across the gaps below it, and would otherwise name one column by chance.
 fn RuledColumn.spanning_headings(self) -> Set<Size> {
-  first_spaced = @cells.find_where(cell => cell.has_wide_space(@min_gap)) else return Set()
+  var first_spaced = @cells.find_where(cell => cell.has_wide_space(@min_gap)) else return Set()
+
+  // Headings that pair off have space between them, even if no two of them share a line.
+  if @paired is some(found) { first_spaced = min(first_spaced, found.heading_cell) }
   margin = @cells[first_spaced..].flat_map(cell => cell.lines).map(line => line[0].left).min()
     else panic("a cell with a space has a line")
   headings = @cells[..first_spaced].filter(cell => {

@@ -1,0 +1,52 @@
+// Pairs the headings of one ruled column with the blocks of text below them. A heading may stand
+// well to one side of its figures, so they are paired by their order and not by their positions.
+
+import ./lanes { Extent }
+import ./page { Word }
+
+pub data Pair {
+  heading: Extent,
+  block: Extent,
+  has_labels: Bool,  // Whether the block is the first in its table, where the rows' labels are.
+}
+
+// `heading_cell` is a position among the column's cells. The pairs run from left to right.
+pub data Pairing { heading_cell: Size, pairs: List<Pair> }
+
+// `cells` has the words of each ruled cell, from the top down. Returns none if no pairing stands.
+pub fn find(cells: [List<Word>], min_width: Int, is_first_column: Bool) -> Pairing? {
+  heading_cell = try cells.find_where(words => lanes.has_lane(words, min_width))
+  headings = lanes.divide(cells[heading_cell], min_width)
+  blocks = lanes.divide(cells[heading_cell + 1..].flat_map(words => words), min_width)
+  blank_corners = blocks.size - headings.size
+  if blank_corners is not 0 | 1 { return none }
+
+  pairs = List.filled_by(headings.size, at => Pair {
+    heading: headings[at],
+    block: blocks[blank_corners + at],
+    has_labels: is_first_column and blank_corners + at == 0,
+  })
+
+  parts = blocks[..blank_corners] + pairs.map(pair => pair.extent())
+  for at in 1..parts.size {
+    if parts[at].left - parts[at - 1].right < min_width { return none }
+  }
+
+  Pairing { heading_cell, pairs }
+}
+
+// The heading, the block and any space between them.
+pub fn Pair.extent(self) -> Extent {
+  Extent { left: min(@heading.left, @block.left), right: max(@heading.right, @block.right) }
+}
+
+// The pair that an upright line at `x` runs through.
+pub fn pair_across(pairs: [Pair], x: Int) -> Pair? {
+  pair = try pairs.get(pairs.partition_point(each => each.extent().right <= x))
+  if pair.extent().crosses(x) { pair } else { none }
+}
+
+pub fn has_pair_between(pairs: [Pair], left: Int, right: Int) -> Bool {
+  first = pairs.partition_point(pair => pair.extent().left < left)
+  first < pairs.size and pairs[first].extent().right <= right
+}
