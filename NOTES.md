@@ -1,10 +1,6 @@
 # Notes
 
 ## Open questions
-- SPEC.md names no formats. The program reads one page as JSON and writes JSON, with y growing down
-  the page. Is there an extractor whose format it should read instead?
-- Rules and boxes don't say which rows are headers, so they are inferred from the spans. Is that
-  enough, or should the input carry fonts?
 - Gaps between pairs are judged like any others, so one that only the headings' line has is a doubt,
   and its two pairs share a column. Should a pairing be enough to make it a break?
 - One long phrase can join two columns into one block. A break between them could leave figures with
@@ -69,6 +65,7 @@ Headings and blocks
 - A break that continues a drawn rule stays, whatever the pairing.
 
 Headers
+- Headers are inferred from spans and text, without fonts, unless an option gives their count.
 - The first row is a header, and so is each next one that a header reaches into, or whose labels
   divide a heading or name a blank column. A label has a letter, or is a year from 1900 to 2099.
 - The first column is a header, and so is each next one whose labels divide a heading.
