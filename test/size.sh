@@ -34,6 +34,12 @@ draw 'for (y = 0; y <= 20000; y += 20) rule(0, y, 4000, y)
   for (y = 0; y < 20000; y += 20) for (x = 0; x < 4000; x += 40) word(x + 5, y + 5)'
 expect_tables 1 '1,000 rows, 100 columns' 100000
 
+# Each heading is nearer to the figures on its left than to its own.
+draw 'for (y = 0; y <= 10000; y += 20) rule(0, y, 16000, y)
+  for (y = 0; y < 10000; y += 20) for (x = 0; x < 16000; x += 80) word(x + (y ? 60 : 5), y + 5)'
+expect_tables 1 '500 rows, 200 columns' 100000
+[ "$(grep -c ': w  \[w; w\]$' out)" = $((499 * 199)) ]
+
 draw 'for (y = 0; y < 5000; y += 50) for (x = 0; x < 10000; x += 100) {
   box(x, y, x + 80, y + 20); box(x, y + 20, x + 80, y + 40)
   word(x + 5, y + 5); word(x + 45, y + 5); word(x + 5, y + 25); word(x + 45, y + 25)
