@@ -1,8 +1,9 @@
 # Notes
 
 ## Open questions
-- Gaps between pairs are judged like any others, so one that only the headings' line has is a doubt,
-  and its two pairs share a column. Should a pairing be enough to make it a break?
+- The ticket that brought rule 8 also said that gaps between pairs are judged like any others. Both
+  can't hold where too few lines have such a gap. Rule 8 wins, so it is a break and not a doubt. Is
+  that right?
 - One long phrase can join two columns into one block. A break between them could leave figures with
   no heading, so it is only a doubt. The table's first block is taken for labels and still split, or
   a long label under a blank corner would merge them with the first figures. Is that right?
@@ -59,7 +60,9 @@ Headings and blocks
 - They pair off from the left if there are as many of each. With one heading fewer, the first block
   has none. The pairing stands only if a lane parts each pair, or that first block, from the next.
 - Then no break and no doubt falls between a heading and its block, or the block's shorter lines.
-  The gaps between pairs, and all gaps where no pairing stands, are judged as above.
+  Where no pairing stands, gaps are judged as above.
+- The lane between two pairs, or after that first block, always gets a break, however few lines have
+  it. A cell is still left whole, with a doubt, if a word or a nested table is in the break's way.
 - A clear gap inside a block is a break if the heading spans it, or the block is the table's first.
   Otherwise it is a doubt.
 - A break that continues a drawn rule stays, whatever the pairing.

@@ -2,7 +2,7 @@
 
 import ./geometry { Rect }
 import ./lanes { Extent }
-import ./pairing { Pair }
+import ./pairing { Pair, Pairing }
 
 // Text in one line that has no wide space in it. It is inner if the line has text on both its
 // sides.
@@ -45,10 +45,11 @@ pub fn find(
   min_width: Int,
   known: [Int],
   drawn: [Int],
-  pairs: [Pair],
+  paired: Pairing?,
 ) -> Breaks {
   require min_width > 0
 
+  pairs = paired?.pairs else []
   var clear = List<Int>()
   strict = Profile.of(lines, min_width, pairs)
   for gap in strict.gaps(known) {
@@ -59,6 +60,12 @@ pub fn find(
     if gap.is_clear() and strict.leaves_text(gap.x, clear, needs_inner: not gap.continues_line) {
       insert_in_order(edit clear, gap.x)
     }
+  }
+
+  // Two pairs in one column would put figures under both headings, so the lane between them gets a
+  // break however few lines show it.
+  for lane in paired?.lanes_between else [] {
+    if within(clear, lane).is_empty() { insert_in_order(edit clear, place_break(lane, known)) }
   }
 
   var all = copy clear
@@ -83,6 +90,17 @@ fn Gap.is_possible(self) -> Bool { @support > @blockers or @support >= 2 }
 fn Gap.parts_a_pair(self) -> Bool {
   pair = @pair else return false
   @is_margin or not (pair.heading.crosses(@x) or pair.has_labels)
+}
+
+// A break goes in the middle of its space, or on the known line there that is nearest to that.
+fn place_break(space: Extent, known: [Int]) -> Int {
+  middle = space.left + (space.right - space.left) / 2
+  within(known, space).min_by(line => (line - middle).abs()) else middle
+}
+
+// Those of the ascending `xs` that are in the space, or at either end of it.
+fn within(xs: [Int], space: Extent) -> [Int] {
+  xs[xs.partition_point(x => x < space.left)..xs.partition_point(x => x <= space.right)]
 }
 
 pub fn insert_in_order(edit xs: List<Int>, x: Int) {
@@ -153,16 +171,15 @@ fn Profile.gaps(self, known: [Int]) -> List<Gap> {
     support = @spaces.count_over(left, left + @min_width)
     if support == 0 { continue }
 
-    middle = left + (right - left) / 2
-    inside = known[known.partition_point(x => x < left)..known.partition_point(x => x <= right)]
-    x = inside.min_by(line => (line - middle).abs()) else middle
+    space = Extent { left, right }
+    x = place_break(space, known)
     pair = pairing.pair_across(@pairs, x)
     found.push(Gap {
       x,
       width: right - left,
       support,
       blockers: started - (at + 1),
-      continues_line: inside.size == 1,
+      continues_line: within(known, space).size == 1,
       pair,
       is_margin: pair is not none and @spaces_in_pairs.count_over(left, left + @min_width) == 0,
     })

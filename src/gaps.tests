@@ -4,7 +4,7 @@ import ./text
 // A picture's characters are 8 wide, so by default a gap takes two spaces.
 fn breaks_in(picture: Str, known: [Int] = [], min_width: Int = 13) -> Breaks {
   lines = text.lines(drawn(picture).words).map(line => line.map(word => word.box))
-  find(lines, min_width, known, drawn: known, pairs: [])
+  find(lines, min_width, known, drawn: known, paired: none)
 }
 
 const ragged = `

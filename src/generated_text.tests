@@ -108,12 +108,8 @@ test "every figure is under its own heading, however each is set" (
   var rows = any_rows(row_count, column_count, edit rng)
   thin_out(edit rows, edit rng)
 
-  // It takes two headings to make a lane, and two lines of text to make a gap clear.
+  // It takes two headings to make a lane.
   if has_blank_corner and column_count > 2 { rows[0][0] = "" }
-  var total: List<Text> = List.filled(column_count, "")
-  total[0] = "Total"
-  total[column_count - 1] = "100"
-  rows += [total, total]
 
   found = rebuild.rebuild(set_table(rows, any_style(column_count, edit rng)))
   expect found.tables.size == 1

@@ -10,8 +10,12 @@ pub data Pair {
   has_labels: Bool,  // Whether the block is the first in its table, where the rows' labels are.
 }
 
-// `heading_cell` is a position among the column's cells. The pairs run from left to right.
-pub data Pairing { heading_cell: Size, pairs: List<Pair> }
+// Both lists run from left to right.
+pub data Pairing {
+  heading_cell: Size,  // A position among the column's cells.
+  pairs: List<Pair>,
+  lanes_between: List<Extent>,  // They part each pair, or a block with no heading, from the next.
+}
 
 // `cells` has the words of each ruled cell, from the top down. Returns none if no pairing stands.
 pub fn find(cells: [List<Word>], min_width: Int, is_first_column: Bool) -> Pairing? {
@@ -28,11 +32,14 @@ pub fn find(cells: [List<Word>], min_width: Int, is_first_column: Bool) -> Pairi
   })
 
   parts = blocks[..blank_corners] + pairs.map(pair => pair.extent())
-  for at in 1..parts.size {
-    if parts[at].left - parts[at - 1].right < min_width { return none }
-  }
+  lanes_between = List.filled_by(parts.size - 1, at => Extent {
+    left: parts[at].right,
+    right: parts[at + 1].left,
+  })
 
-  Pairing { heading_cell, pairs }
+  if lanes_between.any(lane => lane.right - lane.left < min_width) { return none }
+
+  Pairing { heading_cell, pairs, lanes_between }
 }
 
 // The heading, the block and any space between them.

@@ -194,7 +194,7 @@ test "headings that share no line aren't taken for one that spans" {
     == (["day|sum", "mon\ntue|12\n34"], [])
 }
 
-test "a gap between pairs that only one line has is a doubt" {
+test "a gap between pairs that only one line has is a break" {
   expect rebuilt(`
     +-----------+
     | day   sum |
@@ -203,7 +203,48 @@ test "a gap between pairs that only one line has is a doubt" {
     |        12 |
     +-----------+
     `)
-    == (["day sum", "mon\n12"], [52])
+    == (["day|sum", "mon|12"], [])
+}
+
+test "pairs are parted even if no line has the gap, and a title still spans them" {
+  expect rebuilt(`
+    +-----------+
+    | May       |
+    +-----------+
+    | day       |
+    |       sum |
+    +-----------+
+    | mon       |
+    |        12 |
+    +-----------+
+    `)
+    == (["May", "day|sum", "mon|12"], [])
+}
+
+test "labels under a blank corner are parted from figures that share no line with them" {
+  expect rebuilt(`
+    +---------------+
+    |      out   in |
+    +---------------+
+    | mon           |
+    |      12    34 |
+    +---------------+
+    `)
+    == (["|out|in", "mon|12|34"], [])
+}
+
+test "pairs are parted even if more lines of a title cross the gap than have it" {
+  expect rebuilt(`
+    +-------------+
+    |     Monthly |
+    |     ledgers |
+    +-------------+
+    | day     sum |
+    +-------------+
+    | mon      12 |
+    +-------------+
+    `)
+    == (["Monthly\nledgers", "day|sum", "mon|12"], [])
 }
 
 test "a break that continues a drawn rule stays, whatever the pairing" {

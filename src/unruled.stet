@@ -33,8 +33,8 @@ pub fn plan(ruled: Grid, words: [Word], nested: [Rect], min_gap: Int?) -> Plan {
     headings = column.spanning_headings()
     rest = column.cells.filter(cell => not headings.has(cell.number))
     lines = rest.flat_map(cell => cell.lines)
-    pairs = column.paired?.pairs else []
-    breaks = gaps.find(lines, column.min_gap, known, drawn: ruled.columns.list, pairs)
+    breaks =
+      gaps.find(lines, column.min_gap, known, drawn: ruled.columns.list, paired: column.paired)
     for x in breaks.clear {
       free = rest.filter(cell => cell.has_room_at(x, column.min_gap))
       found.cuts.push(Cut {
@@ -89,10 +89,9 @@ fn ruled_columns(ruled: Grid, words: [Word], nested: [Rect], min_gap: Int?) -> L
 // The cells above the first wide space whose text is centered, or starts at the left. A heading is
 // often too short to reach across the gaps below it, and would otherwise name one column by chance.
 fn RuledColumn.spanning_headings(self) -> Set<Size> {
-  var first_spaced = @cells.find_where(cell => cell.has_wide_space(@min_gap)) else return Set()
-
   // Headings that pair off have space between them, even if no two of them share a line.
-  if @paired is some(found) { first_spaced = min(first_spaced, found.heading_cell) }
+  spaced = [@cells.find_where(cell => cell.has_wide_space(@min_gap)), @paired?.heading_cell]
+  first_spaced = spaced.filter_map(at => at).min() else return Set()
   margin = @cells[first_spaced..].flat_map(cell => cell.lines).map(line => line[0].left).min()
     else panic("a cell with a space has a line")
   headings = @cells[..first_spaced].filter(cell => {
