@@ -1,11 +1,13 @@
-// Tests that generated tables of text, with only horizontal rules, come back as they were set.
+// Tests that generated tables of text, with few vertical rules or none, come back as they were set.
 
 import random { Rng }
-import ./page { Page }
-import ./rebuild
+import ./geometry { Rect }
+import ./page { Page, Word }
+import ./rebuild { Settings }
+import ./report { Cell, Table }
 import ./typesetting { Phrase, typeset }
 
-const column_width = 100
+const text_width = 88
 const padding = 6
 const line_height = 14
 
@@ -22,11 +24,23 @@ fn any_alignments(count: Size, edit rng: Rng) -> List<Alignment> {
   List.filled_by(count, _ => Alignment.all[rng.below(3)])
 }
 
-// How each column is set. The first row has the headings.
-data Style { headings: List<Alignment>, body: List<Alignment>, vertical: List<Alignment> }
+// Anything narrower would make the space between two words a doubt.
+type MinGap = Int where 5 <= it <= 40
 
-fn any_style(column_count: Size, edit rng: Rng) -> Style {
+// How each column is set. The first row has the headings.
+data Style {
+  gutter: Int,  // The least space between two columns' text.
+  headings: List<Alignment>,
+  body: List<Alignment>,
+  vertical: List<Alignment>,
+}
+
+fn Style.column_left(self, column: Int) -> Int { column * (text_width + @gutter) }
+
+// The gutter is just wide enough to split a column, or one unit wider.
+fn any_style(column_count: Size, min_gap: MinGap?, edit rng: Rng) -> Style {
   Style {
+    gutter: (min_gap else 11) + rng.below(2),
     headings: any_alignments(column_count, edit rng),
     body: any_alignments(column_count, edit rng),
     vertical: any_alignments(column_count, edit rng),
@@ -38,8 +52,13 @@ fn any_rows(row_count: Size, column_count: Size, edit rng: Rng) -> List<List<Tex
   List.filled_by(row_count, row => List.filled_by(column_count, column => {
     letter = "{Char(u8(Int('a') + row * column_count + column))}"
     line_count = if rng.below(3) == 0 { 2 + rng.below(3) } else { 1 }
-    List.filled_by(line_count, _ => letter.repeat(1 + rng.below(10))).join("\n")
+    List.filled_by(line_count, _ => any_line(letter, edit rng)).join("\n")
   }))
+}
+
+fn any_line(letter: Str, edit rng: Rng) -> Text {
+  word = letter.repeat(1 + rng.below(10))
+  if rng.below(4) == 0 { "{word} {letter.repeat(1 + rng.below(5))}" } else { word }
 }
 
 // Draws a rule above and below every row.
@@ -51,10 +70,10 @@ fn set_table(rows: [List<Text>], style: Style) -> Page {
     for column, cell in cells {
       drop = style.vertical[column].offset((line_count - cell.lines().size) * line_height)
       for at, text in cell.lines() {
-        indent = alignments[column].offset(column_width - 2 * padding - 5 * text.size)
+        indent = alignments[column].offset(text_width - typesetting.width_of(text))
         phrases.push(Phrase {
           text,
-          left: column * column_width + padding + indent,
+          left: style.column_left(column) + style.gutter / 2 + indent,
           top: rule_ys[row] + padding + drop + at * line_height,
         })
       }
@@ -63,7 +82,7 @@ fn set_table(rows: [List<Text>], style: Style) -> Page {
     rule_ys.push(rule_ys[row] + padding + line_count * line_height)
   }
 
-  typeset(rows[0].size * column_width, rule_ys, [phrases])
+  typeset(style.column_left(rows[0].size), rule_ys, [phrases])
 }
 
 type Count = Int where 2 <= it <= 5
@@ -71,6 +90,7 @@ type Count = Int where 2 <= it <= 5
 test "a row with text in several columns is kept, however that text wraps" (
   row_count: Count,
   column_count: Count,
+  min_gap: MinGap?,
   seed: u64,
 ) {
   var rng = random.new(seed)
@@ -79,7 +99,8 @@ test "a row with text in several columns is kept, however that text wraps" (
     for _ in 0..rng.below(column_count - 1) { row[rng.below(column_count)] = "" }
   }
 
-  found = rebuild.rebuild(set_table(rows, any_style(column_count, edit rng)))
+  style = any_style(column_count, min_gap, edit rng)
+  found = rebuild.rebuild(set_table(rows, style), Settings { min_gap })
   expect found.tables.size == 1
   found_rows = found.tables[0].cells.chunks_by(cell => cell.span.row)
   expect found_rows.map(row => row.flat_map(cell => cell.text.words().list()).sorted())
@@ -98,9 +119,21 @@ fn thin_out(edit rows: List<List<Text>>, edit rng: Rng) {
   }
 }
 
+fn expect_rows(cells: [Cell], rows: [List<Text>]) {
+  expect cells.chunks_by(cell => cell.span.row).map(row => row.map(cell => cell.text)) == rows
+  expect cells.all(cell => cell.span.column_span == 1)
+}
+
+fn expect_as_set(found: [Table], rows: [List<Text>]) {
+  expect found.size == 1
+  expect_rows(found[0].cells, rows)
+  expect not found[0].doubts.any(doubt => doubt.kind is :unclear_gap | :crossed_gap)
+}
+
 test "every figure is under its own heading, however each is set" (
   row_count: Count,
   column_count: Count,
+  min_gap: MinGap?,
   has_blank_corner: Bool,
   seed: u64,
 ) {
@@ -111,10 +144,74 @@ test "every figure is under its own heading, however each is set" (
   // It takes two headings to make a lane.
   if has_blank_corner and column_count > 2 { rows[0][0] = "" }
 
-  found = rebuild.rebuild(set_table(rows, any_style(column_count, edit rng)))
-  expect found.tables.size == 1
-  cells = found.tables[0].cells
-  expect cells.chunks_by(cell => cell.span.row).map(row => row.map(cell => cell.text)) == rows
-  expect cells.all(cell => cell.span.column_span == 1)
-  expect not found.tables[0].doubts.any(doubt => doubt.kind is :unclear_gap | :crossed_gap)
+  input = set_table(rows, any_style(column_count, min_gap, edit rng))
+  expect_as_set(rebuild.rebuild(input, Settings { min_gap }).tables, rows)
+}
+
+// Draws a rule down the table at each x, from its first horizontal rule to its last.
+fn rule_down(edit input: Page, xs: [Int]) {
+  ys = input.rules.map(rule => rule.top)
+  top = ys.min() else panic("a table has rules")
+  bottom = ys.max() else panic("a table has rules")
+  input.rules += xs.map(x => Rect { left: x, top, right: x, bottom })
+}
+
+test "every figure is under its own heading, whichever columns are ruled" (
+  row_count: Count,
+  column_count: Count,
+  min_gap: MinGap?,
+  has_blank_corner: Bool,
+  seed: u64,
+) {
+  var rng = random.new(seed)
+  var rows = any_rows(row_count, column_count, edit rng)
+  thin_out(edit rows, edit rng)
+  ruled = List.filled_by(column_count + 1, at => at).filter(_ => rng.below(3) == 0)
+
+  // The blank corner mustn't leave one heading alone over two unruled columns.
+  first_rule = ruled.first_where(at => at > 0) else column_count
+  if has_blank_corner and first_rule != 2 { rows[0][0] = "" }
+
+  style = any_style(column_count, min_gap, edit rng)
+  var input = set_table(rows, style)
+  rule_down(edit input, ruled.map(at => style.column_left(at)))
+  expect_as_set(rebuild.rebuild(input, Settings { min_gap }).tables, rows)
+}
+
+test "every figure is under its own heading, wherever a title above them is set" (
+  row_count: Count,
+  column_count: Count,
+  min_gap: MinGap?,
+  seed: u64,
+) {
+  var rng = random.new(seed)
+  var rows = any_rows(row_count, column_count, edit rng)
+  thin_out(edit rows, edit rng)
+  style = any_style(column_count, min_gap, edit rng)
+  var input = set_table(rows, style)
+
+  width = style.column_left(column_count)
+  left = rng.below(width - 5)
+  right = left + 1 + rng.below(width - left)
+  for line in 1..=1 + rng.below(3) {
+    box = Rect { left, top: -line * line_height, right, bottom: -line * line_height + 10 }
+    input.words.push(Word { id: input.words.size, text: "Title", box })
+  }
+
+  input.rules.push(Rect { left: 0, top: -50, right: width, bottom: -50 })
+  rule_down(edit input, [0, width])
+  [found] = rebuild.rebuild(input, Settings { min_gap }).tables else panic("one table")
+  below_title = found.cells.filter(cell => cell.span.row > 0)
+  expect_rows(below_title, rows)
+
+  // A title that stands in a lane may raise a doubt there, but not one inside a column's text.
+  for doubt in found.doubts {
+    if doubt.kind is :crossed_gap { expect doubt.box.bottom == 0 }
+    if doubt.kind is not :unclear_gap { continue }
+    for _, column in below_title.group_by(cell => cell.span.column) {
+      words = column.flat_map(cell => cell.words)
+      expect words.all(word => word.box.right <= doubt.box.left)
+        or words.all(word => doubt.box.left <= word.box.left)
+    }
+  }
 }

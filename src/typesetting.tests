@@ -12,6 +12,8 @@ pub fn line(top: Int, phrases: [(Int, Str)]) -> List<Phrase> {
   phrases.map(((left, text)) => Phrase { text, left, top })
 }
 
+pub fn width_of(text: Str) -> Int { 5 * text.size - 2 * text.count(" ") }
+
 // A page whose only rules run from 0 to `width`, one at each of `rule_ys`.
 pub fn typeset(width: Int, rule_ys: [Int], lines: [List<Phrase>]) -> Page {
   var words = List<Word>()
