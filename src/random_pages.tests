@@ -1,0 +1,120 @@
+// Pages and settings for the tests that generate their input.
+
+import random
+import ./geometry { Rect }
+import ./page { Page, Word }
+import ./rebuild { Settings }
+
+// A rectangle of slots in a grid of five rows and five columns.
+pub type Slot = Int where 0 <= it < 5
+pub data Merge { row: Slot, column: Slot, last_row: Slot, last_column: Slot }
+
+// Starts with a cell in each slot, and makes each merge that wouldn't cut a cell. In slots.
+pub fn merged_cells(merges: [Merge]) -> List<Rect> {
+  var cells = List.filled_by(25, at => Rect {
+    left: at % 5,
+    top: at / 5,
+    right: at % 5 + 1,
+    bottom: at / 5 + 1,
+  })
+
+  for merge in merges {
+    merged = Rect {
+      left: min(merge.column, merge.last_column),
+      top: min(merge.row, merge.last_row),
+      right: max(merge.column, merge.last_column) + 1,
+      bottom: max(merge.row, merge.last_row) + 1,
+    }
+
+    rest = cells.filter(cell => not merged.contains(cell))
+    if rest.sum(cell => cell.width() * cell.height()) + merged.width() * merged.height() == 25 {
+      cells = rest + [merged]
+    }
+  }
+
+  cells.sorted_by(cell => (cell.top, cell.left))
+}
+
+// Draws each cell's own four sides, with every coordinate up to one unit off, and one word in it.
+pub fn shaky_page(cells: [Rect], origin: Int, seed: u64) -> Page {
+  var rng = random.new(seed), drawn = Page { rules: [], words: [] }
+  for id, cell in cells {
+    left = origin + 40 * cell.left
+    top = origin + 20 * cell.top
+    right = origin + 40 * cell.right
+    bottom = origin + 20 * cell.bottom
+    for line in [top, bottom] {
+      y = line + rng.below(3) - 1
+      drawn.rules.push(Rect {
+        left: left + rng.below(3) - 1,
+        top: y,
+        right: right + rng.below(3) - 1,
+        bottom: y,
+      })
+    }
+
+    for line in [left, right] {
+      x = line + rng.below(3) - 1
+      drawn.rules.push(Rect {
+        left: x,
+        top: top + rng.below(3) - 1,
+        right: x,
+        bottom: bottom + rng.below(3) - 1,
+      })
+    }
+
+    box = Rect { left: left + 5, top: top + 5, right: left + 30, bottom: top + 15 }
+    drawn.words.push(Word { id, text: "w{id}", box })
+  }
+
+  rng.shuffle(edit drawn.rules)
+  drawn
+}
+
+// Scrawls rules and words on a small page, where many of them meet. Rules keep close to a lattice.
+pub fn scrawled_page(seed: u64) -> Page {
+  var rng = random.new(seed), drawn = Page { rules: [], words: [] }
+  for _ in 0..rng.below(40) {
+    line = rng.below(9) * 12 + if rng.below(4) == 0 { rng.below(7) } else { 0 }
+    from = rng.below(4) * rng.below(3) * 12 + if rng.below(4) == 0 { rng.below(7) } else { 0 }
+    to = from + rng.below(9) * 12 + if rng.below(4) == 0 { rng.below(7) } else { 0 }
+    drawn.rules.push(
+      if rng.below(3) == 0 {
+        Rect { left: line, top: from, right: line, bottom: to }
+      } else {
+        Rect { left: from, top: line, right: to, bottom: line }
+      }
+    )
+  }
+
+  // Small boxes between the lattice's lines, which may become nested tables.
+  for _ in 0..rng.below(4) {
+    left = rng.below(8) * 12 + 4
+    top = rng.below(8) * 12 + 4
+    box = Rect { left, top, right: left + 4 + 12 * rng.below(2), bottom: top + 4 }
+    drawn.rules += geometry.Side.all.map(side => box.side(side))
+  }
+
+  for id in 0..rng.below(80) {
+    left = rng.below(12) * 9 + rng.below(2)
+    top = rng.below(25) * 4
+    box = Rect { left, top, right: left + rng.below(4) * rng.below(4), bottom: top + rng.below(4) }
+    drawn.words.push(Word { id, text: if rng.below(2) == 0 { "w" } else { "1" }, box })
+  }
+
+  drawn
+}
+
+pub type Small = Int where 0 <= it <= 6
+
+// Every option, in the range where it matters to a scrawled page.
+pub data Options { tolerance: Small, min_gap: Small?, header_rows: Small?, header_columns: Small? }
+
+pub fn Options.settings(self) -> Settings {
+  Settings {
+    tolerance: @tolerance,
+    min_gap: @min_gap.map(width => width + 1),
+    header_rows: @header_rows,
+    header_columns: @header_columns,
+  }
+}
