@@ -71,6 +71,8 @@ Headers
 - Headers are inferred from spans and text, without fonts, unless an option gives their count.
 - The first row is a header, and so is each next one that a header reaches into, or whose labels
   divide a heading or name a blank column. A label has a letter, or is a year from 1900 to 2099.
+- A header that reaches the table's bottom doesn't count for that. Nor does naming the first column,
+  or naming any in a row that also has figures.
 - The first column is a header, and so is each next one whose labels divide a heading.
 - The last row and the last column are headers only if an option says so.
 - A path has the headings that cover all of a cell, without the blank ones.

@@ -71,7 +71,37 @@ pub fn shaky_page(cells: [Rect], origin: Int, seed: u64) -> Page {
   drawn
 }
 
-// Scrawls rules and words on a small page, where many of them meet. Rules keep close to a lattice.
+// A ruled table with many small merges, whose cells have labels, figures, years or nothing.
+pub fn worded_page(seed: u64) -> Page {
+  var rng = random.new(seed)
+  merges = List.filled_by(rng.below(12), _ => {
+    row = rng.below(5)
+    column = rng.below(5)
+    Merge {
+      row,
+      column,
+      last_row: min(row + rng.below(3), 4),
+      last_column: min(column + rng.below(3), 4),
+    }
+  })
+
+  var drawn = shaky_page(merged_cells(merges), origin: 0, seed)
+  for edit word in drawn.words {
+    word.text = match rng.below(8) {
+      0 | 1 => "{word.id}"
+      2 => "{2090 + word.id}"
+      3 => " "
+      else => word.text
+    }
+  }
+
+  drawn.words.retain(_ => rng.below(5) > 0)
+  for id, edit word in drawn.words { word.id = id }
+  drawn
+}
+
+// Scrawls rules and words on a small page, where many of them meet. Rules keep close to a lattice,
+// and no two words have the same text.
 pub fn scrawled_page(seed: u64) -> Page {
   var rng = random.new(seed), drawn = Page { rules: [], words: [] }
   for _ in 0..rng.below(40) {
@@ -99,7 +129,7 @@ pub fn scrawled_page(seed: u64) -> Page {
     left = rng.below(12) * 9 + rng.below(2)
     top = rng.below(25) * 4
     box = Rect { left, top, right: left + rng.below(4) * rng.below(4), bottom: top + rng.below(4) }
-    drawn.words.push(Word { id, text: if rng.below(2) == 0 { "w" } else { "1" }, box })
+    drawn.words.push(Word { id, text: if rng.below(2) == 0 { "w{id}" } else { "{id}" }, box })
   }
 
   drawn
