@@ -43,6 +43,8 @@ Words
 - A word belongs to the smallest table, and then the cell, that has its center. A center that is on
   a border goes to the right or below.
 - A word is doubtful if it crosses a border by more than the tolerance, or a quarter of its own size.
+  A nested table's border counts too.
+- Where a cell was left whole at a clear gap, each of its words that lies across the gap is doubtful.
 
 Unruled columns
 - A gap is clear if more lines of text have it than cross it, and two lines have it. One is enough if

@@ -40,10 +40,12 @@ pub fn find(tables: [Table], unplaced: [Word], tolerance: Size) -> List<Doubtful
     crossed_by_top = crossed.group_by(line => line.top)
     for at, cell in each.cells {
       for word in cell.words {
-        if not cell.box.contains(core(word.box, tolerance)) {
+        box = core(word.box, tolerance)
+        if not cell.box.contains(box)
+            or cell.nested_tables.any(id => tables[id].box.overlaps(box)) {
           found.push(DoubtfulWord(word, each.id, at, :crosses_border))
         } else if crossed_by_top.get(cell.box.top) is some(lines)
-            and lines.any(line => line.overlaps(word.box)) {
+            and lines.any(line => lies_across(word.box, line.left, cell.box)) {
           found.push(DoubtfulWord(word, each.id, at, :crosses_gap))
         }
       }
@@ -59,6 +61,11 @@ pub fn find(tables: [Table], unplaced: [Word], tolerance: Size) -> List<Doubtful
 
   found.sort_by(doubtful => doubtful.word_id)
   found
+}
+
+// Whether a gap at `x` runs through both the word and its cell.
+fn lies_across(word: Rect, x: Int, cell: Rect) -> Bool {
+  max(word.left, cell.left) < x < min(word.right, cell.right)
 }
 
 // A word's box often grazes a rule, so its margins don't count. Each is as wide as the tolerance,

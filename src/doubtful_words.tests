@@ -40,3 +40,38 @@ test "a word that lies across a gap between columns is doubtful" {
   expect found.doubtful_words.map(each => (each.text, each.reason, each.cell))
     == [("total", :crosses_gap, 2)]
 }
+
+test "so is one with no height, on the top of its cell" {
+  var input = drawn(`
+    +---------+
+    | a     b |
+    | c     d |
+    +---------+
+    |         |
+    +---------+
+    `)
+
+  input.words.push(Word {
+    id: 4,
+    text: "flat",
+    box: Rect { left: 30, top: 56, right: 60, bottom: 56 },
+  })
+
+  expect rebuild.rebuild(input).doubtful_words.map(each => (each.text, each.reason, each.cell))
+    == [("flat", :crosses_gap, 2)]
+}
+
+test "a word that reaches into a nested table is doubtful" {
+  var input = drawn(`
+    +-------------+
+    |       +---+ |
+    |       |   | |
+    |       +---+ |
+    +-------------+
+    `)
+
+  right = each(71, 72)  // The nested table starts at 68.
+  input.words = [Word { id: 0, text: "long", box: Rect { left: 10, top: 34, right, bottom: 46 } }]
+  expect rebuild.rebuild(input).doubtful_words.map(word => (word.table_id, word.reason))
+    == if right == 72 { [(0, :crosses_border)] } else { [] }
+}
