@@ -1,5 +1,6 @@
 import ./page { Page, Word }
 import ./pictures { drawn }
+import ./random_pages { Options, scrawled_page }
 import ./rebuild
 
 test "a listing has cells, paths, nesting, doubts and words" {
@@ -41,4 +42,28 @@ test "a word can't send the terminal a command" {
   written = write(rebuild.rebuild(Page { rules: [], words: [word] }))
   expect written.starts_with("No tables were found.\n\nUnplaced words\n  a")
   expect written.lines().size == 4 and not written.contains("\u{1b}")
+}
+
+// The words on a cell's line, without its place, its nested tables and its paths.
+fn words_shown(line: Str) -> List<Str> {
+  (_, some(after_place)) = line.cut(':') else panic("a cell's line has a colon")
+  own = after_place.cut_text("  ").0.cut('<').0
+  own.words().filter(word => word != "/")
+}
+
+test "on any page, each word is listed once, on its cell's line or among the unplaced" (
+  seed: u64,
+  options: Options,
+) {
+  input = scrawled_page(seed)
+  found = rebuild.rebuild(input, options.settings())
+  written = write(found)
+  lines = written.lines()
+  in_cells = lines.filter(line => line.starts_with("  row")).map(line => words_shown(line).sorted())
+  cells = found.tables.flat_map(each => each.cells)
+  expect in_cells == cells.map(cell => cell.words.map(word => word.text[..]).sorted())
+
+  unplaced = written.cut_text("Unplaced words\n").1 else ""
+  expect (in_cells.flat_map(words => words) + unplaced.words().list()).sorted()
+    == input.words.map(word => word.text[..]).sorted()
 }

@@ -1,5 +1,8 @@
 // These tests run the real main on a simulated machine.
 import server/scenarios { CommandResult, run_command }
+import ./page { Page }
+import ./random_pages { scrawled_page }
+import ./report { Report }
 
 const one_word =
   `{"rules": [], "words": [{"text": "Hi", "left": 1, "top": 2, "right": 9, "bottom": 12}]}`
@@ -60,5 +63,30 @@ test "each option reaches the rebuilding" with scenarios {
     expect listed("--min-gap 21").starts_with("Table 0: 2 rows, 1 column,")
     expect listed("--header-rows 0").ends_with("d  [c]\n")
     expect listed("--header-columns 0").ends_with("d  [b]\n")
+  })
+}
+
+fn as_json(input: Page) -> Text {
+  rules = input.rules.map(rule => {
+    "\{\"x1\": {rule.left}, \"y1\": {rule.top}, \"x2\": {rule.right}, \"y2\": {rule.bottom}}"
+  })
+
+  words = input.words.map(word => {
+    "\{\"text\": {json.encode(word.text)}, " + json.encode(word.box).trim_prefix("\{")
+  })
+
+  "\{\"rules\": [{rules.join(", ")}], \"words\": [{words.join(", ")}]}"
+}
+
+type OddTexts = List<Text> where it.size <= 5
+
+test "any page is read in full, and its report is written in full" (seed: u64, odd_texts: OddTexts)
+    with scenarios {
+  var input = scrawled_page(seed)
+  for at, text in odd_texts.first_items(input.words.size) { input.words[at].text = text }
+  with_tool(() => {
+    ran = run_command("", input: as_json(input))
+    expect ran.exit_code == 0
+    expect json.decode<Report>(ran.stdout) == rebuild.rebuild(input)
   })
 }
