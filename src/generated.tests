@@ -44,30 +44,67 @@ test "on any page, a word is in a cell that has its center, or else in no table"
   }
 }
 
+// Cuts a horizontal or vertical line into pieces that are one unit long.
+fn units_of(line: Rect) -> List<Rect> {
+  across = List.filled_by(line.width(), at => Rect {
+    ..line,
+    left: line.left + at,
+    right: line.left + at + 1,
+  })
+
+  down = List.filled_by(line.height(), at => Rect {
+    ..line,
+    top: line.top + at,
+    bottom: line.top + at + 1,
+  })
+
+  across + down
+}
+
 test "with no tolerance, a side that wasn't drawn in full is called unruled" (seed: u64) {
   input = scrawled_page(seed)
   for cell in rebuild.rebuild(input, rebuild.Settings { tolerance: 0 }).tables
       .flat_map(each => each.cells) {
     for side in geometry.Side.all {
       line = cell.box.side(side)
-      across = List.filled_by(line.width(), at => Rect {
-        ..line,
-        left: line.left + at,
-        right: line.left + at + 1,
-      })
-
-      down = List.filled_by(line.height(), at => Rect {
-        ..line,
-        top: line.top + at,
-        bottom: line.top + at + 1,
-      })
-
-      is_drawn = (across + down).all(unit => input.rules.any(rule => rule.contains(unit)))
+      is_drawn = units_of(line).all(unit => input.rules.any(rule => rule.contains(unit)))
       if not is_drawn { expect cell.unruled_sides.has(side) }
 
       // Only a table's own rules count, so a side that another's rule runs along is unruled too.
       if is_drawn and rulings.find(input.rules, 0).size == 1 {
         expect not cell.unruled_sides.has(side)
+      }
+    }
+  }
+}
+
+// A rule may be moved sideways by the tolerance. Its end may be moved to a crossing rule, with that
+// rule, and then to the table's side.
+fn could_be_moved_over(rule: Rect, unit: Rect, tolerance: Int) -> Bool {
+  (x, y) = if rule.height() == 0 { (3 * tolerance, tolerance) } else { (tolerance, 3 * tolerance) }
+  reach = Rect {
+    left: rule.left - x,
+    top: rule.top - y,
+    right: rule.right + x,
+    bottom: rule.bottom + y,
+  }
+
+  (rule.height() == 0) == (unit.height() == 0) and reach.contains(unit)
+}
+
+test "with any tolerance, a side that is called ruled was drawn nearby, or there is a doubt" (
+  seed: u64,
+  options: Options,
+  has_verticals: Bool,
+) {
+  var input = scrawled_page(seed)
+  if not has_verticals { input.rules.retain(rule => rule.height() == 0) }
+  for each in rebuild.rebuild(input, options.settings()).tables {
+    if each.doubts.any(doubt => doubt.kind is :drifting_rule) { continue }
+    for cell in each.cells {
+      ruled = geometry.Side.all.filter(side => not cell.unruled_sides.has(side))
+      for unit in ruled.flat_map(side => units_of(cell.box.side(side))) {
+        expect input.rules.any(rule => could_be_moved_over(rule, unit, options.tolerance))
       }
     }
   }

@@ -74,10 +74,9 @@ pub fn rebuild(input: Page, settings: Settings = Settings {}) -> Report {
 fn find_outlines(input: Page, settings: Settings) -> List<Outline> {
   groups = rulings.find(input.rules, settings.tolerance)
   crossed = groups.filter_map(ruling => frames.outline_of(ruling, input.words, settings.tolerance))
-  lone_rules =
-    groups.filter(ruling => ruling.vertical.list.is_empty()).flat_map(ruling => ruling.rules())
+  lone = groups.filter(ruling => ruling.vertical.list.is_empty())
   taken = crossed.map(outline => outline.frame)
-  stacked = stacks.find(lone_rules, input.words, taken, settings.tolerance, settings.min_gap)
+  stacked = stacks.find(lone, input.words, taken, settings.tolerance, settings.min_gap)
   (crossed + stacked).sorted_by(each => (each.frame.top, each.frame.left))
 }
 

@@ -15,17 +15,19 @@ type Filling =
   | one_line  // One line with no gap, or nothing, which can be a row but doesn't show a table.
   | other     // Prose, or a table with vertical rules.
 
-// `rules` are horizontal and touch no others, and `taken` are the frames of the other tables.
+// `lone` are the rulings that have no vertical rule, and `taken` are the frames of the other
+// tables.
 pub fn find(
-  rules: [Rect],
+  lone: [Ruling],
   words: [Word],
   taken: [Rect],
   tolerance: Size,
   min_gap: Int?,
 ) -> List<Outline> {
   by_height = words.sorted_by(word => word.box.center().y)
+  drifting = lone.flat_map(ruling => ruling.drifting)
   var found = List<Outline>()
-  for stack in equally_wide(rules, tolerance) {
+  for stack in equally_wide(lone.flat_map(ruling => ruling.rules()), tolerance) {
     fillings = List.filled_by(stack.size - 1, at => {
       filling_of(Rect { ..stack[at], bottom: stack[at + 1].top }, by_height, taken, min_gap)
     })
@@ -35,10 +37,10 @@ pub fn find(
       // One band isn't enough, or a page in two columns would be a table between its two rules.
       shown = run.filter(at => fillings[at] is :columns)
       [first, .., last] = shown else continue
-      found.push(Outline {
-        frame: Rect { ..stack[first], bottom: stack[last + 1].top },
-        ruling: Ruling.exactly(stack[first..last + 2]),
-      })
+      rules = stack[first..last + 2]
+      var ruling = Ruling.exactly(rules)
+      ruling.drifting = drifting.filter(piece => rules.any(rule => rule.is_near(piece, tolerance)))
+      found.push(Outline { frame: Rect { ..stack[first], bottom: stack[last + 1].top }, ruling })
     }
   }
 

@@ -33,6 +33,13 @@ test "the rules' ends may differ by the tolerance, and no more" {
   expect texts_of(input).is_empty()
 }
 
+test "a rule that was joined from pieces further apart than the tolerance is a doubt" {
+  var input = drawn(sections)
+  input.rules += [6, 3].map(y => Rect { left: 4, top: y, right: 30, bottom: y })
+  doubts = rebuild.rebuild(input).tables[0].doubts.filter(doubt => doubt.kind is :drifting_rule)
+  expect doubts.map(doubt => doubt.box) == [Rect { left: 4, top: 8, right: 92, bottom: 8 }]
+}
+
 test "prose between two tables keeps them apart, and a caption is left out" {
   expect texts_of(drawn(`
     --------
