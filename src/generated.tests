@@ -1,9 +1,12 @@
 // Tests of the whole rebuilding, on generated pages.
 
+import random
+import ./doubts { Doubt }
 import ./geometry { Rect }
 import ./page { Page, Word }
 import ./random_pages { Merge, Options, merged_cells, scrawled_page, shaky_page }
 import ./rebuild
+import ./report { Cell, Column, Report, Row, Table }
 import ./rulings
 
 test "a ruled table comes back as it was drawn" (merges: List<Merge>, origin: i16, seed: u64) {
@@ -30,7 +33,7 @@ test "a ruled table comes back as it was drawn" (merges: List<Merge>, origin: i1
   expect found.unplaced_words.is_empty() and found.doubtful_words.is_empty()
 }
 
-test "on any page, a word is in a cell that has its center, or else in no table" (
+test "on any page, a word is in the smallest table and the cell that have its center, if any" (
   seed: u64,
   options: Options,
 ) {
@@ -38,6 +41,9 @@ test "on any page, a word is in a cell that has its center, or else in no table"
   for each in found.tables {
     for cell in each.cells {
       expect cell.words.all(word => cell.box.has(word.box.center()))
+      for smaller in found.tables.filter(other => other.box.area() < each.box.area()) {
+        expect not cell.words.any(word => smaller.box.has(word.box.center()))
+      }
     }
 
     expect not found.unplaced_words.any(word => each.box.has(word.box.center()))
@@ -119,24 +125,60 @@ fn moved(box: Rect, by_x: Int, by_y: Int) -> Rect {
   }
 }
 
-test "reordering the rules and moving the page only moves the tables" (
+fn moved_words(words: [Word], x: Int, y: Int) -> List<Word> {
+  words.map(word => Word { ..word, box: moved(word.box, x, y) })
+}
+
+fn moved_table(found: Table, x: Int, y: Int) -> Table {
+  Table {
+    ..found,
+    box: moved(found.box, x, y),
+    rows: found.rows.map(row => Row { top: row.top + y, bottom: row.bottom + y }),
+    columns: found.columns.map(column => Column { left: column.left + x, right: column.right + x }),
+    cells: found.cells.map(cell => Cell {
+      ..cell,
+      box: moved(cell.box, x, y),
+      words: moved_words(cell.words, x, y),
+    }),
+    doubts: found.doubts.map(doubt => Doubt { ..doubt, box: moved(doubt.box, x, y) }),
+  }
+}
+
+test "reordering the rules and moving the page only moves the report" (
   seed: u64,
   options: Options,
   x: i32,
   y: i32,
 ) {
   input = scrawled_page(seed)
-  other = Page {
-    rules: input.rules.reversed().map(rule => moved(rule, x, y)),
-    words: input.words.map(word => Word { ..word, box: moved(word.box, x, y) }),
+  var other = Page {
+    rules: input.rules.map(rule => moved(rule, x, y)),
+    words: moved_words(input.words, x, y),
   }
 
-  before = rebuild.rebuild(input, options.settings()).tables
-  after = rebuild.rebuild(other, options.settings()).tables
-  expect after.map(each => each.cells.map(cell => (cell.span, cell.text, cell.box)))
-    == before.map(each => each.cells.map(cell => (cell.span, cell.text, moved(cell.box, x, y))))
-  expect after.map(each => each.doubts.map(doubt => (doubt.kind, doubt.box)))
-    == before.map(each => each.doubts.map(doubt => (doubt.kind, moved(doubt.box, x, y))))
+  var rng = random.new(seed)
+  rng.shuffle(edit other.rules)
+
+  before = rebuild.rebuild(input, options.settings())
+  expect rebuild.rebuild(other, options.settings()) == Report {
+    tables: before.tables.map(each => moved_table(each, x, y)),
+    unplaced_words: moved_words(before.unplaced_words, x, y),
+    doubtful_words: before.doubtful_words,
+  }
+}
+
+test "on any page, tables and cells are in reading order, and words in the input's" (
+  seed: u64,
+  options: Options,
+) {
+  found = rebuild.rebuild(scrawled_page(seed), options.settings())
+  expect found.tables.map(each => (each.box.top, each.box.left)).is_sorted()
+  expect found.unplaced_words.map(word => word.id).is_sorted()
+  for id, each in found.tables {
+    expect each.id == id
+    expect each.cells.map(cell => (cell.box.top, cell.box.left)).is_sorted()
+    expect each.cells.all(cell => cell.words.map(word => word.id).is_sorted())
+  }
 }
 
 test "on any page, a nested table is inside the cell that lists it" (seed: u64, options: Options) {
