@@ -52,6 +52,9 @@ pub type Grid {
 }
   claim @spans.size == @cells.tiles.size
   claim is_exact_cover(@spans, @rows.list.size - 1, @columns.list.size - 1)
+  claim @rows.runs(@cells.frame.top, @cells.frame.bottom)
+  claim @columns.runs(@cells.frame.left, @cells.frame.right)
+  claim every at, tile in @cells.tiles { @spans[at].matches(tile.box, @rows, @columns) }
 
 pub fn Grid.of(cells: Tiling) -> Grid {
   claim result.cells == cells

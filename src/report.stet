@@ -60,6 +60,28 @@ pub spec fn Table.covers_its_grid(self) -> Bool {
   grid.is_exact_cover(@cells.map(cell => cell.span), @rows.size, @columns.size)
 }
 
+// The rows follow one another from the table's top to its bottom, and the columns across it.
+pub spec fn Table.grid_fills_its_box(self) -> Bool {
+  @rows.first()?.top == @box.top
+    and @rows.last()?.bottom == @box.bottom
+    and (every row in @rows { row.top < row.bottom })
+    and (every at in 1..@rows.size { @rows[at - 1].bottom == @rows[at].top })
+    and @columns.first()?.left == @box.left
+    and @columns.last()?.right == @box.right
+    and (every column in @columns { column.left < column.right })
+    and every at in 1..@columns.size { @columns[at - 1].right == @columns[at].left }
+}
+
+// Each cell's box is just the rows and columns that it spans.
+pub spec fn Table.boxes_match_spans(self) -> Bool {
+  every cell in @cells {
+    @rows.get(cell.span.row)?.top == cell.box.top
+      and @rows.get(cell.span.row + cell.span.row_span - 1)?.bottom == cell.box.bottom
+      and @columns.get(cell.span.column)?.left == cell.box.left
+      and @columns.get(cell.span.column + cell.span.column_span - 1)?.right == cell.box.right
+  }
+}
+
 pub spec fn Table.breaks_miss_all(self, words: [Word]) -> Bool {
   every cell in @cells {
     if cell.after_break {
