@@ -35,6 +35,7 @@ data Draft { ruling: Ruling, layout: Grid, nesting: Nesting, doubts: List<Doubt>
 
 pub fn rebuild(input: Page, settings: Settings = Settings {}) -> Report {
   claim every word: Word { result.appearances(word) == input.words.count_of(word) }
+  claim every each in result.tables { each.texts_spell_words() }
   claim every each in result.tables { each.covers_its_grid() }
   claim every each in result.tables { each.grid_fills_its_box() and each.boxes_match_spans() }
   claim every each in result.tables { each.breaks_miss_all(input.words) }
@@ -89,6 +90,7 @@ fn ruled_doubts(ruling: Ruling, layout: Grid, relations: Nesting, words: [Word])
 
 fn fill_table(id: Size, drafts: [Draft], words: [Word], settings: Settings) -> Table {
   claim every word: Word { result.appearances(word) == words.count_of(word) }
+  claim result.texts_spell_words()
   claim result.covers_its_grid()
   claim result.grid_fills_its_box() and result.boxes_match_spans()
   claim result.cells.size == drafts[id].layout.cells.tiles.size

@@ -7,6 +7,7 @@ import ./geometry { Rect, Side }
 import ./grid { Span }
 import ./headers { Role }
 import ./page { Word }
+import ./text
 import ./tiling
 
 pub data Report is Json {
@@ -54,6 +55,10 @@ pub spec fn Report.appearances(self, word: Word) -> Int {
 
 pub spec fn Table.appearances(self, word: Word) -> Int {
   @cells.sum(cell => cell.words.count_of(word))
+}
+
+pub spec fn Table.texts_spell_words(self) -> Bool {
+  every cell in @cells { text.spells(cell.text, cell.words) }
 }
 
 pub spec fn Table.covers_its_grid(self) -> Bool {

@@ -2,11 +2,32 @@
 
 import ./geometry { Rect }
 import ./page { Word }
+import ./placement { total_count }
+
+// Whether the text has each of the words once, whole, with only a space or a newline between them.
+pub spec fn spells(text: Str, words: [Word]) -> Bool {
+  any arranged: List<List<Word>> {
+    has_each_once(arranged, words) and text == written_out(arranged)
+  }
+}
+
+spec fn has_each_once(arranged: [List<Word>], words: [Word]) -> Bool {
+  every word: Word { total_count(arranged, word) == words.count_of(word) }
+}
+
+spec fn written_out(arranged: [List<Word>]) -> [u8] {
+  arranged.map(line => line.map(word => word.text.bytes).join(" ")).join("\n")
+}
 
 // Returns the lines of text from the top down, each with its words from left to right.
 pub fn lines(words: [Word]) -> List<List<Word>> {
+  claim has_each_once(result, words)
+
   var found = List<List<Word>>()
-  for word in words.sorted_by(each => (each.box.center().y, each.box.left)) {
+  top_down = words.sorted_by(each => (each.box.center().y, each.box.left))
+  for at, word in top_down {
+    invariant every other: Word { total_count(found, other) == top_down[..at].count_of(other) }
+
     if edit found.last() is some(line) and share_a_line(line[0].box, word.box) {
       line.push(word)
     } else {
@@ -14,7 +35,13 @@ pub fn lines(words: [Word]) -> List<List<Word>> {
     }
   }
 
-  for edit line in found { line.sort_by(word => word.box.left) }
+  spec unsorted = found
+  for at, edit line in found {
+    invariant every other: Word { total_count(found, other) == total_count(unsorted, other) }
+
+    line.sort_by(word => word.box.left)
+  }
+
   found
 }
 
@@ -25,7 +52,12 @@ fn share_a_line(a: Rect, b: Rect) -> Bool {
 
 // Joins the words with spaces, and their lines with newlines.
 pub fn joined(words: [Word]) -> Text {
-  lines(words).map(line => line.map(word => word.text).join(" ")).join("\n")
+  claim spells(result, words)
+
+  found = lines(words)
+  written = found.map(line => line.map(word => word.text).join(" ")).join("\n")
+  prove written == written_out(found)
+  written
 }
 
 // The median height of the words, which gives the page's units a scale.
