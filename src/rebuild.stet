@@ -4,7 +4,6 @@ import ./doubtful_words
 import ./doubts { Doubt }
 import ./enclosure
 import ./frames { Outline }
-import ./geometry { Side }
 import ./grid { Grid }
 import ./headers
 import ./nesting { Nesting }
@@ -40,12 +39,19 @@ pub fn rebuild(input: Page, settings: Settings = Settings {}) -> Report {
   claim every each in result.tables { each.grid_fills_its_box() and each.boxes_match_spans() }
   claim every each in result.tables { each.breaks_miss_all(input.words) }
 
+  // An outline has its table's rules, once they have been joined and straightened.
+  claim if find_outlines(input, settings) returns found {
+    result.tables.size == found.size
+      and every id, each in result.tables { each.marks_unruled_sides(found[id].ruling) }
+  }
+
   outlines = find_outlines(input, settings)
   piles = placement.by_frame(input.words, outlines.map(outline => outline.frame))
   ruled = outlines.map(outline => Grid.of(enclosure.enclosed_cells(outline.ruling, outline.frame)))
   nestings = nesting.find(ruled)
   var drafts = List<Draft>()
   for id, outline in outlines {
+    invariant every at, draft in drafts { draft.ruling == outlines[at].ruling }
     invariant every draft in drafts {
       tiling.breaks_miss_all(draft.layout.cells.tiles, input.words)
     }
@@ -60,6 +66,7 @@ pub fn rebuild(input: Page, settings: Settings = Settings {}) -> Report {
   var tables = List<Table>()
   for id in 0..drafts.size {
     invariant every each in tables { each.breaks_miss_all(input.words) }
+    invariant every at, each in tables { each.marks_unruled_sides(outlines[at].ruling) }
     invariant every word: Word {
       tables.sum(each => each.appearances(word)) == total_count(piles[..id], word)
     }
@@ -93,6 +100,7 @@ fn fill_table(id: Size, drafts: [Draft], words: [Word], settings: Settings) -> T
   claim result.texts_spell_words()
   claim result.covers_its_grid()
   claim result.grid_fills_its_box() and result.boxes_match_spans()
+  claim result.marks_unruled_sides(drafts[id].ruling)
   claim result.cells.size == drafts[id].layout.cells.tiles.size
   claim every at, tile in drafts[id].layout.cells.tiles {
     result.cells[at].box == tile.box and result.cells[at].after_break == tile.after_break
@@ -110,7 +118,7 @@ fn fill_table(id: Size, drafts: [Draft], words: [Word], settings: Settings) -> T
     Cell {
       span,
       box,
-      unruled_sides: Side.all.filter(side => not draft.ruling.covers(box.side(side))),
+      unruled_sides: draft.ruling.unruled_sides(box),
       after_break: layout.cells.tiles[at].after_break,
       text: texts[at],
       role: headings.role_of(span),

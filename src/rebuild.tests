@@ -1,4 +1,5 @@
 import ./pictures { drawn, drawn_box }
+import ./geometry
 
 // Each cell as (row, column, row span, column span).
 fn Table.spans(self) -> List<(Int, Int, Int, Int)> {

@@ -7,6 +7,7 @@ import ./geometry { Rect, Side }
 import ./grid { Span }
 import ./headers { Role }
 import ./page { Word }
+import ./rulings { Ruling }
 import ./text
 import ./tiling
 
@@ -84,6 +85,13 @@ pub spec fn Table.boxes_match_spans(self) -> Bool {
       and @rows.get(cell.span.row + cell.span.row_span - 1)?.bottom == cell.box.bottom
       and @columns.get(cell.span.column)?.left == cell.box.left
       and @columns.get(cell.span.column + cell.span.column_span - 1)?.right == cell.box.right
+  }
+}
+
+// The sides that are called unruled are just those that no rule runs all along.
+pub spec fn Table.marks_unruled_sides(self, ruling: Ruling) -> Bool {
+  every cell in @cells, side: Side {
+    cell.unruled_sides.has(side) == not ruling.has_side(cell.box, side)
   }
 }
 

@@ -1,7 +1,7 @@
 // Turns a page's rules into rulings: groups of rules that touch, with their slips straightened out.
 
 import graph
-import ./geometry { Rect }
+import ./geometry { Rect, Side }
 import ./segments { Segment, Segments, join }
 
 // Rules that were nearly in line are exactly in line here, and those that nearly met do meet.
@@ -21,6 +21,16 @@ pub fn Ruling.rules(self) -> List<Rect> {
     + @vertical.list.map(rule => rule.as_vertical())
 }
 
+// Whether one rule runs along the whole of that side of the box.
+pub spec fn Ruling.has_side(self, box: Rect, side: Side) -> Bool {
+  match side {
+    :left => @vertical.has_line(box.left, box.top, box.bottom)
+    :top => @horizontal.has_line(box.top, box.left, box.right)
+    :right => @vertical.has_line(box.right, box.top, box.bottom)
+    :bottom => @horizontal.has_line(box.bottom, box.left, box.right)
+  }
+}
+
 // Whether all of a horizontal or vertical line is ruled.
 pub fn Ruling.covers(self, line: Rect) -> Bool {
   if line.height() == 0 {
@@ -28,6 +38,14 @@ pub fn Ruling.covers(self, line: Rect) -> Bool {
   } else {
     @vertical.covers(Segment.vertical(line))
   }
+}
+
+pub fn Ruling.unruled_sides(self, box: Rect) -> List<Side> {
+  claim if box.has_area() {
+    every side: Side { result.has(side) == not @has_side(box, side) }
+  }
+
+  Side.all.filter(side => not @covers(box.side(side)))
 }
 
 // Moves the ends that are near a side of the frame onto it, as if that side were ruled.

@@ -23,13 +23,37 @@ pub fn Segment.as_vertical(self) -> Rect {
   Rect { left: @position, top: @from, right: @position, bottom: @to }
 }
 
-// The list is sorted by position and then by start, and no two segments in it touch.
 pub type Segments { pub readonly list: List<Segment> }
+  claim are_in_order_and_apart(@list)
+
+// They are sorted by position and then by start, and no two of them touch.
+spec fn are_in_order_and_apart(list: [Segment]) -> Bool {
+  every i in 0..list.size, j in i + 1..list.size {
+    list[i].position < list[j].position
+      or (list[i].position == list[j].position
+        and list[i].from <= list[j].from
+        and list[i].to < list[j].from)
+  }
+}
+
+// Whether one of the segments is at `position`, and runs all the way between `from` and `to`.
+pub spec fn Segments.has_line(self, position: Int, from: Int, to: Int) -> Bool {
+  any each in @list {
+    each.position == position and each.from <= from and to <= each.to
+  }
+}
 
 // Joins the pieces that have the same position and are at most `max_gap` apart.
 pub fn join(pieces: [Segment], max_gap: Size = 0) -> Segments {
   var list = List<Segment>()
-  for piece in pieces.sorted_by(each => (each.position, each.from)) {
+  ascending = pieces.sorted_by(each => (each.position, each.from))
+  for at, piece in ascending {
+    invariant are_in_order_and_apart(list)
+    invariant (list.size == 0) == (at == 0)
+    invariant if list.last() is some(last) {
+      last.position == ascending[at - 1].position and last.from <= ascending[at - 1].from
+    }
+
     if edit list.last() is some(last)
         and last.position == piece.position
         and piece.from <= last.to + max_gap {
@@ -44,6 +68,8 @@ pub fn join(pieces: [Segment], max_gap: Size = 0) -> Segments {
 
 // Whether every point of `part` is on one of the segments.
 pub fn Segments.covers(self, part: Segment) -> Bool {
+  claim if part.from <= part.to { result == @has_line(part.position, part.from, part.to) }
+
   after = @list.partition_point(each => (each.position, each.from) <= (part.position, part.from))
   after > 0 and @list[after - 1].position == part.position and part.to <= @list[after - 1].to
 }
