@@ -12,6 +12,8 @@ pub fn Edges.between(low: Int, high: Int, positions: [Int]) -> Edges {
     if low <= position <= high { result.list.has(position) }
   }
 
+  claim every edge in result.list { edge == low or edge == high or positions.has(edge) }
+
   var list: List<Int> = [low]
   ascending = positions.sorted()
   for at, position in ascending {
@@ -19,6 +21,7 @@ pub fn Edges.between(low: Int, high: Int, positions: [Int]) -> Edges {
       if low <= done < high { list.has(done) }
     }
 
+    invariant every edge in list { edge == low or positions.has(edge) }
     invariant list[list.size - 1] == low or ascending[..at].has(list[list.size - 1])
 
     if list[list.size - 1] < position < high { list.push(position) }

@@ -14,11 +14,17 @@ import ./tiling { Band, Tiling }
 pub fn enclosed_cells(ruling: Ruling, frame: Rect) -> Tiling {
   require frame.has_area()
   claim result.frame == frame
-  claim every tile in result.tiles { not tile.after_break }
+  claim every tile in result.tiles {
+    not tile.after_break and tile.is_between_walls(frame, ruling.vertical)
+  }
 
   rows = Edges.between(frame.top, frame.bottom, ruling.horizontal.positions())
   var bands = List<Band>(), strip_count = 0
   for row in 0..rows.interval_count() {
+    invariant every at, band in bands {
+      band.has_only_walls(rows.list[at], rows.list[at + 1], frame, ruling.vertical)
+    }
+
     walls = ruling.vertical.list.filter_map(rule => {
       if rule.from <= rows.list[row] and rows.list[row + 1] <= rule.to {
         rule.position
@@ -42,7 +48,12 @@ pub fn enclosed_cells(ruling: Ruling, frame: Rect) -> Tiling {
   }
 
   labels = connected.labels(strip_count)
-  tiling.stack(frame, rows, bands.map(band => merge_strips(band, labels, frame)))
+  tiling.stack(
+    frame,
+    rows,
+    bands.map(band => merge_strips(band, labels, frame)),
+    proof_only(ruling.vertical),
+  )
 }
 
 // Connects the strips of two bands, which meet at `y`, wherever no rule closes the way between
@@ -64,9 +75,15 @@ fn connect(upper: Band, lower: Band, y: Int, rules: Segments, edit connected: gr
 // Drops each wall that has the same region on both sides, since it separates nothing.
 fn merge_strips(band: Band, labels: [Size], frame: Rect) -> Band {
   require frame.has_area()
+  claim result.edges.runs(frame.left, frame.right)
+  claim every x in result.edges.list {
+    x == frame.left or x == frame.right or band.edges.list.has(x)
+  }
 
   var walls = List<Int>(), regions = List<Size>()
   for at, strip in band.regions {
+    invariant every x in walls { band.edges.list.has(x) }
+
     if regions.last() == labels[strip] { continue }
     walls.push(band.edges.list[at])
     regions.push(labels[strip])

@@ -37,7 +37,9 @@ pub fn rebuild(input: Page, settings: Settings = Settings {}) -> Report {
   claim every each in result.tables { each.texts_spell_words() }
   claim every each in result.tables { each.covers_its_grid() }
   claim every each in result.tables { each.grid_fills_its_box() and each.boxes_match_spans() }
-  claim every each in result.tables { each.breaks_miss_all(input.words) }
+  claim every each in result.tables {
+    each.marks_every_break() and each.breaks_miss_all(input.words)
+  }
 
   // An outline has its table's rules, once they have been joined and straightened.
   claim if find_outlines(input, settings) returns found {
@@ -54,6 +56,7 @@ pub fn rebuild(input: Page, settings: Settings = Settings {}) -> Report {
     invariant every at, draft in drafts { draft.ruling == outlines[at].ruling }
     invariant every draft in drafts {
       tiling.breaks_miss_all(draft.layout.cells.tiles, input.words)
+        and draft.layout.cells.has_only_walls_and_breaks(draft.ruling.vertical, input.words)
     }
 
     nested = nestings[id].children.map(child => outlines[child].frame)
@@ -65,7 +68,10 @@ pub fn rebuild(input: Page, settings: Settings = Settings {}) -> Report {
 
   var tables = List<Table>()
   for id in 0..drafts.size {
-    invariant every each in tables { each.breaks_miss_all(input.words) }
+    invariant every each in tables {
+      each.marks_every_break() and each.breaks_miss_all(input.words)
+    }
+
     invariant every at, each in tables { each.marks_unruled_sides(outlines[at].ruling) }
     invariant every word: Word {
       tables.sum(each => each.appearances(word)) == total_count(piles[..id], word)
@@ -101,6 +107,7 @@ fn fill_table(id: Size, drafts: [Draft], words: [Word], settings: Settings) -> T
   claim result.covers_its_grid()
   claim result.grid_fills_its_box() and result.boxes_match_spans()
   claim result.marks_unruled_sides(drafts[id].ruling)
+  claim result.box == drafts[id].layout.frame()
   claim result.cells.size == drafts[id].layout.cells.tiles.size
   claim every at, tile in drafts[id].layout.cells.tiles {
     result.cells[at].box == tile.box and result.cells[at].after_break == tile.after_break

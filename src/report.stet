@@ -95,10 +95,22 @@ pub spec fn Table.marks_unruled_sides(self, ruling: Ruling) -> Bool {
   }
 }
 
-pub spec fn Table.breaks_miss_all(self, words: [Word]) -> Bool {
+pub spec fn Table.marks_every_break(self) -> Bool {
   every cell in @cells {
+    if cell.unruled_sides.has(:left) and cell.box.left != @box.left { cell.after_break }
+  }
+}
+
+// A break is the left side of a cell that is marked, or an unruled right side inside the table.
+pub spec fn Table.breaks_miss_all(self, words: [Word]) -> Bool {
+  (every cell in @cells {
     if cell.after_break {
       tiling.misses_all(cell.box.left, cell.box.top, cell.box.bottom, words)
     }
-  }
+  })
+    and every cell in @cells {
+      if cell.unruled_sides.has(:right) and cell.box.right != @box.right {
+        tiling.misses_all(cell.box.right, cell.box.top, cell.box.bottom, words)
+      }
+    }
 }

@@ -43,6 +43,13 @@ pub spec fn Segments.has_line(self, position: Int, from: Int, to: Int) -> Bool {
   }
 }
 
+// Segments never touch, so two lines that meet are on the same one.
+pub proof fn lines_join(rules: Segments, position: Int, from: Int, middle: Int, to: Int) {
+  require rules.has_line(position, from, middle), rules.has_line(position, middle, to)
+  require from <= middle <= to
+  claim rules.has_line(position, from, to)
+}
+
 // Joins the pieces that have the same position and are at most `max_gap` apart.
 pub fn join(pieces: [Segment], max_gap: Size = 0) -> Segments {
   var list = List<Segment>()

@@ -3,6 +3,7 @@
 import ./edges { Edges }
 import ./geometry { Point, Rect }
 import ./page { Word }
+import ./segments { Segments }
 
 // `after_break` says that its left side is an unruled column break.
 pub data Tile { box: Rect, after_break: Bool = false }
@@ -20,19 +21,38 @@ pub spec fn tiles_at(tiles: [Tile], point: Point) -> Int {
 // One row of the frame, cut into strips. Each strip belongs to a numbered region.
 pub data Band { edges: Edges, regions: List<Size> }
 
+// Whether a vertical line at `x`, from `top` to `bottom`, is on a side of the frame or on a rule.
+pub spec fn is_wall(x: Int, top: Int, bottom: Int, frame: Rect, rules: Segments) -> Bool {
+  x == frame.left or x == frame.right or rules.has_line(x, top, bottom)
+}
+
+pub spec fn Band.has_only_walls(self, top: Int, bottom: Int, frame: Rect, rules: Segments) -> Bool {
+  every x in @edges.list { is_wall(x, top, bottom, frame, rules) }
+}
+
+pub spec fn Tile.is_between_walls(self, frame: Rect, rules: Segments) -> Bool {
+  is_wall(@box.left, @box.top, @box.bottom, frame, rules)
+    and is_wall(@box.right, @box.top, @box.bottom, frame, rules)
+}
+
 // Makes a tile of each run of strips, one below the other, that have the same sides and region. So
 // a region that is a rectangle becomes one tile.
-pub fn stack(frame: Rect, rows: Edges, bands: [Band]) -> Tiling {
+pub fn stack(frame: Rect, rows: Edges, bands: [Band], rules: ProofOnly<Segments>) -> Tiling {
   proved require frame.has_area() and rows.runs(frame.top, frame.bottom)
   proved require bands.size == rows.interval_count()
   proved require every band in bands { band.edges.runs(frame.left, frame.right) }
+  proved require every row, band in bands {
+    band.has_only_walls(rows.list[row], rows.list[row + 1], frame, rules)
+  }
+
   claim result.frame == frame
-  claim every tile in result.tiles { not tile.after_break }
+  claim every tile in result.tiles { not tile.after_break and tile.is_between_walls(frame, rules) }
 
   var tiles = List<Tile>()
   var latest = Map<(Size, Int), Size>()  // The latest tile with a given region and left side.
   for row, band in bands {
     invariant every tile in tiles { tile.box.has_area() and frame.contains(tile.box) }
+    invariant every tile in tiles { tile.is_between_walls(frame, rules) }
 
     // The tiles so far cover the frame above this band once, and nothing else.
     invariant every point: Point {
@@ -42,6 +62,7 @@ pub fn stack(frame: Rect, rows: Edges, bands: [Band]) -> Tiling {
     top = rows.list[row]
     bottom = rows.list[row + 1]
     for at in 0..band.edges.interval_count() {
+      invariant every tile in tiles { tile.is_between_walls(frame, rules) }
       invariant every point: Point {
         tiles_at(tiles, point) == Int(
           frame.has(point)
@@ -52,6 +73,14 @@ pub fn stack(frame: Rect, rows: Edges, bands: [Band]) -> Tiling {
       strip = Rect { left: band.edges.list[at], top, right: band.edges.list[at + 1], bottom }
       key = (band.regions[at], strip.left)
       if latest.get(key) is some(above) and is_right_above(tiles[above].box, strip) {
+        prove every x in [strip.left, strip.right] {
+          is_wall(x, tiles[above].box.top, bottom, frame, rules)
+        } by {
+          if x != frame.left and x != frame.right {
+            segments.lines_join(rules, x, tiles[above].box.top, top, bottom)
+          }
+        }
+
         tiles[above].box.bottom = bottom
       } else {
         latest[key] = tiles.size
@@ -82,15 +111,34 @@ pub spec fn breaks_miss_all(tiles: [Tile], words: [Word]) -> Bool {
   }
 }
 
+// Whether each upright side of each tile is a wall, or else a break that cuts no word.
+pub spec fn Tiling.has_only_walls_and_breaks(self, rules: Segments, words: [Word]) -> Bool {
+  every tile in @tiles { tile.is_between_walls_or_breaks(@frame, rules, words) }
+}
+
+spec fn Tile.is_between_walls_or_breaks(self, frame: Rect, rules: Segments, words: [Word]) -> Bool {
+  (@after_break or is_wall(@box.left, @box.top, @box.bottom, frame, rules))
+    and (misses_all(@box.right, @box.top, @box.bottom, words)
+      or is_wall(@box.right, @box.top, @box.bottom, frame, rules))
+}
+
 // Cuts in two, at `x`, each tile that `is_chosen` picks, unless that would cut one of the words.
 pub fn Tiling.split_at(self, x: Int, words: [Word], is_chosen: fn(Rect) -> Bool) -> Tiling {
   claim result.frame == @frame
   claim if breaks_miss_all(@tiles, words) { breaks_miss_all(result.tiles, words) }
+  claim every rules: Segments {
+    if @has_only_walls_and_breaks(rules, words) { result.has_only_walls_and_breaks(rules, words) }
+  }
 
   in_the_way = words.filter(word => word.box.left < x < word.box.right)
   var tiles = List<Tile>()
   for at, tile in @tiles {
     invariant every point: Point { tiles_at(tiles, point) == tiles_at(@tiles[..at], point) }
+    invariant every rules: Segments {
+      if @has_only_walls_and_breaks(rules, words) {
+        every done in tiles { done.is_between_walls_or_breaks(@frame, rules, words) }
+      }
+    }
 
     box = tile.box
     if box.left < x < box.right

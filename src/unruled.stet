@@ -7,6 +7,7 @@ import ./grid { Grid }
 import ./page { Word }
 import ./pairing { Pairing }
 import ./placement
+import ./segments { Segments }
 import ./text
 import ./tiling { breaks_miss_all }
 
@@ -121,8 +122,20 @@ pub fn Plan.apply(self, ruled: Grid, page_words: [Word]) -> Grid {
     breaks_miss_all(result.cells.tiles, page_words)
   }
 
+  claim every rules: Segments {
+    if ruled.cells.has_only_walls_and_breaks(rules, page_words) {
+      result.cells.has_only_walls_and_breaks(rules, page_words)
+    }
+  }
+
   var cells = ruled.cells
   for cut in @cuts {
+    invariant every rules: Segments {
+      if ruled.cells.has_only_walls_and_breaks(rules, page_words) {
+        cells.has_only_walls_and_breaks(rules, page_words)
+      }
+    }
+
     cells =
       cells.split_at(cut.x, page_words, box => cut.free_cells.has(ruled.cell_at(box.top_left())))
   }
