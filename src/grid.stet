@@ -24,6 +24,8 @@ pub spec fn Span.covers(self, row: Int, column: Int) -> Bool {
   @row <= row < @row + @row_span and @column <= column < @column + @column_span
 }
 
+spec fn Span.has_row(self, row: Int) -> Bool { @row <= row < @row + @row_span }
+
 spec fn Span.matches(self, box: Rect, rows: Edges, columns: Edges) -> Bool {
   rows.list.get(@row) == box.top
     and rows.list.get(@row + @row_span) == box.bottom
@@ -55,6 +57,23 @@ pub type Grid {
   claim @rows.runs(@cells.frame.top, @cells.frame.bottom)
   claim @columns.runs(@cells.frame.left, @cells.frame.right)
   claim every at, tile in @cells.tiles { @spans[at].matches(tile.box, @rows, @columns) }
+  claim @cells_by_row.size == @rows.list.size - 1
+  claim every row, cells in @cells_by_row { lists_row(cells, row, @spans) }
+
+// Whether `cells` are just those that reach into the row, from left to right.
+spec fn lists_row(cells: [Size], row: Int, spans: [Span]) -> Bool {
+  has_row(cells, row, spans, spans.size) and every i in 0..cells.size, j in i + 1..cells.size {
+    spans[cells[i]].column <= spans[cells[j]].column
+  }
+}
+
+// The same in any order, of the first `count` spans.
+spec fn has_row(cells: [Size], row: Int, spans: [Span], count: Int) -> Bool {
+  (every cell in cells { cell < spans.size and spans[cell].has_row(row) })
+    and every cell, span in spans {
+      if cell < count and span.has_row(row) { cells.has(cell) }
+    }
+}
 
 pub fn Grid.of(cells: Tiling) -> Grid {
   claim result.cells == cells
@@ -118,12 +137,27 @@ fn span_of(box: Rect, rows: Edges, columns: Edges) -> Span {
 }
 
 fn index_by_row(spans: [Span], row_count: Size) -> List<List<Size>> {
+  claim result.size == row_count
+  claim every row, cells in result { lists_row(cells, row, spans) }
+
   var by_row = List.filled(row_count, List<Size>())
   for cell, span in spans {
-    for row in span.row..span.row + span.row_span { by_row[row].push(cell) }
+    invariant every each, cells in by_row { has_row(cells, each, spans, cell) }
+
+    for row in span.row..span.row + span.row_span {
+      invariant every each, cells in by_row { has_row(cells, each, spans, cell + Int(each < row)) }
+
+      by_row[row].push(cell)
+    }
   }
 
-  for edit cells in by_row { cells.sort_by(cell => spans[cell].column) }
+  for row, edit cells in by_row {
+    invariant every each, listed in by_row { has_row(listed, each, spans, spans.size) }
+    invariant every each in 0..row { lists_row(by_row[each], each, spans) }
+
+    cells.sort_by(cell => spans[cell].column)
+  }
+
   by_row
 }
 
@@ -134,13 +168,42 @@ pub fn Grid.box_of(self, cell: Size) -> Rect { @cells.tiles[cell].box }
 // Returns the number of the cell that covers a slot.
 pub fn Grid.cell_in(self, row: Size, column: Size) -> Size {
   require row < @rows.interval_count(), column < @columns.interval_count()
+  claim result < @spans.size and @spans[result].covers(row, column)
 
   cells = @cells_by_row[row]
-  cells[cells.partition_point(cell => @spans[cell].column <= column) - 1]
+  found = cells[cells.partition_point(cell => @spans[cell].column <= column) - 1]
+
+  // Whichever cell covers the slot starts no further right than this one. So it covers this one's
+  // first slot in the row too, and is this one.
+  spec row_count = @rows.list.size - 1
+  spec column_count = @columns.list.size - 1
+  proof one_span_covers(@spans, row_count, column_count, row, column)
+  proof one_span_covers(@spans, row_count, column_count, row, @spans[found].column)
+  prove every cell, span in @spans {
+    if span.covers(row, column) { cell == found }
+  } by {
+    prove cells.has(cell)
+    prove span.column <= @spans[found].column
+  }
+
+  found
+}
+
+proof fn one_span_covers(spans: [Span], row_count: Int, column_count: Int, row: Int, column: Int) {
+  require is_exact_cover(spans, row_count, column_count),
+    0 <= row < row_count,
+    0 <= column < column_count
+  claim any span in spans { span.covers(row, column) }
+  claim every a in 0..spans.size, b in 0..spans.size {
+    if spans[a].covers(row, column) and spans[b].covers(row, column) { a == b }
+  }
+
+  prove spans.count(span => span.covers(row, column)) == 1
 }
 
 pub fn Grid.cell_at(self, point: Point) -> Size {
   require @frame().has(point)
+  claim result < @spans.size and @cells.tiles[result].box.has(point)
 
   @cell_in(@rows.interval_at(point.y), @columns.interval_at(point.x))
 }

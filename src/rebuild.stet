@@ -34,6 +34,7 @@ data Draft { ruling: Ruling, layout: Grid, nesting: Nesting, doubts: List<Doubt>
 
 pub fn rebuild(input: Page, settings: Settings = Settings {}) -> Report {
   claim every word: Word { result.appearances(word) == input.words.count_of(word) }
+  claim result.places_by_center()
   claim every each in result.tables { each.texts_spell_words() }
   claim every each in result.tables { each.covers_its_grid() }
   claim every each in result.tables { each.grid_fills_its_box() and each.boxes_match_spans() }
@@ -53,7 +54,10 @@ pub fn rebuild(input: Page, settings: Settings = Settings {}) -> Report {
   nestings = nesting.find(ruled)
   var drafts = List<Draft>()
   for id, outline in outlines {
-    invariant every at, draft in drafts { draft.ruling == outlines[at].ruling }
+    invariant every at, draft in drafts {
+      draft.ruling == outlines[at].ruling and draft.layout.frame() == outlines[at].frame
+    }
+
     invariant every draft in drafts {
       tiling.breaks_miss_all(draft.layout.cells.tiles, input.words)
         and draft.layout.cells.has_only_walls_and_breaks(draft.ruling.vertical, input.words)
@@ -70,6 +74,10 @@ pub fn rebuild(input: Page, settings: Settings = Settings {}) -> Report {
   for id in 0..drafts.size {
     invariant every each in tables {
       each.marks_every_break() and each.breaks_miss_all(input.words)
+    }
+
+    invariant every at, each in tables {
+      each.box == outlines[at].frame and each.places_by_center()
     }
 
     invariant every at, each in tables { each.marks_unruled_sides(outlines[at].ruling) }
@@ -103,6 +111,7 @@ fn ruled_doubts(ruling: Ruling, layout: Grid, relations: Nesting, words: [Word])
 
 fn fill_table(id: Size, drafts: [Draft], words: [Word], settings: Settings) -> Table {
   claim every word: Word { result.appearances(word) == words.count_of(word) }
+  claim result.places_by_center()
   claim result.texts_spell_words()
   claim result.covers_its_grid()
   claim result.grid_fills_its_box() and result.boxes_match_spans()

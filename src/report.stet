@@ -7,6 +7,7 @@ import ./geometry { Rect, Side }
 import ./grid { Span }
 import ./headers { Role }
 import ./page { Word }
+import ./placement { has_center }
 import ./rulings { Ruling }
 import ./text
 import ./tiling
@@ -56,6 +57,17 @@ pub spec fn Report.appearances(self, word: Word) -> Int {
 
 pub spec fn Table.appearances(self, word: Word) -> Int {
   @cells.sum(cell => cell.words.count_of(word))
+}
+
+// Whether each word's center is in its cell, or in no table if the word is unplaced.
+pub spec fn Report.places_by_center(self) -> Bool {
+  every each in @tables {
+    each.places_by_center() and every word in @unplaced_words { not has_center(each.box, word) }
+  }
+}
+
+pub spec fn Table.places_by_center(self) -> Bool {
+  every cell in @cells, word in cell.words { has_center(cell.box, word) }
 }
 
 pub spec fn Table.texts_spell_words(self) -> Bool {

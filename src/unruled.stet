@@ -118,6 +118,7 @@ fn RuledCell.has_room_at(self, x: Int, min_gap: Int) -> Bool {
 
 // A break avoids all of the page's words, since one from another cell can reach into this one.
 pub fn Plan.apply(self, ruled: Grid, page_words: [Word]) -> Grid {
+  claim result.cells.frame == ruled.cells.frame
   claim if breaks_miss_all(ruled.cells.tiles, page_words) {
     breaks_miss_all(result.cells.tiles, page_words)
   }
