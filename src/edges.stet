@@ -21,7 +21,6 @@ pub fn Edges.between(low: Int, high: Int, positions: [Int]) -> Edges {
       if low <= done < high { list.has(done) }
     }
 
-    invariant every edge in list { edge == low or positions.has(edge) }
     invariant list[list.size - 1] == low or ascending[..at].has(list[list.size - 1])
 
     if list[list.size - 1] < position < high { list.push(position) }

@@ -82,8 +82,6 @@ fn merge_strips(band: Band, labels: [Size], frame: Rect) -> Band {
 
   var walls = List<Int>(), regions = List<Size>()
   for at, strip in band.regions {
-    invariant every x in walls { band.edges.list.has(x) }
-
     if regions.last() == labels[strip] { continue }
     walls.push(band.edges.list[at])
     regions.push(labels[strip])

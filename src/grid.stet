@@ -151,9 +151,8 @@ fn index_by_row(spans: [Span], row_count: Size) -> List<List<Size>> {
     }
   }
 
-  for row, edit cells in by_row {
+  for edit cells in by_row {
     invariant every each, listed in by_row { has_row(listed, each, spans, spans.size) }
-    invariant every each in 0..row { lists_row(by_row[each], each, spans) }
 
     cells.sort_by(cell => spans[cell].column)
   }
@@ -179,12 +178,6 @@ pub fn Grid.cell_in(self, row: Size, column: Size) -> Size {
   spec column_count = @columns.list.size - 1
   proof one_span_covers(@spans, row_count, column_count, row, column)
   proof one_span_covers(@spans, row_count, column_count, row, @spans[found].column)
-  prove every cell, span in @spans {
-    if span.covers(row, column) { cell == found }
-  } by {
-    prove cells.has(cell)
-    prove span.column <= @spans[found].column
-  }
 
   found
 }

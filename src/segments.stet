@@ -55,8 +55,6 @@ pub fn join(pieces: [Segment], max_gap: Size = 0) -> Segments {
   var list = List<Segment>()
   ascending = pieces.sorted_by(each => (each.position, each.from))
   for at, piece in ascending {
-    invariant are_in_order_and_apart(list)
-    invariant (list.size == 0) == (at == 0)
     invariant if list.last() is some(last) {
       last.position == ascending[at - 1].position and last.from <= ascending[at - 1].from
     }

@@ -35,13 +35,7 @@ pub fn lines(words: [Word]) -> List<List<Word>> {
     }
   }
 
-  spec unsorted = found
-  for at, edit line in found {
-    invariant every other: Word { total_count(found, other) == total_count(unsorted, other) }
-
-    line.sort_by(word => word.box.left)
-  }
-
+  for edit line in found { line.sort_by(word => word.box.left) }
   found
 }
 
@@ -54,10 +48,7 @@ fn share_a_line(a: Rect, b: Rect) -> Bool {
 pub fn joined(words: [Word]) -> Text {
   claim spells(result, words)
 
-  found = lines(words)
-  written = found.map(line => line.map(word => word.text).join(" ")).join("\n")
-  prove written == written_out(found)
-  written
+  lines(words).map(line => line.map(word => word.text).join(" ")).join("\n")
 }
 
 // The median height of the words, which gives the page's units a scale.

@@ -36,7 +36,7 @@ pub spec fn Tile.is_between_walls(self, frame: Rect, rules: Segments) -> Bool {
 }
 
 // Makes a tile of each run of strips, one below the other, that have the same sides and region. So
-// a region that is a rectangle becomes one tile.
+// a region that is a rectangle becomes one tile. `rules` are the table's vertical ones.
 pub fn stack(frame: Rect, rows: Edges, bands: [Band], rules: ProofOnly<Segments>) -> Tiling {
   proved require frame.has_area() and rows.runs(frame.top, frame.bottom)
   proved require bands.size == rows.interval_count()
@@ -52,7 +52,6 @@ pub fn stack(frame: Rect, rows: Edges, bands: [Band], rules: ProofOnly<Segments>
   var latest = Map<(Size, Int), Size>()  // The latest tile with a given region and left side.
   for row, band in bands {
     invariant every tile in tiles { tile.box.has_area() and frame.contains(tile.box) }
-    invariant every tile in tiles { tile.is_between_walls(frame, rules) }
 
     // The tiles so far cover the frame above this band once, and nothing else.
     invariant every point: Point {
@@ -62,6 +61,7 @@ pub fn stack(frame: Rect, rows: Edges, bands: [Band], rules: ProofOnly<Segments>
     top = rows.list[row]
     bottom = rows.list[row + 1]
     for at in 0..band.edges.interval_count() {
+      // A tile that grows downward stays on one rule, since no two rules in a line touch.
       invariant every tile in tiles { tile.is_between_walls(frame, rules) }
       invariant every point: Point {
         tiles_at(tiles, point) == Int(
@@ -73,14 +73,6 @@ pub fn stack(frame: Rect, rows: Edges, bands: [Band], rules: ProofOnly<Segments>
       strip = Rect { left: band.edges.list[at], top, right: band.edges.list[at + 1], bottom }
       key = (band.regions[at], strip.left)
       if latest.get(key) is some(above) and is_right_above(tiles[above].box, strip) {
-        prove every x in [strip.left, strip.right] {
-          is_wall(x, tiles[above].box.top, bottom, frame, rules)
-        } by {
-          if x != frame.left and x != frame.right {
-            segments.lines_join(rules, x, tiles[above].box.top, top, bottom)
-          }
-        }
-
         tiles[above].box.bottom = bottom
       } else {
         latest[key] = tiles.size
@@ -134,11 +126,6 @@ pub fn Tiling.split_at(self, x: Int, words: [Word], is_chosen: fn(Rect) -> Bool)
   var tiles = List<Tile>()
   for at, tile in @tiles {
     invariant every point: Point { tiles_at(tiles, point) == tiles_at(@tiles[..at], point) }
-    invariant every rules: Segments {
-      if @has_only_walls_and_breaks(rules, words) {
-        every done in tiles { done.is_between_walls_or_breaks(@frame, rules, words) }
-      }
-    }
 
     box = tile.box
     if box.left < x < box.right

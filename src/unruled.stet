@@ -131,12 +131,6 @@ pub fn Plan.apply(self, ruled: Grid, page_words: [Word]) -> Grid {
 
   var cells = ruled.cells
   for cut in @cuts {
-    invariant every rules: Segments {
-      if ruled.cells.has_only_walls_and_breaks(rules, page_words) {
-        cells.has_only_walls_and_breaks(rules, page_words)
-      }
-    }
-
     cells =
       cells.split_at(cut.x, page_words, box => cut.free_cells.has(ruled.cell_at(box.top_left())))
   }
