@@ -66,18 +66,36 @@ text is one wrapped label.
 
 Headings pair off in order with the blocks of text below them, whether they are set left, centered
 or right. That takes as many headings as blocks, or one fewer under a blank corner, and a gap between
-each pair and the next. When the counts don't match, a heading that stands to one side of its figures
-may still be parted from them.
+each pair and the next, which is then a break however few lines have it. When the counts don't match,
+a heading that stands to one side of its figures may still be parted from them.
 
 ## What is proved, and what is only tested
-These are proved of the report, for every page and every setting:
-- Every word appears exactly once, in a cell or among the unplaced words.
+These are proved of the report, for every page and every setting, if the program doesn't crash:
+- Every word appears exactly once. It is in a cell that has its center, or else it is unplaced and
+  no table has its center.
+- A cell's `text` is its `words`, each once and whole, with a space or a newline between them.
 - The spans of a table's cells stay inside its grid, and each slot of the grid is in exactly one.
-- A side that is marked as an unruled column break passes through no word on the page.
+  The rows and columns fill the table's box, and a cell's box is just the ones that it spans.
+- A cell's `unruled_sides` are just those that none of its table's straightened rules runs all along.
+- Inside a table, every unruled left side is marked `after_break`. No side that is so marked passes
+  through a word on the page, and nor does an unruled right side there.
 
-The rest is only tested: that the cells are the ones that were drawn, that a word is in the right
-cell, that every undrawn side is marked and every unruled break too, which gaps count as clear, that
-wrapped text loses no row, that a figure is under its own heading, nesting, headers, doubts, reading
-the page's JSON, and writing the report out. So is the absence of crashes. The tests use drawn
-examples, generated tables with shaky rules or with wrapped text in every alignment, random scrawls,
-and pages of up to 100,000 words or 10,000 tables, which take about a second each.
+The proofs start from the page as it was read, and stop before the report is written. They don't say
+that any table or break is found, and they take a table's rules as they are once they have been
+joined and straightened. So the rest is only tested:
+
+| What | Tested on |
+|-|-|
+| Reading the JSON, and writing every word in both formats | Random scrawls |
+| A ruled table comes back as it was drawn | Generated tables with shaky rules |
+| A side that is called ruled was drawn, to within a few times the tolerance, or there is a doubt about a drifting rule | Random scrawls |
+| The rules' order and the page's position change nothing | Random scrawls |
+| Nesting, which of two overlapping tables gets a word, and the order of tables and cells | Random scrawls |
+| Wrapped text loses no row | Generated text in every alignment, with `--min-gap` unset or from 5 to 40 |
+| Where headings pair off, every figure is under its own | The same, and with vertical rules or a title |
+| Header rows and columns, roles, paths and doubtful words | Generated pages, against slow models |
+| Which gaps count as clear, the order of the words in `text`, and a table's doubts | Drawn examples |
+| No crashes | All of those, and pages of up to 100,000 words or 10,000 tables, which take about a second each |
+
+Indexes and arithmetic that the compiler couldn't prove safe are checked at run time, where a failure
+stops the program.
