@@ -61,6 +61,26 @@ test "so is one with no height, on the top of its cell" {
     == [("flat", :crosses_gap, 2)]
 }
 
+test "a word that only touches such a gap isn't doubtful" {
+  var input = drawn(`
+    +---------+
+    | a     b |
+    | c     d |
+    +---------+
+    |         |
+    +---------+
+    `)
+
+  for (left, right) in [(20, 44), (44, 70)] {  // The gap is at 44.
+    box = Rect { left, top: 66, right, bottom: 78 }
+    input.words.push(Word { id: input.words.size, text: "half", box })
+  }
+
+  found = rebuild.rebuild(input)
+  expect found.tables[0].doubts.any(doubt => doubt.kind is :crossed_gap and doubt.box.left == 44)
+  expect found.doubtful_words.is_empty()
+}
+
 test "a word that reaches into a nested table is doubtful" {
   var input = drawn(`
     +-------------+
