@@ -213,3 +213,24 @@ test "a band with no lane shows columns if most of its lines have a gap" {
     `))
     == [["a", "b", "1 2\nacross\n3 4"]]
 }
+
+// Four rows of two columns, with a rule above and below each.
+fn costs() -> Page {
+  typeset(
+    200,
+    [0, 20, 40, 60, 80],
+    [
+      line(5, [(5, "Item"), (175, "Cost")]),
+      line(25, [(5, "Rent"), (180, "800")]),
+      line(45, [(5, "Tax"), (180, "100")]),
+      line(65, [(5, "Fees"), (180, "120")]),
+    ],
+  )
+}
+
+test "a footer's rule doesn't part a table's rules from each other" {
+  var input = costs()
+  for at in [1, 3] { input.rules[at].left = 1 }
+  input.rules.push(Rect { left: -3, top: 700, right: 200, bottom: 700 })
+  expect texts_of(input) == texts_of(costs())
+}
