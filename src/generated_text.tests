@@ -215,3 +215,32 @@ test "every figure is under its own heading, wherever a title above them is set"
     }
   }
 }
+
+// Moves the ends of each horizontal rule outward, by up to the default tolerance.
+fn fray(edit input: Page, edit rng: Rng) {
+  for edit rule in input.rules {
+    rule.left -= rng.below(4)
+    rule.right += rng.below(4)
+  }
+}
+
+test "rules above and below a table, with no text between, don't change it" (
+  row_count: Count,
+  column_count: Count,
+  seed: u64,
+) {
+  var rng = random.new(seed)
+  rows = any_rows(row_count, column_count, edit rng)
+  style = any_style(column_count, none, edit rng)
+  var input = set_table(rows, style)
+  fray(edit input, edit rng)
+  alone = rebuild.rebuild(input)
+  expect_as_set(alone.tables, rows)
+
+  for y in [-200, -100, 900, 1000] {
+    right = style.column_left(column_count) + rng.below(17) - 8
+    input.rules.push(Rect { left: rng.below(17) - 8, top: y, right, bottom: y })
+  }
+
+  expect rebuild.rebuild(input) == alone
+}
