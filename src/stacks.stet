@@ -1,6 +1,7 @@
 // Finds the tables that have only horizontal rules, as many reports set them. Such rules enclose
 // nothing, so the text between them has to show that they are a table.
 
+import graph
 import ./frames { Outline }
 import ./gaps
 import ./geometry { Rect }
@@ -37,31 +38,45 @@ pub fn find(
       // One band isn't enough, or a page in two columns would be a table between its two rules.
       shown = run.filter(at => fillings[at] is :columns)
       [first, .., last] = shown else continue
-      rules = stack[first..last + 2]
-      var ruling = Ruling.exactly(rules)
-      ruling.drifting = drifting.filter(piece => rules.any(rule => rule.is_near(piece, tolerance)))
-      found.push(Outline { frame: Rect { ..stack[first], bottom: stack[last + 1].top }, ruling })
+      found.push(outline_of(stack[first..last + 2], drifting, tolerance))
     }
   }
 
   found
 }
 
-// Groups the rules whose ends match, from the top down, and gives each group's the same ends.
+// Groups the rules whose ends match, directly or through other rules, from the top down.
 fn equally_wide(rules: [Rect], tolerance: Size) -> List<List<Rect>> {
-  var stacks = List<List<Rect>>()
-  for rule in rules.sorted_by(each => (each.left, each.right, each.top)) {
-    nearby = stacks.partition_point(stack => stack[0].left < rule.left - tolerance)
-    if stacks[nearby..].find_where(stack => (stack[0].right - rule.right).abs() <= tolerance)
-        is some(at) {
-      edit stack = stacks[nearby + at]
-      stack.push(Rect { ..rule, left: stack[0].left, right: stack[0].right })
-    } else {
-      stacks.push([rule])
+  ascending = rules.sorted_by(rule => (rule.left, rule.right))
+  alike = ascending.group_by(rule => (rule.left, rule.right)).values()
+  var matching = graph.UnionFind.new()
+  for at, these in alike {
+    for later in at + 1..alike.size {
+      other = alike[later][0]
+      if other.left > these[0].left + tolerance { break }
+      if ends_match(these[0], other, tolerance) { _ = matching.union(at, later) }
     }
   }
 
-  stacks.map(stack => stack.sorted_by(rule => rule.top))
+  var stacks = Map<Size, List<Rect>>()
+  for at, these in alike { stacks.get_or_insert(matching.find(at), []).extend(these) }
+  stacks.map((_, stack) => stack.sorted_by(rule => rule.top))
+}
+
+fn ends_match(a: Rect, b: Rect, tolerance: Size) -> Bool {
+  (a.left - b.left).abs() <= tolerance and (a.right - b.right).abs() <= tolerance
+}
+
+// Gives one table's rules the ends of the longest. `drifting` has all of the page's drifting rules.
+fn outline_of(rules: [Rect], drifting: [Rect], tolerance: Size) -> Outline {
+  longest = rules.max_by(rule => rule.width()) else panic("a table has rules")
+  var ruling =
+    Ruling.exactly(rules.map(rule => Rect { ..rule, left: longest.left, right: longest.right }))
+  ruling.drifting = drifting.filter(piece => rules.any(rule => rule.is_near(piece, tolerance)))
+    + rules.filter(rule => not ends_match(rule, longest, tolerance))
+
+  frame = Rect { ..longest, top: rules[0].top, bottom: rules[rules.size - 1].top }
+  Outline { frame, ruling }
 }
 
 fn filling_of(band: Rect, words_by_height: [Word], taken: [Rect], min_gap: Int?) -> Filling {

@@ -234,3 +234,13 @@ test "a footer's rule doesn't part a table's rules from each other" {
   input.rules.push(Rect { left: -3, top: 700, right: 200, bottom: 700 })
   expect texts_of(input) == texts_of(costs())
 }
+
+test "a rule that matches the longest only through others divides its rows, and is a doubt" {
+  var input = costs()
+  input.rules[1].right = 197
+  input.rules[2].right = 201
+  expect texts_of(input) == texts_of(costs())
+
+  doubts = rebuild.rebuild(input).tables[0].doubts.filter(doubt => doubt.kind is :drifting_rule)
+  expect doubts.map(doubt => doubt.box) == [input.rules[1]]
+}
