@@ -244,3 +244,9 @@ test "a rule that matches the longest only through others divides its rows, and 
   doubts = rebuild.rebuild(input).tables[0].doubts.filter(doubt => doubt.kind is :drifting_rule)
   expect doubts.map(doubt => doubt.box) == [input.rules[1]]
 }
+
+test "a tick on the top rule doesn't lose the headings" {
+  var input = costs()
+  input.rules.push(Rect { left: 100, top: 0, right: 100, bottom: 6 })
+  expect texts_of(input) == texts_of(costs())
+}
