@@ -244,3 +244,22 @@ test "rules above and below a table, with no text between, don't change it" (
 
   expect rebuild.rebuild(input) == alone
 }
+
+test "ticks that enclose nothing don't change a table's cells, whichever rules they are on" (
+  row_count: Count,
+  column_count: Count,
+  seed: u64,
+) {
+  var rng = random.new(seed)
+  rows = any_rows(row_count, column_count, edit rng)
+  var input = set_table(rows, any_style(column_count, none, edit rng))
+  for rule in copy input.rules {
+    for _ in 0..rng.below(4) {
+      x = [rule.left, rule.right, rng.below(rule.right)][rng.below(3)]
+      top = rule.top - rng.below(padding + 1)
+      input.rules.push(Rect { left: x, top, right: x, bottom: rule.top + rng.below(padding + 1) })
+    }
+  }
+
+  expect_as_set(rebuild.rebuild(input).tables, rows)
+}
