@@ -95,11 +95,16 @@ pub fn rebuild(input: Page, settings: Settings = Settings {}) -> Report {
 
 // Returns the tables' outlines in reading order.
 fn find_outlines(input: Page, settings: Settings) -> List<Outline> {
-  groups = rulings.find(input.rules, settings.tolerance)
-  crossed = groups.filter_map(ruling => frames.outline_of(ruling, input.words, settings.tolerance))
-  lone = groups.filter(ruling => ruling.vertical.list.is_empty())
+  var crossed = List<Outline>(), spare = List<Ruling>()
+  for ruling in rulings.find(input.rules, settings.tolerance) {
+    match frames.outline_of(ruling, input.words, settings.tolerance) {
+      some(outline) => crossed.push(outline)
+      none => spare.push(ruling)
+    }
+  }
+
   taken = crossed.map(outline => outline.frame)
-  stacked = stacks.find(lone, input.words, taken, settings.tolerance, settings.min_gap)
+  stacked = stacks.find(spare, input.words, taken, settings.tolerance, settings.min_gap)
   (crossed + stacked).sorted_by(each => (each.frame.top, each.frame.left))
 }
 

@@ -16,19 +16,19 @@ type Filling =
   | one_line  // One line with no gap, or nothing, which can be a row but doesn't show a table.
   | other     // Prose, or a table with vertical rules.
 
-// `lone` are the rulings that have no vertical rule, and `taken` are the frames of the other
-// tables.
+// `spare` are the rulings that aren't tables themselves, and `taken` are the others' frames.
 pub fn find(
-  lone: [Ruling],
+  spare: [Ruling],
   words: [Word],
   taken: [Rect],
   tolerance: Size,
   min_gap: Int?,
 ) -> List<Outline> {
   by_height = words.sorted_by(word => word.box.center().y)
-  drifting = lone.flat_map(ruling => ruling.drifting)
+  drifting = spare.flat_map(ruling => ruling.drifting.filter(rule => rule.height() == 0))
+  rules = spare.flat_map(ruling => ruling.horizontal.list.map(rule => rule.as_horizontal()))
   var found = List<Outline>()
-  for stack in equally_wide(lone.flat_map(ruling => ruling.rules()), tolerance) {
+  for stack in equally_wide(rules, tolerance) {
     fillings = List.filled_by(stack.size - 1, at => {
       filling_of(Rect { ..stack[at], bottom: stack[at + 1].top }, by_height, taken, min_gap)
     })
