@@ -250,3 +250,10 @@ test "a tick on the top rule doesn't lose the headings" {
   input.rules.push(Rect { left: 100, top: 0, right: 100, bottom: 6 })
   expect texts_of(input) == texts_of(costs())
 }
+
+test "ticks near a rule's end don't move it away from the others' ends" {
+  var input = costs()
+  input.rules.push(Rect { left: 3, top: 39, right: 3, bottom: 43 })
+  input.rules.push(Rect { left: 5, top: 37, right: 5, bottom: 42 })
+  expect texts_of(input) == texts_of(costs())
+}
