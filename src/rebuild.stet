@@ -15,6 +15,7 @@ import ./stacks
 import ./text
 import ./tiling
 import ./unruled
+import ./geometry { Rect }
 
 pub type Distance = Int where 0 <= it < 1 << 32
 
@@ -95,11 +96,12 @@ pub fn rebuild(input: Page, settings: Settings = Settings {}) -> Report {
 
 // Returns the tables' outlines in reading order.
 fn find_outlines(input: Page, settings: Settings) -> List<Outline> {
-  var crossed = List<Outline>(), spare = List<Ruling>()
-  for ruling in rulings.find(input.rules, settings.tolerance) {
+  var crossed = List<Outline>(), spare = List<Rect>()
+  for group in rulings.touching_groups(input.rules, settings.tolerance) {
+    ruling = rulings.straighten(group, settings.tolerance)
     match frames.outline_of(ruling, input.words, settings.tolerance) {
       some(outline) => crossed.push(outline)
-      none => spare.push(ruling)
+      none => spare += group
     }
   }
 

@@ -67,9 +67,13 @@ fn snap_to_sides(rules: Segments, low: Int, high: Int, tolerance: Size) -> Segme
   join(snapped)
 }
 
-// Groups the rules that are within `tolerance` of each other, directly or through other rules. Each
-// group is straightened alone, so that one table's rules never move another's.
+// Each group is straightened alone, so that one table's rules never move another's.
 pub fn find(rules: [Rect], tolerance: Size) -> List<Ruling> {
+  touching_groups(rules, tolerance).map(group => straighten(group, tolerance))
+}
+
+// Groups the rules that are within `tolerance` of each other, directly or through other rules.
+pub fn touching_groups(rules: [Rect], tolerance: Size) -> List<List<Rect>> {
   // Joining first leaves far fewer rules to compare, when each cell draws its own four sides.
   page = Ruling { horizontal: horizontals(rules, tolerance), vertical: verticals(rules, tolerance) }
   joined = page.rules().sorted_by(rule => rule.top)
@@ -84,7 +88,7 @@ pub fn find(rules: [Rect], tolerance: Size) -> List<Ruling> {
 
   var groups = Map<Size, List<Rect>>()
   for at, rule in joined { groups.get_or_insert(touching.find(at), []).push(rule) }
-  groups.map((_, group) => straighten(group, tolerance))
+  groups.values()
 }
 
 // A rule with no length has no direction, so it is in neither this set nor the next.
@@ -96,7 +100,7 @@ fn verticals(rules: [Rect], tolerance: Size) -> Segments {
   join(rules.filter(rule => rule.height() > 0).map(rule => Segment.vertical(rule)), tolerance)
 }
 
-fn straighten(group: [Rect], tolerance: Size) -> Ruling {
+pub fn straighten(group: [Rect], tolerance: Size) -> Ruling {
   horizontal = horizontals(group, tolerance)
   vertical = verticals(group, tolerance)
   rows = tracks(horizontal, tolerance)

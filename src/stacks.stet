@@ -16,17 +16,20 @@ type Filling =
   | one_line  // One line with no gap, or nothing, which can be a row but doesn't show a table.
   | other     // Prose, or a table with vertical rules.
 
-// `spare` are the rulings that aren't tables themselves, and `taken` are the others' frames.
+// `taken` are the frames of the tables with vertical rules, and `spare` are all the other rules.
 pub fn find(
-  spare: [Ruling],
+  spare: [Rect],
   words: [Word],
   taken: [Rect],
   tolerance: Size,
   min_gap: Int?,
 ) -> List<Outline> {
   by_height = words.sorted_by(word => word.box.center().y)
-  drifting = spare.flat_map(ruling => ruling.drifting.filter(rule => rule.height() == 0))
-  rules = spare.flat_map(ruling => ruling.horizontal.list.map(rule => rule.as_horizontal()))
+
+  // Without the vertical rules, a tick can't move the end of the rule that it's on.
+  lone = rulings.find(spare.filter(rule => rule.height() == 0), tolerance)
+  drifting = lone.flat_map(ruling => ruling.drifting)
+  rules = lone.flat_map(ruling => ruling.rules())
   var found = List<Outline>()
   for stack in equally_wide(rules, tolerance) {
     fillings = List.filled_by(stack.size - 1, at => {
