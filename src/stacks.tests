@@ -3,6 +3,7 @@ import ./page { Page }
 import ./pictures { drawn }
 import ./rebuild
 import ./typesetting { line, typeset }
+import ./report
 
 fn texts_of(input: Page) -> List<List<Text>> {
   rebuild.rebuild(input).tables.map(each => each.cells.map(cell => cell.text))
@@ -256,4 +257,32 @@ test "ticks near a rule's end don't move it away from the others' ends" {
   input.rules.push(Rect { left: 3, top: 39, right: 3, bottom: 43 })
   input.rules.push(Rect { left: 5, top: 37, right: 5, bottom: 42 })
   expect texts_of(input) == texts_of(costs())
+}
+
+test "a check box in a row is nested there, and doesn't end the table" {
+  var input = costs()
+  box = Rect { left: 60, top: 45, right: 70, bottom: 55 }
+  input.rules += geometry.Side.all.map(side => box.side(side))
+  expect texts_of(input) == [texts_of(costs())[0], [""]]
+  expect rebuild.rebuild(input).tables[1].parent == report.CellId { table_id: 0, cell: 4 }
+}
+
+test "a ruled table with its caption, between two others, keeps them apart" {
+  expect texts_of(drawn(`
+    ----------------
+     a            b
+    ----------------
+     1            2
+    ----------------
+    Key
+          +---+
+          | x |
+          +---+
+    ----------------
+     c            d
+    ----------------
+     3            4
+    ----------------
+    `))
+    == [["a", "b", "1", "2"], ["x"], ["c", "d", "3", "4"]]
 }
