@@ -263,3 +263,46 @@ test "ticks that enclose nothing don't change a table's cells, whichever rules t
 
   expect_as_set(rebuild.rebuild(input).tables, rows)
 }
+
+// Draws a box around the words of the cell that has this text.
+fn box_in(edit input: Page, text: Str) {
+  boxes = input.words.filter(word => word.text[0] == text[0]).map(word => word.box)
+  var around = copy boxes[0]
+  for box in boxes {
+    around.left = min(around.left, box.left)
+    around.right = max(around.right, box.right)
+    around.bottom = max(around.bottom, box.bottom)
+  }
+
+  input.rules += geometry.Side.all.map(side => around.side(side))
+}
+
+test "a ruled table beside a row's text is nested in that row, and no row is lost" (
+  row_count: Count,
+  column_count: Count,
+  min_gap: MinGap?,
+  seed: u64,
+) {
+  var rng = random.new(seed), boxed = List<(Int, Text)>()
+  rows = any_rows(row_count, column_count, edit rng)
+  var input = set_table(rows, any_style(column_count, min_gap, edit rng))
+  for row, cells in rows {
+    plain = rng.below(column_count)
+    for column, text in cells {
+      if column == plain or rng.below(2) == 0 { continue }
+      box_in(edit input, text)
+      boxed.push((row, text))
+    }
+  }
+
+  found = rebuild.rebuild(input, Settings { min_gap })
+  expect found.unplaced_words.is_empty()
+  outer = found.tables[0]
+  expect outer.rows.size == row_count
+  expect boxed
+    == outer.cells
+      .flat_map(cell => {
+        cell.nested_tables.map(id => (Int(cell.span.row), found.tables[id].cells[0].text))
+      })
+      .sorted()
+}
