@@ -38,6 +38,8 @@ Rules and tables
 - Ends match within the tolerance, directly or through other rules. Such a table is as wide as its
   longest rule, and a rule whose ends are further than the tolerance from that one's is a doubt.
   A rule counts even if vertical ones touch it, unless they make a table with it.
+- Ruled tables inside a band count as one word each, if some of the band's own text is level with one
+  of them. Otherwise they end the table, as prose does.
 - A table is nested if all of it is in one cell, clear of that cell's rules. If it touches them, its
   rules are the outer table's.
 - Tables and cells are listed from the top down, and then from left to right.

@@ -14,7 +14,7 @@ import ./text
 type Filling =
   | columns   // Its words have a lane, or most of its lines have a wide gap.
   | one_line  // One line with no gap, or nothing, which can be a row but doesn't show a table.
-  | other     // Prose, or a table with vertical rules.
+  | other     // Prose, or a table with vertical rules that isn't nested in a row.
 
 // `taken` are the frames of the tables with vertical rules, and `spare` are all the other rules.
 pub fn find(
@@ -83,13 +83,25 @@ fn outline_of(rules: [Rect], drifting: [Rect], tolerance: Size) -> Outline {
 }
 
 fn filling_of(band: Rect, words_by_height: [Word], taken: [Rect], min_gap: Int?) -> Filling {
-  if taken.any(frame => frame.overlaps(band)) { return :other }
+  inner = taken.filter(frame => frame.overlaps(band))
+  if not inner.all(frame => band.contains(frame)) { return :other }
 
   first = words_by_height.partition_point(word => word.box.center().y < band.top)
   end = words_by_height.partition_point(word => word.box.center().y < band.bottom)
-  words = words_by_height[first..end].filter(word => band.has(word.box.center()))
-  height = text.usual_height(words) else return :one_line
+  own = words_by_height[first..end].filter(word => {
+    center = word.box.center()
+    band.has(center) and not inner.any(frame => frame.has(center))
+  })
+
+  // A row's text stands beside a nested table, while a caption is above or below its table.
+  is_row = inner.any(frame => own.any(word => is_level(word.box, frame)))
+  if not inner.is_empty() and not is_row { return :other }
+
+  height = text.usual_height(own) else return :one_line
   width = min_gap else gaps.usual_min_width(height)
+
+  // A nested table takes up room as one word would.
+  words = own + inner.map(frame => Word { id: 0, text: "", box: frame })
   if lanes.has_lane(words, width) { return :columns }
 
   // One line that spans the columns closes every lane, but the others may still show them.
@@ -97,3 +109,5 @@ fn filling_of(band: Rect, words_by_height: [Word], taken: [Rect], min_gap: Int?)
   with_gaps = lines.count(line => gaps.phrase_extents(line.map(word => word.box), width).size > 1)
   if 2 * with_gaps > lines.size { :columns } else if lines.size == 1 { :one_line } else { :other }
 }
+
+fn is_level(a: Rect, b: Rect) -> Bool { a.top < b.bottom and b.top < a.bottom }
