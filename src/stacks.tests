@@ -286,3 +286,27 @@ test "a ruled table with its caption, between two others, keeps them apart" {
     `))
     == [["a", "b", "1", "2"], ["x"], ["c", "d", "3", "4"]]
 }
+
+fn under_label(second_line: Str) -> Page {
+  typeset(
+    200,
+    [0, 20, 54, 74, 94],
+    [
+      line(5, [(5, "Item"), (175, "Cost")]),
+      line(25, [(5, "Land and")]),
+      line(39, [(5, second_line)]),
+      line(59, [(5, "Rent"), (180, "800")]),
+      line(79, [(5, "Fees"), (180, "120")]),
+    ],
+  )
+}
+
+test "a row whose only text is a wrapped label doesn't lose the headings above it" {
+  expect texts_of(under_label("buildings"))
+    == [["Item", "Cost", "Land and\nbuildings", "", "Rent", "800", "Fees", "120"]]
+}
+
+test "prose that runs across the columns still parts a single line from a table" {
+  expect texts_of(under_label("buildings cost more than they did before"))
+    == [["Rent", "800", "Fees", "120"]]
+}
