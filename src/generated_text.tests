@@ -306,3 +306,35 @@ test "a ruled table beside a row's text is nested in that row, and no row is los
       })
       .sorted()
 }
+
+test "a row with text in several columns is kept, even among rows with text in just one" (
+  row_count: Count,
+  column_count: Count,
+  min_gap: MinGap?,
+  seed: u64,
+) {
+  var rng = random.new(seed)
+  var rows = any_rows(row_count, column_count, edit rng)
+  var order = List.filled_by(row_count, row => row)
+  rng.shuffle(edit order)
+
+  // It takes two full rows to make a table.
+  full_count = 2 + rng.below(row_count - 1)
+  for row in order[full_count..] {
+    kept = rng.below(column_count)
+    for column, edit text in rows[row] {
+      if column != kept { text = "" }
+    }
+  }
+
+  input = set_table(rows, any_style(column_count, min_gap, edit rng))
+  found_rows = rebuild.rebuild(input, Settings { min_gap }).tables.flat_map(each => {
+    each.cells.chunks_by(cell => cell.span.row).map(row => {
+      row.flat_map(cell => cell.words.map(word => word.text)).sorted().join(" ")
+    })
+  })
+
+  for row in order[..full_count] {
+    expect found_rows.has(rows[row].flat_map(cell => cell.words().list()).sorted().join(" "))
+  }
+}
