@@ -7,8 +7,9 @@
 - One long phrase can join two columns into one block. A break between them could leave figures with
   no heading, so it is only a doubt. The table's first block is taken for labels and still split, or
   a long label under a blank corner would merge them with the first figures. Is that right?
-- A row whose only text is one wrapped label can't be told from prose, so it ends a table that has
-  only horizontal rules, and a single row beyond it is unplaced. Should that be a doubt?
+- A row whose only text is one wrapped label can't be told from a short caption. With two rows or more
+  on each side, it parts a table that has only horizontal rules, and the lower part takes its first
+  row for headings. Should that be a doubt? It would add one to case 4 of examples.jsonl.
 
 ## Rules that must always hold
 1. Every word appears exactly once, in a cell or in the list of unplaced words.
@@ -35,6 +36,8 @@ Rules and tables
 - Horizontal rules with matching ends are a table if at least two of the bands between them show
   columns. A band does if its words have a lane, or most of its lines have a wide gap. Any other band
   of several lines is prose, which ends such a table. None is looked for inside a ruled one.
+- Such a band is a row after all if a single band of columns would otherwise be left over, and it
+  comes within a gap's width of at most one column of the nearest such bands above and below.
 - Ends match within the tolerance, directly or through other rules. Such a table is as wide as its
   longest rule, and a rule whose ends are further than the tolerance from that one's is a doubt.
   A rule counts even if vertical ones touch it, unless they make a table with it.

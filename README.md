@@ -62,7 +62,7 @@ has the rules by which the program guesses.
 
 ## Tables with no vertical rules
 Text may wrap within its column, but prose between two rules ends a table. So does a row whose only
-text is one wrapped label.
+text is one wrapped label, if there are at least two rows with columns on each side of it.
 
 Headings pair off in order with the blocks of text below them, whether they are set left, centered
 or right. That takes as many headings as blocks, or one fewer under a blank corner, and a gap between

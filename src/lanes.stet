@@ -9,6 +9,8 @@ pub data Extent { left: Int, right: Int }
 
 pub fn Extent.crosses(self, x: Int) -> Bool { @left < x < @right }
 
+pub fn Extent.overlaps(self, other: Extent) -> Bool { @left < other.right and other.left < @right }
+
 pub fn Extent.contains(self, inner: Extent) -> Bool {
   @left <= inner.left and inner.right <= @right
 }

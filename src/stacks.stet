@@ -5,16 +5,27 @@ import graph
 import ./frames { Outline }
 import ./gaps
 import ./geometry { Rect }
-import ./lanes
+import ./lanes { Extent }
 import ./page { Word }
 import ./rulings { Ruling }
 import ./text
 
 // What lies between one rule and the next of the same width.
 type Filling =
-  | columns   // Its words have a lane, or most of its lines have a wide gap.
-  | one_line  // One line with no gap, or nothing, which can be a row but doesn't show a table.
-  | other     // Prose, or a table with vertical rules that isn't nested in a row.
+  // Its words have a lane, or most of its lines have a wide gap. The lanes divide it into `parts`.
+  | columns(parts: List<Extent>)
+  // One line with no gap, or nothing, which can be a row but doesn't show a table.
+  | one_line
+  // Prose, or one cell's text on several lines. `reach` includes a gap's width on each side.
+  | wrapped(reach: Extent)
+  // A table with vertical rules, which isn't nested in a row.
+  | other_table
+
+// Consecutive bands, of which the first and the last show columns.
+data Run { first: Size, last: Size }
+
+// One band isn't enough, or a page in two columns would be a table between its two rules.
+fn Run.is_table(self) -> Bool { @first < @last }
 
 // `taken` are the frames of the tables with vertical rules, and `spare` are all the other rules.
 pub fn find(
@@ -36,16 +47,51 @@ pub fn find(
       filling_of(Rect { ..stack[at], bottom: stack[at + 1].top }, by_height, taken, min_gap)
     })
 
-    bands = List.filled_by(fillings.size, at => at)
-    for run in bands.split_where(at => fillings[at] is :other) {
-      // One band isn't enough, or a page in two columns would be a table between its two rules.
-      shown = run.filter(at => fillings[at] is :columns)
-      [first, .., last] = shown else continue
-      found.push(outline_of(stack[first..last + 2], drifting, tolerance))
+    for run in tables_among(fillings) {
+      found.push(outline_of(stack[run.first..run.last + 2], drifting, tolerance))
     }
   }
 
   found
+}
+
+// Between two tables, narrow text may well be a caption, so it parts them. But it's taken for a row
+// where parting would leave a band of columns in no table.
+fn tables_among(fillings: [Filling]) -> List<Run> {
+  runs = unbroken_runs(fillings)
+  var joined = List<Run>()
+  for at, run in runs {
+    if edit joined.last() is some(above)
+        and not (runs[at - 1].is_table() and run.is_table())
+        and keeps_to_columns(fillings[above.last..run.first + 1]) {
+      above.last = run.last
+    } else {
+      joined.push(run)
+    }
+  }
+
+  joined.filter(run => run.is_table())
+}
+
+fn unbroken_runs(fillings: [Filling]) -> List<Run> {
+  bands = List.filled_by(fillings.size, at => at)
+  bands.split_where(at => fillings[at] is :wrapped(_) | :other_table).filter_map(run => {
+    shown = run.filter(at => fillings[at] is :columns(_))
+    Run { first: try shown.first(), last: try shown.last() }
+  })
+}
+
+// Whether each wrapped text between the first band and the last could be in one of their columns.
+fn keeps_to_columns(fillings: [Filling]) -> Bool {
+  [:columns(above), .., :columns(below)] = fillings else panic("a run ends with columns")
+  if above.size == 1 and below.size == 1 { return false }  // With no lane, even prose would fit.
+
+  fillings.all(filling => match filling {
+    :columns(_) | :one_line => true
+    :wrapped(reach) => above.count(part => part.overlaps(reach)) <= 1
+      and below.count(part => part.overlaps(reach)) <= 1
+    :other_table => false
+  })
 }
 
 // Groups the rules whose ends match, directly or through other rules, from the top down.
@@ -84,7 +130,7 @@ fn outline_of(rules: [Rect], drifting: [Rect], tolerance: Size) -> Outline {
 
 fn filling_of(band: Rect, words_by_height: [Word], taken: [Rect], min_gap: Int?) -> Filling {
   inner = taken.filter(frame => frame.overlaps(band))
-  if not inner.all(frame => band.contains(frame)) { return :other }
+  if not inner.all(frame => band.contains(frame)) { return :other_table }
 
   first = words_by_height.partition_point(word => word.box.center().y < band.top)
   end = words_by_height.partition_point(word => word.box.center().y < band.bottom)
@@ -95,19 +141,23 @@ fn filling_of(band: Rect, words_by_height: [Word], taken: [Rect], min_gap: Int?)
 
   // A row's text stands beside a nested table, while a caption is above or below its table.
   is_row = inner.any(frame => own.any(word => is_level(word.box, frame)))
-  if not inner.is_empty() and not is_row { return :other }
+  if not inner.is_empty() and not is_row { return :other_table }
 
   height = text.usual_height(own) else return :one_line
   width = min_gap else gaps.usual_min_width(height)
 
   // A nested table takes up room as one word would.
   words = own + inner.map(frame => Word { id: 0, text: "", box: frame })
-  if lanes.has_lane(words, width) { return :columns }
+  parts = lanes.divide(words, width)
+  [whole] = parts else return :columns(parts)
 
   // One line that spans the columns closes every lane, but the others may still show them.
   lines = text.lines(words)
   with_gaps = lines.count(line => gaps.phrase_extents(line.map(word => word.box), width).size > 1)
-  if 2 * with_gaps > lines.size { :columns } else if lines.size == 1 { :one_line } else { :other }
+  if 2 * with_gaps > lines.size { return :columns(parts) }
+  if lines.size == 1 { return :one_line }
+
+  :wrapped(Extent { left: whole.left - width, right: whole.right + width })
 }
 
 fn is_level(a: Rect, b: Rect) -> Bool { a.top < b.bottom and b.top < a.bottom }
