@@ -78,3 +78,14 @@ test "a row is a doubt if all its text has several lines, but not if one cell wr
     `))
     == [(:unruled_rows, drawn_box(0, 0, 8, 3))]
 }
+
+test "a rule that stops short at both ends is a doubt too" {
+  expect doubts_of(drawn(`
+    +-------+
+    | a     |
+    | ----- |
+    | b     |
+    +-------+
+    `))
+    == [(:loose_rule, drawn_box(2, 2, 6, 2))]
+}
