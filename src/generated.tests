@@ -84,6 +84,25 @@ test "with no tolerance, a side that wasn't drawn in full is called unruled" (se
   }
 }
 
+test "with no tolerance, all that is drawn inside a table is a cell's side or a doubt" (
+  seed: u64,
+  has_verticals: Bool,
+) {
+  var input = scrawled_page(seed)
+  if not has_verticals { input.rules.retain(rule => rule.height() == 0) }
+  tables = rebuild.rebuild(input, rebuild.Settings { tolerance: 0 }).tables
+  explained = tables.flat_map(each => {
+    each.cells.flat_map(cell => geometry.Side.all.map(side => cell.box.side(side)))
+      + each.doubts.filter(doubt => doubt.kind is :loose_rule).map(doubt => doubt.box)
+  })
+
+  for unit in input.rules.flat_map(rule => units_of(rule)) {
+    if tables.any(each => each.box.overlaps(unit)) {
+      expect explained.any(line => line.contains(unit))
+    }
+  }
+}
+
 // A rule may be moved sideways by the tolerance. Its end may be moved to a crossing rule, with that
 // rule, and then to the table's side.
 fn could_be_moved_over(rule: Rect, unit: Rect, tolerance: Int) -> Bool {
