@@ -45,6 +45,8 @@ Rules and tables
   of them. Otherwise they end the table, as prose does.
 - A table is nested if all of it is in one cell, clear of that cell's rules. If it touches them, its
   rules are the outer table's.
+- A rule that belongs to no table, and is longer than the tolerance, is a doubt of the smallest table
+  that it reaches into.
 - Tables and cells are listed from the top down, and then from left to right.
 
 Words

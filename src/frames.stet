@@ -6,7 +6,11 @@ import ./rulings { Ruling }
 import ./segments { Segment, Segments }
 
 // A table's outer border, which may be partly undrawn, and its rules.
-pub data Outline { frame: Rect, ruling: Ruling }
+pub data Outline {
+  frame: Rect,
+  ruling: Ruling,
+  strays: List<Rect> = [],  // Rules that reach into the frame, but belong to no table.
+}
 
 // The frame is at the outermost rules. But many tables have no border on some sides, so it takes in
 // what most of the rules run on past, if there are words there.
@@ -38,6 +42,18 @@ pub fn outline_of(ruling: Ruling, words: [Word], tolerance: Size) -> Outline? {
   if not frame.has_area() { return none }
 
   Outline { frame, ruling: ruling.snapped_to(frame, tolerance) }
+}
+
+// Gives each rule to the smallest table that it reaches into, unless it is a mere dot.
+pub fn add_strays(edit outlines: [Outline], rules: [Rect], tolerance: Size) {
+  boxes = outlines.map(outline => outline.frame)
+  smallest_first = List.filled_by(boxes.size, at => at).sorted_by(at => boxes[at].area())
+  for rule in rules {
+    if max(rule.width(), rule.height()) <= tolerance { continue }
+    if smallest_first.first_where(at => boxes[at].overlaps(rule)) is some(at) {
+      outlines[at].strays.push(rule)
+    }
+  }
 }
 
 // How far back more than half of the rules that meet `line` go.

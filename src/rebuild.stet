@@ -67,7 +67,7 @@ pub fn rebuild(input: Page, settings: Settings = Settings {}) -> Report {
     nested = nestings[id].children.map(child => outlines[child].frame)
     plan = unruled.plan(ruled[id], piles[id], nested, settings.min_gap)
     layout = plan.apply(ruled[id], input.words)
-    found = ruled_doubts(outline.ruling, ruled[id], nestings[id], piles[id]) + plan.doubts(layout)
+    found = ruled_doubts(outline, ruled[id], nestings[id], piles[id]) + plan.doubts(layout)
     drafts.push(Draft { ruling: outline.ruling, layout, nesting: nestings[id], doubts: found })
   }
 
@@ -106,12 +106,15 @@ fn find_outlines(input: Page, settings: Settings) -> List<Outline> {
   }
 
   taken = crossed.map(outline => outline.frame)
-  stacked = stacks.find(spare, input.words, taken, settings.tolerance, settings.min_gap)
-  (crossed + stacked).sorted_by(each => (each.frame.top, each.frame.left))
+  (stacked, unused) = stacks.find(spare, input.words, taken, settings.tolerance, settings.min_gap)
+  var outlines = (crossed + stacked).sorted_by(each => (each.frame.top, each.frame.left))
+  frames.add_strays(edit outlines, unused, settings.tolerance)
+  outlines
 }
 
-fn ruled_doubts(ruling: Ruling, layout: Grid, relations: Nesting, words: [Word]) -> List<Doubt> {
-  var found = doubts.about_rules(ruling, layout)
+fn ruled_doubts(outline: Outline, layout: Grid, relations: Nesting, words: [Word]) -> List<Doubt> {
+  var found = doubts.about_rules(outline.ruling, layout)
+  found += outline.strays.map(rule => Doubt(:loose_rule, rule))
   if text.usual_height(words) is some(height) { found += doubts.about_slivers(layout, height) }
   found + relations.overlaps.map(area => Doubt(:overlapping_table, area))
 }

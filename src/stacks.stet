@@ -28,31 +28,38 @@ data Run { first: Size, last: Size }
 fn Run.is_table(self) -> Bool { @first < @last }
 
 // `taken` are the frames of the tables with vertical rules, and `spare` are all the other rules.
+// Returns the tables, and the rules that are still in none.
 pub fn find(
   spare: [Rect],
   words: [Word],
   taken: [Rect],
   tolerance: Size,
   min_gap: Int?,
-) -> List<Outline> {
+) -> (List<Outline>, List<Rect>) {
   by_height = words.sorted_by(word => word.box.center().y)
 
   // Without the vertical rules, a tick can't move the end of the rule that it's on.
   lone = rulings.find(spare.filter(rule => rule.height() == 0), tolerance)
   drifting = lone.flat_map(ruling => ruling.drifting)
   rules = lone.flat_map(ruling => ruling.rules())
-  var found = List<Outline>()
+  upright = rulings.find(spare.filter(rule => rule.height() > 0), tolerance)
+  var found = List<Outline>(), unused = upright.flat_map(ruling => ruling.rules())
   for stack in equally_wide(rules, tolerance) {
     fillings = List.filled_by(stack.size - 1, at => {
       filling_of(Rect { ..stack[at], bottom: stack[at + 1].top }, by_height, taken, min_gap)
     })
 
+    var next = 0
     for run in tables_among(fillings) {
-      found.push(outline_of(stack[run.first..run.last + 2], drifting, tolerance))
+      unused.extend(stack[next..run.first])
+      next = run.last + 2
+      found.push(outline_of(stack[run.first..next], drifting, tolerance))
     }
+
+    unused.extend(stack[next..])
   }
 
-  found
+  (found, unused)
 }
 
 // Between two tables, narrow text may well be a caption, so it parts them. But it's taken for a row
