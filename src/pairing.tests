@@ -316,3 +316,18 @@ test "labels are parted from the figures that one long label reaches" {
     `)
     == (["|2025|2026", "a\nb|1\n3|2\n4", "Creditors|"], [])
 }
+
+test "a heading stays whole over its figures, even if one of its lines has a wide space" {
+  input = typeset(
+    270,
+    [0, 31, 48],
+    [
+      line(3, [(116, "Cost"), (210, "Paid")]),
+      line(17, [(5, "Item"), (99, "in"), (124, "kr"), (210, "on")]),
+      line(34, [(5, "Rent"), (126, "80"), (210, "Mon")]),
+    ],
+  )
+
+  cells = rebuild.rebuild(input).tables[0].cells
+  expect cells.filter(cell => cell.text == "80").map(cell => cell.column_path) == [["Cost in kr"]]
+}
