@@ -76,7 +76,7 @@ Headings and blocks
 - The lane between two pairs, or after that first block, always gets a break, however few lines have
   it. A cell is still left whole, with a doubt, if a word or a nested table is in the break's way.
 - A clear gap inside a block is a break if the heading spans it, or the block is the table's first.
-  Otherwise it is a doubt.
+  Otherwise it is a doubt. A heading that spans a break is left whole, with a doubt.
 - A break that continues a drawn rule stays, whatever the pairing.
 
 Headers

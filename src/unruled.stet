@@ -37,7 +37,8 @@ pub fn plan(ruled: Grid, words: [Word], nested: [Rect], min_gap: Int?) -> Plan {
     breaks =
       gaps.find(lines, column.min_gap, known, drawn: ruled.columns.list, paired: column.paired)
     for x in breaks.clear {
-      free = rest.filter(cell => cell.has_room_at(x, column.min_gap))
+      kept_whole = if ruled.columns.list.has(x) { none } else { column.heading_across(x) }
+      free = rest.filter(cell => cell.has_room_at(x, column.min_gap) and kept_whole != cell.number)
       found.cuts.push(Cut {
         x,
         free_cells: Set.of(free.map(cell => cell.number)),
@@ -103,6 +104,14 @@ fn RuledColumn.spanning_headings(self) -> Set<Size> {
   })
 
   Set.of(headings.map(cell => cell.number))
+}
+
+// The cell that has the paired headings, if one of them lies across `x`. Its lines may each leave
+// room there, but a break would part the figures from some of its words.
+fn RuledColumn.heading_across(self, x: Int) -> Size? {
+  paired = try @paired
+  pair = try pairing.pair_across(paired.pairs, x)
+  if pair.heading.crosses(x) { @cells[paired.heading_cell].number } else { none }
 }
 
 fn RuledCell.has_wide_space(self, min_gap: Int) -> Bool {
