@@ -11,3 +11,13 @@ test "words are read along uneven lines, in whatever order they came" {
 test "a superscript stays on its line" {
   expect joined([word_at("m", 0, 10), word_at("2", 9, 8, 5), word_at("each", 20, 10)]) == "m 2 each"
 }
+
+test "so does a subscript, on a line that also has a superscript" {
+  words = [
+    word_at("CO", 0, 10),
+    word_at("2", 9, 16, 6),
+    word_at("m", 20, 10),
+    word_at("3", 29, 8, 6),
+  ]
+  expect joined(words) == "CO 2 m 3"
+}
