@@ -24,6 +24,26 @@ pub fn lines(words: [Word]) -> List<List<Word>> {
   claim has_each_once(result, words)
 
   var found = List<List<Word>>()
+  levels = by_level(words)
+  for at, level in levels {
+    invariant every word: Word { total_count(found, word) == total_count(levels[..at], word) }
+
+    if edit found.last() is some(line) and are_one_line(line, level) {
+      line.extend(level)
+    } else {
+      found.push(level)
+    }
+  }
+
+  for edit line in found { line.sort_by(word => word.box.left) }
+  found
+}
+
+// Groups the words from the top down. Each shares a line with the highest of its group.
+fn by_level(words: [Word]) -> List<List<Word>> {
+  claim has_each_once(result, words)
+
+  var found = List<List<Word>>()
   top_down = words.sorted_by(each => (each.box.center().y, each.box.left))
   for at, word in top_down {
     invariant every other: Word { total_count(found, other) == top_down[..at].count_of(other) }
@@ -35,8 +55,20 @@ pub fn lines(words: [Word]) -> List<List<Word>> {
     }
   }
 
-  for edit line in found { line.sort_by(word => word.box.left) }
   found
+}
+
+// A subscript shares no line with a superscript, but both do with the tallest word beside them. So
+// do two lines beside one tall word, but then one is under the other.
+fn are_one_line(upper: [Word], lower: [Word]) -> Bool {
+  boxes = upper.map(word => word.box) + lower.map(word => word.box)
+  tallest = boxes.max_by(box => box.height()) else panic("a line has a word")
+  boxes.all(box => share_a_line(tallest, box))
+    and not lower.any(word => upper.any(other => is_under(word.box, other.box)))
+}
+
+fn is_under(lower: Rect, upper: Rect) -> Bool {
+  lower.left < upper.right and upper.left < lower.right and not share_a_line(lower, upper)
 }
 
 // Half of the shorter word is enough, so a superscript stays on its line.
