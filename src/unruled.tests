@@ -134,3 +134,12 @@ test "a gap in a single line is only a doubt" {
   expect found.sketch() == ["a b"]
   expect found.doubts == [Doubt(:unclear_gap, Rect { left: 40, top: 8, right: 40, bottom: 40 })]
 }
+
+test "a word with no width stays on its own side of a gap" {
+  var input = drawn(prices)
+  for edit word in input.words {
+    if word.box.right < 80 { word.box = Rect { ..word.box, left: 4, right: 4 } }  // On the border.
+  }
+
+  expect first_table(input).sketch() == ["Item|Price", "Red pen|12", "Ink|"]
+}
