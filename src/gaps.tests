@@ -60,3 +60,19 @@ test "indented lines and empty columns have no gaps" {
   expect breaks_in("a\n     b\na\n     b") == Breaks { clear: [], unclear: [] }
   expect breaks_in("") == Breaks { clear: [], unclear: [] }
 }
+
+type Narrow = Int where 0 <= it <= 4
+
+test "a break parts the centers of the words on its two sides, however narrow they and it are" (
+  widths: (Narrow, Narrow),
+  spare_room: Narrow,
+  known: Narrow?,
+) {
+  before = Rect { left: 0, top: 0, right: widths.0, bottom: 10 }
+  left = max(before.right, 1) + 1 + spare_room
+  after = Rect { ..before, left, right: left + widths.1 }
+  lines: List<List<Rect>> = [[before, after], [before, after]]
+  found = find(lines, 1, [known].filter_map(x => x), drawn: [], paired: none)
+  expect found.clear.size == 1
+  expect before.center().x < found.clear[0] <= after.center().x
+}
