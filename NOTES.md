@@ -59,6 +59,7 @@ Words
 Unruled columns
 - A gap is clear if more lines of text have it than cross it, and two lines have it. One is enough if
   a column line from elsewhere in the table runs into the gap, and the break then continues that line.
+- Where gaps and lanes are measured, a word with no width counts as one unit wide.
 - Two breaks need a line with text between and on both sides of them, unless one continues a line
   or a pair lies between them.
 - A gap of two thirds the width, or one that too few lines have, is a doubt and not a break.

@@ -112,10 +112,12 @@ pub fn insert_in_order(edit xs: List<Int>, x: Int) {
 pub fn phrase_extents(line: [Rect], min_width: Int) -> List<(Int, Int)> {
   var found = List<(Int, Int)>()
   for box in line {
+    // A break may touch a phrase's end, and would then send a word with no width to its right.
+    right = max(box.right, box.left + 1)
     if edit found.last() is some(last) and box.left - last.1 < min_width {
-      last.1 = max(last.1, box.right)
+      last.1 = max(last.1, right)
     } else {
-      found.push((box.left, box.right))
+      found.push((box.left, right))
     }
   }
 
