@@ -7,12 +7,16 @@ import ./placement { total_count }
 // Whether the text has each of the words once, whole, with only a space or a newline between them.
 pub spec fn spells(text: Str, words: [Word]) -> Bool {
   any arranged: List<List<Word>> {
-    has_each_once(arranged, words) and text == written_out(arranged)
+    has_each_once(arranged, words) and has_no_blank_line(arranged) and text == written_out(arranged)
   }
 }
 
 spec fn has_each_once(arranged: [List<Word>], words: [Word]) -> Bool {
   every word: Word { total_count(arranged, word) == words.count_of(word) }
+}
+
+spec fn has_no_blank_line(arranged: [List<Word>]) -> Bool {
+  every line in arranged { not line.is_empty() }
 }
 
 spec fn written_out(arranged: [List<Word>]) -> [u8] {
@@ -21,7 +25,7 @@ spec fn written_out(arranged: [List<Word>]) -> [u8] {
 
 // Returns the lines of text from the top down, each with its words from left to right.
 pub fn lines(words: [Word]) -> List<List<Word>> {
-  claim has_each_once(result, words)
+  claim has_each_once(result, words) and has_no_blank_line(result)
 
   var found = List<List<Word>>()
   levels = by_level(words)
@@ -41,7 +45,7 @@ pub fn lines(words: [Word]) -> List<List<Word>> {
 
 // Groups the words from the top down. Each shares a line with the highest of its group.
 fn by_level(words: [Word]) -> List<List<Word>> {
-  claim has_each_once(result, words)
+  claim has_each_once(result, words) and has_no_blank_line(result)
 
   var found = List<List<Word>>()
   top_down = words.sorted_by(each => (each.box.center().y, each.box.left))
