@@ -331,3 +331,17 @@ test "a heading stays whole over its figures, even if one of its lines has a wid
   cells = rebuild.rebuild(input).tables[0].cells
   expect cells.filter(cell => cell.text == "80").map(cell => cell.column_path) == [["Cost in kr"]]
 }
+
+test "figures in the first block aren't parted from a heading on their left" {
+  expect rebuilt(`
+    +-------------+
+    | In      day |
+    +-------------+
+    | $   1   mon |
+    | $   2   tue |
+    +-------------+
+    | $3000   wed |
+    +-------------+
+    `)
+    == (["In|day", "$ 1\n$ 2|mon\ntue", "$3000|wed"], [40])
+}
