@@ -74,12 +74,12 @@ fn paired(rows: [List<Word>]) -> List<(List<Word>, List<Word>)> {
 fn expect_whole_headings(input: Page, rows: [List<Word>]) {
   cells = rebuild.rebuild(input).tables[0].cells
   for at, (heading, block) in paired(rows) {
-    if at == 0 { continue }  // The first block has the labels, which a break may still divide.
-
-    above = cells.first_where(cell => cell.words.has(heading[0])) else panic("no word is lost")
+    first = heading.first() else continue
+    above = cells.first_where(cell => cell.words.has(first)) else panic("no word is lost")
     expect above.words == heading.sorted_by(word => word.id)
     for cell in cells.filter(each => each.words.any(word => block.has(word))) {
-      expect above.span.has_columns_of(cell.span)
+      is_label_under_corner = at == 0 and cell.box.left < above.box.left
+      expect is_label_under_corner or above.span.has_columns_of(cell.span)
     }
   }
 }
