@@ -76,8 +76,9 @@ Headings and blocks
   Where no pairing stands, gaps are judged as above.
 - The lane between two pairs, or after that first block, always gets a break, however few lines have
   it. A cell is still left whole, with a doubt, if a word or a nested table is in the break's way.
-- A clear gap inside a block is a break if the heading spans it, or the block is the table's first.
-  Otherwise it is a doubt. A heading that spans a break is left whole, with a doubt.
+- A clear gap inside a block is a break if the heading spans it, or if the block is the table's first
+  and its heading is right of the gap. Otherwise it is a doubt.
+- A heading that spans a break is left whole, with a doubt.
 - A break that continues a drawn rule stays, whatever the pairing.
 
 Headers

@@ -86,10 +86,10 @@ fn Gap.is_clear(self) -> Bool { @support > @blockers and (@support >= 2 or @cont
 fn Gap.is_possible(self) -> Bool { @support > @blockers or @support >= 2 }
 
 // One long phrase can join two columns into one block, which then has a real gap. A break there is
-// harmless if the heading spans it, or if it only sets off the rows' labels.
+// harmless if the heading spans it, or if it only sets off the labels under a blank corner.
 fn Gap.parts_a_pair(self) -> Bool {
   pair = @pair else return false
-  @is_margin or not (pair.heading.crosses(@x) or pair.has_labels)
+  @is_margin or not (pair.heading.crosses(@x) or (pair.has_labels and @x <= pair.heading.left))
 }
 
 // A break goes in the middle of its space, or on the known line there that is nearest to that.
