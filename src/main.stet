@@ -15,7 +15,7 @@ data Options {
   format: Format = :json,
   // rules up to N units apart touch or line up
   tolerance: Distance = rebuild.default_tolerance,
-  // split columns at gaps N units wide, and not at those wider than the text is high
+  // split columns at gaps of N units or more. Without it, a gap has to exceed the text height
   min_gap: GapWidth?,
   // take the first N rows of every table as headers, instead of inferring how many
   header_rows: Size?,
