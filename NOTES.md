@@ -5,11 +5,26 @@
   can't hold where too few lines have such a gap. Rule 8 wins, so it is a break and not a doubt. Is
   that right?
 - One long phrase can join two columns into one block. A break between them could leave figures with
-  no heading, so it is only a doubt. The table's first block is taken for labels and still split, or
-  a long label under a blank corner would merge them with the first figures. Is that right?
+  no heading, so it is only a doubt. What stands left of the heading in the table's first block is
+  still split off, as labels under a blank corner, even if it is figures. Is that right?
 - A row whose only text is one wrapped label can't be told from a short caption. With two rows or more
   on each side, it parts a table that has only horizontal rules, and the lower part takes its first
   row for headings. Should that be a doubt? It would add one to case 4 of examples.jsonl.
+
+The spec doesn't settle these, and each can give a wrong table with no doubt about the cause:
+- Two tables of one width, with only horizontal rules, become one if at most one line lies between
+  them, since that looks like a section's label. The lower one gets the upper one's headings. Should
+  a band that is much taller than its text part them?
+- Where vertical rules run through the body alone, the headings above are unplaced, and the first
+  figures take their place. Where they run through the headings alone, the first row is unplaced.
+  Should a ruled table take in the horizontal rules that match it?
+- A table with only horizontal rules isn't found inside a ruled cell or a page's border, though its
+  rules are doubts there. Should it be nested? Underlines could then be taken for a table.
+- The rows of a body with no rules are merged, and that is no doubt if one column has a single entry.
+  Should two cells of several lines be enough for one? Many wrapped rows would then get it.
+- Under a blank corner, an empty column makes the counts of headings and blocks match, so the first
+  heading can be paired with the labels. Should a heading that far from its block be a doubt?
+- A word that is only spaces closes a gap, as any word does. Should it be ignored there?
 
 ## Rules that must always hold
 1. Every word appears exactly once, in a cell or in the list of unplaced words.
@@ -33,21 +48,24 @@ Rules and tables
 - A missing corner becomes a cell, and a region that isn't a rectangle is cut across into several.
 - A *lane* is an upright strip, at least as wide as a gap that splits a column, that runs from top to
   bottom through some words, touches none, and has some on each side. They needn't be on one line.
-- Horizontal rules with matching ends are a table if at least two of the bands between them show
-  columns. A band does if its words have a lane, or most of its lines have a wide gap. Any other band
-  of several lines is prose, which ends such a table. None is looked for inside a ruled one.
-- Such a band is a row after all if a single band of columns would otherwise be left over, and it
-  comes within a gap's width of at most one column of the nearest such bands above and below.
-- Ends match within the tolerance, directly or through other rules. Such a table is as wide as its
-  longest rule, and a rule whose ends are further than the tolerance from that one's is a doubt.
-  A rule counts even if vertical ones touch it, unless they make a table with it.
-- Ruled tables inside a band count as one word each, if some of the band's own text is level with one
-  of them. Otherwise they end the table, as prose does.
 - A table is nested if all of it is in one cell, clear of that cell's rules. If it touches them, its
   rules are the outer table's.
 - A rule that belongs to no table, and is longer than the tolerance, is a doubt of the smallest table
   that it reaches into.
 - Tables and cells are listed from the top down, and then from left to right.
+
+Tables with only horizontal rules
+- Horizontal rules with matching ends are a table if at least two of the bands between them show
+  columns. A band does if its words have a lane, or most of its lines have a wide gap. The table runs
+  from the first such band to the last. None is looked for inside a ruled one.
+- Any other band of several lines is prose, which ends the table. But it is a row if a single band of
+  columns would otherwise be left over, and its text comes within a gap's width of at most one column
+  in each of the nearest such bands above and below.
+- Ruled tables inside a band count as one word each, if some of the band's own text is level with one
+  of them. Otherwise they end the table.
+- Ends match within the tolerance, directly or through other rules. The table is as wide as its
+  longest rule, and a rule whose ends are further than the tolerance from that one's is a doubt.
+- A rule counts even if vertical ones touch it, unless they make a table with it.
 
 Words
 - A word belongs to the smallest table, and then the cell, that has its center. A center that is on

@@ -62,7 +62,8 @@ has the rules by which the program guesses.
 
 ## Tables with no vertical rules
 Text may wrap within its column, but prose between two rules ends a table. So does a row whose only
-text is one wrapped label, if there are at least two rows with columns on each side of it.
+text is one wrapped label, if there are at least two rows with columns on each side of it. A ruled
+table that stands beside a row's text is nested in that row.
 
 Headings pair off in order with the blocks of text below them, whether they are set left, centered
 or right. That takes as many headings as blocks, or one fewer under a blank corner, and a gap between
@@ -89,13 +90,19 @@ joined and straightened. So the rest is only tested:
 | Reading the JSON, and writing every word in both formats | Random scrawls |
 | A ruled table comes back as it was drawn | Generated tables with shaky rules |
 | A side that is called ruled was drawn, to within a few times the tolerance, or there is a doubt about a drifting rule | Random scrawls |
+| A rule inside a table is a cell's side or a doubt | Random scrawls, with no tolerance |
+| Ticks, nested tables and rules elsewhere lose no row of a table with no vertical rules | Generated text |
 | The rules' order and the page's position change nothing | Random scrawls |
 | Nesting, which of two overlapping tables gets a word, and the order of tables and cells | Random scrawls |
 | Wrapped text loses no row | Generated text in every alignment, with `--min-gap` unset or from 5 to 40 |
-| Where headings pair off, every figure is under its own | The same, and with vertical rules or a title |
+| Where headings pair off, every figure is under its own | The same, and with vertical rules or a title. Ragged text, against a slow model |
 | Header rows and columns, roles, paths and doubtful words | Generated pages, against slow models |
-| Which gaps count as clear, the order of the words in `text`, and a table's doubts | Drawn examples |
+| The order of the words in `text` | Generated lines with raised and lowered words |
+| Which gaps count as clear, and a table's doubts | Drawn examples |
 | No crashes | All of those, and pages of up to 100,000 words or 10,000 tables, which take about a second each |
 
 Indexes and arithmetic that the compiler couldn't prove safe are checked at run time, where a failure
 stops the program.
+
+Time grows with the square of some counts, which shows only far beyond a real page. A table of 20,000
+columns takes about 3 seconds, and 100,000 rules that touch nothing can take about 7.
