@@ -310,3 +310,8 @@ test "prose that runs across the columns still parts a single line from a table"
   expect texts_of(under_label("buildings cost more than they did before"))
     == [["Rent", "800", "Fees", "120"]]
 }
+
+test "the axes of several charts, one above another, aren't a table" {
+  chart = each("|\n|\n+--------\n Q1   Q2\n", "        |\n        |\n--------+\n Q1   Q2\n")
+  expect texts_of(drawn(chart.repeat(3))).is_empty()
+}
