@@ -65,7 +65,8 @@ Tables with only horizontal rules
   of them. Otherwise they end the table.
 - Ends match within the tolerance, directly or through other rules. The table is as wide as its
   longest rule, and a rule whose ends are further than the tolerance from that one's is a doubt.
-- A rule counts even if vertical ones touch it, unless they make a table with it.
+- A rule counts even if vertical ones touch it, unless they make a table with it, or a chart's axes.
+  An axis is more than a tenth as long as the rule, and within a tenth of one of its ends.
 
 Words
 - A word belongs to the smallest table, and then the cell, that has its center. A center that is on

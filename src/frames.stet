@@ -44,6 +44,15 @@ pub fn outline_of(ruling: Ruling, words: [Word], tolerance: Size) -> Outline? {
   Outline { frame, ruling: ruling.snapped_to(frame, tolerance) }
 }
 
+// A chart has a vertical rule near one end of its horizontal one, which is too long to be a tick.
+pub fn are_axes(ruling: Ruling) -> Bool {
+  across = ruling.horizontal.list.max_by(rule => rule.length()) else return false
+  tenth = across.length() / 10
+  ruling.vertical.list.any(rule => {
+    rule.length() > tenth and min(rule.position - across.from, across.to - rule.position) <= tenth
+  })
+}
+
 // Gives each rule to the smallest table that it reaches into, unless it is a mere dot.
 pub fn add_strays(edit outlines: [Outline], rules: [Rect], tolerance: Size) {
   boxes = outlines.map(outline => outline.frame)

@@ -4,6 +4,7 @@ import ./doubtful_words
 import ./doubts { Doubt }
 import ./enclosure
 import ./frames { Outline }
+import ./geometry { Rect }
 import ./grid { Grid }
 import ./headers
 import ./nesting { Nesting }
@@ -15,7 +16,6 @@ import ./stacks
 import ./text
 import ./tiling
 import ./unruled
-import ./geometry { Rect }
 
 pub type Distance = Int where 0 <= it < 1 << 32
 
@@ -96,11 +96,12 @@ pub fn rebuild(input: Page, settings: Settings = Settings {}) -> Report {
 
 // Returns the tables' outlines in reading order.
 fn find_outlines(input: Page, settings: Settings) -> List<Outline> {
-  var crossed = List<Outline>(), spare = List<Rect>()
+  var crossed = List<Outline>(), axes = List<Rect>(), spare = List<Rect>()
   for group in rulings.touching_groups(input.rules, settings.tolerance) {
     ruling = rulings.straighten(group, settings.tolerance)
     match frames.outline_of(ruling, input.words, settings.tolerance) {
       some(outline) => crossed.push(outline)
+      none if frames.are_axes(ruling) => axes += ruling.rules()
       none => spare += group
     }
   }
@@ -108,7 +109,7 @@ fn find_outlines(input: Page, settings: Settings) -> List<Outline> {
   taken = crossed.map(outline => outline.frame)
   (stacked, unused) = stacks.find(spare, input.words, taken, settings.tolerance, settings.min_gap)
   var outlines = (crossed + stacked).sorted_by(each => (each.frame.top, each.frame.left))
-  frames.add_strays(edit outlines, unused, settings.tolerance)
+  frames.add_strays(edit outlines, axes + unused, settings.tolerance)
   outlines
 }
 

@@ -27,8 +27,8 @@ data Run { first: Size, last: Size }
 // One band isn't enough, or a page in two columns would be a table between its two rules.
 fn Run.is_table(self) -> Bool { @first < @last }
 
-// `taken` are the frames of the tables with vertical rules, and `spare` are all the other rules.
-// Returns the tables, and the rules that are still in none.
+// `taken` are the frames of the tables with vertical rules, and `spare` are rules that they left
+// over. Returns the tables, and the rules that are still in none.
 pub fn find(
   spare: [Rect],
   words: [Word],
