@@ -196,6 +196,7 @@ test "prose ends a table, even under a numbered heading" {
       row 1, column 1: 120  [Fees; Sum]
       Doubt at (0, 90)-(0, 130): No rule closes all of this side, so the table was ended here.
       Doubt at (200, 90)-(200, 130): No rule closes all of this side, so the table was ended here.
+      Doubt at (0, 40)-(200, 90): This was taken to part two tables, but may be a row of a single one.
 
     Unplaced words
       2.1 Income Receipts rose in every month
