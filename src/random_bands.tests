@@ -1,0 +1,64 @@
+// Random pages of three columns, whose rules run across them with one band of text between each two.
+
+import random { Rng }
+import ./page { Page }
+import ./typesetting { Phrase, line, typeset }
+
+pub const page_width = 300
+
+pub type Kind =
+  | headings       // Labels or years, in two columns or three.
+  | figures        // The same, but one of them is a figure.
+  | empty
+  | one_line       // One phrase, which may run across the columns.
+  | wrapped_label  // Two lines in one column.
+  | prose          // Two lines across the columns.
+
+pub data Band { kind: Kind, top: Int, bottom: Int }
+
+pub fn Band.shows_columns(self) -> Bool { @kind is :headings | :figures }
+
+// Over half of them show columns, and the others are of the given kinds.
+pub fn any_bands(others: [Kind], edit rng: Rng) -> List<Band> {
+  var bands = List<Band>()
+  for _ in 0..rng.below(16) {
+    kind: Kind = match rng.below(8) {
+      0..=2 => :headings
+      3 | 4 => :figures
+      else => others[rng.below(others.size)]
+    }
+
+    // Some are just one and a half times as tall as others, and some a unit more.
+    top = bands.last()?.bottom else 0
+    bands.push(Band { kind, top, bottom: top + [40, 40, 60, 61, 100][rng.below(5)] })
+  }
+
+  bands
+}
+
+pub fn set_bands(bands: [Band], edit rng: Rng) -> Page {
+  var lines = List<List<Phrase>>()
+  for band in bands { lines.push(text_of(band, edit rng)) }
+  typeset(page_width, [0] + bands.map(band => band.bottom), lines)
+}
+
+fn text_of(band: Band, edit rng: Rng) -> List<Phrase> {
+  top = band.top + 8
+  match band.kind {
+    :headings | :figures => {
+      var cells = [10, 110, 210].map(left => Phrase { text: any_label(edit rng), left, top })
+      if rng.below(3) == 0 { _ = cells.remove(rng.below(3)) }
+      if band.kind is :figures { cells[rng.below(cells.size)].text = "{rng.below(1900)}" }
+      cells
+    }
+    :empty => []
+    :one_line => line(top, [(10, "note ".repeat(1 + rng.below(9)))])
+    :wrapped_label => {
+      left = 10 + 100 * rng.below(3)
+      line(top, [(left, any_label(edit rng))]) + line(top + 14, [(left, any_label(edit rng))])
+    }
+    :prose => line(top, [(10, "text ".repeat(10))]) + line(top + 14, [(10, "ends here")])
+  }
+}
+
+fn any_label(edit rng: Rng) -> Str { ["Item", "Net cost", "Week 12", "2024"][rng.below(4)] }
