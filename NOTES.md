@@ -7,9 +7,6 @@
 - One long phrase can join two columns into one block. A break between them could leave figures with
   no heading, so it is only a doubt. What stands left of the heading in the table's first block is
   still split off, as labels under a blank corner, even if it is figures. Is that right?
-- A row whose only text is one wrapped label can't be told from a short caption. With two rows or more
-  on each side, it parts a table that has only horizontal rules, and the lower part takes its first
-  row for headings. Should that be a doubt? It would add one to case 4 of examples.jsonl.
 
 The spec doesn't settle these, and each can give a wrong table with no doubt about the cause:
 - Two tables of one width, with only horizontal rules, become one if at most one line lies between
@@ -61,6 +58,8 @@ Tables with only horizontal rules
 - Any other band of several lines is prose, which ends the table. But it is a row if a single band of
   columns would otherwise be left over, and its text comes within a gap's width of at most one column
   in each of the nearest such bands above and below.
+- Where only such text parts two tables, the lower gets a `parted_table` doubt, after its others. Its
+  box is the space between them, as wide as the lower.
 - Ruled tables inside a band count as one word each, if some of the band's own text is level with one
   of them. Otherwise they end the table.
 - Ends match within the tolerance, directly or through other rules. The table is as wide as its

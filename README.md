@@ -62,7 +62,8 @@ has the rules by which the program guesses.
 
 ## Tables with no vertical rules
 Text may wrap within its column, but prose between two rules ends a table. So does a row whose only
-text is one wrapped label, if there are at least two rows with columns on each side of it. A ruled
+text is one wrapped label, if there are at least two rows with columns on each side of it. That may
+be a caption or a row, so the lower table gets a `parted_table` doubt. A ruled
 table that stands beside a row's text is nested in that row.
 
 Headings pair off in order with the blocks of text below them, whether they are set left, centered

@@ -20,6 +20,7 @@ pub table Kind      | message: Str {
   unruled_rows      | "Every filled cell of this row has several lines. They were kept together, but may be separate rows."
   header_rows       | "These rows were taken as headers from their spans and text, but there may be more or fewer."
   header_columns    | "These columns were taken as headers from their spans and text, but there may be fewer."
+  parted_table      | "This was taken to part two tables, but may be a row of a single one."
 }
 
 // `box` is the part of the page that the doubt is about.
@@ -43,6 +44,12 @@ pub fn about_rules(ruling: Ruling, layout: Grid) -> List<Doubt> {
     + cuts.map(line => Doubt(:irregular_region, line))
     + ruling.rules().filter(rule => not borders.covers(rule)).map(rule => Doubt(:loose_rule, rule))
     + ruling.drifting.map(rule => Doubt(:drifting_rule, rule))
+}
+
+// `parted_at` is the bottom of the table that the one in `frame` was parted from.
+pub fn about_parting(parted_at: Int?, frame: Rect) -> List<Doubt> {
+  top = parted_at else return []
+  [Doubt(:parted_table, Rect { ..frame, top, bottom: frame.top })]
 }
 
 // Finds the rows and columns that are less than half as thick as the text is high.

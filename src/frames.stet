@@ -10,6 +10,7 @@ pub data Outline {
   frame: Rect,
   ruling: Ruling,
   strays: List<Rect> = [],  // Rules that reach into the frame, but belong to no table.
+  parted_at: Int? = none,   // The bottom of a table above, which this one may be the rest of.
 }
 
 // The frame is at the outermost rules. But many tables have no border on some sides, so it takes in

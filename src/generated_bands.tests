@@ -23,7 +23,7 @@ test "only prose parts two tables without a doubt, which is the lower one's last
       if not between.any(band => band.kind is :prose) { spaces.push(space) }
     }
 
-    expect lower.doubts.count(doubt => doubt.kind.name == "parted_table") == spaces.size
+    expect lower.doubts.count(doubt => doubt.kind is :parted_table) == spaces.size
     expect lower.doubts.last_items(spaces.size).map(doubt => doubt.box) == spaces
   }
 }

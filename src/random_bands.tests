@@ -1,4 +1,5 @@
-// Random pages of three columns, whose rules run across them with one band of text between each two.
+// Random pages of three columns, whose rules run across them with one band of text between each
+// two.
 
 import random { Rng }
 import ./page { Page }
@@ -7,8 +8,8 @@ import ./typesetting { Phrase, line, typeset }
 pub const page_width = 300
 
 pub type Kind =
-  | headings       // Labels or years, in two columns or three.
-  | figures        // The same, but one of them is a figure.
+  | headings  // Labels or years, in two columns or three.
+  | figures   // The same, but one of them is a figure.
   | empty
   | one_line       // One phrase, which may run across the columns.
   | wrapped_label  // Two lines in one column.

@@ -31,7 +31,7 @@ pub data Settings {
 }
 
 // A table whose cells are settled, but not yet filled.
-data Draft { ruling: Ruling, layout: Grid, nesting: Nesting, doubts: List<Doubt> }
+data Draft { ruling: Ruling, layout: Grid, nesting: Nesting, doubts: List<Doubt>, parted_at: Int? }
 
 pub fn rebuild(input: Page, settings: Settings = Settings {}) -> Report {
   claim every word: Word { result.appearances(word) == input.words.count_of(word) }
@@ -68,7 +68,13 @@ pub fn rebuild(input: Page, settings: Settings = Settings {}) -> Report {
     plan = unruled.plan(ruled[id], piles[id], nested, settings.min_gap)
     layout = plan.apply(ruled[id], input.words)
     found = ruled_doubts(outline, ruled[id], nestings[id], piles[id]) + plan.doubts(layout)
-    drafts.push(Draft { ruling: outline.ruling, layout, nesting: nestings[id], doubts: found })
+    drafts.push(Draft {
+      ruling: outline.ruling,
+      layout,
+      nesting: nestings[id],
+      doubts: found,
+      parted_at: outline.parted_at,
+    })
   }
 
   var tables = List<Table>()
@@ -168,7 +174,10 @@ fn fill_table(id: Size, drafts: [Draft], words: [Word], settings: Settings) -> T
     rows: layout.rows.intervals().map(((top, bottom)) => Row { top, bottom }),
     columns: layout.columns.intervals().map(((left, right)) => Column { left, right }),
     cells,
-    doubts: draft.doubts + doubts.about_unruled_rows(layout, piles) + headings.doubts,
+    doubts: draft.doubts
+      + doubts.about_unruled_rows(layout, piles)
+      + headings.doubts
+      + doubts.about_parting(draft.parted_at, layout.frame()),
   }
 }
 

@@ -22,7 +22,11 @@ type Filling =
   | other_table
 
 // Consecutive bands, of which the first and the last show columns.
-data Run { first: Size, last: Size }
+data Run {
+  first: Size,
+  last: Size,
+  is_parted: Bool = false,  // Whether it may belong to the table before it.
+}
 
 // One band isn't enough, or a page in two columns would be a table between its two rules.
 fn Run.is_table(self) -> Bool { @first < @last }
@@ -51,9 +55,10 @@ pub fn find(
 
     var next = 0
     for run in tables_among(fillings) {
+      parted_at = if run.is_parted { stack[next - 1].top } else { none }
       unused.extend(stack[next..run.first])
       next = run.last + 2
-      found.push(outline_of(stack[run.first..next], drifting, tolerance))
+      found.push(Outline { ..outline_of(stack[run.first..next], drifting, tolerance), parted_at })
     }
 
     unused.extend(stack[next..])
@@ -68,12 +73,11 @@ fn tables_among(fillings: [Filling]) -> List<Run> {
   runs = unbroken_runs(fillings)
   var joined = List<Run>()
   for at, run in runs {
-    if edit joined.last() is some(above)
-        and not (runs[at - 1].is_table() and run.is_table())
-        and keeps_to_columns(fillings[above.last..run.first + 1]) {
-      above.last = run.last
+    may_join = at > 0 and keeps_to_columns(fillings[runs[at - 1].last..run.first + 1])
+    if may_join and not (runs[at - 1].is_table() and run.is_table()) {
+      joined[joined.size - 1].last = run.last
     } else {
-      joined.push(run)
+      joined.push(Run { ..run, is_parted: may_join })
     }
   }
 
