@@ -44,3 +44,78 @@ test "a wrapped label that parts a table is a doubt of the lower part" {
       Withdrawn products
     `
 }
+
+test "a caption above a row of labels parts two tables" {
+  input = typeset(
+    300,
+    [0, 20, 40, 76, 96, 116],
+    [
+      line(5, [(5, "Product"), (165, "Units"), (260, "Revenue")]),
+      line(25, [(5, "Alpha"), (180, "12"), (270, "1,340")]),
+      line(60, [(5, "Table 2: Staff")]),
+      line(81, [(5, "Region"), (165, "Staff"), (280, "Pay")]),
+      line(101, [(5, "North"), (185, "4"), (280, "900")]),
+    ],
+  )
+
+  expect listing.write(rebuild.rebuild(input)) == `
+    Table 0: 2 rows, 3 columns, at (0, 0)-(300, 40)
+      row 0, column 0: Product  (header)
+      row 0, column 1: Units  (header)
+      row 0, column 2: Revenue  (header)
+      row 1, column 0: Alpha  (header)
+      row 1, column 1: 12  [Alpha; Units]
+      row 1, column 2: 1,340  [Alpha; Revenue]
+      Doubt at (0, 0)-(0, 40): No rule closes all of this side, so the table was ended here.
+      Doubt at (300, 0)-(300, 40): No rule closes all of this side, so the table was ended here.
+
+    Table 1: 2 rows, 3 columns, at (0, 76)-(300, 116)
+      row 0, column 0: Region  (header)
+      row 0, column 1: Staff  (header)
+      row 0, column 2: Pay  (header)
+      row 1, column 0: North  (header)
+      row 1, column 1: 4  [North; Staff]
+      row 1, column 2: 900  [North; Pay]
+      Doubt at (0, 76)-(0, 116): No rule closes all of this side, so the table was ended here.
+      Doubt at (300, 76)-(300, 116): No rule closes all of this side, so the table was ended here.
+      Doubt at (0, 40)-(300, 76): This was taken to part two tables, but may be a row of a single one.
+
+    Unplaced words
+      Table 2: Staff
+    `
+}
+
+test "a section's label above a row of figures stays a row" {
+  input = typeset(
+    300,
+    [0, 20, 40, 76, 96, 116],
+    [
+      line(5, [(5, "Product"), (165, "Units"), (260, "Revenue")]),
+      line(25, [(5, "Alpha"), (180, "12"), (270, "1,340")]),
+      line(60, [(5, "Services")]),
+      line(81, [(5, "Beta"), (185, "7"), (280, "980")]),
+      line(101, [(5, "Gamma"), (180, "31"), (270, "2,115")]),
+    ],
+  )
+
+  expect listing.write(rebuild.rebuild(input)) == `
+    Table 0: 5 rows, 3 columns, at (0, 0)-(300, 116)
+      row 0, column 0: Product  (header)
+      row 0, column 1: Units  (header)
+      row 0, column 2: Revenue  (header)
+      row 1, column 0: Alpha  (header)
+      row 1, column 1: 12  [Alpha; Units]
+      row 1, column 2: 1,340  [Alpha; Revenue]
+      row 2, column 0: Services  (header)
+      row 2, column 1:  [Services; Units]
+      row 2, column 2:  [Services; Revenue]
+      row 3, column 0: Beta  (header)
+      row 3, column 1: 7  [Beta; Units]
+      row 3, column 2: 980  [Beta; Revenue]
+      row 4, column 0: Gamma  (header)
+      row 4, column 1: 31  [Gamma; Units]
+      row 4, column 2: 2,115  [Gamma; Revenue]
+      Doubt at (0, 0)-(0, 116): No rule closes all of this side, so the table was ended here.
+      Doubt at (300, 0)-(300, 116): No rule closes all of this side, so the table was ended here.
+    `
+}
