@@ -2,8 +2,9 @@
 
 import random
 import ./geometry { Rect }
-import ./random_bands { any_bands, page_width, set_bands }
+import ./random_bands { Band, any_bands, page_width, set_bands }
 import ./rebuild
+import ./report { Row }
 
 test "only prose parts two tables without a doubt, which is the lower one's last" (seed: u64) {
   var rng = random.new(seed)
@@ -26,4 +27,51 @@ test "only prose parts two tables without a doubt, which is the lower one's last
     expect lower.doubts.count(doubt => doubt.kind is :parted_table) == spaces.size
     expect lower.doubts.last_items(spaces.size).map(doubt => doubt.box) == spaces
   }
+}
+
+fn height_of(band: Band) -> Int { band.bottom - band.top }
+
+// The top and bottom of each table among bands that have no wrapped label, by the rules in
+// NOTES.md.
+fn modeled_tables(bands: [Band]) -> List<(Int, Int)> {
+  var tables = List<(Int, Int)>()
+  for unbroken in bands.split_where(band => band.kind is :prose) {
+    var groups: List<List<Band>> = [[]]
+    for at, band in unbroken {
+      if band.shows_columns() {
+        groups[groups.size - 1].push(band)
+      } else if groups[groups.size - 1].size >= 2
+          and unbroken[at..].count(each => each.shows_columns()) >= 2
+          and unbroken[at + 1].kind is :headings
+          and F64(height_of(band)) > 1.5 * F64(height_of(unbroken[at + 1])) {
+        groups.push([])
+      }
+    }
+
+    for rows in groups {
+      if rows.size >= 2 { tables.push((rows[0].top, rows[rows.size - 1].bottom)) }
+    }
+  }
+
+  tables
+}
+
+test "tables are parted by prose, and by a tall band above headings, and nowhere else" (seed: u64) {
+  var rng = random.new(seed)
+  bands = any_bands([:empty, :empty, :one_line, :one_line, :prose], edit rng)
+  tables = rebuild.rebuild(set_bands(bands, edit rng)).tables
+  expect tables.map(each => (each.box.top, each.box.bottom)) == modeled_tables(bands)
+}
+
+test "with no prose, no row with text in several columns is lost, wherever tables are parted" (
+  seed: u64,
+) {
+  var rng = random.new(seed)
+  bands = any_bands([:empty, :one_line, :wrapped_label], edit rng)
+  found = rebuild.rebuild(set_bands(bands, edit rng)).tables.flat_map(each => each.rows)
+  full = bands.filter(band => band.shows_columns())
+
+  // It takes two such rows to make a table.
+  if full.size < 2 { return }
+  for band in full { expect found.has(Row { top: band.top, bottom: band.bottom }) }
 }
