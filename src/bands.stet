@@ -1,0 +1,87 @@
+// Says what lies in a band, which is the space between a horizontal rule and the next of its width.
+
+import ./gaps
+import ./geometry { Rect }
+import ./lanes { Extent }
+import ./page { Word }
+import ./text
+
+pub type Filling =
+  // Its words have a lane, or most of its lines have a wide gap. The lanes divide it into `parts`.
+  | columns(parts: List<Extent>)
+  // One line with no gap, or nothing, which can be a row but doesn't show a table.
+  | one_line
+  // Prose, or one cell's text on several lines. `reach` includes a gap's width on each side.
+  | wrapped(reach: Extent)
+  // A table with vertical rules, which isn't nested in a row.
+  | other_table
+
+// `words` leaves out those of the ruled tables in it.
+pub data Band { box: Rect, words: List<Word>, filling: Filling }
+
+// What a page has that can fill a band. `ruled` are the frames of the tables with vertical rules.
+pub type Contents { words_by_height: List<Word>, ruled: List<Rect>, min_gap: Int? }
+
+pub fn Contents.new(words: [Word], ruled: [Rect], min_gap: Int?) -> Contents {
+  Contents { words_by_height: words.sorted_by(word => word.box.center().y), ruled, min_gap }
+}
+
+// The band is as wide as the upper rule.
+pub fn Contents.band_between(self, upper: Rect, lower: Rect) -> Band {
+  box = Rect { ..upper, bottom: lower.top }
+  inner = @ruled.filter(frame => frame.overlaps(box))
+  if not inner.all(frame => box.contains(frame)) {
+    return Band { box, words: [], filling: :other_table }
+  }
+
+  first = @words_by_height.partition_point(word => word.box.center().y < box.top)
+  end = @words_by_height.partition_point(word => word.box.center().y < box.bottom)
+  words = @words_by_height[first..end].filter(word => {
+    center = word.box.center()
+    box.has(center) and not inner.any(frame => frame.has(center))
+  })
+
+  filling = filling_of(words, inner, @min_gap)
+  Band { box, words, filling }
+}
+
+fn filling_of(own: [Word], inner: [Rect], min_gap: Int?) -> Filling {
+  // A row's text stands beside a nested table, while a caption is above or below its table.
+  is_row = inner.any(frame => own.any(word => is_level(word.box, frame)))
+  if not inner.is_empty() and not is_row { return :other_table }
+
+  height = text.usual_height(own) else return :one_line
+  width = min_gap else gaps.usual_min_width(height)
+
+  // A nested table takes up room as one word would.
+  words = own + inner.map(frame => Word { id: 0, text: "", box: frame })
+  parts = lanes.divide(words, width)
+  [whole] = parts else return :columns(parts)
+
+  // One line that spans the columns closes every lane, but the others may still show them.
+  lines = text.lines(words)
+  with_gaps = lines.count(line => gaps.phrase_extents(line.map(word => word.box), width).size > 1)
+  if 2 * with_gaps > lines.size { return :columns(parts) }
+  if lines.size == 1 { return :one_line }
+
+  :wrapped(Extent { left: whole.left - width, right: whole.right + width })
+}
+
+fn is_level(a: Rect, b: Rect) -> Bool { a.top < b.bottom and b.top < a.bottom }
+
+// Whether each wrapped text between the first band and the last could be in one of their columns.
+pub fn keeps_to_columns(bands: [Band]) -> Bool {
+  (:columns(above), :columns(below)) = (bands[0].filling, bands[bands.size - 1].filling)
+    else panic("the first and the last show columns")
+  if above.size == 1 and below.size == 1 { return false }  // With no lane, even prose would fit.
+
+  bands.all(band => match band.filling {
+    :columns(_) | :one_line => true
+    :wrapped(reach) => is_in_one(reach, above) and is_in_one(reach, below)
+    :other_table => false
+  })
+}
+
+fn is_in_one(reach: Extent, parts: [Extent]) -> Bool {
+  parts.count(part => part.overlaps(reach)) <= 1
+}
