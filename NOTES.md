@@ -9,9 +9,6 @@
   still split off, as labels under a blank corner, even if it is figures. Is that right?
 
 The spec doesn't settle these, and each can give a wrong table with no doubt about the cause:
-- Two tables of one width, with only horizontal rules, become one if at most one line lies between
-  them, since that looks like a section's label. The lower one gets the upper one's headings. Should
-  a band that is much taller than its text part them?
 - Where vertical rules run through the body alone, the headings above are unplaced, and the first
   figures take their place. Where they run through the headings alone, the first row is unplaced.
   Should a ruled table take in the horizontal rules that match it?
@@ -58,8 +55,12 @@ Tables with only horizontal rules
 - Any other band of several lines is prose, which ends the table. But it is a row if a single band of
   columns would otherwise be left over, and its text comes within a gap's width of at most one column
   in each of the nearest such bands above and below.
-- Where only such text parts two tables, the lower gets a `parted_table` doubt, after its others. Its
-  box is the space between them, as wide as the lower.
+- A band that is empty, or has one line and shows no columns, is a row unless it is a *caption*, which
+  parts the table. From the top down, it is one if it is over one and a half times as tall as the band
+  just below, that band has lanes with a label in every part between them, and each side keeps two
+  bands that show columns. Its words are then unplaced.
+- Where a caption, or only wrapped text that keeps to one column, parts two tables, the lower gets a
+  `parted_table` doubt, after its others. Its box is the space between them, as wide as the lower.
 - Ruled tables inside a band count as one word each, if some of the band's own text is level with one
   of them. Otherwise they end the table.
 - Ends match within the tolerance, directly or through other rules. The table is as wide as its

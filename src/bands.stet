@@ -2,6 +2,7 @@
 
 import ./gaps
 import ./geometry { Rect }
+import ./headers
 import ./lanes { Extent }
 import ./page { Word }
 import ./text
@@ -68,6 +69,19 @@ fn filling_of(own: [Word], inner: [Rect], min_gap: Int?) -> Filling {
 }
 
 fn is_level(a: Rect, b: Rect) -> Bool { a.top < b.bottom and b.top < a.bottom }
+
+// Whether it looks like the space above a table: tall, with a line of text at most, and over
+// headings.
+pub fn Band.is_caption_of(self, below: Band) -> Bool {
+  @filling is :one_line and 2 * @box.height() > 3 * below.box.height() and below.has_only_labels()
+}
+
+// Whether it has lanes, and a label in every part between them.
+fn Band.has_only_labels(self) -> Bool {
+  :columns(parts) = @filling else return false
+  piles = @words.group_by(word => parts.partition_point(part => part.right <= word.box.left))
+  parts.size > 1 and piles.count((_, pile) => headers.is_label(text.joined(pile))) == parts.size
+}
 
 // Whether each wrapped text between the first band and the last could be in one of their columns.
 pub fn keeps_to_columns(bands: [Band]) -> Bool {

@@ -116,7 +116,7 @@ fn names_a_column(cells: [Heading], row: Size) -> Bool {
 }
 
 // Text is a label unless it's blank or a figure, such as "1,200" or "(4.5%)". A year is a label.
-fn is_label(text: Str) -> Bool {
+pub fn is_label(text: Str) -> Bool {
   is_year = text.size == 4 and text.parse_digits(10) is some(number) and 1900 <= number < 2100
   is_year or text.chars.any(c => unicode.is_letter(c))
 }

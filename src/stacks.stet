@@ -65,7 +65,24 @@ fn tables_among(between: [Band]) -> List<Run> {
     }
   }
 
-  joined.filter(run => run.is_table())
+  joined.filter(run => run.is_table()).flat_map(run => part_at_captions(run, between))
+}
+
+// Works from the top down, and leaves two bands of columns on each side so that both are tables.
+fn part_at_captions(whole: Run, between: [Band]) -> List<Run> {
+  shown = List
+    .filled_by(whole.last - whole.first + 1, at => whole.first + at)
+    .filter(at => between[at].filling is :columns(_))
+  var parts: List<Run> = [whole]
+  for at in 1..shown.size - 1 {
+    (above, below) = (shown[at - 1], shown[at])
+    if parts[parts.size - 1].first < above and between[below - 1].is_caption_of(between[below]) {
+      parts[parts.size - 1].last = above
+      parts.push(Run { first: below, last: whole.last, is_parted: true })
+    }
+  }
+
+  parts
 }
 
 fn unbroken_runs(between: [Band]) -> List<Run> {
