@@ -1,8 +1,9 @@
 // Tests of where one table with only horizontal rules ends, and the next begins.
 
+import ./geometry { Rect }
 import ./listing
 import ./rebuild
-import ./typesetting { line, typeset }
+import ./typesetting { line, sides_of, typeset }
 
 test "a wrapped label that parts a table is a doubt of the lower part" {
   input = typeset(
@@ -118,4 +119,77 @@ test "a section's label above a row of figures stays a row" {
       Doubt at (0, 0)-(0, 116): No rule closes all of this side, so the table was ended here.
       Doubt at (300, 0)-(300, 116): No rule closes all of this side, so the table was ended here.
     `
+}
+
+test "prose beside a box parts two tables, and a wrapped label beside one is a row" {
+  var input = typeset(
+    300,
+    [0, 20, 40, 100, 120, 154, 174],
+    [
+      line(5, [(5, "Product"), (165, "Units"), (260, "Revenue")]),
+      line(25, [(5, "Alpha"), (180, "12"), (270, "1,340")]),
+      line(55, [(5, "Staff numbers fell in every region during the year, and")]),
+      line(69, [(5, "pay was frozen until the review that is due next spring")]),
+      line(105, [(5, "Region"), (165, "Staff"), (280, "Pay")]),
+      line(125, [(5, "South and")]),
+      line(139, [(5, "islands")]),
+      line(159, [(5, "North"), (185, "4"), (280, "900")]),
+    ],
+  )
+
+  input.rules += sides_of(Rect { left: 275, top: 55, right: 290, bottom: 70 })
+  input.rules += sides_of(Rect { left: 180, top: 125, right: 190, bottom: 135 })
+  expect listing.write(rebuild.rebuild(input)) == `
+    Table 0: 2 rows, 3 columns, at (0, 0)-(300, 40)
+      row 0, column 0: Product  (header)
+      row 0, column 1: Units  (header)
+      row 0, column 2: Revenue  (header)
+      row 1, column 0: Alpha  (header)
+      row 1, column 1: 12  [Alpha; Units]
+      row 1, column 2: 1,340  [Alpha; Revenue]
+      Doubt at (0, 0)-(0, 40): No rule closes all of this side, so the table was ended here.
+      Doubt at (300, 0)-(300, 40): No rule closes all of this side, so the table was ended here.
+
+    Table 1: 1 row, 1 column, at (275, 55)-(290, 70)
+      row 0, column 0:
+
+    Table 2: 3 rows, 3 columns, at (0, 100)-(300, 174)
+      row 0, column 0: Region  (header)
+      row 0, column 1: Staff  (header)
+      row 0, column 2: Pay  (header)
+      row 1, column 0: South and / islands  (header)
+      row 1, column 1: <table 3>  [South and islands; Staff]
+      row 1, column 2:  [South and islands; Pay]
+      row 2, column 0: North  (header)
+      row 2, column 1: 4  [North; Staff]
+      row 2, column 2: 900  [North; Pay]
+      Doubt at (0, 100)-(0, 174): No rule closes all of this side, so the table was ended here.
+      Doubt at (300, 100)-(300, 174): No rule closes all of this side, so the table was ended here.
+
+    Table 3: 1 row, 1 column, at (180, 125)-(190, 135), nested in table 2
+      row 0, column 0:
+
+    Unplaced words
+      Staff numbers fell in every region during the year, and pay was frozen until the review that is due next spring
+    `
+}
+
+test "a tall box close to prose doesn't make one line of it" {
+  var input = typeset(
+    200,
+    [0, 20, 40, 110, 130, 150],
+    [
+      line(5, [(5, "Item"), (150, "Cost")]),
+      line(25, [(5, "Rent"), (150, "800")]),
+      line(70, [(5, "Receipts rose in every single month")]),
+      line(84, [(5, "of the year")]),
+      line(115, [(5, "Item"), (150, "Sum")]),
+      line(135, [(5, "Fees"), (150, "120")]),
+    ],
+  )
+
+  input.rules += sides_of(Rect { left: 175, top: 48, right: 195, bottom: 98 })
+  tables = rebuild.rebuild(input).tables
+  expect tables.map(each => (each.box.top, each.box.bottom)) == [(0, 40), (48, 98), (110, 150)]
+  expect not tables[2].doubts.any(doubt => doubt.kind is :parted_table)
 }

@@ -28,3 +28,6 @@ pub fn typeset(width: Int, rule_ys: [Int], lines: [List<Phrase>]) -> Page {
 
   Page { rules: rule_ys.map(y => Rect { left: 0, top: y, right: width, bottom: y }), words }
 }
+
+// The four rules that draw a box.
+pub fn sides_of(box: Rect) -> List<Rect> { geometry.Side.all.map(side => box.side(side)) }
