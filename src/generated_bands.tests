@@ -1,10 +1,12 @@
 // Tests where tables begin and end, on random bands of text between rules.
 
-import random
+import random { Rng }
 import ./geometry { Rect }
+import ./page { Page }
 import ./random_bands { Band, any_bands, page_width, set_bands }
 import ./rebuild
-import ./report { Row }
+import ./report { Row, Table }
+import ./typesetting { sides_of }
 
 test "only prose parts two tables without a doubt, which is the lower one's last" (seed: u64) {
   var rng = random.new(seed)
@@ -74,4 +76,62 @@ test "with no prose, no row with text in several columns is lost, wherever table
   // It takes two such rows to make a table.
   if full.size < 2 { return }
   for band in full { expect found.has(Row { top: band.top, bottom: band.bottom }) }
+}
+
+// Draws a box of any size at least `gap` to the right of the band's text.
+fn draw_box_beside(edit input: Page, band: Band, gap: Int, edit rng: Rng) {
+  ends =
+    input.words.filter(word => band.top < word.box.top < band.bottom).map(word => word.box.right)
+  left = (ends.max() else panic("the band has text")) + gap + rng.below(20)
+  top = band.top + 4 + rng.below(12)
+  input.rules += sides_of(Rect {
+    left,
+    top,
+    right: left + 5 + rng.below(15),
+    bottom: top + 5 + rng.below(16),
+  })
+}
+
+fn wide_tables(input: Page) -> List<Table> {
+  rebuild.rebuild(input).tables.filter(each => each.box.width() == page_width)
+}
+
+test "a box beside prose changes no table" (seed: u64) {
+  var rng = random.new(seed)
+  bands = any_bands([:empty, :one_line, :wrapped_label, :prose, :prose], edit rng)
+  var input = set_bands(bands, edit rng)
+  without = wide_tables(input)
+
+  // Two paragraphs with boxes, and no row next to them, can't be told from a checklist.
+  var is_first = true
+  for at, band in bands {
+    if band.shows_columns() { is_first = true }
+    if band.kind is not :prose { continue }
+    if is_first or bands.get(at + 1)?.shows_columns() == true {
+      draw_box_beside(edit input, band, gap: 1, edit rng)
+    }
+
+    is_first = false
+  }
+
+  expect wide_tables(input).map(each => (each.cells, each.doubts))
+    == without.map(each => (each.cells, each.doubts))
+}
+
+test "a wrapped label beside a check box is a row, just as one beside a figure is" (seed: u64) {
+  var rng = random.new(seed)
+  bands = any_bands([:empty, :wrapped_label, :wrapped_label, :wrapped_label, :prose], edit rng)
+  var input = set_bands(bands, edit rng)
+  for band in bands {
+    if band.kind is :wrapped_label { draw_box_beside(edit input, band, gap: 11, edit rng) }
+  }
+
+  as_figures = bands.map(band => if band.kind is :wrapped_label {
+    Band { ..band, kind: :figures }
+  } else {
+    band
+  })
+
+  expect wide_tables(input).map(each => (each.box.top, each.box.bottom))
+    == modeled_tables(as_figures)
 }
