@@ -63,6 +63,9 @@ Tables with only horizontal rules
   `parted_table` doubt, after its others. Its box is the space between them, as wide as the lower.
 - Ruled tables inside a band count as one word each, if some of the band's own text is level with one
   of them. Otherwise they end the table.
+- But several lines that show no columns without those tables are prose, unless they keep to one
+  column. That is judged by the nearest bands above and below that have lanes of their own, in the
+  table that they would otherwise be a row of. With no such band they are a row.
 - Ends match within the tolerance, directly or through other rules. The table is as wide as its
   longest rule, and a rule whose ends are further than the tolerance from that one's is a doubt.
 - A rule counts even if vertical ones touch it, unless they make a table with it, or a chart's axes.

@@ -14,11 +14,18 @@ pub type Filling =
   | one_line
   // Prose, or one cell's text on several lines. `reach` includes a gap's width on each side.
   | wrapped(reach: Extent)
+  // Text on several lines, beside a ruled table, that runs across the columns of the rows near it.
+  | prose
   // A table with vertical rules, which isn't nested in a row.
   | other_table
 
-// `words` leaves out those of the ruled tables in it.
-pub data Band { box: Rect, words: List<Word>, filling: Filling }
+pub data Band {
+  box: Rect,
+  words: List<Word>,  // Without those of the ruled tables in it.
+  filling: Filling,
+  // The reach of its words, if they would be wrapped text but for a ruled table beside them.
+  hidden_wrap: Extent? = none,
+}
 
 // What a page has that can fill a band. `ruled` are the frames of the tables with vertical rules.
 pub type Contents { words_by_height: List<Word>, ruled: List<Rect>, min_gap: Int? }
@@ -43,7 +50,12 @@ pub fn Contents.band_between(self, upper: Rect, lower: Rect) -> Band {
   })
 
   filling = filling_of(words, inner, @min_gap)
-  Band { box, words, filling }
+  if inner.is_empty() or filling is not :columns(_) | :one_line {
+    return Band { box, words, filling }
+  }
+
+  hidden_wrap = if filling_of(words, [], @min_gap) is :wrapped(reach) { reach } else { none }
+  Band { box, words, filling, hidden_wrap }
 }
 
 fn filling_of(own: [Word], inner: [Rect], min_gap: Int?) -> Filling {
@@ -73,7 +85,10 @@ fn is_level(a: Rect, b: Rect) -> Bool { a.top < b.bottom and b.top < a.bottom }
 // Whether it looks like the space above a table: tall, with a line of text at most, and over
 // headings.
 pub fn Band.is_caption_of(self, below: Band) -> Bool {
-  @filling is :one_line and 2 * @box.height() > 3 * below.box.height() and below.has_only_labels()
+  @filling is :one_line
+    and @hidden_wrap is none
+    and 2 * @box.height() > 3 * below.box.height()
+    and below.has_only_labels()
 }
 
 // Whether it has lanes, and a label in every part between them.
@@ -92,8 +107,13 @@ pub fn keeps_to_columns(bands: [Band]) -> Bool {
   bands.all(band => match band.filling {
     :columns(_) | :one_line => true
     :wrapped(reach) => is_in_one(reach, above) and is_in_one(reach, below)
-    :other_table => false
+    :prose | :other_table => false
   })
+}
+
+// Whether only a ruled table makes it look like a row, since its text doesn't keep to one column.
+pub fn Band.hides_prose(self, columns: [Extent]) -> Bool {
+  @hidden_wrap is some(reach) and not is_in_one(reach, columns)
 }
 
 fn is_in_one(reach: Extent, parts: [Extent]) -> Bool {

@@ -5,6 +5,7 @@ import graph
 import ./bands { Band, Contents, keeps_to_columns }
 import ./frames { Outline }
 import ./geometry { Rect }
+import ./lanes { Extent }
 import ./page { Word }
 import ./rulings { Ruling }
 
@@ -17,6 +18,8 @@ data Run {
 
 // One band isn't enough, or a page in two columns would be a table between its two rules.
 fn Run.is_table(self) -> Bool { @first < @last }
+
+fn Run.positions(self) -> List<Int> { List.filled_by(@last - @first + 1, at => @first + at) }
 
 // `taken` are the frames of the tables with vertical rules, and `spare` are rules that they left
 // over. Returns the tables, and the rules that are still in none.
@@ -36,7 +39,10 @@ pub fn find(
   upright = rulings.find(spare.filter(rule => rule.height() > 0), tolerance)
   var found = List<Outline>(), unused = upright.flat_map(ruling => ruling.rules())
   for stack in equally_wide(rules, tolerance) {
-    between = List.filled_by(stack.size - 1, at => contents.band_between(stack[at], stack[at + 1]))
+    var between =
+      List.filled_by(stack.size - 1, at => contents.band_between(stack[at], stack[at + 1]))
+    mark_prose(edit between)
+
     var next = 0
     for run in tables_among(between) {
       parted_at = if run.is_parted { stack[next - 1].top } else { none }
@@ -49,6 +55,29 @@ pub fn find(
   }
 
   (found, unused)
+}
+
+// A box beside prose makes it look like a row. So it's judged by the rows above and below it, but
+// only those of the table that it would be in, since another table may have other columns.
+fn mark_prose(edit between: [Band]) {
+  for run in tables_among(between) {
+    mark_prose_in_order(edit between, run.positions())
+    mark_prose_in_order(edit between, run.positions().reversed())
+  }
+}
+
+// Judges each band by the latest one before it that has lanes of its own, in the same table.
+fn mark_prose_in_order(edit between: [Band], order: [Int]) {
+  var columns = List<Extent>()
+  for at in order {
+    edit band = between[at]
+    if band.hides_prose(columns) { band.filling = :prose }
+    match band.filling {
+      :columns(parts) if parts.size > 1 and band.hidden_wrap is none => columns = parts
+      :prose => columns = []
+      else => {}
+    }
+  }
 }
 
 // Between two tables, narrow text may well be a caption, so it parts them. But it's taken for a row
@@ -70,9 +99,7 @@ fn tables_among(between: [Band]) -> List<Run> {
 
 // Works from the top down, and leaves two bands of columns on each side so that both are tables.
 fn part_at_captions(whole: Run, between: [Band]) -> List<Run> {
-  shown = List
-    .filled_by(whole.last - whole.first + 1, at => whole.first + at)
-    .filter(at => between[at].filling is :columns(_))
+  shown = whole.positions().filter(at => between[at].filling is :columns(_))
   var parts: List<Run> = [whole]
   for at in 1..shown.size - 1 {
     (above, below) = (shown[at - 1], shown[at])
@@ -87,10 +114,12 @@ fn part_at_captions(whole: Run, between: [Band]) -> List<Run> {
 
 fn unbroken_runs(between: [Band]) -> List<Run> {
   positions = List.filled_by(between.size, at => at)
-  positions.split_where(at => between[at].filling is :wrapped(_) | :other_table).filter_map(run => {
-    shown = run.filter(at => between[at].filling is :columns(_))
-    Run { first: try shown.first(), last: try shown.last() }
-  })
+  positions
+    .split_where(at => between[at].filling is :wrapped(_) | :prose | :other_table)
+    .filter_map(run => {
+      shown = run.filter(at => between[at].filling is :columns(_))
+      Run { first: try shown.first(), last: try shown.last() }
+    })
 }
 
 // Groups the rules whose ends match, directly or through other rules, from the top down.
