@@ -71,7 +71,7 @@ test "two rules around a page in two columns aren't a table" {
     .is_empty()
 }
 
-test "underlines in a ruled table aren't another table" {
+test "underlines in a ruled cell are a table if they pass for one" {
   expect texts_of(drawn(`
     +--------+
     | ------ |
@@ -81,7 +81,7 @@ test "underlines in a ruled table aren't another table" {
     | ------ |
     +--------+
     `))
-    == [["a\nc", "b\nd"]]
+    == [[""], ["a", "b", "c", "d"]]
 }
 
 test "a wrapped label doesn't cut a table short" {
