@@ -12,8 +12,6 @@ The spec doesn't settle these, and each can give a wrong table with no doubt abo
 - Where vertical rules run through the body alone, the headings above are unplaced, and the first
   figures take their place. Where they run through the headings alone, the first row is unplaced.
   Should a ruled table take in the horizontal rules that match it?
-- A table with only horizontal rules isn't found inside a ruled cell or a page's border, though its
-  rules are doubts there. Should it be nested? Underlines could then be taken for a table.
 - The rows of a body with no rules are merged, and that is no doubt if one column has a single entry.
   Should two cells of several lines be enough for one? Many wrapped rows would then get it.
 - Under a blank corner, an empty column makes the counts of headings and blocks match, so the first
@@ -32,6 +30,8 @@ The spec doesn't settle these, and each can give a wrong table with no doubt abo
    within its column.
 8. Where headings and blocks pair off, every figure is under its own heading, whether the headings
    are set left, centered or right.
+9. Parting a table at a caption never loses a row with text in several columns.
+10. A border drawn clear around a page changes none of its tables' cells or paths.
 
 ## Other rules that a user would notice
 Rules and tables
@@ -51,7 +51,9 @@ Rules and tables
 Tables with only horizontal rules
 - Horizontal rules with matching ends are a table if at least two of the bands between them show
   columns. A band does if its words have a lane, or most of its lines have a wide gap. The table runs
-  from the first such band to the last. None is looked for inside a ruled one.
+  from the first such band to the last.
+- Such a table is nested in a ruled cell, even a plain box, if all its rules are in that one cell and
+  clear of the cell's rules. Underlines that pass for such a table count as one.
 - Any other band of several lines is prose, which ends the table. But it is a row if a single band of
   columns would otherwise be left over, and its text comes within a gap's width of at most one column
   in each of the nearest such bands above and below.

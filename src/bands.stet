@@ -1,7 +1,10 @@
 // Says what lies in a band, which is the space between a horizontal rule and the next of its width.
 
+import ./enclosure
+import ./frames { Outline }
 import ./gaps
 import ./geometry { Rect }
+import ./grid { Grid }
 import ./headers
 import ./lanes { Extent }
 import ./page { Word }
@@ -27,17 +30,49 @@ pub data Band {
   hidden_wrap: Extent? = none,
 }
 
-// What a page has that can fill a band. `ruled` are the frames of the tables with vertical rules.
-pub type Contents { words_by_height: List<Word>, ruled: List<Rect>, min_gap: Int? }
+// A table with vertical rules. Its cells are only worked out if it has a spare rule in it.
+data Ruled { frame: Rect, cells: Grid? }
 
-pub fn Contents.new(words: [Word], ruled: [Rect], min_gap: Int?) -> Contents {
+// What a page has that can fill a band, or be around one.
+pub type Contents { words_by_height: List<Word>, ruled: List<Ruled>, min_gap: Int? }
+
+// `crossed` are the tables with vertical rules, and `spare` the horizontal rules that they left.
+pub fn Contents.new(words: [Word], crossed: [Outline], spare: [Rect], min_gap: Int?) -> Contents {
+  top_down = spare.sorted_by(rule => rule.top)
+  ruled = crossed.map(outline => {
+    frame = outline.frame
+    if rules_level_with(frame, top_down).any(rule => frame.contains(rule)) {
+      Ruled { frame, cells: Grid.of(enclosure.enclosed_cells(outline.ruling, frame)) }
+    } else {
+      Ruled { frame, cells: none }
+    }
+  })
+
   Contents { words_by_height: words.sorted_by(word => word.box.center().y), ruled, min_gap }
+}
+
+// Those of the rules that are below the box's top and above its bottom.
+fn rules_level_with(box: Rect, top_down: [Rect]) -> [Rect] {
+  below_top = top_down[top_down.partition_point(rule => rule.top <= box.top)..]
+  below_top[..below_top.partition_point(rule => rule.top < box.bottom)]
+}
+
+// Whether both rules are in one cell. A rule on the line between two cells is in neither.
+fn Ruled.surrounds(self, upper: Rect, lower: Rect) -> Bool {
+  cells = @cells else return false
+  if not @frame.has(upper.top_left()) { return false }
+
+  cell = cells.box_of(cells.cell_at(upper.top_left()))
+  [upper, lower].all(rule => cell.contains(rule) and cell.top < rule.top < cell.bottom)
 }
 
 // The band is as wide as the upper rule.
 pub fn Contents.band_between(self, upper: Rect, lower: Rect) -> Band {
   box = Rect { ..upper, bottom: lower.top }
-  inner = @ruled.filter(frame => frame.overlaps(box))
+  inner = @ruled.filter_map(each => {
+    if each.frame.overlaps(box) and not each.surrounds(upper, lower) { each.frame } else { none }
+  })
+
   if not inner.all(frame => box.contains(frame)) {
     return Band { box, words: [], filling: :other_table }
   }

@@ -112,8 +112,7 @@ fn find_outlines(input: Page, settings: Settings) -> List<Outline> {
     }
   }
 
-  taken = crossed.map(outline => outline.frame)
-  (stacked, unused) = stacks.find(spare, input.words, taken, settings.tolerance, settings.min_gap)
+  (stacked, unused) = stacks.find(spare, input.words, crossed, settings.tolerance, settings.min_gap)
   var outlines = (crossed + stacked).sorted_by(each => (each.frame.top, each.frame.left))
   frames.add_strays(edit outlines, axes + unused, settings.tolerance)
   outlines

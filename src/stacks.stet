@@ -21,22 +21,21 @@ fn Run.is_table(self) -> Bool { @first < @last }
 
 fn Run.positions(self) -> List<Int> { List.filled_by(@last - @first + 1, at => @first + at) }
 
-// `taken` are the frames of the tables with vertical rules, and `spare` are rules that they left
+// `crossed` are the tables with vertical rules, and `spare` are rules that they left
 // over. Returns the tables, and the rules that are still in none.
 pub fn find(
   spare: [Rect],
   words: [Word],
-  taken: [Rect],
+  crossed: [Outline],
   tolerance: Size,
   min_gap: Int?,
 ) -> (List<Outline>, List<Rect>) {
-  contents = Contents(words, taken, min_gap)
-
   // Without the vertical rules, a tick can't move the end of the rule that it's on.
   lone = rulings.find(spare.filter(rule => rule.height() == 0), tolerance)
   drifting = lone.flat_map(ruling => ruling.drifting)
   rules = lone.flat_map(ruling => ruling.rules())
   upright = rulings.find(spare.filter(rule => rule.height() > 0), tolerance)
+  contents = Contents(words, crossed, rules, min_gap)
   var found = List<Outline>(), unused = upright.flat_map(ruling => ruling.rules())
   for stack in equally_wide(rules, tolerance) {
     var between =

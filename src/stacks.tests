@@ -71,13 +71,26 @@ test "two rules around a page in two columns aren't a table" {
     .is_empty()
 }
 
-test "underlines in a ruled cell are a table if they pass for one" {
+test "underlines in a ruled table aren't another table, if they stop short of a column" {
   expect texts_of(drawn(`
     +--------+
     | ------ |
     | a    b |
     | ------ |
     | c    d |
+    | ------ |
+    +--------+
+    `))
+    == [["a\nc", "b\nd"]]
+}
+
+test "underlines in a ruled cell are a table if they pass for one" {
+  expect texts_of(drawn(`
+    +--------+
+    | ------ |
+    | a   b  |
+    | ------ |
+    | c   d  |
     | ------ |
     +--------+
     `))
