@@ -3,7 +3,7 @@
 import random { Rng }
 import ./geometry { Rect }
 import ./page { Page }
-import ./random_bands { Band, any_bands, page_width, set_bands }
+import ./random_bands { Band, any_bands, page_width, rule_some, set_bands }
 import ./rebuild
 import ./report { Row, Table }
 import ./typesetting { sides_of }
@@ -134,4 +134,66 @@ test "a wrapped label beside a check box is a row, just as one beside a figure i
 
   expect wide_tables(input).map(each => (each.box.top, each.box.bottom))
     == modeled_tables(as_figures)
+}
+
+// As `modeled_tables`, where some bands are ruled.
+fn modeled_growth(bands: [Band]) -> List<(Int, Int)> {
+  var ruled = bands
+    .chunks_by(band => band.is_ruled)
+    .filter(run => run[0].is_ruled)
+    .map(run => (run[0].top, run[run.size - 1].bottom))
+
+  // A band whose rule belongs to a ruled table is in no table of horizontal rules.
+  var unruled = bands
+    .split_where(band => ruled.any(((top, bottom)) => band.top <= bottom and top <= band.bottom))
+    .flat_map(run => modeled_tables(run))
+
+  for at in 0..ruled.size {
+    loop {
+      (top, bottom) = ruled[at]
+      next = bands.filter_map(band => {
+        if band.kind is not :headings | :figures or (band.bottom != top and band.top != bottom) {
+          return none
+        }
+
+        rule = if band.bottom == top { band.top } else { band.bottom }
+        if ruled.any(other => other.0 == rule or other.1 == rule) { none } else { rule }
+      })
+
+      rule = next.first() else break
+      piece = unruled.first_where(other => other.0 == rule or other.1 == rule) else (rule, rule)
+      unruled.retain(other => other != piece)
+      ruled[at] = (min(top, piece.0), max(bottom, piece.1))
+    }
+  }
+
+  (ruled + unruled).sorted()
+}
+
+test "a ruled table takes in the rows next to it, unless one above has them" (seed: u64) {
+  var rng = random.new(seed)
+  var bands = any_bands([:empty, :one_line, :prose, :straddling], edit rng)
+  rule_some(edit bands, edit rng)
+  tables = rebuild.rebuild(set_bands(bands, edit rng)).tables
+  expect tables.map(each => (each.box.top, each.box.bottom)) == modeled_growth(bands)
+}
+
+test "every row that is found where ruled tables are too wide to grow is found where they aren't" (
+  seed: u64,
+) {
+  var rng = random.new(seed)
+  var bands = any_bands(random_bands.Kind.all, edit rng)
+  rule_some(edit bands, edit rng)
+  var input = set_bands(bands, edit rng)
+  grown = rebuild.rebuild(input).tables.flat_map(each => each.rows)
+  for band in bands.filter(each => each.is_ruled) {
+    input.rules += sides_of(Rect {
+      left: -10,
+      top: band.top,
+      right: page_width,
+      bottom: band.bottom,
+    })
+  }
+
+  for row in rebuild.rebuild(input).tables.flat_map(each => each.rows) { expect grown.has(row) }
 }

@@ -3,7 +3,7 @@
 import random { Rng }
 import ./geometry { Rect }
 import ./page { Page }
-import ./random_bands { any_bands, page_width, set_bands }
+import ./random_bands { any_bands, page_width, rule_some, set_bands }
 import ./random_pages { Options, scrawled_page }
 import ./rebuild { Settings }
 import ./report { Cell, CellId, Table }
@@ -50,7 +50,9 @@ test "a border drawn clear around any page changes none of its tables" (
 
 test "bands of text make the same tables in any cell of a ruled table" (seed: u64) {
   var rng = random.new(seed)
-  input = set_bands(any_bands(random_bands.Kind.all, edit rng), edit rng)
+  var bands = any_bands(random_bands.Kind.all, edit rng)
+  rule_some(edit bands, edit rng)
+  input = set_bands(bands, edit rng)
   cell = box_around(input, 4, edit rng)
   frame = Rect {
     left: cell.left - 50 * rng.below(2),

@@ -178,6 +178,27 @@ test "every figure is under its own heading, whichever columns are ruled" (
   expect_as_set(rebuild.rebuild(input, Settings { min_gap }).tables, rows)
 }
 
+test "every figure is under its own heading, whichever rows the vertical rules run through" (
+  row_count: Count,
+  column_count: Count,
+  min_gap: MinGap?,
+  seed: u64,
+) {
+  var rng = random.new(seed)
+  rows = any_rows(row_count, column_count, edit rng)
+  style = any_style(column_count, min_gap, edit rng)
+  var input = set_table(rows, style)
+  first = rng.below(row_count)
+  top = input.rules[first].top
+  bottom = input.rules[first + 1 + rng.below(row_count - first)].top
+  for column in 0..=column_count {
+    x = style.column_left(column)
+    input.rules.push(Rect { left: x, top, right: x, bottom })
+  }
+
+  expect_as_set(rebuild.rebuild(input, Settings { min_gap }).tables, rows)
+}
+
 test "every figure is under its own heading, wherever a title above them is set" (
   row_count: Count,
   column_count: Count,

@@ -1,11 +1,6 @@
-import ./geometry { Rect }
 import ./listing
 import ./rebuild
-import ./typesetting { line, typeset }
-
-fn uprights(xs: [Int], top: Int, bottom: Int) -> List<Rect> {
-  xs.map(x => Rect { left: x, top, right: x, bottom })
-}
+import ./typesetting { line, typeset, uprights }
 
 const products = [
   line(5, [(5, "Product"), (165, "Units"), (260, "Revenue")]),

@@ -8,16 +8,17 @@ import ./typesetting { Phrase, line, typeset }
 pub const page_width = 300
 
 pub type Kind =
-  | headings  // Labels or years, in two columns or three.
-  | figures   // The same, but one of them is a figure.
+  | headings    // Labels or years, in two columns or three.
+  | figures     // The same, but one of them is a figure.
+  | straddling  // Figures, with a word across the line between two columns.
   | empty
   | one_line       // One phrase, which may run across the columns.
   | wrapped_label  // Two lines in one column.
   | prose          // Two lines across the columns.
 
-pub data Band { kind: Kind, top: Int, bottom: Int }
+pub data Band { kind: Kind, top: Int, bottom: Int, is_ruled: Bool = false }
 
-pub fn Band.shows_columns(self) -> Bool { @kind is :headings | :figures }
+pub fn Band.shows_columns(self) -> Bool { @kind is :headings | :figures | :straddling }
 
 // Over half of them show columns, and the others are of the given kinds.
 pub fn any_bands(others: [Kind], edit rng: Rng) -> List<Band> {
@@ -37,10 +38,22 @@ pub fn any_bands(others: [Kind], edit rng: Rng) -> List<Band> {
   bands
 }
 
+// Rules the columns of about one band in six, if no text is in the way.
+pub fn rule_some(edit bands: List<Band>, edit rng: Rng) {
+  for edit band in bands {
+    band.is_ruled = band.kind is :headings | :figures and rng.below(4) == 0
+  }
+}
+
 pub fn set_bands(bands: [Band], edit rng: Rng) -> Page {
   var lines = List<List<Phrase>>()
   for band in bands { lines.push(text_of(band, edit rng)) }
-  typeset(page_width, [0] + bands.map(band => band.bottom), lines)
+  var drawn = typeset(page_width, [0] + bands.map(band => band.bottom), lines)
+  for band in bands.filter(each => each.is_ruled) {
+    drawn.rules += typesetting.uprights([0, 100, 200, page_width], band.top, band.bottom)
+  }
+
+  drawn
 }
 
 fn text_of(band: Band, edit rng: Rng) -> List<Phrase> {
@@ -52,6 +65,7 @@ fn text_of(band: Band, edit rng: Rng) -> List<Phrase> {
       if band.kind is :figures { cells[rng.below(cells.size)].text = "{rng.below(1900)}" }
       cells
     }
+    :straddling => line(top, [(80, "Altogether"), (210, "12")])
     :empty => []
     :one_line => line(top, [(10, "note ".repeat(1 + rng.below(9)))])
     :wrapped_label => {

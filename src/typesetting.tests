@@ -31,3 +31,8 @@ pub fn typeset(width: Int, rule_ys: [Int], lines: [List<Phrase>]) -> Page {
 
 // The four rules that draw a box.
 pub fn sides_of(box: Rect) -> List<Rect> { geometry.Side.all.map(side => box.side(side)) }
+
+// A vertical rule at each x.
+pub fn uprights(xs: [Int], top: Int, bottom: Int) -> List<Rect> {
+  xs.map(x => Rect { left: x, top, right: x, bottom })
+}
