@@ -1,5 +1,6 @@
 // Rebuilds a page's tables, by putting the other modules' steps in order.
 
+import ./bands { Contents }
 import ./doubtful_words
 import ./doubts { Doubt }
 import ./enclosure
@@ -112,10 +113,34 @@ fn find_outlines(input: Page, settings: Settings) -> List<Outline> {
     }
   }
 
-  (stacked, unused) = stacks.find(spare, input.words, crossed, settings.tolerance, settings.min_gap)
-  var outlines = (crossed + stacked).sorted_by(each => (each.frame.top, each.frame.left))
+  var (outlines, unused) = use_spare_rules(crossed, spare, input.words, settings)
+  outlines.sort_by(each => (each.frame.top, each.frame.left))
   frames.add_strays(edit outlines, axes + unused, settings.tolerance)
   outlines
+}
+
+// `crossed` are the tables with vertical rules, and `spare` are rules that they left over. Returns
+// all of the tables, and the rules that are still in none.
+fn use_spare_rules(
+  crossed: [Outline],
+  spare: [Rect],
+  words: [Word],
+  settings: Settings,
+) -> (List<Outline>, List<Rect>) {
+  tolerance = settings.tolerance
+
+  // Without the vertical rules, a tick can't move the end of the rule that it's on.
+  lone = rulings.find(spare.filter(rule => rule.height() == 0), tolerance)
+  drifting = lone.flat_map(ruling => ruling.drifting)
+  rules = lone.flat_map(ruling => ruling.rules())
+  upright = rulings.find(spare.filter(rule => rule.height() > 0), tolerance)
+
+  contents = Contents(words, crossed, rules, settings.min_gap)
+  pieces = stacks.find(rules, contents, tolerance)
+  stacked =
+    pieces.filter(piece => piece.is_table()).map(piece => piece.outline(drifting, tolerance))
+  unused = pieces.filter(piece => not piece.is_table()).map(piece => piece.rules[0])
+  (crossed + stacked, upright.flat_map(ruling => ruling.rules()) + unused)
 }
 
 fn ruled_doubts(outline: Outline, layout: Grid, relations: Nesting, words: [Word]) -> List<Doubt> {

@@ -6,7 +6,6 @@ import ./bands { Band, Contents, keeps_to_columns }
 import ./frames { Outline }
 import ./geometry { Rect }
 import ./lanes { Extent }
-import ./page { Word }
 import ./rulings { Ruling }
 
 // Consecutive bands, of which the first and the last show columns.
@@ -21,22 +20,17 @@ fn Run.is_table(self) -> Bool { @first < @last }
 
 fn Run.positions(self) -> List<Int> { List.filled_by(@last - @first + 1, at => @first + at) }
 
-// `crossed` are the tables with vertical rules, and `spare` are rules that they left
-// over. Returns the tables, and the rules that are still in none.
-pub fn find(
-  spare: [Rect],
-  words: [Word],
-  crossed: [Outline],
-  tolerance: Size,
-  min_gap: Int?,
-) -> (List<Outline>, List<Rect>) {
-  // Without the vertical rules, a tick can't move the end of the rule that it's on.
-  lone = rulings.find(spare.filter(rule => rule.height() == 0), tolerance)
-  drifting = lone.flat_map(ruling => ruling.drifting)
-  rules = lone.flat_map(ruling => ruling.rules())
-  upright = rulings.find(spare.filter(rule => rule.height() > 0), tolerance)
-  contents = Contents(words, crossed, rules, min_gap)
-  var found = List<Outline>(), unused = upright.flat_map(ruling => ruling.rules())
+// The rules of one table from the top down, or else one rule that is in none.
+pub data Piece {
+  rules: List<Rect>,
+  parted_at: Int? = none,  // The bottom of a table above, which this one may be the rest of.
+}
+
+pub fn Piece.is_table(self) -> Bool { @rules.size > 1 }
+
+// Puts each of the horizontal rules in one piece.
+pub fn find(rules: [Rect], contents: Contents, tolerance: Size) -> List<Piece> {
+  var found = List<Piece>()
   for stack in equally_wide(rules, tolerance) {
     var between =
       List.filled_by(stack.size - 1, at => contents.band_between(stack[at], stack[at + 1]))
@@ -45,15 +39,15 @@ pub fn find(
     var next = 0
     for run in tables_among(between) {
       parted_at = if run.is_parted { stack[next - 1].top } else { none }
-      unused.extend(stack[next..run.first])
+      found += stack[next..run.first].map(rule => Piece { rules: [rule] })
       next = run.last + 2
-      found.push(Outline { ..outline_of(stack[run.first..next], drifting, tolerance), parted_at })
+      found.push(Piece { rules: stack[run.first..next], parted_at })
     }
 
-    unused.extend(stack[next..])
+    found += stack[next..].map(rule => Piece { rules: [rule] })
   }
 
-  (found, unused)
+  found
 }
 
 // A box beside prose makes it look like a row. So it's judged by the rows above and below it, but
@@ -139,18 +133,27 @@ fn equally_wide(rules: [Rect], tolerance: Size) -> List<List<Rect>> {
   stacks.map((_, stack) => stack.sorted_by(rule => rule.top))
 }
 
-fn ends_match(a: Rect, b: Rect, tolerance: Size) -> Bool {
+pub fn ends_match(a: Rect, b: Rect, tolerance: Size) -> Bool {
   (a.left - b.left).abs() <= tolerance and (a.right - b.right).abs() <= tolerance
 }
 
-// Gives one table's rules the ends of the longest. `drifting` has all of the page's drifting rules.
-fn outline_of(rules: [Rect], drifting: [Rect], tolerance: Size) -> Outline {
-  longest = rules.max_by(rule => rule.width()) else panic("a table has rules")
-  var ruling =
-    Ruling.exactly(rules.map(rule => Rect { ..rule, left: longest.left, right: longest.right }))
-  ruling.drifting = drifting.filter(piece => rules.any(rule => rule.is_near(piece, tolerance)))
-    + rules.filter(rule => not ends_match(rule, longest, tolerance))
+// A table is as wide as its longest rule. `drifting` has all of the page's drifting rules.
+pub fn Piece.outline(self, drifting: [Rect], tolerance: Size) -> Outline {
+  longest = @rules.max_by(rule => rule.width()) else panic("a table has rules")
+  frame = Rect { ..longest, top: @rules[0].top, bottom: @rules[@rules.size - 1].top }
+  Outline {
+    frame,
+    ruling: ruling_across(frame, @rules, drifting, tolerance),
+    parted_at: @parted_at,
+  }
+}
 
-  frame = Rect { ..longest, top: rules[0].top, bottom: rules[rules.size - 1].top }
-  Outline { frame, ruling }
+// Moves the rules' ends to the frame's sides.
+pub fn ruling_across(frame: Rect, rules: [Rect], drifting: [Rect], tolerance: Size) -> Ruling {
+  var ruling =
+    Ruling.exactly(rules.map(rule => Rect { ..rule, left: frame.left, right: frame.right }))
+  ruling.drifting = drifting.filter(piece => rules.any(rule => rule.is_near(piece, tolerance)))
+    + rules.filter(rule => not ends_match(rule, frame, tolerance))
+
+  ruling
 }
