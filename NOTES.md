@@ -9,9 +9,6 @@
   still split off, as labels under a blank corner, even if it is figures. Is that right?
 
 The spec doesn't settle these, and each can give a wrong table with no doubt about the cause:
-- Where vertical rules run through the body alone, the headings above are unplaced, and the first
-  figures take their place. Where they run through the headings alone, the first row is unplaced.
-  Should a ruled table take in the horizontal rules that match it?
 - The rows of a body with no rules are merged, and that is no doubt if one column has a single entry.
   Should two cells of several lines be enough for one? Many wrapped rows would then get it.
 - Under a blank corner, an empty column makes the counts of headings and blocks match, so the first
@@ -30,7 +27,8 @@ The spec doesn't settle these, and each can give a wrong table with no doubt abo
    within its column.
 8. Where headings and blocks pair off, every figure is under its own heading, whether the headings
    are set left, centered or right.
-9. Parting a table at a caption never loses a row with text in several columns.
+9. Growing a ruled table, or parting one at a caption, never loses a row with text in several
+   columns.
 10. A border drawn clear around a page changes none of its tables' cells or paths.
 
 ## Other rules that a user would notice
@@ -47,6 +45,16 @@ Rules and tables
 - A rule that belongs to no table, and is longer than the tolerance, is a doubt of the smallest table
   that it reaches into.
 - Tables and cells are listed from the top down, and then from left to right.
+
+Vertical rules through only some rows
+- A ruled table takes in the next horizontal rule above or below it whose ends match its sides, and so
+  on outward. No other ruled table may have that rule, and the upper table wins a tie.
+- The band between has to show columns, and none of its words or boxes may lie across the line of one
+  of the table's inner vertical rules. Prose beside a box doesn't show columns.
+- An underline in the band doesn't stop it. A rule that doesn't match, but reaches from the band's
+  first column to its last, does.
+- If the rule is the edge of a table with only horizontal rules, all of that table comes with it. The
+  new rows split into columns as any others do.
 
 Tables with only horizontal rules
 - Horizontal rules with matching ends are a table if at least two of the bands between them show

@@ -25,6 +25,7 @@ pub type Filling =
 pub data Band {
   box: Rect,
   words: List<Word>,  // Without those of the ruled tables in it.
+  tables: List<Rect>,
   filling: Filling,
   // The reach of its words, if they would be wrapped text but for a ruled table beside them.
   hidden_wrap: Extent? = none,
@@ -74,23 +75,30 @@ pub fn Contents.band_between(self, upper: Rect, lower: Rect) -> Band {
   })
 
   if not inner.all(frame => box.contains(frame)) {
-    return Band { box, words: [], filling: :other_table }
+    return Band { box, words: [], tables: inner, filling: :other_table }
   }
 
-  first = @words_by_height.partition_point(word => word.box.center().y < box.top)
-  end = @words_by_height.partition_point(word => word.box.center().y < box.bottom)
-  words = @words_by_height[first..end].filter(word => {
-    center = word.box.center()
-    box.has(center) and not inner.any(frame => frame.has(center))
-  })
-
+  words = @words_in(box).filter(word => not inner.any(frame => frame.has(word.box.center())))
   filling = filling_of(words, inner, @min_gap)
   if inner.is_empty() or filling is not :columns(_) | :one_line {
-    return Band { box, words, filling }
+    return Band { box, words, tables: inner, filling }
   }
 
   hidden_wrap = if filling_of(words, [], @min_gap) is :wrapped(reach) { reach } else { none }
-  Band { box, words, filling, hidden_wrap }
+  Band { box, words, tables: inner, filling, hidden_wrap }
+}
+
+// What the lanes of the words in a box divide them into.
+pub fn Contents.columns_in(self, box: Rect) -> List<Extent> {
+  words = @words_in(box)
+  height = text.usual_height(words) else return []
+  lanes.divide(words, @min_gap else gaps.usual_min_width(height))
+}
+
+fn Contents.words_in(self, box: Rect) -> List<Word> {
+  first = @words_by_height.partition_point(word => word.box.center().y < box.top)
+  end = @words_by_height.partition_point(word => word.box.center().y < box.bottom)
+  @words_by_height[first..end].filter(word => box.has(word.box.center()))
 }
 
 fn filling_of(own: [Word], inner: [Rect], min_gap: Int?) -> Filling {

@@ -178,7 +178,16 @@ test "every figure is under its own heading, whichever columns are ruled" (
   expect_as_set(rebuild.rebuild(input, Settings { min_gap }).tables, rows)
 }
 
-test "every figure is under its own heading, whichever rows the vertical rules run through" (
+// Draws a rule at each side of each column, through one row or several in a run.
+fn rule_some_rows(edit input: Page, style: Style, edit rng: Rng) {
+  row_count = input.rules.size - 1
+  first = rng.below(row_count)
+  last = first + rng.below(row_count - first)
+  xs = List.filled_by(style.body.size + 1, column => style.column_left(column))
+  input.rules += typesetting.uprights(xs, input.rules[first].top, input.rules[last + 1].top)
+}
+
+test "every row is in one table, whichever rows the vertical rules run through" (
   row_count: Count,
   column_count: Count,
   min_gap: MinGap?,
@@ -188,14 +197,31 @@ test "every figure is under its own heading, whichever rows the vertical rules r
   rows = any_rows(row_count, column_count, edit rng)
   style = any_style(column_count, min_gap, edit rng)
   var input = set_table(rows, style)
-  first = rng.below(row_count)
-  top = input.rules[first].top
-  bottom = input.rules[first + 1 + rng.below(row_count - first)].top
-  for column in 0..=column_count {
-    x = style.column_left(column)
-    input.rules.push(Rect { left: x, top, right: x, bottom })
+  rule_some_rows(edit input, style, edit rng)
+  [found] = rebuild.rebuild(input, Settings { min_gap }).tables else panic("one table")
+  expect found.cells
+      .chunks_by(cell => cell.span.row)
+      .map(row => row.flat_map(cell => cell.text.words().list()).sorted())
+    == rows.map(row => row.flat_map(cell => cell.words().list()).sorted())
+}
+
+test "every figure is under its own heading, whichever rows the vertical rules run through" (
+  row_count: Count,
+  column_count: Count,
+  min_gap: MinGap?,
+  seed: u64,
+) {
+  var rng = random.new(seed)
+  rows = any_rows(row_count, column_count, edit rng)
+
+  // With no pairing, it takes a line with text on both sides to show a gap.
+  style = Style {
+    ..any_style(column_count, min_gap, edit rng),
+    vertical: List.filled(column_count, :start),
   }
 
+  var input = set_table(rows, style)
+  rule_some_rows(edit input, style, edit rng)
   expect_as_set(rebuild.rebuild(input, Settings { min_gap }).tables, rows)
 }
 

@@ -1,1 +1,126 @@
 // Adds to a ruled table the rows that its vertical rules don't run through.
+
+import ./bands { Band, Contents }
+import ./frames { Outline }
+import ./geometry { Rect }
+import ./rulings { Ruling }
+import ./stacks { Piece, ends_match }
+
+type Direction = up | down
+
+// A spare rule and the number of its piece, or else the top or the bottom of a ruled table.
+data Line { rule: Rect, piece: Size? }
+
+// What the ruled tables can grow over. `lines` run from the top down.
+pub type Ground { contents: read Contents, lines: List<Line>, tolerance: Size }
+
+pub fn Ground.new(
+  contents: Contents,
+  crossed: [Outline],
+  pieces: [Piece],
+  tolerance: Size,
+) -> Ground {
+  var lines = List<Line>()
+  for number, piece in pieces {
+    lines += piece.rules.map(rule => Line { rule, piece: number })
+  }
+
+  for outline in crossed {
+    lines += [outline.frame.side(:top), outline.frame.side(:bottom)].map(rule => Line {
+      rule,
+      piece: none,
+    })
+  }
+
+  lines.sort_by(line => line.rule.top)
+  Ground { contents, lines, tolerance }
+}
+
+// Returns the ruled tables as they have grown, and the pieces that none of them took. `drifting`
+// has all of the page's drifting rules.
+pub fn Ground.grow(
+  self,
+  crossed: [Outline],
+  pieces: [Piece],
+  drifting: [Rect],
+) -> (List<Outline>, List<Piece>) {
+  // The upper table goes first, so it wins a tie.
+  var grown = crossed.sorted_by(outline => (outline.frame.top, outline.frame.left))
+  var is_taken = List.filled(pieces.size, false)
+  for edit outline in grown {
+    for direction in Direction.all {
+      loop {
+        line = @next_line(outline.frame, direction) else break
+        number = line.piece else break
+        if is_taken[number] or not @is_row_of(outline, @band_to(line, outline.frame, direction)) {
+          break
+        }
+
+        is_taken[number] = true
+        take_in(edit outline, pieces[number], drifting, @tolerance)
+      }
+    }
+  }
+
+  left_over = List.filled_by(pieces.size, at => at).filter(at => not is_taken[at])
+  (grown, left_over.map(at => pieces[at]))
+}
+
+// The nearest line above or below the box whose ends match its sides.
+fn Ground.next_line(self, box: Rect, direction: Direction) -> Line? {
+  match direction {
+    :up => @lines[..@count_above(box.top)].last_where(
+      line => ends_match(line.rule, box, @tolerance)
+    )
+    :down => @lines[@count_above(box.bottom + 1)..].first_where(
+      line => ends_match(line.rule, box, @tolerance)
+    )
+  }
+}
+
+fn Ground.count_above(self, y: Int) -> Size { @lines.partition_point(line => line.rule.top < y) }
+
+// The band between the box and a line, as wide as the box.
+fn Ground.band_to(self, line: Line, box: Rect, direction: Direction) -> Band {
+  rule = Rect { ..line.rule, left: box.left, right: box.right }
+  match direction {
+    :up => @contents.band_between(rule, box.side(:top))
+    :down => @contents.band_between(box.side(:bottom), rule)
+  }
+}
+
+fn Ground.is_row_of(self, outline: Outline, band: Band) -> Bool {
+  :columns(parts) = band.filling else return false
+  frame = outline.frame
+  if band.hidden_wrap is not none and band.hides_prose(@contents.columns_in(frame)) { return false }
+
+  // An underline doesn't count. But a rule across all the columns is the next one, and doesn't
+  // match.
+  others = @lines[@count_above(band.box.top + 1)..@count_above(band.box.bottom)]
+  if others.any(
+    line => line.rule.left < parts[0].right and parts[parts.size - 1].left < line.rule.right
+  ) {
+    return false
+  }
+
+  inner_lines = outline.ruling.vertical.positions().filter(x => frame.left < x < frame.right)
+  boxes = band.words.map(word => word.box) + band.tables
+  not boxes.any(box => {
+    inner_lines.get(inner_lines.partition_point(x => x <= box.left)) is some(x) and x < box.right
+  })
+}
+
+fn take_in(edit outline: Outline, piece: Piece, drifting: [Rect], tolerance: Size) {
+  (top, bottom) = (piece.rules[0].top, piece.rules[piece.rules.size - 1].top)
+  if top < outline.frame.top {
+    outline.frame.top = top
+    outline.parted_at = piece.parted_at
+  }
+
+  outline.frame.bottom = max(outline.frame.bottom, bottom)
+  added = stacks.ruling_across(outline.frame, piece.rules, drifting, tolerance)
+  outline.ruling = Ruling {
+    ..Ruling.exactly(outline.ruling.rules() + added.rules()),
+    drifting: outline.ruling.drifting + added.drifting,
+  }
+}

@@ -7,6 +7,7 @@ import ./enclosure
 import ./frames { Outline }
 import ./geometry { Rect }
 import ./grid { Grid }
+import ./growth { Ground }
 import ./headers
 import ./nesting { Nesting }
 import ./page { Page, Word }
@@ -137,10 +138,18 @@ fn use_spare_rules(
 
   contents = Contents(words, crossed, rules, settings.min_gap)
   pieces = stacks.find(rules, contents, tolerance)
-  stacked =
-    pieces.filter(piece => piece.is_table()).map(piece => piece.outline(drifting, tolerance))
-  unused = pieces.filter(piece => not piece.is_table()).map(piece => piece.rules[0])
-  (crossed + stacked, upright.flat_map(ruling => ruling.rules()) + unused)
+  ground = Ground(contents, crossed, pieces, tolerance)
+  var (outlines, left_over) = ground.grow(crossed, pieces, drifting)
+  var unused = upright.flat_map(ruling => ruling.rules())
+  for piece in left_over {
+    if piece.is_table() {
+      outlines.push(piece.outline(drifting, tolerance))
+    } else {
+      unused += piece.rules
+    }
+  }
+
+  (outlines, unused)
 }
 
 fn ruled_doubts(outline: Outline, layout: Grid, relations: Nesting, words: [Word]) -> List<Doubt> {
