@@ -55,6 +55,8 @@ Vertical rules through only some rows
   first column to its last, does.
 - If the rule is the edge of a table with only horizontal rules, all of that table comes with it. The
   new rows split into columns as any others do.
+- Where no rule closed the table's top or bottom, its rows still stay apart from the new ones, with an
+  `irregular_region` doubt.
 
 Tables with only horizontal rules
 - Horizontal rules with matching ends are a table if at least two of the bands between them show
@@ -97,7 +99,7 @@ Unruled columns
 - A gap of two thirds the width, or one that too few lines have, is a doubt and not a break.
 - A cell is left whole if any of its text, any other word or a nested table is in the break's way.
   So is a heading above the first gap, if it is centered or at the left.
-- Rows are never split without a rule. A row whose cells all have several lines is a doubt.
+- Rows are never split at a gap. A row whose cells all have several lines is a doubt.
 
 Headings and blocks
 - In a ruled column, the lanes of the topmost cell that has any divide it into *headings*. The lanes

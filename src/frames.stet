@@ -11,6 +11,13 @@ pub data Outline {
   ruling: Ruling,
   strays: List<Rect> = [],  // Rules that reach into the frame, but belong to no table.
   parted_at: Int? = none,   // The bottom of a table above, which this one may be the rest of.
+  seams: List<Rect> = [],   // Where its top or its bottom was, before it took in more rows.
+}
+
+// What encloses its cells. A seam keeps two rows apart even if nobody drew it.
+pub fn Outline.borders(self) -> Ruling {
+  across = @ruling.horizontal.list + @seams.map(line => Segment.horizontal(line))
+  Ruling { ..@ruling, horizontal: segments.join(across) }
 }
 
 // The frame is at the outermost rules. But many tables have no border on some sides, so it takes in

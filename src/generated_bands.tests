@@ -197,3 +197,24 @@ test "every row that is found where ruled tables are too wide to grow is found w
 
   for row in rebuild.rebuild(input).tables.flat_map(each => each.rows) { expect grown.has(row) }
 }
+
+test "a ruled table keeps its rows as it grows, even if no rule closes its top or its bottom" (
+  seed: u64,
+) {
+  var rng = random.new(seed)
+  var bands = any_bands([:figures], edit rng)
+  if bands.size < 2 { return }
+
+  first = rng.below(bands.size - 1)
+  last = first + 1 + rng.below(bands.size - 1 - first)
+  for edit band in bands[first..=last] { band.is_ruled = true }
+  var input = set_bands(bands, edit rng)
+  for y in [bands[first].top, bands[last].bottom] {
+    if rng.below(2) == 0 {
+      input.rules.retain(rule => rule.top != y or rule.bottom != y)
+    }
+  }
+
+  expect rebuild.rebuild(input).tables.map(each => each.rows)
+    == [bands.map(band => Row { top: band.top, bottom: band.bottom })]
+}

@@ -113,11 +113,16 @@ fn Ground.is_row_of(self, outline: Outline, band: Band) -> Bool {
 fn take_in(edit outline: Outline, piece: Piece, drifting: [Rect], tolerance: Size) {
   (top, bottom) = (piece.rules[0].top, piece.rules[piece.rules.size - 1].top)
   if top < outline.frame.top {
+    outline.seams.push(outline.frame.side(:top))
     outline.frame.top = top
     outline.parted_at = piece.parted_at
   }
 
-  outline.frame.bottom = max(outline.frame.bottom, bottom)
+  if bottom > outline.frame.bottom {
+    outline.seams.push(outline.frame.side(:bottom))
+    outline.frame.bottom = bottom
+  }
+
   added = stacks.ruling_across(outline.frame, piece.rules, drifting, tolerance)
   outline.ruling = Ruling {
     ..Ruling.exactly(outline.ruling.rules() + added.rules()),

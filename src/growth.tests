@@ -184,3 +184,18 @@ test "headings that graze a ruled table's top don't nest it among the rows aroun
   for edit word in input.words[..3] { word.box.bottom = 21 }
   expect row_counts(input) == [4]
 }
+
+test "a table with no rule at its top keeps its first row apart from the one that it takes in" {
+  var input = typeset(300, [0, 40, 60], products)
+  input.rules += uprights([0, 100, 200, 300], 20, 60)
+  [found] = rebuild.rebuild(input).tables else panic("one table")
+  expect found.cells.map(cell => cell.text)
+    == ["Product", "Units", "Revenue", "Alpha", "12", "1,340", "Beta", "7", "980"]
+  expect found.cells[4].unruled_sides == [:top]
+  expect found.doubts.has(Doubt(:irregular_region, Rect {
+    left: 100,
+    top: 20,
+    right: 200,
+    bottom: 20,
+  }))
+}

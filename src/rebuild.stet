@@ -53,7 +53,8 @@ pub fn rebuild(input: Page, settings: Settings = Settings {}) -> Report {
 
   outlines = find_outlines(input, settings)
   piles = placement.by_frame(input.words, outlines.map(outline => outline.frame))
-  ruled = outlines.map(outline => Grid.of(enclosure.enclosed_cells(outline.ruling, outline.frame)))
+  ruled =
+    outlines.map(outline => Grid.of(enclosure.enclosed_cells(outline.borders(), outline.frame)))
   nestings = nesting.find(ruled)
   var drafts = List<Draft>()
   for id, outline in outlines {
