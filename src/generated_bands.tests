@@ -2,7 +2,7 @@
 
 import random { Rng }
 import ./geometry { Rect }
-import ./page { Page }
+import ./page { Page, Word }
 import ./random_bands { Band, any_bands, page_width, rule_some, set_bands }
 import ./rebuild
 import ./report { Row, Table }
@@ -79,17 +79,14 @@ test "with no prose, no row with text in several columns is lost, wherever table
 }
 
 // Draws a box of any size at least `gap` to the right of the band's text.
-fn draw_box_beside(edit input: Page, band: Band, gap: Int, edit rng: Rng) {
+fn draw_box_beside(edit input: Page, band: Band, gap: Int, edit rng: Rng) -> Rect {
   ends =
     input.words.filter(word => band.top < word.box.top < band.bottom).map(word => word.box.right)
   left = (ends.max() else panic("the band has text")) + gap + rng.below(20)
   top = band.top + 4 + rng.below(12)
-  input.rules += sides_of(Rect {
-    left,
-    top,
-    right: left + 5 + rng.below(15),
-    bottom: top + 5 + rng.below(16),
-  })
+  box = Rect { left, top, right: left + 5 + rng.below(15), bottom: top + 5 + rng.below(16) }
+  input.rules += sides_of(box)
+  box
 }
 
 fn wide_tables(input: Page) -> List<Table> {
@@ -108,7 +105,7 @@ test "a box beside prose changes no table" (seed: u64) {
     if band.shows_columns() { is_first = true }
     if band.kind is not :prose { continue }
     if is_first or bands.get(at + 1)?.shows_columns() == true {
-      draw_box_beside(edit input, band, gap: 1, edit rng)
+      _ = draw_box_beside(edit input, band, gap: 1, edit rng)
     }
 
     is_first = false
@@ -121,9 +118,20 @@ test "a box beside prose changes no table" (seed: u64) {
 test "a wrapped label beside a check box is a row, just as one beside a figure is" (seed: u64) {
   var rng = random.new(seed)
   bands = any_bands([:empty, :wrapped_label, :wrapped_label, :wrapped_label, :prose], edit rng)
-  var input = set_bands(bands, edit rng)
-  for band in bands {
-    if band.kind is :wrapped_label { draw_box_beside(edit input, band, gap: 11, edit rng) }
+  var input = set_bands(bands, edit rng), with_figures = copy input, far_right = List<Int>()
+  for band in bands.filter(each => each.kind is :wrapped_label) {
+    box = draw_box_beside(edit input, band, gap: 11, edit rng)
+    with_figures.words.push(Word { id: with_figures.words.size, text: "7", box })
+    if box.left > 240 { far_right.push(box.top) }
+  }
+
+  found = wide_tables(input).map(each => (each.box.top, each.box.bottom))
+  expect found == wide_tables(with_figures).map(each => (each.box.top, each.box.bottom))
+
+  // Prose that ends before the boxes above and below it keeps to one column, which isn't modeled.
+  if far_right is [first, .., last]
+      and bands.any(band => band.kind is :prose and first < band.top < last) {
+    return
   }
 
   as_figures = bands.map(band => if band.kind is :wrapped_label {
@@ -132,8 +140,7 @@ test "a wrapped label beside a check box is a row, just as one beside a figure i
     band
   })
 
-  expect wide_tables(input).map(each => (each.box.top, each.box.bottom))
-    == modeled_tables(as_figures)
+  expect found == modeled_tables(as_figures)
 }
 
 // As `modeled_tables`, where some bands are ruled.
