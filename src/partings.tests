@@ -193,3 +193,30 @@ test "a tall box close to prose doesn't make one line of it" {
   expect tables.map(each => (each.box.top, each.box.bottom)) == [(0, 40), (48, 98), (110, 150)]
   expect not tables[2].doubts.any(doubt => doubt.kind is :parted_table)
 }
+
+test "two paragraphs beside boxes are both prose, even after a wrapped label" {
+  prose = "Receipts rose in every single month"
+  var input = typeset(
+    200,
+    [0, 20, 40, 80, 120, 160, 180, 200],
+    [
+      line(5, [(5, "Item"), (150, "Cost")]),
+      line(25, [(5, "Rent"), (150, "800")]),
+      line(45, [(5, "Light and")]),
+      line(59, [(5, "heat")]),
+      line(85, [(5, prose)]),
+      line(99, [(5, "of the year")]),
+      line(125, [(5, prose)]),
+      line(139, [(5, "of the next")]),
+      line(165, [(5, "Item"), (150, "Sum")]),
+      line(185, [(5, "Fees"), (150, "120")]),
+    ],
+  )
+
+  for top in [85, 125] {
+    input.rules += sides_of(Rect { left: 185, top, right: 195, bottom: top + 10 })
+  }
+
+  expect rebuild.rebuild(input).tables.map(each => (each.box.top, each.box.bottom))
+    == [(0, 40), (85, 95), (125, 135), (160, 200)]
+}

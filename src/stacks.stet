@@ -53,9 +53,15 @@ pub fn find(rules: [Rect], contents: Contents, tolerance: Size) -> List<Piece> {
 // A box beside prose makes it look like a row. So it's judged by the rows above and below it, but
 // only those of the table that it would be in, since another table may have other columns.
 fn mark_prose(edit between: [Band]) {
-  for run in tables_among(between) {
-    mark_prose_in_order(edit between, run.positions())
-    mark_prose_in_order(edit between, run.positions().reversed())
+  loop {
+    known = between.count(band => band.filling is :prose)
+    for run in tables_among(between) {
+      mark_prose_in_order(edit between, run.positions())
+      mark_prose_in_order(edit between, run.positions().reversed())
+    }
+
+    // A band that new prose cuts off may now join another table, and has to be judged there.
+    if between.count(band => band.filling is :prose) == known { break }
   }
 }
 
