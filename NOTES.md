@@ -57,6 +57,8 @@ Vertical rules through only some rows
   new rows split into columns as any others do.
 - Where no rule closed the table's top or bottom, its rows still stay apart from the new ones, with an
   `irregular_region` doubt.
+- Wrapped text that keeps to one column gives the same `parted_table` doubt next to rows that were
+  taken in as it does between two tables with only horizontal rules.
 
 Tables with only horizontal rules
 - Horizontal rules with matching ends are a table if at least two of the bands between them show

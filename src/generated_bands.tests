@@ -31,6 +31,27 @@ test "only prose parts two tables without a doubt, which is the lower one's last
   }
 }
 
+test "wrapped text between the unruled rows of two tables is a doubt, whichever have ruled ones" (
+  seed: u64,
+) {
+  var rng = random.new(seed)
+  var bands = any_bands([:empty, :one_line, :wrapped_label, :wrapped_label, :prose], edit rng)
+  rule_some(edit bands, edit rng)
+  tables = rebuild.rebuild(set_bands(bands, edit rng)).tables
+  for at in 1..tables.size {
+    (top, bottom) = (tables[at - 1].box.bottom, tables[at].box.top)
+    between = bands.filter(band => top <= band.top < bottom)
+    beside = bands.filter(band => band.bottom == top or band.top == bottom)
+    spaces = tables[at].doubts.filter(doubt => doubt.kind is :parted_table).map(doubt => doubt.box)
+    if beside.any(band => band.is_ruled)
+        or between.any(band => band.kind is :prose or band.shows_columns()) {
+      expect spaces == []
+    } else if between.any(band => band.kind is :wrapped_label) {
+      expect spaces == [Rect { left: 0, top, right: page_width, bottom }]
+    }
+  }
+}
+
 fn height_of(band: Band) -> Int { band.bottom - band.top }
 
 // The top and bottom of each table among bands that have no wrapped label, by the rules in

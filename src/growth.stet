@@ -8,6 +8,14 @@ import ./stacks { Piece, ends_match }
 
 type Direction = up | down
 
+fn Direction.opposite(self) -> Direction {
+  if self is :up { :down } else { :up }
+}
+
+fn Direction.edge_of(self, box: Rect) -> Rect {
+  box.side(if self is :up { :top } else { :bottom })
+}
+
 // A spare rule and the number of its piece, or else the top or the bottom of a ruled table.
 data Line { rule: Rect, piece: Size? }
 
@@ -64,6 +72,45 @@ pub fn Ground.grow(
 
   left_over = List.filled_by(pieces.size, at => at).filter(at => not is_taken[at])
   (grown, left_over.map(at => pieces[at]))
+}
+
+// Notes where only wrapped text parts a table that has grown from another table.
+pub fn Ground.mark_partings(self, edit outlines: [Outline]) {
+  frames = outlines.map(outline => outline.frame)
+  for at, frame in frames {
+    if outlines[at].seams.is_empty() { continue }
+    for direction in Direction.all {
+      far = @past_wrapped_text(frame, direction) else continue
+      facing = frames.map(box => direction.opposite().edge_of(box))
+      other = facing.find_where(edge => edge.is_near(far, 0) and ends_match(edge, far, @tolerance))
+        else continue
+
+      (upper, lower) = if direction is :up { (other, at) } else { (at, other) }
+      outlines[lower].parted_at = frames[upper].bottom
+    }
+  }
+}
+
+// The rule at which rows begin again, if what comes before it is wrapped text that keeps to one
+// column.
+fn Ground.past_wrapped_text(self, frame: Rect, direction: Direction) -> Rect? {
+  var edge = direction.edge_of(frame)
+  inward = direction.opposite()
+  var passed: List<Band> = [@band_to(try @next_line(edge, inward), edge, inward)]
+  if passed[0].filling is not :columns(_) { return none }
+
+  loop {
+    band = @band_to(try @next_line(edge, direction), edge, direction)
+    passed.push(band)
+    match band.filling {
+      :columns(_) => break
+      :one_line | :wrapped(_) => edge = direction.edge_of(band.box)
+      :prose | :other_table => return none
+    }
+  }
+
+  is_wrapped = passed.any(band => band.filling is :wrapped(_))
+  if is_wrapped and bands.keeps_to_columns(passed) { edge } else { none }
 }
 
 // The nearest line above or below the box whose ends match its sides.

@@ -199,3 +199,22 @@ test "a table with no rule at its top keeps its first row apart from the one tha
     bottom: 20,
   }))
 }
+
+test "a wrapped label that stops a table from growing gives the table below it a doubt" {
+  var input = typeset(
+    300,
+    [0, 20, 40, 76, 96, 116],
+    products[..2].list() + [
+      line(45, [(5, "Sold in")]),
+      line(59, [(5, "June")]),
+      line(81, [(5, "Beta"), (185, "7"), (280, "980")]),
+      line(101, [(5, "Gamma"), (180, "31"), (270, "2,115")]),
+    ],
+  )
+
+  (top, bottom) = each((0, 20), (96, 116))
+  input.rules += uprights([0, 100, 200, 300], top, bottom)
+  expect row_counts(input) == [2, 2]
+  expect rebuild.rebuild(input).tables[1].doubts.last()
+    == Doubt(:parted_table, Rect { left: 0, top: 40, right: 300, bottom: 76 })
+}

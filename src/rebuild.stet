@@ -150,6 +150,7 @@ fn use_spare_rules(
     }
   }
 
+  ground.mark_partings(edit outlines)
   (outlines, unused)
 }
 
