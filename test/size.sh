@@ -34,6 +34,21 @@ draw 'for (y = 0; y <= 20000; y += 20) rule(0, y, 4000, y)
   for (y = 0; y < 20000; y += 20) for (x = 0; x < 4000; x += 40) word(x + 5, y + 5)'
 expect_tables 1 '1,000 rows, 100 columns' 100000
 
+# The same inside a border, with vertical rules through the headings alone.
+draw 'for (y = 0; y <= 20000; y += 20) rule(0, y, 4000, y)
+  for (y = 0; y < 20000; y += 20) for (x = 0; x < 4000; x += 40) word(x + 5, y + 5)
+  for (x = 0; x <= 4000; x += 40) rule(x, 0, x, 20)
+  box(-50, -50, 4050, 20050)'
+expect_tables 1 '1,000 rows, 100 columns' 100000
+grep -q '^Table 1: .* nested in table 0$' out
+
+# A tall, empty band parts each table from the next.
+draw 'for (y = 0; y < 10000; y += 100) for (x = 0; x < 10000; x += 100) {
+  for (at = 0; at <= 40; at += 20) rule(x, y + at, x + 80, y + at)
+  word(x + 5, y + 5); word(x + 45, y + 5); word(x + 5, y + 25); word(x + 45, y + 25)
+}'
+expect_tables 10000 '2 rows, 2 columns' 40000
+
 # Each heading is nearer to the figures on its left than to its own.
 draw 'for (y = 0; y <= 10000; y += 20) rule(0, y, 16000, y)
   for (y = 0; y < 10000; y += 20) for (x = 0; x < 16000; x += 80) word(x + (y ? 60 : 5), y + 5)'
