@@ -1,19 +1,17 @@
 # Notes
 
 ## Open questions
-- The ticket that brought rule 8 also said that gaps between pairs are judged like any others. Both
-  can't hold where too few lines have such a gap. Rule 8 wins, so it is a break and not a doubt. Is
-  that right?
-- One long phrase can join two columns into one block. A break between them could leave figures with
-  no heading, so it is only a doubt. What stands left of the heading in the table's first block is
-  still split off, as labels under a blank corner, even if it is figures. Is that right?
-
-The spec doesn't settle these, and each can give a wrong table with no doubt about the cause:
-- The rows of a body with no rules are merged, and that is no doubt if one column has a single entry.
-  Should two cells of several lines be enough for one? Many wrapped rows would then get it.
-- Under a blank corner, an empty column makes the counts of headings and blocks match, so the first
-  heading can be paired with the labels. Should a heading that far from its block be a doubt?
-- A word that is only spaces closes a gap, as any word does. Should it be ignored there?
+- A ruled table stops growing at a section's label, an empty band or a double rule, since they show
+  no columns. The rows beyond are then unplaced, or a table of their own with no doubt. Should it
+  pass such a band, or give `parted_table`?
+- Wrapped text right next to a table's own ruled rows gives no `parted_table` doubt, since its rules
+  end it there. Should it?
+- The "next" rule is taken to be the next whose ends match, so that an underline doesn't stop a table
+  from growing. Is that right?
+- A row between an upper table that has grown and the top of a lower ruled table stays unplaced, since
+  each of its rules belongs to a ruled table. Should one of them take it?
+- Paragraphs with a box beside each, and no row with columns next to them, pass for a checklist. They
+  have no columns to be judged by. Should they be prose?
 
 ## Rules that must always hold
 1. Every word appears exactly once, in a cell or in the list of unplaced words.
@@ -36,7 +34,7 @@ Rules and tables
 - Rules within the tolerance of each other, directly or through others, belong to one table, and
   those that line up are moved to where the longest is. A rule with no length is ignored.
 - It takes three rules to make a table. A plain box, even a page's border, is a table of one cell.
-- A table grows past its outermost rule where most of the crossing rules run on and there are words.
+- A table reaches past its outermost rule where most of the crossing rules run on and there are words.
 - A missing corner becomes a cell, and a region that isn't a rectangle is cut across into several.
 - A *lane* is an upright strip, at least as wide as a gap that splits a column, that runs from top to
   bottom through some words, touches none, and has some on each side. They needn't be on one line.
@@ -86,6 +84,7 @@ Tables with only horizontal rules
   An axis is more than a tenth as long as the rule, and within a tenth of one of its ends.
 
 Words
+- A word of only spaces is still a word, and closes a gap as any other does.
 - A word belongs to the smallest table, and then the cell, that has its center. A center that is on
   a border goes to the right or below.
 - A word is doubtful if it crosses a border by more than the tolerance, or a quarter of its own size.

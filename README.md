@@ -60,16 +60,47 @@ position in `cells`. A `box` has `left`, `top`, `right` and `bottom`.
 A doubtful word only refers to a word, which is still in its cell or among the unplaced. NOTES.md
 has the rules by which the program guesses.
 
-## Tables with no vertical rules
-Text may wrap within its column, but prose between two rules ends a table. So does a row whose only
-text is one wrapped label, if there are at least two rows with columns on each side of it. That may
-be a caption or a row, so the lower table gets a `parted_table` doubt. A ruled
-table that stands beside a row's text is nested in that row.
+## Where a table begins and ends
+Positions can't always settle this, so the rules are simple, and each has its limits. A *band* is the
+space between two horizontal rules whose ends match. It *shows columns* if wide gaps run down its text.
 
+**Vertical rules through only some rows.** A ruled table takes in the bands above and below it, one
+after another. It stops at a band that shows no columns, that has a word across the line of one of
+its inner vertical rules, or whose far rule another ruled table has. The upper table wins a tie. If
+it reaches a table with only horizontal rules, all of that table comes with it.
+- A note or a page's header that happens to show columns is taken in too.
+- A heading that spans columns, a lone heading, a section's label or a double rule stops it. What is
+  beyond is unplaced, or a table of its own, and no doubt says why.
+- The new rows split into columns at gaps, so a row whose cells share no line may stay whole.
+
+**Captions.** With only horizontal rules, a band that is empty, or has one line and shows no columns,
+parts two tables if it is over one and a half times as tall as the band below, that band has only
+labels in its columns, and each side keeps two bands that show columns. Its words are unplaced.
+- A caption stays a row if it is shorter than that, or if one of the headings below it is a figure.
+- A section's label parts its table if it is that tall, and the row below it has no figures.
+
+**Wrapped text.** Text may wrap within its column, but prose between two rules ends a table. So does a
+row whose only text is one wrapped label, if there are at least two rows with columns on each side.
+- That may be a caption or a row. So the lower table gets a `parted_table` doubt, as it does after a
+  caption. It gets none after prose, or where the text is right next to ruled rows.
+
+**Borders and cells.** A table with only horizontal rules is nested in a ruled cell or a plain box, if
+all its rules are in that one cell and clear of the cell's rules.
+- Rules that touch the border are the border's own.
+- Underlines that pass for such a table, as on a form, count as one.
+
+**Boxes beside text.** A ruled table or a check box beside a row's text is nested in that row. But
+several lines that show no columns of their own, and don't keep to one column, are still prose.
+- A narrow paragraph beside a box passes for a row, and so do paragraphs with no row next to them.
+- A wrapped label that runs across two columns passes for prose, even beside a check box.
+
+## Columns with no vertical rules
 Headings pair off in order with the blocks of text below them, whether they are set left, centered
 or right. That takes as many headings as blocks, or one fewer under a blank corner, and a gap between
 each pair and the next, which is then a break however few lines have it. When the counts don't match,
-a heading that stands to one side of its figures may still be parted from them.
+a heading that stands to one side of its figures may still be parted from them. An empty column
+under a blank corner can mislead the pairing: the counts then match, so the first heading can be
+paired with the labels, and no doubt says so.
 
 ## What is proved, and what is only tested
 These are proved of the report, for every page and every setting, if the program doesn't crash:
@@ -93,14 +124,19 @@ joined and straightened. So the rest is only tested:
 | A side that is called ruled was drawn, to within a few times the tolerance, or there is a doubt about a drifting rule | Random scrawls |
 | A rule inside a table is a cell's side or a doubt | Random scrawls, with no tolerance |
 | Ticks, nested tables and rules elsewhere lose no row of a table with no vertical rules | Generated text |
+| Where captions and prose part tables, and which get `parted_table` | Random bands of text, partly against a slow model |
+| A box changes nothing beside prose, and makes a row of a wrapped label | The same |
+| Which rows a ruled table takes in | The same, and generated text with vertical rules through any rows |
+| Growing or parting a table loses no row with text in several columns | Random bands of text |
+| A border drawn clear around a page changes no table's cells, paths or doubts | Random scrawls, and random bands in any cell of a ruled table |
 | The rules' order and the page's position change nothing | Random scrawls |
 | Nesting, which of two overlapping tables gets a word, and the order of tables and cells | Random scrawls |
 | Wrapped text loses no row | Generated text in every alignment, with `--min-gap` unset or from 5 to 40 |
 | Where headings pair off, every figure is under its own | The same, and with vertical rules or a title. Ragged text, against a slow model |
 | Header rows and columns, roles, paths and doubtful words | Generated pages, against slow models |
 | The order of the words in `text` | Generated lines with raised and lowered words |
-| Which gaps count as clear, and a table's doubts | Drawn examples |
-| No crashes | All of those, and pages of up to 100,000 words or 10,000 tables, which take about a second each |
+| Which gaps count as clear, and a table's other doubts | Drawn examples |
+| No crashes | All of those, and pages of up to 100,000 words or 10,000 tables, which take a second or two each |
 
 Indexes and arithmetic that the compiler couldn't prove safe are checked at run time, where a failure
 stops the program.
