@@ -69,8 +69,8 @@ after another. It stops at a band that shows no columns, that has a word across 
 its inner vertical rules, or whose far rule another ruled table has. The upper table wins a tie. If
 it reaches a table with only horizontal rules, all of that table comes with it.
 - A note or a page's header that happens to show columns is taken in too.
-- A heading that spans columns, a lone heading, a section's label or a double rule stops it. What is
-  beyond is unplaced, or a table of its own, and no doubt says why.
+- A heading that spans columns, a lone heading, a section's label or a double rule can stop it. What
+  is beyond is unplaced, or a table of its own, and no doubt says why.
 - The new rows split into columns at gaps, so a row whose cells share no line may stay whole.
 
 **Captions.** With only horizontal rules, a band that is empty, or has one line and shows no columns,
