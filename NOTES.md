@@ -1,24 +1,14 @@
 # Notes
 
 ## Open questions
-- A ruled table stops growing at a section's label, an empty band or a double rule, since they show
-  no columns. The rows beyond are then unplaced, or a table of their own with no doubt. Should it
-  pass such a band, or give `parted_table`?
-- Wrapped text right next to a table's own ruled rows gives no `parted_table` doubt, since its rules
-  end it there. Should it?
-- The "next" rule is taken to be the next whose ends match, so that an underline doesn't stop a table
-  from growing. Is that right?
-- A row between an upper table that has grown and the top of a lower ruled table stays unplaced, since
-  each of its rules belongs to a ruled table. Should one of them take it?
-- Paragraphs with a box beside each, and no row with columns next to them, pass for a checklist. They
-  have no columns to be judged by. Should they be prose?
+None.
 
 ## Rules that must always hold
 1. Every word appears exactly once, in a cell or in the list of unplaced words.
 2. The cells of a table cover its grid without overlapping.
 3. An unruled column break is never placed through a word.
 4. A table that is cleanly ruled, with no clear gaps in its columns, comes back with exactly the
-   cells and spans that were drawn.
+   cells and spans that were drawn, unless `--rows auto` or `lines` splits its rows.
 5. A cell border that nobody drew is never passed off as a drawn one.
 6. The order in which the rules are listed, and where the table is on the page, don't change it.
 7. With only horizontal rules, a row with text in several columns is never lost because text wraps
@@ -28,6 +18,8 @@
 9. Growing a ruled table, or parting one at a caption, never loses a row with text in several
    columns.
 10. A border drawn clear around a page changes none of its tables' cells or paths.
+11. An unruled row break never passes through a word or a nested table.
+12. Except with `--rows ruled`, two entries never share a row without a doubt.
 
 ## Other rules that a user would notice
 Rules and tables
@@ -100,7 +92,27 @@ Unruled columns
 - A gap of two thirds the width, or one that too few lines have, is a doubt and not a break.
 - A cell is left whole if any of its text, any other word or a nested table is in the break's way.
   So is a heading above the first gap, if it is centered or at the left.
-- Rows are never split at a gap. A row whose cells all have several lines is a doubt.
+
+Unruled rows
+- Tables and columns are found first. Their rows are the *ruled rows*, which `--rows ruled` keeps.
+- A ruled row's words form lines as a cell's do, but across the row. Those of nested tables are left
+  out, and so are those of cells that span several ruled rows, which stay whole and span the new rows.
+- A line divides into *parts* at its cells' sides, and at each `crossed_gap` where it has room for a
+  break. A part is a label or a figure, as for headers, and a blank one doesn't count.
+- A line is an *entry* if it has a figure right of a label, or right of text in the first column.
+- `auto` splits a table if more than half of its entries share their ruled row with another, and then
+  only the ruled rows with several. A line starts a row if its part in the first column begins with a
+  capital or a digit, or if it is an entry and the row so far has one.
+- `lines` starts a row at every line, in every table of several columns.
+- Each start then gets a break halfway between the lowest bottom of the lines above and the highest top
+  of those below, rounded toward the page's top. One that would pass through any word on the page, or
+  a nested table, isn't made. It may touch them.
+- A cell that was left whole at a `crossed_gap` is split there in each new row that has room. Each new
+  row that hasn't gets that doubt, from the top down, in the old one's place.
+- Headers, paths, `unruled_sides`, nesting and doubtful words go by the new cells.
+- A row gets the first doubt that fits: `joined_entries` if it has several entries, `lone_label` if
+  `auto` made it by a break and a line with text in the first column isn't an entry, or `unruled_rows`
+  if its filled cells all have several lines. `ruled` gives only the last.
 
 Headings and blocks
 - In a ruled column, the lanes of the topmost cell that has any divide it into *headings*. The lanes
