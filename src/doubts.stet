@@ -17,6 +17,7 @@ pub table Kind      | message: Str {
   crossed_gap       | "The column has a clear gap here, but something in this cell crosses it, so the cell was left whole."
   spanning_heading  | "This was taken as a heading over all the unruled columns below it, but may name just one."
   unclear_gap       | "There may be a column break here, but the gap is narrow or too few lines show it, so none was made."
+  joined_entries    | "This row has several lines with figures. They were kept together, but may be separate rows."
   unruled_rows      | "Every filled cell of this row has several lines. They were kept together, but may be separate rows."
   header_rows       | "These rows were taken as headers from their spans and text, but there may be more or fewer."
   header_columns    | "These columns were taken as headers from their spans and text, but there may be fewer."
@@ -64,8 +65,8 @@ pub fn about_slivers(layout: Grid, text_height: Int) -> List<Doubt> {
 }
 
 // Finds the rows whose text may be several rows with no rules between them. `cell_words` has each
-// cell's words.
-pub fn about_unruled_rows(layout: Grid, cell_words: [List<Word>]) -> List<Doubt> {
+// cell's words. A row that already has a doubt in `known` gets just that one.
+pub fn about_unruled_rows(layout: Grid, cell_words: [List<Word>], known: [Kind?]) -> List<Doubt> {
   var line_counts = List.filled(layout.rows.interval_count(), List<Int>())
   for cell, span in layout.spans {
     if span.row_span == 1 and not cell_words[cell].is_empty() {
@@ -75,8 +76,11 @@ pub fn about_unruled_rows(layout: Grid, cell_words: [List<Word>]) -> List<Doubt>
 
   var found = List<Doubt>()
   for row, (top, bottom) in layout.rows.intervals() {
-    if line_counts[row].size >= 2 and line_counts[row].all(count => count >= 2) {
-      found.push(Doubt(:unruled_rows, Rect { ..layout.frame(), top, bottom }))
+    box = Rect { ..layout.frame(), top, bottom }
+    if known[row] is some(kind) {
+      found.push(Doubt(kind, box))
+    } else if line_counts[row].size >= 2 and line_counts[row].all(count => count >= 2) {
+      found.push(Doubt(:unruled_rows, box))
     }
   }
 

@@ -124,6 +124,12 @@ pub fn phrase_extents(line: [Rect], min_width: Int) -> List<(Int, Int)> {
   found
 }
 
+// Whether one line has room for a break at `x`. The space between two words of one phrase isn't
+// room.
+pub fn has_room(line: [Rect], x: Int, min_width: Int) -> Bool {
+  phrase_extents(line, min_width).all(((left, right)) => not left < x < right)
+}
+
 fn Spaces.of(spaces: [Extent]) -> Spaces {
   Spaces {
     starts: spaces.map(space => space.left).sorted(),

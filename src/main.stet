@@ -4,6 +4,7 @@ import json
 import ./listing
 import ./page
 import ./rebuild { Distance, GapWidth, Settings }
+import ./rows
 
 type Format = json | text
 
@@ -17,6 +18,8 @@ data Options {
   tolerance: Distance = rebuild.default_tolerance,
   // split columns at gaps of N units or more. Without it, a gap has to exceed the text height
   min_gap: GapWidth?,
+  // auto looks for several entries in a ruled row, and ruled doesn't
+  rows: rows.Mode = :auto,
   // take the first N rows of every table as headers, instead of inferring how many
   header_rows: Size?,
   // the same for the first N columns
@@ -28,6 +31,7 @@ Options is cli.Cli {
   format as "--format",
   tolerance as "--tolerance N",
   min_gap as "--min-gap N",
+  rows as "--rows",
   header_rows as "--header-rows N",
   header_columns as "--header-columns N"
 }
@@ -42,6 +46,7 @@ fn main() -> u8 {
   rebuilt = rebuild.rebuild(input, Settings {
     tolerance: options.tolerance,
     min_gap: options.min_gap,
+    rows: options.rows,
     header_rows: options.header_rows,
     header_columns: options.header_columns,
   })

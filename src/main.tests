@@ -36,8 +36,9 @@ test "a bad page exits with 1, and a bad command line with 2" with scenarios {
       stderr: "retable: \"missing.json\": no such file or folder\n",
     }
 
-    expect run_command(each("--nope", "--tolerance=-1", "--min-gap 0", "--format xml")).exit_code
-      == 2
+    expect run_command(
+      each("--nope", "--tolerance=-1", "--min-gap 0", "--format xml", "--rows all")
+    ).exit_code == 2
   })
 }
 

@@ -13,6 +13,7 @@ import ./nesting { Nesting }
 import ./page { Page, Word }
 import ./placement { total_count }
 import ./report { Cell, CellId, Column, Report, Row, Table }
+import ./rows
 import ./rulings { Ruling }
 import ./stacks
 import ./text
@@ -28,12 +29,20 @@ pub const default_tolerance = 3
 pub data Settings {
   tolerance: Distance = default_tolerance,
   min_gap: GapWidth? = none,
+  rows: rows.Mode = :auto,
   header_rows: Size? = none,
   header_columns: Size? = none,
 }
 
 // A table whose cells are settled, but not yet filled.
-data Draft { ruling: Ruling, layout: Grid, nesting: Nesting, doubts: List<Doubt>, parted_at: Int? }
+data Draft {
+  ruling: Ruling,
+  layout: Grid,
+  nesting: Nesting,
+  doubts: List<Doubt>,
+  row_doubts: List<doubts.Kind?>,
+  parted_at: Int?,
+}
 
 pub fn rebuild(input: Page, settings: Settings = Settings {}) -> Report {
   claim every word: Word { result.appearances(word) == input.words.count_of(word) }
@@ -70,12 +79,14 @@ pub fn rebuild(input: Page, settings: Settings = Settings {}) -> Report {
     nested = nestings[id].children.map(child => outlines[child].frame)
     plan = unruled.plan(ruled[id], piles[id], nested, settings.min_gap)
     layout = plan.apply(ruled[id], input.words)
+    row_plan = rows.plan(layout, piles[id], plan.crossed_gaps(layout), settings.rows)
     found = ruled_doubts(outline, ruled[id], nestings[id], piles[id]) + plan.doubts(layout)
     drafts.push(Draft {
       ruling: outline.ruling,
       layout,
       nesting: nestings[id],
       doubts: found,
+      row_doubts: row_plan.doubts(layout),
       parted_at: outline.parted_at,
     })
   }
@@ -210,7 +221,7 @@ fn fill_table(id: Size, drafts: [Draft], words: [Word], settings: Settings) -> T
     columns: layout.columns.intervals().map(((left, right)) => Column { left, right }),
     cells,
     doubts: draft.doubts
-      + doubts.about_unruled_rows(layout, piles)
+      + doubts.about_unruled_rows(layout, piles, draft.row_doubts)
       + headings.doubts
       + doubts.about_parting(draft.parted_at, layout.frame()),
   }

@@ -2,7 +2,7 @@
 
 import ./doubts { Doubt }
 import ./gaps
-import ./geometry { Rect }
+import ./geometry { Point, Rect }
 import ./grid { Grid }
 import ./page { Word }
 import ./pairing { Pairing }
@@ -23,7 +23,11 @@ data RuledColumn { cells: List<RuledCell>, min_gap: Int, paired: Pairing? }
 
 // A clear gap at `x`, the ruled cells that have room for a break there, and all that it runs
 // through.
-data Cut { x: Int, free_cells: Set<Size>, through: List<Rect> }
+data Cut { x: Int, min_gap: Int, free_cells: Set<Size>, through: List<Rect> }
+
+// A clear gap at `x`, where a cell was left whole. Words closer than `min_gap` are one phrase
+// there.
+pub data CrossedGap { cell: Size, x: Int, min_gap: Int }
 
 pub type Plan { cuts: List<Cut>, guesses: List<Doubt> }
 
@@ -41,6 +45,7 @@ pub fn plan(ruled: Grid, words: [Word], nested: [Rect], min_gap: Int?) -> Plan {
       free = rest.filter(cell => cell.has_room_at(x, column.min_gap) and kept_whole != cell.number)
       found.cuts.push(Cut {
         x,
+        min_gap: column.min_gap,
         free_cells: Set.of(free.map(cell => cell.number)),
         through: rest.map(cell => cell.box),
       })
@@ -118,11 +123,8 @@ fn RuledCell.has_wide_space(self, min_gap: Int) -> Bool {
   @lines.any(line => gaps.phrase_extents(line, min_gap).size > 1)
 }
 
-// The space between two words of one phrase isn't room.
 fn RuledCell.has_room_at(self, x: Int, min_gap: Int) -> Bool {
-  @lines.all(
-    line => gaps.phrase_extents(line, min_gap).all(((left, right)) => not left < x < right)
-  )
+  @lines.all(line => gaps.has_room(line, x, min_gap))
 }
 
 // A break avoids all of the page's words, since one from another cell can reach into this one.
@@ -147,9 +149,21 @@ pub fn Plan.apply(self, ruled: Grid, page_words: [Word]) -> Grid {
   Grid.of(cells)
 }
 
+pub fn Plan.crossed_gaps(self, split: Grid) -> List<CrossedGap> {
+  @cuts.flat_map(cut => {
+    cut.whole_cells(split).map(cell => CrossedGap { cell, x: cut.x, min_gap: cut.min_gap })
+  })
+}
+
+// The cells of `split` that the break had to pass over, from the top down.
+fn Cut.whole_cells(self, split: Grid) -> List<Size> {
+  cells = @through.map(box => split.cell_at(Point { x: @x, y: box.top }))
+  cells.filter(cell => split.box_of(cell).left != @x)
+}
+
 // Explains each cell that a break had to pass over, and what the plan had to guess.
 pub fn Plan.doubts(self, split: Grid) -> List<Doubt> {
-  wanted = @cuts.flat_map(cut => cut.through.map(box => Rect { ..box, left: cut.x, right: cut.x }))
-  missing = wanted.filter(line => split.box_of(split.cell_at(line.top_left())).left != line.left)
+  missing =
+    @crossed_gaps(split).map(gap => Rect { ..split.box_of(gap.cell), left: gap.x, right: gap.x })
   missing.map(line => Doubt(:crossed_gap, line)) + @guesses
 }

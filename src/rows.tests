@@ -1,0 +1,48 @@
+import ./page { Page }
+import ./rebuild { Settings }
+import ./report { Table }
+import ./typesetting { line, typeset, uprights }
+
+fn first_table(input: Page, mode: Mode = :auto) -> Table {
+  rebuild.rebuild(input, Settings { rows: mode }).tables[0]
+}
+
+// Each row's cells, with a `>` for each further column that one spans.
+fn Table.sketch(self) -> List<Text> {
+  @cells.chunks_by(cell => cell.span.row).map(row => {
+    row.map(cell => cell.text + ">".repeat(cell.span.column_span - 1)).join("|")
+  })
+}
+
+// The kind, the top and the bottom of each doubt that isn't about an open side.
+fn Table.doubted(self) -> List<(Kind, Int, Int)> {
+  @doubts
+    .filter(doubt => doubt.kind is not :open_side)
+    .map(doubt => (doubt.kind, doubt.box.top, doubt.box.bottom))
+}
+
+fn products(rule_ys: [Int], tops: [Int]) -> Page {
+  typeset(300, rule_ys, [
+    line(5, [(5, "Product"), (165, "Units"), (260, "Revenue")]),
+    line(tops[0], [(5, "Alpha"), (180, "12"), (270, "1,340")]),
+    line(tops[1], [(5, "Beta"), (185, "7"), (280, "980")]),
+    line(tops[2], [(5, "Gamma"), (180, "31"), (270, "2,115")]),
+    line(tops[3], [(5, "Delta"), (185, "5"), (280, "410")]),
+  ])
+}
+
+test "a table isn't split if only half of its entries share a row, but that row is a doubt" {
+  var input = products([0, 20, 40, 74, 94], [25, 45, 59, 79])
+  input.rules += uprights([0, 100, 200, 300], 0, 94)
+  found = first_table(input)
+  expect found.sketch()
+    == ["Product|Units|Revenue", "Alpha|12|1,340", "Beta\nGamma|7\n31|980\n2,115", "Delta|5|410"]
+  expect found.doubted() == [(:joined_entries, 40, 74)]
+}
+
+test "`ruled` keeps the ruled rows, and doesn't look for entries" {
+  found = first_table(products([0, 20, 84], [25, 39, 53, 67]), :ruled)
+  expect found.sketch()
+    == ["Product|Units|Revenue", "Alpha\nBeta\nGamma\nDelta|12\n7\n31\n5|1,340\n980\n2,115\n410"]
+  expect found.doubted() == [(:unruled_rows, 20, 84)]
+}
