@@ -8,6 +8,8 @@ import ./text
 import ./unruled { CrossedGap }
 
 pub data Line {
+  top: Int,
+  bottom: Int,
   level: Int,  // The highest of its words' centers, which says what row it is in.
   is_entry: Bool,
 }
@@ -37,6 +39,8 @@ fn Line.of(words: [Word], layout: Grid, gaps_by_cell: [List<CrossedGap>]) -> Lin
   parts.retain(part => not part.text.is_blank())
   parts.sort_by(part => part.left)
   Line {
+    top: words.map(word => word.box.top).min() else panic("a line has a word"),
+    bottom: words.map(word => word.box.bottom).max() else panic("a line has a word"),
     level: words.map(word => word.box.center().y).min() else panic("a line has a word"),
     is_entry: is_entry(parts, layout.frame().left),
   }

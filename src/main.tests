@@ -61,6 +61,7 @@ test "each option reaches the rebuilding" with scenarios {
   with_tool(() => {
     expect listed("").ends_with("row 1, column 1: d  [c; b]\n")
     expect listed("--tolerance 2").starts_with("Table 0: 1 row, 2 columns")
+    expect listed("--tolerance 2 --rows lines").starts_with("Table 0: 2 rows, 2 columns")
     expect listed("--min-gap 21").starts_with("Table 0: 2 rows, 1 column,")
     expect listed("--header-rows 0").ends_with("d  [c]\n")
     expect listed("--header-columns 0").ends_with("d  [b]\n")

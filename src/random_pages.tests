@@ -4,6 +4,7 @@ import random
 import ./geometry { Rect }
 import ./page { Page, Word }
 import ./rebuild { Settings }
+import ./rows
 
 // A rectangle of slots in a grid of five rows and five columns.
 pub type Slot = Int where 0 <= it < 5
@@ -138,12 +139,19 @@ pub fn scrawled_page(seed: u64) -> Page {
 pub type Small = Int where 0 <= it <= 6
 
 // Every option, in the range where it matters to a scrawled page.
-pub data Options { tolerance: Small, min_gap: Small?, header_rows: Small?, header_columns: Small? }
+pub data Options {
+  tolerance: Small,
+  min_gap: Small?,
+  header_rows: Small?,
+  header_columns: Small?,
+  rows: rows.Mode,
+}
 
 pub fn Options.settings(self) -> Settings {
   Settings {
     tolerance: @tolerance,
     min_gap: @min_gap.map(width => width + 1),
+    rows: @rows,
     header_rows: @header_rows,
     header_columns: @header_columns,
   }

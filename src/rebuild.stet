@@ -78,8 +78,9 @@ pub fn rebuild(input: Page, settings: Settings = Settings {}) -> Report {
 
     nested = nestings[id].children.map(child => outlines[child].frame)
     plan = unruled.plan(ruled[id], piles[id], nested, settings.min_gap)
-    layout = plan.apply(ruled[id], input.words)
-    row_plan = rows.plan(layout, piles[id], plan.crossed_gaps(layout), settings.rows)
+    in_columns = plan.apply(ruled[id], input.words)
+    row_plan = rows.plan(in_columns, piles[id], plan.crossed_gaps(in_columns), settings.rows)
+    layout = row_plan.apply(in_columns, input.words, nested)
     found = ruled_doubts(outline, ruled[id], nestings[id], piles[id]) + plan.doubts(layout)
     drafts.push(Draft {
       ruling: outline.ruling,

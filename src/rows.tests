@@ -46,3 +46,49 @@ test "`ruled` keeps the ruled rows, and doesn't look for entries" {
     == ["Product|Units|Revenue", "Alpha\nBeta\nGamma\nDelta|12\n7\n31\n5|1,340\n980\n2,115\n410"]
   expect found.doubted() == [(:unruled_rows, 20, 84)]
 }
+
+fn glossary() -> Page {
+  typeset(
+    200,
+    [0, 20, 56],
+    [
+      line(5, [(5, "Code"), (100, "Meaning")]),
+      line(25, [(5, "n/a"), (100, "missing")]),
+      line(40, [(5, "est"), (100, "estimated")]),
+    ],
+  )
+}
+
+test "`lines` starts a row at every line, and the break is an unruled side" {
+  found = first_table(glossary(), :lines)
+  expect found.sketch() == ["Code|Meaning", "n/a|missing", "est|estimated"]
+  expect found.rows.map(row => row.top) == [0, 20, 37]
+  expect found.cells[3].unruled_sides == [:left, :right, :bottom]
+  expect found.cells[5].unruled_sides == [:left, :top, :right]
+  expect found.cells[4..].map(cell => cell.after_break) == [false, true]
+  expect found.cells[5].row_path == ["est"] and found.cells[5].column_path == ["Meaning"]
+  expect found.doubted().is_empty()
+}
+
+test "`lines` leaves a table of one column alone" {
+  var input = typeset(200, [0, 40], [line(5, [(5, "One")]), line(25, [(5, "Two")])])
+  input.rules += uprights([0, 200], 0, 40)
+  expect first_table(input, :lines).sketch() == ["One\nTwo"]
+}
+
+test "a word from outside the table stops a break that would cut it, but not one that touches it" {
+  var input = glossary()
+  right = each(0, 1)
+  input.words.push(Word {
+    id: 6,
+    text: "note",
+    box: Rect { left: -30, top: 32, right, bottom: 42 },
+  })
+
+  expect first_table(input, :lines).rows.size == 3 - right
+}
+
+test "the header rows that are given count the new rows" {
+  found = rebuild.rebuild(glossary(), Settings { rows: :lines, header_rows: 2 }).tables[0]
+  expect found.cells[5].column_path == ["Meaning", "missing"]
+}

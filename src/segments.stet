@@ -79,4 +79,10 @@ pub fn Segments.covers(self, part: Segment) -> Bool {
   after > 0 and @list[after - 1].position == part.position and part.to <= @list[after - 1].to
 }
 
+// Those whose position is strictly between `low` and `high`.
+pub fn Segments.between(self, low: Int, high: Int) -> [Segment] {
+  rest = @list[@list.partition_point(each => each.position <= low)..]
+  rest[..rest.partition_point(each => each.position < high)]
+}
+
 pub fn Segments.positions(self) -> List<Int> { @list.map(each => each.position) }

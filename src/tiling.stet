@@ -140,3 +140,37 @@ pub fn Tiling.split_at(self, x: Int, words: [Word], is_chosen: fn(Rect) -> Bool)
 
   Tiling { frame: @frame, tiles }
 }
+
+// Cuts each tile at the horizontal `breaks` that run right across it. Those at one height are one
+// break, which isn't made if any of it would cut a word or a nested table.
+pub fn Tiling.split_along(self, breaks: Segments, words: [Word], nested: [Rect]) -> Tiling {
+  inside = words.filter_map(word => if word.box.overlaps(@frame) { word.box } else { none })
+  blocked = blocked_heights(breaks, inside + nested)
+  var tiles = List<Tile>()
+  for tile in @tiles {
+    var rest = tile
+    for line in breaks.between(tile.box.top, tile.box.bottom) {
+      if line.from <= tile.box.left
+          and tile.box.right <= line.to
+          and not blocked.has(line.position) {
+        tiles.push(Tile { ..rest, box: Rect { ..rest.box, bottom: line.position } })
+        rest.box.top = line.position
+      }
+    }
+
+    tiles.push(rest)
+  }
+
+  Tiling { frame: @frame, tiles: tiles.sorted_by(tile => (tile.box.top, tile.box.left)) }
+}
+
+fn blocked_heights(breaks: Segments, obstacles: [Rect]) -> Set<Int> {
+  var blocked = Set<Int>()
+  for box in obstacles {
+    for line in breaks.between(box.top, box.bottom) {
+      if line.as_horizontal().overlaps(box) { _ = blocked.add(line.position) }
+    }
+  }
+
+  blocked
+}

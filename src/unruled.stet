@@ -157,8 +157,17 @@ pub fn Plan.crossed_gaps(self, split: Grid) -> List<CrossedGap> {
 
 // The cells of `split` that the break had to pass over, from the top down.
 fn Cut.whole_cells(self, split: Grid) -> List<Size> {
-  cells = @through.map(box => split.cell_at(Point { x: @x, y: box.top }))
-  cells.filter(cell => split.box_of(cell).left != @x)
+  var found = List<Size>()
+  for box in @through {
+    var y = box.top
+    while y < box.bottom {
+      cell = split.cell_at(Point { x: @x, y })
+      if split.box_of(cell).left != @x { found.push(cell) }
+      y = split.box_of(cell).bottom
+    }
+  }
+
+  found
 }
 
 // Explains each cell that a break had to pass over, and what the plan had to guess.
