@@ -18,6 +18,7 @@ pub table Kind      | message: Str {
   spanning_heading  | "This was taken as a heading over all the unruled columns below it, but may name just one."
   unclear_gap       | "There may be a column break here, but the gap is narrow or too few lines show it, so none was made."
   joined_entries    | "This row has several lines with figures. They were kept together, but may be separate rows."
+  lone_label        | "A line here has no figures. It may name a section, or belong to the label above or below."
   unruled_rows      | "Every filled cell of this row has several lines. They were kept together, but may be separate rows."
   header_rows       | "These rows were taken as headers from their spans and text, but there may be more or fewer."
   header_columns    | "These columns were taken as headers from their spans and text, but there may be fewer."

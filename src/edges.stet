@@ -46,6 +46,10 @@ pub fn Edges.interval_at(self, position: Int) -> Size {
   @list.partition_point(edge => edge <= position) - 1
 }
 
+pub fn Edges.has(self, position: Int) -> Bool {
+  @list.get(@list.partition_point(edge => edge < position)) == position
+}
+
 pub fn Edges.intervals(self) -> List<(Int, Int)> {
   List.filled_by(@interval_count(), at => (@list[at], @list[at + 1]))
 }

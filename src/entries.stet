@@ -12,6 +12,7 @@ pub data Line {
   bottom: Int,
   level: Int,  // The highest of its words' centers, which says what row it is in.
   is_entry: Bool,
+  first_column: Text?,  // Its part in the table's first column, unless that is blank.
 }
 
 // A line's text in one cell, or on one side of a gap in it. `left` is where that begins.
@@ -38,11 +39,13 @@ fn Line.of(words: [Word], layout: Grid, gaps_by_cell: [List<CrossedGap>]) -> Lin
 
   parts.retain(part => not part.text.is_blank())
   parts.sort_by(part => part.left)
+  table_left = layout.frame().left
   Line {
     top: words.map(word => word.box.top).min() else panic("a line has a word"),
     bottom: words.map(word => word.box.bottom).max() else panic("a line has a word"),
     level: words.map(word => word.box.center().y).min() else panic("a line has a word"),
-    is_entry: is_entry(parts, layout.frame().left),
+    is_entry: is_entry(parts, table_left),
+    first_column: parts.first_where(part => part.left == table_left)?.text,
   }
 }
 

@@ -18,7 +18,7 @@ data Options {
   tolerance: Distance = rebuild.default_tolerance,
   // split columns at gaps of N units or more. Without it, a gap has to exceed the text height
   min_gap: GapWidth?,
-  // auto looks for several entries in a ruled row, ruled doesn't, and lines splits it at every line
+  // auto splits ruled rows between lines with figures, lines at every line, and ruled nowhere
   rows: rows.Mode = :auto,
   // take the first N rows of every table as headers, instead of inferring how many
   header_rows: Size?,

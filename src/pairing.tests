@@ -166,7 +166,7 @@ test "short figures stay under a heading that only the longest reaches" {
     | f           4   5 |
     +-------------------+
     `)
-    == (["a|sum|c", "d\ne\nf|1000000\n2\n4|1\n3\n5"], [])
+    == (["a|sum|c", "d|1000000|1", "e|2|3", "f|4|5"], [])
 }
 
 test "a pair is a column even if no line has text on both its sides" {
@@ -178,7 +178,7 @@ test "a pair is a column even if no line has text on both its sides" {
     | tue        34 |
     +---------------+
     `)
-    == (["|out|in", "mon\ntue|12|34"], [])
+    == (["|out|in", "mon|12|", "tue||34"], [])
 }
 
 test "headings that share no line aren't taken for one that spans" {
@@ -191,7 +191,7 @@ test "headings that share no line aren't taken for one that spans" {
     | tue    34 |
     +-----------+
     `)
-    == (["day|sum", "mon\ntue|12\n34"], [])
+    == (["day|sum", "mon|12", "tue|34"], [])
 }
 
 test "a gap between pairs that only one line has is a break" {
@@ -272,7 +272,7 @@ test "an unruled break from elsewhere in the table doesn't part a pair" {
     | tue          34 |
     +-----------------+
     `)
-    == (["a\nd|b\ne|c\nf", "day|sum", "mon\ntue|12\n34"], [])
+    == (["a\nd|b\ne|c\nf", "day|sum", "mon|12", "tue|34"], [])
 }
 
 test "a gap inside a block is only a doubt if a break would leave figures with no heading" {
@@ -285,7 +285,7 @@ test "a gap inside a block is only a doubt if a break would leave figures with n
     | d         $3000 |
     +-----------------+
     `)
-    == (["a|sum", "b\nc\nd|$ 1\n$ 2\n$3000"], [116])
+    == (["a|sum", "b|$ 1", "c|$ 2", "d|$3000"], [116])
 }
 
 test "a block is split at a clear gap that its heading spans" {
@@ -300,7 +300,7 @@ test "a block is split at a clear gap that its heading spans" {
     | e   later |
     +-----------+
     `)
-    == (["a|sales", "b\nc\nd|1\n3\n5|2\n4\n6", "e|later"], [])
+    == (["a|sales", "b|1|2", "c|3|4", "d|5|6", "e|later"], [])
 }
 
 test "labels are parted from the figures that one long label reaches" {
@@ -314,7 +314,7 @@ test "labels are parted from the figures that one long label reaches" {
     | Creditors        |
     +------------------+
     `)
-    == (["|2025|2026", "a\nb|1\n3|2\n4", "Creditors|"], [])
+    == (["|2025|2026", "a|1|2", "b|3|4", "Creditors|"], [])
 }
 
 test "a heading stays whole over its figures, even if one of its lines has a wide space" {

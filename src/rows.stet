@@ -1,6 +1,8 @@
 // Splits a table's ruled rows where their text shows that they are several.
 
+import unicode
 import ./doubts { Kind }
+import ./edges { Edges }
 import ./entries { Line }
 import ./geometry { Rect }
 import ./grid { Grid }
@@ -10,17 +12,25 @@ import ./unruled { CrossedGap }
 
 pub type Mode = auto | ruled | lines
 
-pub type Plan { lines: List<Line>, breaks: List<Segment> }
+pub type Plan { mode: Mode, ruled: Edges, lines: List<Line>, breaks: List<Segment> }
 
 // `layout` has the table's columns, and its ruled rows.
 pub fn plan(layout: Grid, words: [Word], crossed: [CrossedGap], mode: Mode) -> Plan {
-  if mode is :ruled { return Plan { lines: [], breaks: [] } }
+  if mode is :ruled {
+    return Plan { mode, ruled: layout.rows, lines: [], breaks: [] }
+  }
 
   ruled_rows = entries.lines_by_row(layout, words, crossed)
-  is_split = mode is :lines and layout.columns.interval_count() > 1
+  by_entries = mode is :auto and most_entries_share_a_row(ruled_rows)
+  by_lines = mode is :lines and layout.columns.interval_count() > 1
   heights = ruled_rows.map(lines => {
-    if not is_split { return [] }
-    break_heights(lines, List.filled_by(lines.size, at => at))
+    if by_entries and entry_count(lines) > 1 {
+      break_heights(lines, row_starts(lines))
+    } else if by_lines {
+      break_heights(lines, List.filled_by(lines.size, at => at))
+    } else {
+      []
+    }
   })
 
   var breaks = List<Segment>()
@@ -35,7 +45,32 @@ pub fn plan(layout: Grid, words: [Word], crossed: [CrossedGap], mode: Mode) -> P
     }
   }
 
-  Plan { lines: ruled_rows.flat_map(lines => lines), breaks }
+  Plan { mode, ruled: layout.rows, lines: ruled_rows.flat_map(lines => lines), breaks }
+}
+
+fn most_entries_share_a_row(ruled_rows: [List<Line>]) -> Bool {
+  counts = ruled_rows.map(lines => entry_count(lines))
+  2 * counts.filter(count => count > 1).sum() > counts.sum()
+}
+
+// The numbers of the lines at which `auto` starts a row. The others are taken for wrapped text.
+fn row_starts(lines: [Line]) -> List<Size> {
+  var starts = List<Size>(), has_entry = false
+  for at, line in lines {
+    if opens_a_label(line) or (line.is_entry and has_entry) {
+      starts.push(at)
+      has_entry = false
+    }
+
+    if line.is_entry { has_entry = true }
+  }
+
+  starts
+}
+
+fn opens_a_label(line: Line) -> Bool {
+  label = line.first_column else return false
+  unicode.trim(label).chars.first() is some(c) and (unicode.is_upper(c) or unicode.is_digit(c))
 }
 
 // Where the break goes before each of the lines that `starts` numbers, apart from the first line.
@@ -57,7 +92,20 @@ pub fn Plan.apply(self, take layout: Grid, page_words: [Word], nested: [Rect]) -
 pub fn Plan.doubts(self, split: Grid) -> List<Kind?> {
   var by_row = List.filled(split.rows.interval_count(), List<Line>())
   for line in @lines { by_row[split.rows.interval_at(line.level)].push(line) }
-  by_row.map(lines => if entry_count(lines) > 1 { Kind.joined_entries } else { none })
+  List.filled_by(by_row.size, row => {
+    is_new = not (@ruled.has(split.rows.list[row]) and @ruled.has(split.rows.list[row + 1]))
+    doubt_about(by_row[row], is_guessed: @mode is :auto and is_new)
+  })
+}
+
+fn doubt_about(lines: [Line], is_guessed: Bool) -> Kind? {
+  if entry_count(lines) > 1 {
+    :joined_entries
+  } else if is_guessed and lines.any(line => line.first_column is not none and not line.is_entry) {
+    :lone_label
+  } else {
+    none
+  }
 }
 
 fn entry_count(lines: [Line]) -> Size { lines.count(line => line.is_entry) }

@@ -1,7 +1,7 @@
 import ./page { Page }
 import ./rebuild { Settings }
 import ./report { Table }
-import ./typesetting { line, typeset, uprights }
+import ./typesetting { line, sides_of, typeset, uprights }
 
 fn first_table(input: Page, mode: Mode = :auto) -> Table {
   rebuild.rebuild(input, Settings { rows: mode }).tables[0]
@@ -91,4 +91,157 @@ test "a word from outside the table stops a break that would cut it, but not one
 test "the header rows that are given count the new rows" {
   found = rebuild.rebuild(glossary(), Settings { rows: :lines, header_rows: 2 }).tables[0]
   expect found.cells[5].column_path == ["Meaning", "missing"]
+}
+
+test "each entry starts a row, and keeps the standard errors below it" {
+  found = first_table(
+    typeset(
+      300,
+      [0, 20, 98, 118],
+      [
+        line(5, [(5, "Variable"), (175, "Men"), (270, "Women")]),
+        line(25, [(5, "age"), (170, "0.12"), (275, "0.09")]),
+        line(39, [(160, "(0.03)"), (265, "(0.02)")]),
+        line(53, [(5, "log income"), (170, "1.40"), (275, "1.75")]),
+        line(67, [(160, "(0.21)"), (265, "(0.30)")]),
+        line(81, [(5, "Constant"), (170, "3.10"), (275, "2.80")]),
+        line(103, [(5, "Cases"), (175, "812"), (280, "790")]),
+      ],
+    )
+  )
+
+  expect found.sketch() == [
+    "Variable|Men|Women",
+    "age|0.12\n(0.03)|0.09\n(0.02)",
+    "log income|1.40\n(0.21)|1.75\n(0.30)",
+    "Constant|3.10|2.80",
+    "Cases|812|790",
+  ]
+
+  expect found.cells[8].row_path == ["log income"] and found.cells[8].column_path == ["Women"]
+  expect found.doubted().is_empty()
+}
+
+test "a statement's entry starts a row even with no date, and its description may wrap" {
+  var input = typeset(
+    410,
+    [0, 20, 110],
+    [
+      line(5, [(5, "Date"), (65, "Description"), (260, "Out"), (325, "In"), (370, "Balance")]),
+      line(24, [(5, "02 Jan"), (65, "Card payment"), (250, "12.50"), (375, "987.50")]),
+      line(38, [(65, "Corner shop")]),
+      line(52, [(5, "03 Jan"), (65, "Salary"), (295, "2,000.00")]),
+      line(66, [(65, "Rent"), (245, "800.00"), (365, "2,187.50")]),
+      line(80, [(65, "0093 4471")]),
+      line(94, [(5, "06 Jan"), (65, "Fee"), (255, "2.00"), (365, "2,185.50")]),
+    ],
+  )
+
+  input.rules += uprights([0, 60, 220, 280, 340, 410], 0, 110)
+  found = first_table(input)
+  expect found.sketch() == [
+    "Date|Description|Out|In|Balance",
+    "02 Jan|Card payment\nCorner shop|12.50||987.50",
+    "03 Jan|Salary||2,000.00|",
+    "|Rent\n0093 4471|800.00||2,187.50",
+    "06 Jan|Fee|2.00||2,185.50",
+  ]
+
+  expect found.doubts.is_empty()
+}
+
+test "a break may touch a word or a nested table, but isn't made through one" {
+  var input = typeset(
+    260,
+    [0, 20, 122],
+    [
+      line(5, [(5, "Item"), (180, "Qty"), (205, "Done")]),
+      line(25, [(5, "Bolts"), (190, "4")]),
+      line(35, [(5, "Nuts"), (190, "9")]),
+      line(44, [(5, "Pins"), (190, "2")]),
+      line(64, [(5, "Rods"), (190, "6")]),
+      line(84, [(5, "Clips"), (190, "3")]),
+      line(104, [(5, "Hooks"), (190, "8")]),
+    ],
+  )
+
+  input.rules += uprights([0, 100, 200, 260], 0, 122)
+  input.rules += sides_of(Rect { left: 220, top: 68, right: 240, bottom: 88 })
+  input.rules += sides_of(Rect { left: 220, top: each(102, 99), right: 232, bottom: 114 })
+  found = first_table(input)
+  expect found.sketch()
+    == ["Item|Qty|Done", "Bolts|4|", "Nuts\nPins|9\n2|", "Rods\nClips|6\n3|", "Hooks|8|"]
+  expect found.cells[11].nested_tables == [1] and found.cells[14].nested_tables == [2]
+  expect found.doubted() == [(:joined_entries, 35, 59), (:joined_entries, 59, 99)]
+}
+
+test "a cell that spans ruled rows spans the new ones, and breaks round toward the page's top" {
+  var input = typeset(
+    300,
+    [-100, -80, 0],
+    [
+      line(-95, [(5, "Region"), (105, "City"), (270, "Units")]),
+      line(-65, [(5, "Europe")]),
+      line(-73, [(105, "Lyon"), (285, "12")]),
+      line(-58, [(105, "Nice"), (290, "7")]),
+      line(-33, [(105, "Bonn"), (285, "31")]),
+      line(-18, [(105, "Kiel"), (290, "5")]),
+    ],
+  )
+
+  input.rules += uprights([0, 100, 200, 300], -100, 0)
+  input.rules.push(Rect { left: 100, top: -40, right: 300, bottom: -40 })
+  found = first_table(input)
+  expect found.sketch() == ["Region|City|Units", "Europe|Lyon|12", "Nice|7", "Bonn|31", "Kiel|5"]
+  expect found.rows.map(row => row.top) == [-100, -80, -61, -40, -21]
+  expect found.cells[3].span.row_span == 4 and found.cells[7].row_path == ["Europe", "Nice"]
+  expect found.doubted() == [(:header_columns, -100, 0)]
+}
+
+fn with_middle_line(label: Str, mode: Mode = :auto) -> Table {
+  var input = typeset(
+    200,
+    [0, 20, 68, 102],
+    [
+      line(5, [(5, "Item"), (150, "Cost")]),
+      line(25, [(5, "pens"), (150, "1")]),
+      line(39, [(5, "_")]),
+      line(53, [(5, "ink"), (150, "2")]),
+      line(73, [(5, "Total"), (150, "3")]),
+      line(87, [(5, "Due")]),
+    ],
+  )
+
+  input.words[4].text = label
+  first_table(input, mode)
+}
+
+test "a capital or a digit in the first column starts a row, if its ruled row has several entries" {
+  label = each("Red", "Écru", "3 red", " Red")
+  found = with_middle_line(label)
+  expect found.sketch() == ["Item|Cost", "pens|1", "{label}\nink|2", "Total\nDue|3"]
+  expect found.doubted() == [(:lone_label, 37, 68)]
+}
+
+test "any other label stays with the row above" {
+  label = each("red", "écru", "(Red)")
+  found = with_middle_line(label)
+  expect found.sketch() == ["Item|Cost", "pens\n{label}|1", "ink|2", "Total\nDue|3"]
+  expect found.doubted() == [(:lone_label, 20, 51)]
+}
+
+test "a blank line is no lone label, and `lines` doubts none" {
+  expect with_middle_line(" ").doubted().is_empty()
+  expect with_middle_line("Red", :lines).doubted().is_empty()
+}
+
+test "an entry with no height that lies on a break goes below it, and that row is a doubt" {
+  var input = products([0, 20, 84], [25, 39, 40, 67])
+  for edit word in input.words {
+    if word.box.top == 39 { word.box.bottom = 39 }
+  }
+
+  found = first_table(input)
+  expect found.sketch()[2..4] == ["||", "Beta\nGamma|7\n31|980\n2,115"]
+  expect found.doubted() == [(:joined_entries, 39, 58)]
 }
