@@ -79,8 +79,13 @@ pub fn rebuild(input: Page, settings: Settings = Settings {}) -> Report {
     nested = nestings[id].children.map(child => outlines[child].frame)
     plan = unruled.plan(ruled[id], piles[id], nested, settings.min_gap)
     in_columns = plan.apply(ruled[id], input.words)
-    row_plan = rows.plan(in_columns, piles[id], plan.crossed_gaps(in_columns), settings.rows)
-    layout = row_plan.apply(in_columns, input.words, nested)
+    crossed = plan.crossed_gaps(in_columns)
+    row_plan = rows.plan(in_columns, piles[id], crossed, settings.rows)
+    var layout = row_plan.apply(in_columns, input.words, nested)
+    if not crossed.is_empty() and layout.rows != in_columns.rows {
+      layout = plan.for_new_rows(in_columns, layout, piles[id], nested).apply(layout, input.words)
+    }
+
     found = ruled_doubts(outline, ruled[id], nestings[id], piles[id]) + plan.doubts(layout)
     drafts.push(Draft {
       ruling: outline.ruling,

@@ -245,3 +245,70 @@ test "an entry with no height that lies on a break goes below it, and that row i
   expect found.sketch()[2..4] == ["||", "Beta\nGamma|7\n31|980\n2,115"]
   expect found.doubted() == [(:joined_entries, 39, 58)]
 }
+
+test "a cell left whole at a gap is split in each new row that has room" {
+  found = rebuild.rebuild(
+    typeset(
+      300,
+      [0, 20, 152],
+      [
+        line(5, [(180, "2026"), (275, "2025")]),
+        line(25, [(5, "Assets")]),
+        line(39, [(5, "Cash"), (175, "1,200"), (280, "900")]),
+        line(53, [(5, "Trade and other")]),
+        line(67, [(5, "receivables"), (185, "340"), (280, "410")]),
+        line(81, [(5, "Stock"), (190, "95"), (285, "88")]),
+        line(95, [(5, "Liabilities that fall due within one year")]),
+        line(109, [(5, "Loans from"), (185, "500"), (280, "620")]),
+        line(123, [(5, "banks")]),
+        line(137, [(5, "Tax"), (190, "41"), (285, "37")]),
+      ],
+    )
+  )
+
+  expect found.tables[0].sketch() == [
+    "|2026|2025",
+    "Assets||",
+    "Cash|1,200|900",
+    "Trade and other\nreceivables|340|410",
+    "Stock|95|88",
+    "Liabilities that fall due within one year>|",
+    "Loans from\nbanks|500|620",
+    "Tax|41|37",
+  ]
+
+  expect found.tables[0].doubted() == [
+    (:crossed_gap, 93, 107),
+    (:lone_label, 20, 37),
+    (:lone_label, 51, 79),
+    (:lone_label, 93, 107),
+    (:lone_label, 107, 135),
+  ]
+
+  expect found.doubtful_words.is_empty()
+}
+
+test "each new row with a word or a nested table in the gap keeps the doubt" {
+  var input = typeset(
+    200,
+    [0, 20, 120],
+    [
+      line(5, [(5, "Item"), (150, "Cost")]),
+      line(25, [(5, "Pens"), (150, "1")]),
+      line(45, [(5, "Counterrevolutionaries")]),
+      line(65, [(5, "Ink"), (150, "2")]),
+      line(85, [(5, "Tape"), (150, "3")]),
+      line(105, [(5, "Glue"), (150, "4")]),
+    ],
+  )
+
+  input.words[4].box.right = 160
+  input.rules += uprights([0, 200], 0, 120)
+    + sides_of(Rect { left: 28, top: 85, right: 148, bottom: 95 })
+  found = rebuild.rebuild(input)
+  expect found.tables[0].sketch()
+    == ["Item|Cost", "Pens|1", "Counterrevolutionaries>", "Ink|2", "Tape 3>", "Glue|4"]
+  expect found.tables[0].doubted()
+    == [(:crossed_gap, 40, 60), (:crossed_gap, 80, 100), (:lone_label, 40, 60)]
+  expect found.doubtful_words.map(word => (word.word_id, word.reason)) == [(4, :crosses_gap)]
+}

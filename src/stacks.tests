@@ -226,7 +226,7 @@ test "a band with no lane shows columns if most of its lines have a gap" {
      3    4
     --------
     `))
-    == [["a", "b", "1 2\nacross", "3 4"]]
+    == [["a", "b", "1 2\nacross", "3", "4"]]
 }
 
 // Four rows of two columns, with a rule above and below each.

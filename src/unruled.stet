@@ -11,7 +11,7 @@ import ./segments { Segments }
 import ./text
 import ./tiling { breaks_miss_all }
 
-data RuledCell {
+data FilledCell {
   number: Size,
   box: Rect,
   lines: List<List<Rect>>,  // The boxes of each line of text, from left to right.
@@ -19,7 +19,7 @@ data RuledCell {
 }
 
 // The ruled cells that have the same left and right sides, from the top down.
-data RuledColumn { cells: List<RuledCell>, min_gap: Int, paired: Pairing? }
+data RuledColumn { cells: List<FilledCell>, min_gap: Int, paired: Pairing? }
 
 // A clear gap at `x`, the ruled cells that have room for a break there, and all that it runs
 // through.
@@ -67,21 +67,27 @@ pub fn plan(ruled: Grid, words: [Word], nested: [Rect], min_gap: Int?) -> Plan {
   found
 }
 
-// The narrowest come first, so that a cell which spans several can follow their breaks.
-fn ruled_columns(ruled: Grid, words: [Word], nested: [Rect], min_gap: Int?) -> List<RuledColumn> {
-  piles = placement.by_cell(words, ruled)
-  var cells = List.filled_by(piles.size, number => RuledCell {
+// `piles` has each cell's words.
+fn filled_cells(layout: Grid, piles: [List<Word>], nested: [Rect]) -> List<FilledCell> {
+  var cells = List.filled_by(piles.size, number => FilledCell {
     number,
-    box: ruled.box_of(number),
+    box: layout.box_of(number),
     lines: text.lines(piles[number]).map(line => line.map(word => word.box)),
   })
 
   for frame in nested {
-    edit cell = cells[ruled.cell_at(frame.top_left())]
+    edit cell = cells[layout.cell_at(frame.top_left())]
     cell.lines.push([frame])
     cell.has_table = true
   }
 
+  cells
+}
+
+// The narrowest come first, so that a cell which spans several can follow their breaks.
+fn ruled_columns(ruled: Grid, words: [Word], nested: [Rect], min_gap: Int?) -> List<RuledColumn> {
+  piles = placement.by_cell(words, ruled)
+  cells = filled_cells(ruled, piles, nested)
   columns = cells.group_by(cell => (cell.box.left, cell.box.right)).filter_map((_, group) => {
     cell_words = group.map(cell => piles[cell.number])
     height = try text.usual_height(cell_words.flat_map(pile => pile))
@@ -119,11 +125,11 @@ fn RuledColumn.heading_across(self, x: Int) -> Size? {
   if pair.heading.crosses(x) { @cells[paired.heading_cell].number } else { none }
 }
 
-fn RuledCell.has_wide_space(self, min_gap: Int) -> Bool {
+fn FilledCell.has_wide_space(self, min_gap: Int) -> Bool {
   @lines.any(line => gaps.phrase_extents(line, min_gap).size > 1)
 }
 
-fn RuledCell.has_room_at(self, x: Int, min_gap: Int) -> Bool {
+fn FilledCell.has_room_at(self, x: Int, min_gap: Int) -> Bool {
   @lines.all(line => gaps.has_room(line, x, min_gap))
 }
 
@@ -140,7 +146,7 @@ pub fn Plan.apply(self, ruled: Grid, page_words: [Word]) -> Grid {
     }
   }
 
-  var cells = ruled.cells
+  var cells = copy ruled.cells
   for cut in @cuts {
     cells =
       cells.split_at(cut.x, page_words, box => cut.free_cells.has(ruled.cell_at(box.top_left())))
@@ -168,6 +174,23 @@ fn Cut.whole_cells(self, split: Grid) -> List<Size> {
   }
 
   found
+}
+
+// Plans the same breaks again, for the cells that they had to pass over and that have since been
+// cut into rows. `before` and `after` are the table without and with those rows.
+pub fn Plan.for_new_rows(self, before: Grid, after: Grid, words: [Word], nested: [Rect]) -> Plan {
+  cells = filled_cells(after, placement.by_cell(words, after), nested)
+  cuts = @cuts.filter_map(cut => {
+    free = cut.whole_cells(after).filter(number => {
+      cell = cells[number]
+      is_new = cell.box != before.box_of(before.cell_at(cell.box.top_left()))
+      is_new and cell.has_room_at(cut.x, cut.min_gap)
+    })
+
+    if free.is_empty() { none } else { Cut { ..cut, free_cells: Set.of(free) } }
+  })
+
+  Plan { cuts, guesses: [] }
 }
 
 // Explains each cell that a break had to pass over, and what the plan had to guess.
