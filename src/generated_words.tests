@@ -98,7 +98,8 @@ test "with no rule between columns, a word that is in two of them is never passe
   found = rebuild.rebuild(input, options.settings())
   for each in found.tables {
     headings = each.doubts.filter(doubt => doubt.kind is :spanning_heading).map(doubt => doubt.box)
-    for word in each.cells.filter(cell => not headings.has(cell.box)).flat_map(cell => cell.words) {
+    others = each.cells.filter(cell => not headings.any(heading => heading.contains(cell.box)))
+    for word in others.flat_map(cell => cell.words) {
       if each.columns[1..].any(column => lies_across(word, column.left)) {
         expect found.doubtful_words.any(doubtful => doubtful.word_id == word.id)
       }

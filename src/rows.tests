@@ -1,4 +1,5 @@
 import ./page { Page }
+import ./pictures
 import ./rebuild { Settings }
 import ./report { Table }
 import ./typesetting { line, sides_of, typeset, uprights }
@@ -311,4 +312,22 @@ test "each new row with a word or a nested table in the gap keeps the doubt" {
   expect found.tables[0].doubted()
     == [(:crossed_gap, 40, 60), (:crossed_gap, 80, 100), (:lone_label, 40, 60)]
   expect found.doubtful_words.map(word => (word.word_id, word.reason)) == [(4, :crosses_gap)]
+}
+
+test "a spanning heading spans in each of its new rows, and keeps its one doubt" {
+  found = first_table(
+    pictures.drawn(`
+      +---------+
+      |   Net   |
+      |  sales  |
+      +---------+
+      | a     b |
+      | c     d |
+      +---------+
+      `),
+    :lines,
+  )
+
+  expect found.sketch() == ["Net>", "sales>", "a|b", "c|d"]
+  expect found.doubted() == [(:spanning_heading, 8, 56)]
 }
