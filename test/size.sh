@@ -9,9 +9,9 @@ draw() {
       printf "%s{\"x1\":%d,\"y1\":%d,\"x2\":%d,\"y2\":%d}\n", rules++ ? "," : "", x1, y1, x2, y2 > "rules"
     }
     function box(l, t, r, b) { rule(l, t, r, t); rule(l, b, r, b); rule(l, t, l, b); rule(r, t, r, b) }
-    function word(x, y) {
-      printf "%s{\"text\":\"w\",\"left\":%d,\"top\":%d,\"right\":%d,\"bottom\":%d}\n",
-        words++ ? "," : "", x, y, x + 10, y + 10 > "words"
+    function word(x, y, text, width) {
+      printf "%s{\"text\":\"%s\",\"left\":%d,\"top\":%d,\"right\":%d,\"bottom\":%d}\n",
+        words++ ? "," : "", text ? text : "w", x, y, x + (width ? width : 10), y + 10 > "words"
     }
     BEGIN { '"$1"' }'
   { echo '{"rules":['; cat rules; echo '],"words":['; cat words; echo ']}'; } > page.json
@@ -64,3 +64,20 @@ expect_tables 10000 '2 rows, 2 columns' 40000
 draw 'for (at = 0; at < 100000; at += 20) { box(at, at, 300000 - at, 300000 - at); word(at + 5, at + 5) }'
 expect_tables 5000 '1 row, 1 column' 5000
 grep -q '^Table 4999: .* nested in table 4998$' out
+
+# No rule divides the entries, in a narrow table and a wide one.
+for columns in 2 100; do
+  draw 'width = 40 * '$columns'; height = 2000000 / '$columns'
+    box(0, 0, width, height)
+    for (y = 0; y < height; y += 20) for (x = 0; x < width; x += 40) word(x + 5, y + 5, x ? "1" : "w")'
+  expect_tables 1 "[0-9,]* rows, $columns columns" $((100000 / columns))
+done
+
+# Every third line runs across the gap, so each new row has to be tried there.
+draw 'box(0, 0, 80, 1200000)
+  for (y = 0; y < 1200000; y += 60) {
+    word(5, y + 5, "A"); word(45, y + 5, "1"); word(5, y + 25); word(45, y + 25, "2")
+    word(5, y + 45, "Section", 60)
+  }'
+expect_tables 1 '60,000 rows, 2 columns' 20000
+[ "$(grep -c 'so the cell was left whole' out)" = 20000 ]
