@@ -18,6 +18,10 @@ pub fn enclosed_cells(ruling: Ruling, frame: Rect) -> Tiling {
     not tile.after_break and tile.is_between_walls(frame, ruling.vertical)
   }
 
+  claim every tile in result.tiles {
+    tile.box.top == frame.top or ruling.horizontal.positions().has(tile.box.top)
+  }
+
   rows = Edges.between(frame.top, frame.bottom, ruling.horizontal.positions())
   var bands = List<Band>(), strip_count = 0
   for row in 0..rows.interval_count() {

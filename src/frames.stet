@@ -20,6 +20,11 @@ pub fn Outline.borders(self) -> Ruling {
   Ruling { ..@ruling, horizontal: segments.join(across) }
 }
 
+// The heights at which a ruled row can begin.
+pub spec fn Outline.ruled_heights(self) -> [Int] {
+  [@frame.top] + @borders().horizontal.positions()
+}
+
 // The frame is at the outermost rules. But many tables have no border on some sides, so it takes in
 // what most of the rules run on past, if there are words there.
 pub fn outline_of(ruling: Ruling, words: [Word], tolerance: Size) -> Outline? {

@@ -44,6 +44,25 @@ data Draft {
   parted_at: Int?,
 }
 
+spec fn Draft.row_breaks_miss_all(self, ruled: [Int], words: [Word], outlines: [Outline]) -> Bool {
+  every tile in @layout.cells.tiles {
+    if not ruled.has(tile.box.top) {
+      (every word in words { not tiling.top_cuts(tile.box, word.box) })
+        and every id in @nesting.children {
+          id < outlines.size and not tiling.top_cuts(tile.box, outlines[id].frame)
+        }
+    }
+  }
+}
+
+// Whether the table has the draft's cells, and no nested tables but the draft's.
+spec fn Draft.shapes(self, filled: Table) -> Bool {
+  filled.cells.size == @layout.cells.tiles.size and every at, cell in filled.cells {
+    cell.box == @layout.cells.tiles[at].box
+      and every id in cell.nested_tables { @nesting.children.has(id) }
+  }
+}
+
 pub fn rebuild(input: Page, settings: Settings = Settings {}) -> Report {
   claim every word: Word { result.appearances(word) == input.words.count_of(word) }
   claim result.places_by_center()
@@ -60,13 +79,19 @@ pub fn rebuild(input: Page, settings: Settings = Settings {}) -> Report {
       and every id, each in result.tables { each.marks_unruled_sides(found[id].ruling) }
   }
 
+  claim if find_outlines(input, settings) returns found {
+    every id, each in result.tables {
+      each.row_breaks_miss_all(found[id].ruled_heights(), input.words, result.tables)
+    }
+  }
+
   outlines = find_outlines(input, settings)
   piles = placement.by_frame(input.words, outlines.map(outline => outline.frame))
   ruled =
     outlines.map(outline => Grid.of(enclosure.enclosed_cells(outline.borders(), outline.frame)))
   nestings = nesting.find(ruled)
   var drafts = List<Draft>()
-  for id, outline in outlines {
+  for id in 0..outlines.size {
     invariant every at, draft in drafts {
       draft.ruling == outlines[at].ruling and draft.layout.frame() == outlines[at].frame
     }
@@ -76,25 +101,13 @@ pub fn rebuild(input: Page, settings: Settings = Settings {}) -> Report {
         and draft.layout.cells.has_only_walls_and_breaks(draft.ruling.vertical, input.words)
     }
 
-    nested = nestings[id].children.map(child => outlines[child].frame)
-    plan = unruled.plan(ruled[id], piles[id], nested, settings.min_gap)
-    in_columns = plan.apply(ruled[id], input.words)
-    crossed = plan.crossed_gaps(in_columns)
-    row_plan = rows.plan(in_columns, piles[id], crossed, settings.rows)
-    var layout = row_plan.apply(in_columns, input.words, nested)
-    if not crossed.is_empty() and layout.rows != in_columns.rows {
-      layout = plan.for_new_rows(in_columns, layout, piles[id], nested).apply(layout, input.words)
+    invariant every at, draft in drafts {
+      draft.row_breaks_miss_all(outlines[at].ruled_heights(), input.words, outlines)
     }
 
-    found = ruled_doubts(outline, ruled[id], nestings[id], piles[id]) + plan.doubts(layout)
-    drafts.push(Draft {
-      ruling: outline.ruling,
-      layout,
-      nesting: nestings[id],
-      doubts: found,
-      row_doubts: row_plan.doubts(layout),
-      parted_at: outline.parted_at,
-    })
+    drafts.push(
+      draft_table(id, outlines, ruled[id], nestings[id], piles[id], input.words, settings)
+    )
   }
 
   var tables = List<Table>()
@@ -108,11 +121,25 @@ pub fn rebuild(input: Page, settings: Settings = Settings {}) -> Report {
     }
 
     invariant every at, each in tables { each.marks_unruled_sides(outlines[at].ruling) }
+    invariant every at, each in tables { drafts[at].shapes(each) }
     invariant every word: Word {
       tables.sum(each => each.appearances(word)) == total_count(piles[..id], word)
     }
 
     tables.push(fill_table(id, drafts, piles[id], settings))
+  }
+
+  prove every id, each in tables {
+    each.row_breaks_miss_all(outlines[id].ruled_heights(), input.words, tables)
+  } by {
+    filling_keeps_row_breaks(
+      drafts[id],
+      each,
+      outlines[id].ruled_heights(),
+      input.words,
+      outlines,
+      tables,
+    )
   }
 
   unplaced_words = piles[drafts.size]
@@ -171,6 +198,54 @@ fn use_spare_rules(
   (outlines, unused)
 }
 
+// Splits a table's ruled cells into columns, and then into rows. `words` are the table's own.
+fn draft_table(
+  id: Size,
+  outlines: [Outline],
+  ruled: Grid,
+  relations: Nesting,
+  words: [Word],
+  page_words: [Word],
+  settings: Settings,
+) -> Draft {
+  proved require id < outlines.size
+  proved require every tile in ruled.cells.tiles {
+    not tile.after_break
+      and tile.is_between_walls(ruled.frame(), outlines[id].ruling.vertical)
+      and outlines[id].ruled_heights().has(tile.box.top)
+  }
+
+  claim result.ruling == outlines[id].ruling and result.layout.frame() == ruled.frame()
+  claim tiling.breaks_miss_all(result.layout.cells.tiles, page_words)
+  claim result.layout.cells.has_only_walls_and_breaks(result.ruling.vertical, page_words)
+  claim result.row_breaks_miss_all(outlines[id].ruled_heights(), page_words, outlines)
+
+  outline = outlines[id]
+  nested = relations.children.map(child => outlines[child].frame)
+  plan = unruled.plan(ruled, words, nested, settings.min_gap)
+  in_columns = plan.apply(ruled, page_words)
+  crossed = plan.crossed_gaps(in_columns)
+  row_plan = rows.plan(in_columns, words, crossed, settings.rows)
+  var layout = row_plan.apply(in_columns, page_words, nested)
+  if not crossed.is_empty() and layout.rows != in_columns.rows {
+    layout = plan.for_new_rows(in_columns, layout, words, nested).apply(layout, page_words)
+  }
+
+  prove tiling.new_tops_miss_all(layout.cells.tiles, ruled.cells.tiles, page_words, nested)
+  prove every child in relations.children {
+    child < outlines.size and nested.has(outlines[child].frame)
+  }
+
+  Draft {
+    ruling: outline.ruling,
+    doubts: ruled_doubts(outline, ruled, relations, words) + plan.doubts(layout),
+    row_doubts: row_plan.doubts(layout),
+    layout,
+    nesting: relations,
+    parted_at: outline.parted_at,
+  }
+}
+
 fn ruled_doubts(outline: Outline, layout: Grid, relations: Nesting, words: [Word]) -> List<Doubt> {
   var found = doubts.about_rules(outline.ruling, layout)
   found += outline.strays.map(rule => Doubt(:loose_rule, rule))
@@ -185,6 +260,7 @@ fn fill_table(id: Size, drafts: [Draft], words: [Word], settings: Settings) -> T
   claim result.covers_its_grid()
   claim result.grid_fills_its_box() and result.boxes_match_spans()
   claim result.marks_unruled_sides(drafts[id].ruling)
+  claim drafts[id].shapes(result)
   claim result.box == drafts[id].layout.frame()
   claim result.cells.size == drafts[id].layout.cells.tiles.size
   claim every at, tile in drafts[id].layout.cells.tiles {
@@ -236,4 +312,17 @@ fn fill_table(id: Size, drafts: [Draft], words: [Word], settings: Settings) -> T
 // The cell of table `outer` that table `inner` is nested in.
 fn cell_around(drafts: [Draft], outer: Size, inner: Size) -> Size {
   drafts[outer].layout.cell_at(drafts[inner].layout.frame().top_left())
+}
+
+proof fn filling_keeps_row_breaks(
+  draft: Draft,
+  filled: Table,
+  ruled: [Int],
+  words: [Word],
+  outlines: [Outline],
+  tables: [Table],
+) {
+  require draft.shapes(filled), draft.row_breaks_miss_all(ruled, words, outlines)
+  require tables.size == outlines.size, every at, each in tables { each.box == outlines[at].frame }
+  claim filled.row_breaks_miss_all(ruled, words, tables)
 }

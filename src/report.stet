@@ -126,3 +126,15 @@ pub spec fn Table.breaks_miss_all(self, words: [Word]) -> Bool {
       }
     }
 }
+
+// A row break is a cell's top that isn't at one of the `ruled` heights. `tables` are the report's.
+pub spec fn Table.row_breaks_miss_all(self, ruled: [Int], words: [Word], tables: [Table]) -> Bool {
+  every cell in @cells {
+    if not ruled.has(cell.box.top) {
+      (every word in words { not tiling.top_cuts(cell.box, word.box) })
+        and every other in @cells, id in other.nested_tables {
+          id < tables.size and not tiling.top_cuts(cell.box, tables[id].box)
+        }
+    }
+  }
+}

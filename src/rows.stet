@@ -7,7 +7,8 @@ import ./entries { Line }
 import ./geometry { Rect }
 import ./grid { Grid }
 import ./page { Word }
-import ./segments { Segment }
+import ./segments { Segment, Segments }
+import ./tiling { breaks_miss_all }
 import ./unruled { CrossedGap }
 
 pub type Mode = auto | ruled | lines
@@ -82,7 +83,20 @@ fn break_heights(lines: [Line], starts: [Size]) -> List<Int> {
 }
 
 // `nested` has the frames of the tables that are nested in this one.
-pub fn Plan.apply(self, take layout: Grid, page_words: [Word], nested: [Rect]) -> Grid {
+pub fn Plan.apply(self, layout: Grid, page_words: [Word], nested: [Rect]) -> Grid {
+  claim result.cells.frame == layout.cells.frame
+  claim if breaks_miss_all(layout.cells.tiles, page_words) {
+    breaks_miss_all(result.cells.tiles, page_words)
+  }
+
+  claim every rules: Segments {
+    if layout.cells.has_only_walls_and_breaks(rules, page_words) {
+      result.cells.has_only_walls_and_breaks(rules, page_words)
+    }
+  }
+
+  claim tiling.new_tops_miss_all(result.cells.tiles, layout.cells.tiles, page_words, nested)
+
   if @breaks.is_empty() { return layout }
 
   Grid.of(layout.cells.split_along(segments.join(@breaks), page_words, nested))

@@ -81,6 +81,12 @@ pub fn Segments.covers(self, part: Segment) -> Bool {
 
 // Those whose position is strictly between `low` and `high`.
 pub fn Segments.between(self, low: Int, high: Int) -> [Segment] {
+  claim are_in_order_and_apart(result)
+  claim every each in result { @list.has(each) and low < each.position < high }
+  claim every each in @list {
+    if low < each.position < high { result.has(each) }
+  }
+
   rest = @list[@list.partition_point(each => each.position <= low)..]
   rest[..rest.partition_point(each => each.position < high)]
 }

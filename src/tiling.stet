@@ -47,6 +47,7 @@ pub fn stack(frame: Rect, rows: Edges, bands: [Band], rules: ProofOnly<Segments>
 
   claim result.frame == frame
   claim every tile in result.tiles { not tile.after_break and tile.is_between_walls(frame, rules) }
+  claim every tile in result.tiles { rows.list.has(tile.box.top) }
 
   var tiles = List<Tile>()
   var latest = Map<(Size, Int), Size>()  // The latest tile with a given region and left side.
@@ -114,6 +115,15 @@ spec fn Tile.is_between_walls_or_breaks(self, frame: Rect, rules: Segments, word
       or is_wall(@box.right, @box.top, @box.bottom, frame, rules))
 }
 
+// Whether each top side is a part of one that was there before.
+pub spec fn adds_no_tops(after: [Tile], before: [Tile]) -> Bool {
+  every tile in after {
+    any whole in before {
+      whole.box.top == tile.box.top and whole.box.contains(tile.box)
+    }
+  }
+}
+
 // Cuts in two, at `x`, each tile that `is_chosen` picks, unless that would cut one of the words.
 pub fn Tiling.split_at(self, x: Int, words: [Word], is_chosen: fn(Rect) -> Bool) -> Tiling {
   claim result.frame == @frame
@@ -121,6 +131,8 @@ pub fn Tiling.split_at(self, x: Int, words: [Word], is_chosen: fn(Rect) -> Bool)
   claim every rules: Segments {
     if @has_only_walls_and_breaks(rules, words) { result.has_only_walls_and_breaks(rules, words) }
   }
+
+  claim adds_no_tops(result.tiles, @tiles)
 
   in_the_way = words.filter(word => word.box.left < x < word.box.right)
   var tiles = List<Tile>()
@@ -141,15 +153,65 @@ pub fn Tiling.split_at(self, x: Int, words: [Word], is_chosen: fn(Rect) -> Bool)
   Tiling { frame: @frame, tiles }
 }
 
+// Whether the top side of `box` passes through `other`. Touching it doesn't count.
+pub spec fn top_cuts(box: Rect, other: Rect) -> Bool {
+  other.top < box.top < other.bottom and other.left < box.right and box.left < other.right
+}
+
+// Whether each top side is at a height where there was one before, or else cuts nothing.
+pub spec fn new_tops_miss_all(
+  after: [Tile],
+  before: [Tile],
+  words: [Word],
+  nested: [Rect],
+) -> Bool {
+  every tile in after {
+    top_misses_all(tile.box, words, nested) or any whole in before { whole.box.top == tile.box.top }
+  }
+}
+
+spec fn top_misses_all(box: Rect, words: [Word], nested: [Rect]) -> Bool {
+  (every word in words { not top_cuts(box, word.box) })
+    and every frame in nested { not top_cuts(box, frame) }
+}
+
 // Cuts each tile at the horizontal `breaks` that run right across it. Those at one height are one
 // break, which isn't made if any of it would cut a word or a nested table.
 pub fn Tiling.split_along(self, breaks: Segments, words: [Word], nested: [Rect]) -> Tiling {
+  claim result.frame == @frame
+  claim if breaks_miss_all(@tiles, words) { breaks_miss_all(result.tiles, words) }
+  claim every rules: Segments {
+    if @has_only_walls_and_breaks(rules, words) { result.has_only_walls_and_breaks(rules, words) }
+  }
+
+  claim new_tops_miss_all(result.tiles, @tiles, words, nested)
+
   inside = words.filter_map(word => if word.box.overlaps(@frame) { word.box } else { none })
   blocked = blocked_heights(breaks, inside + nested)
   var tiles = List<Tile>()
-  for tile in @tiles {
+  for at, tile in @tiles {
+    invariant every point: Point { tiles_at(tiles, point) == tiles_at(@tiles[..at], point) }
+    invariant every piece in tiles {
+      any whole in @tiles { piece.is_row_of(whole, words, nested) }
+    }
+
     var rest = tile
-    for line in breaks.between(tile.box.top, tile.box.bottom) {
+    lines = breaks.between(tile.box.top, tile.box.bottom)
+    for next, line in lines {
+      invariant every later in lines[next..] {
+        rest.box.top < later.position
+          or (rest.box.top == later.position and tile.box.left < later.from)
+      }
+
+      invariant rest.is_row_of(tile, words, nested) and rest.box.bottom == tile.box.bottom
+      invariant every piece in tiles {
+        any whole in @tiles { piece.is_row_of(whole, words, nested) }
+      }
+
+      invariant every point: Point {
+        tiles_at(tiles, point) + Int(rest.box.has(point)) == tiles_at(@tiles[..at + 1], point)
+      }
+
       if line.from <= tile.box.left
           and tile.box.right <= line.to
           and not blocked.has(line.position) {
@@ -164,12 +226,28 @@ pub fn Tiling.split_along(self, breaks: Segments, words: [Word], nested: [Rect])
   Tiling { frame: @frame, tiles: tiles.sorted_by(tile => (tile.box.top, tile.box.left)) }
 }
 
+// Whether it is what is left of `whole` between two heights, and any new top cuts nothing.
+spec fn Tile.is_row_of(self, whole: Tile, words: [Word], nested: [Rect]) -> Bool {
+  @after_break == whole.after_break
+    and @box.left == whole.box.left
+    and @box.right == whole.box.right
+    and whole.box.top <= @box.top < @box.bottom <= whole.box.bottom
+    and (@box.top == whole.box.top or top_misses_all(@box, words, nested))
+}
+
 fn blocked_heights(breaks: Segments, obstacles: [Rect]) -> Set<Int> {
+  claim every box in obstacles, line in breaks.list {
+    if line.as_horizontal().overlaps(box) { result.has(line.position) }
+  }
+
   var blocked = Set<Int>()
-  for box in obstacles {
-    for line in breaks.between(box.top, box.bottom) {
-      if line.as_horizontal().overlaps(box) { _ = blocked.add(line.position) }
+  for at, box in obstacles {
+    invariant every done in obstacles[..at], line in breaks.list {
+      if line.as_horizontal().overlaps(done) { blocked.has(line.position) }
     }
+
+    cutting = breaks.between(box.top, box.bottom).filter(line => line.as_horizontal().overlaps(box))
+    blocked.extend(cutting.map(line => line.position))
   }
 
   blocked

@@ -146,6 +146,8 @@ pub fn Plan.apply(self, ruled: Grid, page_words: [Word]) -> Grid {
     }
   }
 
+  claim tiling.adds_no_tops(result.cells.tiles, ruled.cells.tiles)
+
   var cells = copy ruled.cells
   for cut in @cuts {
     cells =
