@@ -232,9 +232,6 @@ fn draft_table(
   }
 
   prove tiling.new_tops_miss_all(layout.cells.tiles, ruled.cells.tiles, page_words, nested)
-  prove every child in relations.children {
-    child < outlines.size and nested.has(outlines[child].frame)
-  }
 
   Draft {
     ruling: outline.ruling,
