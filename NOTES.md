@@ -1,7 +1,9 @@
 # Notes
 
 ## Open questions
-None.
+- A wrapped heading that was left whole at a `crossed_gap` is split there, like any cell, in each new
+  row that has room. So with `--rows lines`, a short line of it stands over only some of its figures,
+  and the others' paths may lack it. Is that within rule 8, or should such a heading stay whole?
 
 ## Rules that must always hold
 1. Every word appears exactly once, in a cell or in the list of unplaced words.
@@ -100,15 +102,19 @@ Unruled rows
 - A line divides into *parts* at its cells' sides, and at each `crossed_gap` where it has room for a
   break. A part is a label or a figure, as for headers, and a blank one doesn't count.
 - A line is an *entry* if it has a figure right of a label, or right of text in the first column.
+- A part is in the first column if its cell, or its piece of one, begins at the table's left side.
 - `auto` splits a table if more than half of its entries share their ruled row with another, and then
   only the ruled rows with several. A line starts a row if its part in the first column begins with a
-  capital or a digit, or if it is an entry and the row so far has one.
-- `lines` starts a row at every line, in every table of several columns.
+  capital or a digit, in any script and after any spaces, or if it is an entry and the row so far has one.
+- `lines` starts a row at every line, even a blank one, in every table that has several columns before
+  its rows are split.
 - Each start then gets a break halfway between the lowest bottom of the lines above and the highest top
   of those below, rounded toward the page's top. One that would pass through any word on the page, or
-  a nested table, isn't made. It may touch them.
+  a nested table, isn't made. It may touch them, and it doesn't run through a cell that stays whole.
+- A line with no height that lies right on a break goes to the row below, and counts for its doubts.
 - A cell that was left whole at a `crossed_gap` is split there in each new row that has room. Each new
   row that hasn't gets that doubt, from the top down, in the old one's place.
+- A heading that was taken to span unruled columns spans them in each new row, and keeps its one doubt.
 - Headers, paths, `unruled_sides`, nesting and doubtful words go by the new cells.
 - A row gets the first doubt that fits: `joined_entries` if it has several entries, `lone_label` if
   `auto` made it by a break and a line with text in the first column isn't an entry, or `unruled_rows`

@@ -1,8 +1,8 @@
 # retable
 
 Rebuilds the tables on a page from its drawn rules and word boxes. It finds rows, columns, merged
-cells, nested tables and unruled columns, gives each cell its header paths, and says where it had to
-guess.
+cells, nested tables and unruled rows and columns, gives each cell its header paths, and says where it
+had to guess.
 
     stet release -o out/retable
     out/retable examples/sales.json --format text
@@ -30,6 +30,7 @@ Unplaced words
 | `--format json` or `text` | Write for a program, or for a person | `json` |
 | `--tolerance N` | Rules up to N units apart touch or line up | 3 |
 | `--min-gap N` | The narrowest gap that splits a column | Just over the height of its text |
+| `--rows auto`, `ruled` or `lines` | Split ruled rows between lines with figures, nowhere, or at every line | `auto` |
 | `--header-rows N`, `--header-columns N` | How many are headers, in every table | Inferred |
 
 It exits with 0 even if it has doubts, 1 for a bad page, 2 for a bad option or a file that can't be
@@ -102,6 +103,35 @@ a heading that stands to one side of its figures may still be parted from them. 
 under a blank corner can mislead the pairing: the counts then match, so the first heading can be
 paired with the labels, and no doubt says so.
 
+## Rows that no rule divides
+Tables and columns are found first, and `--rows ruled` stops there. Otherwise the words of each ruled
+row form lines across it. A line is an *entry* if it has a figure right of a label, or right of text
+in the first column. A label has a letter or is a year from 1900 to 2099, and other text is a figure.
+
+**`auto`** splits a table, even a cleanly ruled one, if more than half of its entries share a ruled row.
+In each ruled row with several entries, a line starts a row if its first column begins with a capital
+or a digit, or if it is an entry and the row so far has one. Other lines stay with the row above.
+- "12 kg", "n/a" and an amount such as 2000 are labels, and a lone dash is a figure. A line whose only
+  amounts are labels is no entry, so it can join the row above.
+- A wrapped label is parted where its next line begins with a capital or a digit. One that begins in
+  lower case, or in a script with no capitals, joins the row above until the line with its figures.
+- A heading that has several lines with figures is split too, and its lower lines may become the body.
+
+**`lines`** is for tables without figures. It starts a row at every line, in every table of several
+columns. So it parts wrapped text and wrapped headings, and you may need `--header-rows`.
+
+A break goes halfway between the lines. It isn't made if it would pass through a word or a nested
+table, so lines that overlap stay in one row. A cell that spans several ruled rows stays whole, and its
+text makes no entry. A cell that was left whole at a gap is split there in each new row that has room.
+
+A row gets the first of these doubts that fits. With `ruled` it can only get the last.
+
+| Doubt | The row |
+|-|-|
+| `joined_entries` | Has several entries |
+| `lone_label` | Was made by `auto`, and has a line with text in the first column that is no entry |
+| `unruled_rows` | Has several lines in every filled cell |
+
 ## What is proved, and what is only tested
 These are proved of the report, for every page and every setting, if the program doesn't crash:
 - Every word appears exactly once. It is in a cell that has its center, or else it is unplaced and
@@ -112,6 +142,8 @@ These are proved of the report, for every page and every setting, if the program
 - A cell's `unruled_sides` are just those that none of its table's straightened rules runs all along.
 - Inside a table, every unruled left side is marked `after_break`. No side that is so marked passes
   through a word on the page, and nor does an unruled right side there.
+- No row break passes through a word on the page, or through a table that is nested in one of its
+  table's cells. A break that is exactly level with one of the table's own rules is only tested.
 
 The proofs start from the page as it was read, and stop before the report is written. They don't say
 that any table or break is found, and they take a table's rules as they are once they have been
@@ -133,6 +165,8 @@ joined and straightened. So the rest is only tested:
 | Nesting, which of two overlapping tables gets a word, and the order of tables and cells | Random scrawls |
 | Wrapped text loses no row | Generated text in every alignment, with `--min-gap` unset or from 5 to 40 |
 | Where headings pair off, every figure is under its own | The same, and with vertical rules or a title. Ragged text, against a slow model |
+| Entries, where rows are split, their cells and their doubts, for each `--rows` | Generated accounts and random scrawls, against a slow model |
+| Two entries never share a row without a doubt | The same, and generated lines that overlap |
 | Header rows and columns, roles, paths and doubtful words | Generated pages, against slow models |
 | The order of the words in `text` | Generated lines with raised and lowered words |
 | Which gaps count as clear, and a table's other doubts | Drawn examples |
@@ -142,4 +176,5 @@ Indexes and arithmetic that the compiler couldn't prove safe are checked at run 
 stops the program.
 
 Time grows with the square of some counts, which shows only far beyond a real page. A table of 20,000
-columns takes about 3 seconds, and 100,000 rules that touch nothing can take about 7.
+columns takes about 3 seconds, and 100,000 rules that touch nothing can take about 7. With 100,000
+words, 10,000 tables that all split into rows take about 5, and 10,000 unruled columns up to 12.
