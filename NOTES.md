@@ -1,9 +1,10 @@
 # Notes
 
 ## Open questions
-- A wrapped heading that was left whole at a `crossed_gap` is split there, like any cell, in each new
-  row that has room. So with `--rows lines`, a short line of it stands over only some of its figures,
-  and the others' paths may lack it. Is that within rule 8, or should such a heading stay whole?
+- A leader can lie where its break has to go: it runs on to a short figure, under a wider figure or
+  heading, or it crosses a column line that the break continues. Rule 3 outranks reading through it,
+  so that cell is left whole, with a `crossed_gap` doubt, and its figure gets no cell of its own. This
+  may be common with figures that are set right. Should a break be allowed to pass through a leader?
 
 ## Rules that must always hold
 1. Every word appears exactly once, in a cell or in the list of unplaced words.
@@ -16,12 +17,14 @@
 7. With only horizontal rules, a row with text in several columns is never lost because text wraps
    within its column.
 8. Where headings and blocks pair off, every figure is under its own heading, whether the headings
-   are set left, centered or right.
+   are set left, centered or right. This doesn't cover a heading that `--rows` has itself cut into
+   rows.
 9. Growing a ruled table, or parting one at a caption, never loses a row with text in several
    columns.
 10. A border drawn clear around a page changes none of its tables' cells or paths.
 11. An unruled row break never passes through a word or a nested table.
 12. Except with `--rows ruled`, two entries never share a row without a doubt.
+13. No header path has a leader in it.
 
 ## Other rules that a user would notice
 Rules and tables
@@ -85,6 +88,23 @@ Words
   A nested table's border counts too.
 - Where a cell was left whole at a clear gap, each of its words that lies across the gap is doubtful.
 
+Leaders
+- A *leader* is a word of four or more full stops and nothing else, which follows another word on its
+  line by no more than that word's height.
+- Two words are on a line if half of the shorter is level with the other. The dots have to begin right
+  of where the other word begins, and may overlap it. Any word will do, even other dots, a word of only
+  spaces, or one beyond a rule.
+- Tables, columns, rows, headers and their doubts are found as if the leaders weren't there. A leader
+  is then placed by its center, and can be doubtful, like any word.
+- Where leaders reach into a gap, its break goes halfway from their furthest right end to the gap's
+  right side, rounded to the left. If one runs past that side, the break is on that side. A break that
+  continues a column line stays on it. An `unclear_gap` doubt is where its break would go.
+- The leaders that count for a gap are those whose centers are in the cells that it runs through.
+- A heading that spans a gap stays whole, even if leaders move the break past its end.
+- A leader is still a word for rules 3 and 11. One in a column break's way leaves its cell whole, and
+  one in a row break's way keeps the lines in one row. Headers then go by the cells as they are.
+- Paths leave leaders out, and a heading that has only leaders is blank.
+
 Unruled columns
 - A gap is clear if more lines of text have it than cross it, and two lines have it. One is enough if
   a column line from elsewhere in the table runs into the gap, and the break then continues that line.
@@ -107,7 +127,7 @@ Unruled rows
   only the ruled rows with several. A line starts a row if its part in the first column begins with a
   capital or a digit, in any script and after any spaces, or if it is an entry and the row so far has one.
 - `lines` starts a row at every line, even a blank one, in every table that has several columns before
-  its rows are split.
+  its rows are split, or would have if no leader were in a break's way.
 - Each start then gets a break halfway between the lowest bottom of the lines above and the highest top
   of those below, rounded toward the page's top. One that would pass through any word on the page, or
   a nested table, isn't made. It may touch them, and it doesn't run through a cell that stays whole.
