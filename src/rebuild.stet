@@ -9,6 +9,7 @@ import ./geometry { Rect }
 import ./grid { Grid }
 import ./growth { Ground }
 import ./headers
+import ./leaders { Leaders }
 import ./nesting { Nesting }
 import ./page { Page, Word }
 import ./placement { total_count }
@@ -85,6 +86,7 @@ pub fn rebuild(input: Page, settings: Settings = Settings {}) -> Report {
     }
   }
 
+  dots = leaders.find(input.words)
   outlines = find_outlines(input, settings)
   piles = placement.by_frame(input.words, outlines.map(outline => outline.frame))
   ruled =
@@ -126,7 +128,7 @@ pub fn rebuild(input: Page, settings: Settings = Settings {}) -> Report {
       tables.sum(each => each.appearances(word)) == total_count(piles[..id], word)
     }
 
-    tables.push(fill_table(id, drafts, piles[id], settings))
+    tables.push(fill_table(id, drafts, piles[id], dots, settings))
   }
 
   prove every id, each in tables {
@@ -250,7 +252,13 @@ fn ruled_doubts(outline: Outline, layout: Grid, relations: Nesting, words: [Word
   found + relations.overlaps.map(area => Doubt(:overlapping_table, area))
 }
 
-fn fill_table(id: Size, drafts: [Draft], words: [Word], settings: Settings) -> Table {
+fn fill_table(
+  id: Size,
+  drafts: [Draft],
+  words: [Word],
+  dots: Leaders,
+  settings: Settings,
+) -> Table {
   claim every word: Word { result.appearances(word) == words.count_of(word) }
   claim result.places_by_center()
   claim result.texts_spell_words()
@@ -268,7 +276,12 @@ fn fill_table(id: Size, drafts: [Draft], words: [Word], settings: Settings) -> T
   layout = draft.layout
   piles = placement.by_cell(words, layout)
   texts = piles.map(pile => text.joined(pile))
-  headings = headers.find(layout, texts, settings.header_rows, settings.header_columns)
+  bare_piles = piles.map(pile => dots.removed_from(pile))
+  bare_texts = List.filled_by(piles.size, at => {
+    if bare_piles[at].size == piles[at].size { texts[at] } else { text.joined(bare_piles[at]) }
+  })
+
+  headings = headers.find(layout, bare_texts, settings.header_rows, settings.header_columns)
   nested = draft.nesting.children.group_by(child => cell_around(drafts, id, child))
   cells = List.filled_by(layout.spans.size, at => {
     box = layout.box_of(at)
@@ -280,8 +293,8 @@ fn fill_table(id: Size, drafts: [Draft], words: [Word], settings: Settings) -> T
       after_break: layout.cells.tiles[at].after_break,
       text: texts[at],
       role: headings.role_of(span),
-      column_path: headings.column_path(span, layout, texts),
-      row_path: headings.row_path(span, layout, texts),
+      column_path: headings.column_path(span, layout, bare_texts),
+      row_path: headings.row_path(span, layout, bare_texts),
       words: piles[at],
       nested_tables: nested.get(at) else [],
     }

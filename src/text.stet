@@ -76,7 +76,7 @@ fn is_under(lower: Rect, upper: Rect) -> Bool {
 }
 
 // Half of the shorter word is enough, so a superscript stays on its line.
-fn share_a_line(a: Rect, b: Rect) -> Bool {
+pub fn share_a_line(a: Rect, b: Rect) -> Bool {
   2 * (min(a.bottom, b.bottom) - max(a.top, b.top)) >= min(a.height(), b.height())
 }
 

@@ -36,3 +36,13 @@ pub fn sides_of(box: Rect) -> List<Rect> { geometry.Side.all.map(side => box.sid
 pub fn uprights(xs: [Int], top: Int, bottom: Int) -> List<Rect> {
   xs.map(x => Rect { left: x, top, right: x, bottom })
 }
+
+// Adds a word of dots for each (top, left, right), with as many as fit.
+pub fn with_dots(take input: Page, runs: [(Int, Int, Int)]) -> Page {
+  for (top, left, right) in runs {
+    box = Rect { left, top, right, bottom: top + 10 }
+    input.words.push(Word { id: input.words.size, text: ".".repeat(box.width() / 5), box })
+  }
+
+  input
+}
