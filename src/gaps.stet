@@ -22,8 +22,8 @@ type Profile {
 }
 
 data Gap {
-  x: Int,  // Where a break would go.
-  width: Int,
+  x: Int,  // Where a break would go, if there were no leaders.
+  space: Extent,
   support: Int,          // How many lines of text have it between two of their phrases.
   blockers: Int,         // How many have a phrase in it.
   continues_line: Bool,  // Whether it has just one of the column lines that the table already has.
@@ -32,16 +32,18 @@ data Gap {
 }
 
 // The x's at which to break the column, and those at which there may be a break. Both ascend.
-pub data Breaks { clear: List<Int>, unclear: List<Int> }
+// `moved_from` has those that leaders moved, with where each would otherwise be.
+pub data Breaks { clear: List<Int>, unclear: List<Int>, moved_from: Map<Int, Int> = Map() }
 
 // A space between words is well under their height, even in a typewriter's font.
 pub fn usual_min_width(text_height: Int) -> Int { text_height + 1 }
 
 // `lines` has the boxes of each line of text, from left to right. `known` has the table's column
 // lines so far, in order, and a break goes on one of them if it can. `drawn` has those that are
-// rules.
+// rules. The `leaders` aren't in `lines`. They can move a break, but never make or prevent one.
 pub fn find(
   lines: [List<Rect>],
+  leaders: [Rect],
   min_width: Int,
   known: [Int],
   drawn: [Int],
@@ -50,7 +52,7 @@ pub fn find(
   require min_width > 0
 
   pairs = paired?.pairs else []
-  var clear = List<Int>()
+  var clear = List<Int>(), spaces = Map<Int, Extent>()
   strict = Profile.of(lines, min_width, pairs)
   for gap in strict.gaps(known) {
     if gap.parts_a_pair() and not drawn.has(gap.x) { continue }
@@ -59,13 +61,18 @@ pub fn find(
     // unless a rule or a pair shows a new column, one line has to have text on both sides of it.
     if gap.is_clear() and strict.leaves_text(gap.x, clear, needs_inner: not gap.continues_line) {
       insert_in_order(edit clear, gap.x)
+      spaces[gap.x] = gap.space
     }
   }
 
   // Two pairs in one column would put figures under both headings, so the lane between them gets a
   // break however few lines show it.
   for lane in paired?.lanes_between else [] {
-    if within(clear, lane).is_empty() { insert_in_order(edit clear, place_break(lane, known)) }
+    if within(clear, lane).is_empty() {
+      x = place_break(lane, known)
+      insert_in_order(edit clear, x)
+      spaces[x] = lane
+    }
   }
 
   var all = copy clear
@@ -74,10 +81,34 @@ pub fn find(
     if gap.is_margin { continue }
     if gap.is_possible() and lenient.leaves_text(gap.x, all, needs_inner: false) {
       insert_in_order(edit all, gap.x)
+      spaces[gap.x] = gap.space
     }
   }
 
-  Breaks { clear, unclear: all.filter(x => not clear.has(x)) }
+  Breaks { clear, unclear: all.filter(x => not clear.has(x)) }.past(leaders, spaces, known)
+}
+
+// Moves each break past the leaders that reach into its space, unless it is on a known line. It
+// never leaves the space, since it would then cut the text on the right.
+fn Breaks.past(self, leaders: [Rect], spaces: Map<Int, Extent>, known: [Int]) -> Breaks {
+  dotted = phrase_extents(leaders.sorted_by(box => box.left), min_width: 0)
+  var moved_to = Map<Int, Int>()
+  for x, space in spaces {
+    (_, end) = dotted[..dotted.partition_point(run => run.0 < space.right)].last() else continue
+    if space.left < end and within(known, space).is_empty() {
+      moved_to[x] = min((end + space.right).floor_div(2), space.right)
+    }
+  }
+
+  Breaks {
+    clear: moved(@clear, moved_to),
+    unclear: moved(@unclear, moved_to),
+    moved_from: Map.of_pairs(moved_to.map((from, to) => (to, from))),
+  }
+}
+
+fn moved(xs: [Int], moved_to: Map<Int, Int>) -> List<Int> {
+  Set.of(xs.map(x => moved_to.get(x) else x)).keys().sorted()
 }
 
 // One wide space proves nothing, unless a column line from another part of the table leads to it.
@@ -184,7 +215,7 @@ fn Profile.gaps(self, known: [Int]) -> List<Gap> {
     pair = pairing.pair_across(@pairs, x)
     found.push(Gap {
       x,
-      width: right - left,
+      space,
       support,
       blockers: started - (at + 1),
       continues_line: within(known, space).size == 1,
@@ -193,7 +224,7 @@ fn Profile.gaps(self, known: [Int]) -> List<Gap> {
     })
   }
 
-  found.sorted_by(gap => (gap.blockers - gap.support, -gap.width))
+  found.sorted_by(gap => (gap.blockers - gap.support, gap.space.left - gap.space.right))
 }
 
 // Whether a break at `x` leaves a whole phrase between itself and each of its neighbors in

@@ -4,7 +4,7 @@ import ./text
 // A picture's characters are 8 wide, so by default a gap takes two spaces.
 fn breaks_in(picture: Str, known: [Int] = [], min_width: Int = 13) -> Breaks {
   lines = text.lines(drawn(picture).words).map(line => line.map(word => word.box))
-  find(lines, min_width, known, drawn: known, paired: none)
+  find(lines, leaders: [], min_width, known, drawn: known, paired: none)
 }
 
 const ragged = `
@@ -72,7 +72,7 @@ test "a break parts the centers of the words on its two sides, however narrow th
   left = max(before.right, 1) + 1 + spare_room
   after = Rect { ..before, left, right: left + widths.1 }
   lines: List<List<Rect>> = [[before, after], [before, after]]
-  found = find(lines, 1, [known].filter_map(x => x), drawn: [], paired: none)
+  found = find(lines, leaders: [], 1, [known].filter_map(x => x), drawn: [], paired: none)
   expect found.clear.size == 1
   expect before.center().x < found.clear[0] <= after.center().x
 }

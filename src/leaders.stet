@@ -47,3 +47,7 @@ pub fn Leaders.has(self, word: Word) -> Bool { is_dots(word.text) and @boxes.has
 pub fn Leaders.removed_from(self, words: [Word]) -> List<Word> {
   words.filter(word => not @has(word))
 }
+
+pub fn Leaders.boxes_among(self, words: [Word]) -> List<Rect> {
+  words.filter_map(word => if @has(word) { word.box } else { none })
+}

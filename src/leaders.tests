@@ -120,3 +120,180 @@ test "a heading that has only a leader is blank, so the row below can name its c
   expect found.cells[1].text == "...."
   expect found.header_rows == 2 and found.cells[5].column_path == ["Cost"]
 }
+
+test "a label and its figure get cells of their own, with the dots after the label" {
+  plain = typeset(
+    300,
+    [0, 20, 40, 60, 80],
+    [
+      line(5, [(5, "Product"), (165, "Units"), (260, "Revenue")]),
+      line(25, [(5, "Alpha"), (165, "1,200"), (270, "1,340")]),
+      line(45, [(5, "Spare parts"), (180, "75"), (280, "980")]),
+      line(65, [(5, "Total"), (165, "1,275"), (270, "2,320")]),
+    ],
+  )
+
+  input = with_dots(plain, [(25, 33, 162), (45, 61, 162), (65, 33, 162)])
+  expect listed(input) == `
+    Table 0: 4 rows, 3 columns, at (0, 0)-(300, 80)
+      row 0, column 0: Product  (header)
+      row 0, column 1: Units  (header)
+      row 0, column 2: Revenue  (header)
+      row 1, column 0: Alpha .........................  (header)
+      row 1, column 1: 1,200  [Alpha; Units]
+      row 1, column 2: 1,340  [Alpha; Revenue]
+      row 2, column 0: Spare parts ....................  (header)
+      row 2, column 1: 75  [Spare parts; Units]
+      row 2, column 2: 980  [Spare parts; Revenue]
+      row 3, column 0: Total .........................  (header)
+      row 3, column 1: 1,275  [Total; Units]
+      row 3, column 2: 2,320  [Total; Revenue]
+      Doubt at (0, 0)-(0, 80): No rule closes all of this side, so the table was ended here.
+      Doubt at (300, 0)-(300, 80): No rule closes all of this side, so the table was ended here.
+    `
+}
+
+fn menu() -> Page {
+  plain = typeset(
+    200,
+    [0, 20, 84],
+    [
+      line(5, [(5, "Dish"), (170, "Price")]),
+      line(25, [(5, "Soup"), (175, "4.50")]),
+      line(39, [(5, "Roast lamb with")]),
+      line(53, [(5, "mint sauce"), (170, "18.00")]),
+      line(67, [(5, "Tea"), (175, "2.25")]),
+      line(95, [(5, "Signed")]),
+    ],
+  )
+
+  with_dots(plain, [(25, 28, 167), (53, 56, 167), (67, 23, 167), (95, 38, 120)])
+}
+
+test "a price list is found through its leaders, and one outside it is unplaced" {
+  expect listed(menu()) == `
+    Table 0: 4 rows, 2 columns, at (0, 0)-(200, 84)
+      row 0, column 0: Dish  (header)
+      row 0, column 1: Price  (header)
+      row 1, column 0: Soup ...........................  (header)
+      row 1, column 1: 4.50  [Soup; Price]
+      row 2, column 0: Roast lamb with / mint sauce ......................  (header)
+      row 2, column 1: 18.00  [Roast lamb with mint sauce; Price]
+      row 3, column 0: Tea ............................  (header)
+      row 3, column 1: 2.25  [Tea; Price]
+      Doubt at (0, 0)-(0, 84): No rule closes all of this side, so the table was ended here.
+      Doubt at (200, 0)-(200, 84): No rule closes all of this side, so the table was ended here.
+      Doubt at (0, 37)-(200, 65): A line here has no figures. It may name a section, or belong to the label above or below.
+
+    Unplaced words
+      Signed ................
+    `
+}
+
+test "`ruled` reads through leaders too" {
+  expect listed(menu(), Settings { rows: :ruled }) == `
+    Table 0: 2 rows, 2 columns, at (0, 0)-(200, 84)
+      row 0, column 0: Dish  (header)
+      row 0, column 1: Price  (header)
+      row 1, column 0: Soup ........................... / Roast lamb with / mint sauce ...................... / Tea ............................  (header)
+      row 1, column 1: 4.50 / 18.00 / 2.25  [Soup Roast lamb with mint sauce Tea; Price]
+      Doubt at (0, 0)-(0, 84): No rule closes all of this side, so the table was ended here.
+      Doubt at (200, 0)-(200, 84): No rule closes all of this side, so the table was ended here.
+      Doubt at (0, 20)-(200, 84): Every filled cell of this row has several lines. They were kept together, but may be separate rows.
+
+    Unplaced words
+      Signed ................
+    `
+}
+
+test "a break goes halfway from the furthest leader to the gap's right side, rounded to the left" {
+  plain = typeset(
+    120,
+    [0, 20, 40, 60],
+    [
+      line(5, [(5, "Item"), (100, "Sum")]),
+      line(25, [(5, "Cash"), (100, "120")]),
+      line(45, [(5, "Tax"), (105, "45")]),
+    ],
+  )
+
+  report = rebuild.rebuild(with_dots(plain, [(25, 28, 97), (45, 23, 91)]))
+  [found] = report.tables else panic("one table")
+  expect found.columns.map(column => (column.left, column.right)) == [(0, 98), (98, 120)]
+  expect found.cells.map(cell => cell.words.map(word => word.id))
+    == [[0], [1], [2, 6], [3], [4, 7], [5]]
+  expect found.cells[2].text == "Cash ............." and found.cells[3].row_path == ["Cash"]
+  expect found.doubts.map(doubt => doubt.kind) == [:open_side, :open_side]
+  expect report.doubtful_words.is_empty()
+}
+
+test "dots that stand alone are figures" {
+  plain = typeset(
+    300,
+    [0, 20, 70],
+    [
+      line(5, [(5, "Crop"), (170, "2025"), (275, "2026")]),
+      line(25, [(5, "wheat"), (165, "1,200"), (280, "900")]),
+      line(39, [(5, "barley")]),
+      line(53, [(5, "oats"), (165, "1,040"), (285, "75")]),
+    ],
+  )
+
+  input = with_dots(plain, [(25, 33, 157), (39, 160, 190), (39, 265, 295), (53, 28, 157)])
+  expect listed(input) == `
+    Table 0: 4 rows, 3 columns, at (0, 0)-(300, 70)
+      row 0, column 0: Crop  (header)
+      row 0, column 1: 2025  (header)
+      row 0, column 2: 2026  (header)
+      row 1, column 0: wheat ........................  (header)
+      row 1, column 1: 1,200  [wheat; 2025]
+      row 1, column 2: 900  [wheat; 2026]
+      row 2, column 0: barley  (header)
+      row 2, column 1: ......  [barley; 2025]
+      row 2, column 2: ......  [barley; 2026]
+      row 3, column 0: oats .........................  (header)
+      row 3, column 1: 1,040  [oats; 2025]
+      row 3, column 2: 75  [oats; 2026]
+      Doubt at (0, 0)-(0, 70): No rule closes all of this side, so the table was ended here.
+      Doubt at (300, 0)-(300, 70): No rule closes all of this side, so the table was ended here.
+    `
+}
+
+test "a leader can run from one figure to the next" {
+  plain = typeset(
+    300,
+    [0, 20, 70],
+    [
+      line(5, [(5, "Stop"), (165, "Miles"), (275, "Fare")]),
+      line(25, [(5, "Leeds"), (175, "112"), (270, "14.50")]),
+      line(39, [(5, "York"), (175, "136"), (270, "17.00")]),
+      line(53, [(5, "Durham"), (175, "205"), (270, "24.00")]),
+    ],
+  )
+
+  input = with_dots(plain, [
+    (25, 33, 162),
+    (25, 193, 267),
+    (39, 28, 162),
+    (39, 193, 267),
+    (53, 38, 162),
+    (53, 193, 267),
+  ])
+  expect listed(input) == `
+    Table 0: 4 rows, 3 columns, at (0, 0)-(300, 70)
+      row 0, column 0: Stop  (header)
+      row 0, column 1: Miles  (header)
+      row 0, column 2: Fare  (header)
+      row 1, column 0: Leeds .........................  (header)
+      row 1, column 1: 112 ..............  [Leeds; Miles]
+      row 1, column 2: 14.50  [Leeds; Fare]
+      row 2, column 0: York ..........................  (header)
+      row 2, column 1: 136 ..............  [York; Miles]
+      row 2, column 2: 17.00  [York; Fare]
+      row 3, column 0: Durham ........................  (header)
+      row 3, column 1: 205 ..............  [Durham; Miles]
+      row 3, column 2: 24.00  [Durham; Fare]
+      Doubt at (0, 0)-(0, 70): No rule closes all of this side, so the table was ended here.
+      Doubt at (300, 0)-(300, 70): No rule closes all of this side, so the table was ended here.
+    `
+}

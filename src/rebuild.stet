@@ -75,19 +75,19 @@ pub fn rebuild(input: Page, settings: Settings = Settings {}) -> Report {
   }
 
   // An outline has its table's rules, once they have been joined and straightened.
-  claim if find_outlines(input, settings) returns found {
+  claim if find_outlines(input, leaders.find(input.words), settings) returns found {
     result.tables.size == found.size
       and every id, each in result.tables { each.marks_unruled_sides(found[id].ruling) }
   }
 
-  claim if find_outlines(input, settings) returns found {
+  claim if find_outlines(input, leaders.find(input.words), settings) returns found {
     every id, each in result.tables {
       each.row_breaks_miss_all(found[id].ruled_heights(), input.words, result.tables)
     }
   }
 
   dots = leaders.find(input.words)
-  outlines = find_outlines(input, settings)
+  outlines = find_outlines(input, dots, settings)
   piles = placement.by_frame(input.words, outlines.map(outline => outline.frame))
   ruled =
     outlines.map(outline => Grid.of(enclosure.enclosed_cells(outline.borders(), outline.frame)))
@@ -108,7 +108,7 @@ pub fn rebuild(input: Page, settings: Settings = Settings {}) -> Report {
     }
 
     drafts.push(
-      draft_table(id, outlines, ruled[id], nestings[id], piles[id], input.words, settings)
+      draft_table(id, outlines, ruled[id], nestings[id], piles[id], input.words, dots, settings)
     )
   }
 
@@ -150,18 +150,19 @@ pub fn rebuild(input: Page, settings: Settings = Settings {}) -> Report {
 }
 
 // Returns the tables' outlines in reading order.
-fn find_outlines(input: Page, settings: Settings) -> List<Outline> {
+fn find_outlines(input: Page, dots: Leaders, settings: Settings) -> List<Outline> {
+  words = dots.removed_from(input.words)
   var crossed = List<Outline>(), axes = List<Rect>(), spare = List<Rect>()
   for group in rulings.touching_groups(input.rules, settings.tolerance) {
     ruling = rulings.straighten(group, settings.tolerance)
-    match frames.outline_of(ruling, input.words, settings.tolerance) {
+    match frames.outline_of(ruling, words, settings.tolerance) {
       some(outline) => crossed.push(outline)
       none if frames.are_axes(ruling) => axes += ruling.rules()
       none => spare += group
     }
   }
 
-  var (outlines, unused) = use_spare_rules(crossed, spare, input.words, settings)
+  var (outlines, unused) = use_spare_rules(crossed, spare, words, settings)
   outlines.sort_by(each => (each.frame.top, each.frame.left))
   frames.add_strays(edit outlines, axes + unused, settings.tolerance)
   outlines
@@ -200,14 +201,15 @@ fn use_spare_rules(
   (outlines, unused)
 }
 
-// Splits a table's ruled cells into columns, and then into rows. `words` are the table's own.
+// Splits a table's ruled cells into columns, and then into rows. `pile` has the table's own words.
 fn draft_table(
   id: Size,
   outlines: [Outline],
   ruled: Grid,
   relations: Nesting,
-  words: [Word],
+  pile: [Word],
   page_words: [Word],
+  dots: Leaders,
   settings: Settings,
 ) -> Draft {
   proved require id < outlines.size
@@ -224,7 +226,8 @@ fn draft_table(
 
   outline = outlines[id]
   nested = relations.children.map(child => outlines[child].frame)
-  plan = unruled.plan(ruled, words, nested, settings.min_gap)
+  words = dots.removed_from(pile)
+  plan = unruled.plan(ruled, words, dots.boxes_among(pile), nested, settings.min_gap)
   in_columns = plan.apply(ruled, page_words)
   crossed = plan.crossed_gaps(in_columns)
   row_plan = rows.plan(in_columns, words, crossed, settings.rows)
@@ -313,7 +316,7 @@ fn fill_table(
     columns: layout.columns.intervals().map(((left, right)) => Column { left, right }),
     cells,
     doubts: draft.doubts
-      + doubts.about_unruled_rows(layout, piles, draft.row_doubts)
+      + doubts.about_unruled_rows(layout, bare_piles, draft.row_doubts)
       + headings.doubts
       + doubts.about_parting(draft.parted_at, layout.frame()),
   }

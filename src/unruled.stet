@@ -32,16 +32,27 @@ pub data CrossedGap { cell: Size, x: Int, min_gap: Int }
 pub type Plan { cuts: List<Cut>, guesses: List<Doubt> }
 
 // Looks for gaps among the table's own words, and the frames of the tables that are nested in it.
-pub fn plan(ruled: Grid, words: [Word], nested: [Rect], min_gap: Int?) -> Plan {
+// Its `leaders` aren't among the words.
+pub fn plan(ruled: Grid, words: [Word], leaders: [Rect], nested: [Rect], min_gap: Int?) -> Plan {
   var found = Plan { cuts: [], guesses: [] }, known = ruled.columns.list
+  leaders_by_cell = leaders.group_by(box => ruled.cell_at(box.center()))
   for column in ruled_columns(ruled, words, nested, min_gap) {
     headings = column.spanning_headings()
     rest = column.cells.filter(cell => not headings.has(cell.number))
     lines = rest.flat_map(cell => cell.lines)
-    breaks =
-      gaps.find(lines, column.min_gap, known, drawn: ruled.columns.list, paired: column.paired)
+    dots = rest.flat_map(cell => leaders_by_cell.get(cell.number) else [])
+    breaks = gaps.find(
+      lines,
+      dots,
+      column.min_gap,
+      known,
+      drawn: ruled.columns.list,
+      paired: column.paired,
+    )
     for x in breaks.clear {
-      kept_whole = if ruled.columns.list.has(x) { none } else { column.heading_across(x) }
+      // A heading still spans a gap if leaders have moved the break past its end.
+      heading = column.heading_across(x) else column.heading_across(breaks.moved_from.get(x) else x)
+      kept_whole = if ruled.columns.list.has(x) { none } else { heading }
       free = rest.filter(cell => cell.has_room_at(x, column.min_gap) and kept_whole != cell.number)
       found.cuts.push(Cut {
         x,
