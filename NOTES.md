@@ -100,7 +100,7 @@ Leaders
   right side, rounded to the left. If one runs past that side, the break is on that side. A break that
   continues a column line stays on it. An `unclear_gap` doubt is where its break would go.
 - The leaders that count for a gap are those whose centers are in the cells that it runs through.
-- A heading that spans a gap stays whole, even if leaders move the break past its end.
+- A cell whose text lies across a gap stays whole, even if leaders move the break past that text.
 - A leader is still a word for rules 3 and 11. One in a column break's way leaves its cell whole, and
   one in a row break's way keeps the lines in one row. Headers then go by the cells as they are.
 - Paths leave leaders out, and a heading that has only leaders is blank.

@@ -27,7 +27,7 @@ pub fn lines_by_row(layout: Grid, words: [Word], crossed: [CrossedGap]) -> List<
   }
 
   var gaps_by_cell = List.filled(layout.spans.size, List<CrossedGap>())
-  for gap in crossed.sorted_by(each => each.x) { gaps_by_cell[gap.cell].push(gap) }
+  for gap in crossed.sorted_by(each => each.bare_x) { gaps_by_cell[gap.cell].push(gap) }
   rows.map(row => text.lines(row).map(line => Line.of(line, layout, gaps_by_cell)))
 }
 
@@ -54,7 +54,9 @@ fn Line.of(words: [Word], layout: Grid, gaps_by_cell: [List<CrossedGap>]) -> Lin
 fn divide(words: [Word], cell_left: Int, crossed: [CrossedGap]) -> List<Part> {
   boxes = words.map(word => word.box)
   var sides: List<Int> = [cell_left]
-  sides += crossed.filter(gap => gaps.has_room(boxes, gap.x, gap.min_gap)).map(gap => gap.x)
+  sides += crossed
+    .filter(gap => gaps.has_room(boxes, gap.bare_x, gap.min_gap))
+    .map(gap => gap.bare_x)
   words
     .group_by(word => sides[sides.partition_point(x => x <= word.box.center().x) - 1])
     .map((left, own) => Part { left, text: own.map(word => word.text).join(" ") })

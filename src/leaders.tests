@@ -1,6 +1,8 @@
+import ./doubts
 import ./listing
 import ./page { Page }
 import ./rebuild { Settings }
+import ./report { Table }
 import ./typesetting { line, typeset, uprights, with_dots }
 
 fn word_at(written: Str, left: Int, right: Int, top: Int = 0, height: Int = 10) -> Word {
@@ -296,4 +298,97 @@ test "a leader can run from one figure to the next" {
       Doubt at (0, 0)-(0, 70): No rule closes all of this side, so the table was ended here.
       Doubt at (300, 0)-(300, 70): No rule closes all of this side, so the table was ended here.
     `
+}
+
+// Each row's cells, without their full stops.
+fn Table.sketch(self) -> List<Text> {
+  @cells.chunks_by(cell => cell.span.row).map(row => {
+    row.map(cell => cell.text.words().filter(word => word[0] != '.').join(" ")).join("|")
+  })
+}
+
+fn Table.doubted(self) -> List<(doubts.Kind, Rect)> {
+  @doubts.filter(doubt => doubt.kind is not :open_side).map(doubt => (doubt.kind, doubt.box))
+}
+
+// The gap runs from 25 to 170.
+fn accounts(rule_ys: [Int]) -> Page {
+  typeset(200, rule_ys, [
+    line(5, [(5, "Item"), (180, "Sum")]),
+    line(25, [(5, "Cash"), (170, "1,200")]),
+    line(45, [(5, "Rent"), (185, "75")]),
+  ])
+}
+
+test "a leader may touch its break, but one that runs past the gap leaves its cell whole" {
+  rule_ys: List<Int> = if each(true, false) { [0, 20, 40, 60] } else { [0, 20, 60] }
+  touching = rebuild.rebuild(with_dots(accounts(rule_ys), [(25, 28, 167), (45, 28, 170)])).tables[0]
+  expect touching.sketch() == ["Item|Sum", "Cash|1,200", "Rent|75"]
+  expect touching.columns[1].left == 170 and touching.doubted().is_empty()
+
+  past = rebuild.rebuild(with_dots(accounts(rule_ys), [(25, 28, 167), (45, 28, each(171, 182))]))
+  expect past.tables[0].sketch() == ["Item|Sum", "Cash|1,200", "Rent 75"]
+  expect past.tables[0].doubted()
+    == [(:crossed_gap, Rect { left: 170, top: 40, right: 170, bottom: 60 })]
+  expect past.doubtful_words.map(word => (word.word_id, word.reason)) == [(7, :crosses_gap)]
+}
+
+test "a break stays on the rule that it continues, and a leader across that leaves its cell whole" {
+  var input = with_dots(accounts([0, 20, 40, 60]), [(25, 28, 90), (45, 28, 167)])
+  input.rules += uprights([0, 100, 200], 0, 20)
+  found = rebuild.rebuild(input).tables[0]
+  expect found.sketch() == ["Item|Sum", "Cash|1,200", "Rent 75"]
+  expect found.doubted() == [(:crossed_gap, Rect { left: 100, top: 40, right: 100, bottom: 60 })]
+}
+
+test "rows are split even if a leader leaves their one ruled row whole" {
+  var input = with_dots(accounts([0, 60]), [(25, 28, 167), (45, 28, 182)])
+  input.rules += uprights([0, 200], 0, 60)
+  expect rebuild.rebuild(input, Settings { rows: each(:auto, :lines) }).tables[0].sketch()
+    == ["Item|Sum", "Cash|1,200", "Rent 75"]
+}
+
+test "a leader doesn't move a row break, but stops one that would cut it" {
+  var input = with_dots(accounts([0, 20, 60]), [(25, 28, 167)])
+  input.words[6].box.bottom = 40
+  expect rebuild.rebuild(input).tables[0].rows.map(row => row.top) == [0, 20, 40]
+
+  input.words[6].box.bottom = 41
+  expect rebuild.rebuild(input).tables[0].doubted()
+    == [(:joined_entries, Rect { left: 0, top: 20, right: 200, bottom: 60 })]
+}
+
+test "a heading stays over both of its columns when leaders move their break past its end" {
+  plain = typeset(
+    200,
+    [0, 20, 40, 60],
+    [
+      line(5, [(5, "Stop"), (102, "Distances to")]),
+      line(25, [(5, "York"), (100, "112"), (165, "14")]),
+      line(45, [(5, "Hull"), (100, "136"), (165, "17")]),
+    ],
+  )
+
+  found = rebuild.rebuild(with_dots(plain, [(25, 118, 162), (45, 118, 162)])).tables[0]
+  expect found.sketch() == ["Stop|Distances to", "York|112|14", "Hull|136|17"]
+  expect found.columns[2].left == 163 and found.cells[4].column_path == ["Distances to"]
+}
+
+test "a leader in a spanning heading moves no break, and one in an unclear gap moves its doubt" {
+  var titled = typeset(
+    200,
+    [0, 60],
+    [
+      line(5, [(5, "Accounts")]),
+      line(25, [(5, "Cash"), (170, "1,200")]),
+      line(45, [(5, "Rent"), (185, "75")]),
+    ],
+  )
+
+  titled.rules += uprights([0, 200], 0, 60)
+  one_line = Page { ..titled, words: titled.words[1..3] }
+  titled.rules.push(Rect { left: 0, top: 20, right: 200, bottom: 20 })
+  expect rebuild.rebuild(with_dots(titled, [(5, 48, 160)])).tables[0].columns[1].left == 97
+  expect rebuild.rebuild(with_dots(one_line, [(25, 28, 160)])).tables[0].doubted()
+    == [(:unclear_gap, Rect { left: 165, top: 0, right: 165, bottom: 60 })]
 }

@@ -230,7 +230,9 @@ fn draft_table(
   plan = unruled.plan(ruled, words, dots.boxes_among(pile), nested, settings.min_gap)
   in_columns = plan.apply(ruled, page_words)
   crossed = plan.crossed_gaps(in_columns)
-  row_plan = rows.plan(in_columns, words, crossed, settings.rows)
+  has_columns = in_columns.columns.interval_count() > 1
+    or (not crossed.is_empty() and splits_but_for_leaders(plan, ruled, page_words, dots))
+  row_plan = rows.plan(in_columns, words, crossed, has_columns, settings.rows)
   var layout = row_plan.apply(in_columns, page_words, nested)
   if not crossed.is_empty() and layout.rows != in_columns.rows {
     layout = plan.for_new_rows(in_columns, layout, words, nested).apply(layout, page_words)
@@ -246,6 +248,11 @@ fn draft_table(
     nesting: relations,
     parted_at: outline.parted_at,
   }
+}
+
+fn splits_but_for_leaders(plan: unruled.Plan, ruled: Grid, words: [Word], dots: Leaders) -> Bool {
+  others = words.filter(word => word.box.overlaps(ruled.frame()) and not dots.has(word))
+  plan.apply(ruled, others).columns.interval_count() > 1
 }
 
 fn ruled_doubts(outline: Outline, layout: Grid, relations: Nesting, words: [Word]) -> List<Doubt> {

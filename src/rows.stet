@@ -15,15 +15,22 @@ pub type Mode = auto | ruled | lines
 
 pub type Plan { mode: Mode, ruled: Edges, lines: List<Line>, breaks: List<Segment> }
 
-// `layout` has the table's columns, and its ruled rows.
-pub fn plan(layout: Grid, words: [Word], crossed: [CrossedGap], mode: Mode) -> Plan {
+// `layout` has the table's columns, and its ruled rows. `has_columns` says that it has several, or
+// would have if no leader were in a break's way.
+pub fn plan(
+  layout: Grid,
+  words: [Word],
+  crossed: [CrossedGap],
+  has_columns: Bool,
+  mode: Mode,
+) -> Plan {
   if mode is :ruled {
     return Plan { mode, ruled: layout.rows, lines: [], breaks: [] }
   }
 
   ruled_rows = entries.lines_by_row(layout, words, crossed)
   by_entries = mode is :auto and most_entries_share_a_row(ruled_rows)
-  by_lines = mode is :lines and layout.columns.interval_count() > 1
+  by_lines = mode is :lines and has_columns
   heights = ruled_rows.map(lines => {
     if by_entries and entry_count(lines) > 1 {
       break_heights(lines, row_starts(lines))

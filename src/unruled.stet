@@ -22,12 +22,12 @@ data FilledCell {
 data RuledColumn { cells: List<FilledCell>, min_gap: Int, paired: Pairing? }
 
 // A clear gap at `x`, the ruled cells that have room for a break there, and all that it runs
-// through.
-data Cut { x: Int, min_gap: Int, free_cells: Set<Size>, through: List<Rect> }
+// through. The break would be at `bare_x` if there were no leaders.
+data Cut { x: Int, bare_x: Int, min_gap: Int, free_cells: Set<Size>, through: List<Rect> }
 
 // A clear gap at `x`, where a cell was left whole. Words closer than `min_gap` are one phrase
 // there.
-pub data CrossedGap { cell: Size, x: Int, min_gap: Int }
+pub data CrossedGap { cell: Size, x: Int, bare_x: Int, min_gap: Int }
 
 pub type Plan { cuts: List<Cut>, guesses: List<Doubt> }
 
@@ -50,12 +50,15 @@ pub fn plan(ruled: Grid, words: [Word], leaders: [Rect], nested: [Rect], min_gap
       paired: column.paired,
     )
     for x in breaks.clear {
-      // A heading still spans a gap if leaders have moved the break past its end.
-      heading = column.heading_across(x) else column.heading_across(breaks.moved_from.get(x) else x)
+      bare_x = breaks.moved_from.get(x) else x
+      heading = column.heading_across(x) else column.heading_across(bare_x)
       kept_whole = if ruled.columns.list.has(x) { none } else { heading }
-      free = rest.filter(cell => cell.has_room_at(x, column.min_gap) and kept_whole != cell.number)
+      free = rest.filter(
+        cell => cell.has_room_at(x, bare_x, column.min_gap) and kept_whole != cell.number
+      )
       found.cuts.push(Cut {
         x,
+        bare_x,
         min_gap: column.min_gap,
         free_cells: Set.of(free.map(cell => cell.number)),
         through: rest.map(cell => cell.box),
@@ -140,8 +143,11 @@ fn FilledCell.has_wide_space(self, min_gap: Int) -> Bool {
   @lines.any(line => gaps.phrase_extents(line, min_gap).size > 1)
 }
 
-fn FilledCell.has_room_at(self, x: Int, min_gap: Int) -> Bool {
-  @lines.all(line => gaps.has_room(line, x, min_gap))
+// Text that lies across a gap still does if leaders have moved the break past its end.
+fn FilledCell.has_room_at(self, x: Int, bare_x: Int, min_gap: Int) -> Bool {
+  @lines.all(line => {
+    gaps.has_room(line, x, min_gap) and (bare_x == x or gaps.has_room(line, bare_x, min_gap))
+  })
 }
 
 // A break avoids all of the page's words, since one from another cell can reach into this one.
@@ -170,7 +176,8 @@ pub fn Plan.apply(self, ruled: Grid, page_words: [Word]) -> Grid {
 
 pub fn Plan.crossed_gaps(self, split: Grid) -> List<CrossedGap> {
   @cuts.flat_map(cut => {
-    cut.whole_cells(split).map(cell => CrossedGap { cell, x: cut.x, min_gap: cut.min_gap })
+    cut.whole_cells(split)
+      .map(cell => CrossedGap { cell, x: cut.x, bare_x: cut.bare_x, min_gap: cut.min_gap })
   })
 }
 
@@ -197,7 +204,7 @@ pub fn Plan.for_new_rows(self, before: Grid, after: Grid, words: [Word], nested:
     free = cut.whole_cells(after).filter(number => {
       cell = cells[number]
       is_new = cell.box != before.box_of(before.cell_at(cell.box.top_left()))
-      is_new and cell.has_room_at(cut.x, cut.min_gap)
+      is_new and cell.has_room_at(cut.x, cut.bare_x, cut.min_gap)
     })
 
     if free.is_empty() { none } else { Cut { ..cut, free_cells: Set.of(free) } }
