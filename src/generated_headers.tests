@@ -1,12 +1,15 @@
 // Compares headers and paths with a slow model, which goes by the cells' boxes and not their spans.
 
-import ./random_pages { Options, scrawled_page, worded_page }
+import ./page { Page }
+import ./random_pages { Options, dotted, scrawled_page, without_leaders, worded_page }
 import ./rebuild
 import ./report { Cell, Table }
 
+// Headers and paths go by what the cells have besides leaders.
 fn any_tables(seed: u64, options: Options) -> List<Table> {
-  [scrawled_page(seed), worded_page(seed)].flat_map(input => {
-    rebuild.rebuild(input, options.settings()).tables
+  plain: List<Page> = [scrawled_page(seed), worded_page(seed)]
+  (plain + plain.map(input => dotted(input, seed))).flat_map(input => {
+    rebuild.rebuild(input, options.settings()).tables.map(each => without_leaders(each, input))
   })
 }
 

@@ -5,7 +5,7 @@ import random { Rng }
 import ./doubts { Kind }
 import ./geometry { Rect }
 import ./page { Page, Word }
-import ./random_pages { Options, Small, scrawled_page }
+import ./random_pages { Options, Small, dotted, scrawled_page }
 import ./rebuild { Settings }
 import ./report { Report, Table }
 import ./rows { Mode }
@@ -28,7 +28,7 @@ fn add_line(edit words: List<Word>, line_top: Int, edit rng: Rng) {
 }
 
 // One table with several lines to a ruled row, some rules that stop short, and some check boxes.
-fn accounts_page(seed: u64) -> Page {
+pub fn accounts_page(seed: u64) -> Page {
   var rng = random.new(seed), drawn = Page { rules: [], words: [] }, y = -100
   xs = [60, 120, 180].filter(_ => rng.below(2) == 0)
   for _ in 0..1 + rng.below(4) {
@@ -273,6 +273,7 @@ fn expect_nothing_cut(input: Page, settings: Settings) {
 test "no row break cuts a word or a nested table" (seed: u64, options: Options) {
   expect_nothing_cut(scrawled_page(seed), options.settings())
   expect_nothing_cut(accounts_page(seed), Settings { rows: options.rows })
+  expect_nothing_cut(dotted(accounts_page(seed), seed), Settings { rows: options.rows })
 }
 
 // Each line is known to be an entry, so this doesn't rely on the model.

@@ -4,7 +4,9 @@ import random
 import ./geometry { Rect }
 import ./page { Page, Word }
 import ./rebuild { Settings }
+import ./report { Table }
 import ./rows
+import ./text
 
 // A rectangle of slots in a grid of five rows and five columns.
 pub type Slot = Int where 0 <= it < 5
@@ -134,6 +136,47 @@ pub fn scrawled_page(seed: u64) -> Page {
   }
 
   drawn
+}
+
+// Puts dots near the ends of some words. Most are leaders, and some of those are in a break's way.
+pub fn dotted(take input: Page, seed: u64) -> Page {
+  var rng = random.new(seed)
+  for word in copy input.words {
+    if rng.below(4) > 0 { continue }
+    height = word.box.height()
+    left = word.box.right + rng.below(height + 3) - 1
+    top = word.box.top + if rng.below(4) == 0 { rng.below(2 * height + 1) - height } else { 0 }
+    bottom = top + if rng.below(4) == 0 { rng.below(2 * height + 1) } else { height }
+    box = Rect { left, top, right: left + rng.below(4 * height + 1), bottom }
+    input.words.push(Word { id: input.words.size, text: ".".repeat(3 + rng.below(5)), box })
+  }
+
+  input
+}
+
+// The slow model of which words are leaders.
+pub fn is_leader(word: Word, input: Page) -> Bool {
+  word.text.starts_with("....") and word.text.replace(".", "") == "" and input.words.any(other => {
+    (shorter, taller) = if other.box.height() < word.box.height() {
+      (other.box, word.box)
+    } else {
+      (word.box, other.box)
+    }
+
+    2 * taller.top <= shorter.top + shorter.bottom <= 2 * taller.bottom
+      and other.box.left < word.box.left
+      and word.box.left - other.box.right <= other.box.height()
+  })
+}
+
+// The table with the input's leaders taken out of its cells' words and texts.
+pub fn without_leaders(take found: Table, input: Page) -> Table {
+  for edit cell in found.cells {
+    cell.words.retain(word => not is_leader(word, input))
+    cell.text = text.joined(cell.words)
+  }
+
+  found
 }
 
 pub type Small = Int where 0 <= it <= 6
