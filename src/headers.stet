@@ -131,14 +131,25 @@ pub fn Headers.role_of(self, span: Span) -> Role {
   }
 }
 
+// Whether each name is one of the texts, on one line.
+pub spec fn are_among(names: [Text], texts: [Text]) -> Bool {
+  every name in names {
+    any written in texts { name == written.replace("\n", " ") }
+  }
+}
+
 // The headings above a span that cover all of its columns, from the top down.
 pub fn Headers.column_path(self, span: Span, layout: Grid, texts: [Text]) -> List<Text> {
+  claim are_among(result, texts)
+
   above = List.filled_by(min(@rows, span.row), row => layout.cell_in(row, span.column))
   path(above.filter(cell => layout.spans[cell].has_columns_of(span)), texts)
 }
 
 // The headings left of a span that cover all of its rows, from left to right.
 pub fn Headers.row_path(self, span: Span, layout: Grid, texts: [Text]) -> List<Text> {
+  claim are_among(result, texts)
+
   if span.row < @rows { return [] }
 
   before = List.filled_by(min(@columns, span.column), column => layout.cell_in(span.row, column))

@@ -9,13 +9,34 @@ const min_dots = 4
 // The leaders of one page.
 pub type Leaders { boxes: Set<Rect> }
 
+// Four or more full stops and nothing else, which follow another word on its line by no more than
+// that word's height.
+pub spec fn is_leader(word: Word, words: [Word]) -> Bool {
+  word.text.size >= 4
+    and (every byte in word.text.bytes { byte == '.' })
+    and any other in words { comes_just_after(word.box, other.box) }
+}
+
+spec fn comes_just_after(dots: Rect, word: Rect) -> Bool {
+  word.left < dots.left
+    and dots.left - word.right <= word.bottom - word.top
+    and 2 * (min(dots.bottom, word.bottom) - max(dots.top, word.top))
+      >= min(dots.bottom - dots.top, word.bottom - word.top)
+}
+
 pub fn find(words: [Word]) -> Leaders {
+  claim every word in words { result.has(word) == is_leader(word, words) }
+
   dots = words.filter_map(word => if is_dots(word.text) { word.box } else { none })
   tallest = dots.map(box => box.height()).max() else return Leaders { boxes: Set() }
   by_left = dots.sorted_by(box => box.left)
   by_top = dots.sorted_by(box => box.top)
   var boxes = Set<Rect>()
-  for word in words {
+  for at, word in words {
+    invariant every each in by_top {
+      boxes.has(each) == any other in words[..at] { comes_just_after(each, other.box) }
+    }
+
     // Each of these has all the dots that follow the word. A long table has many in the first, and
     // a wide one in the second.
     box = word.box

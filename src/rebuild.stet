@@ -74,6 +74,12 @@ pub fn rebuild(input: Page, settings: Settings = Settings {}) -> Report {
     each.marks_every_break() and each.breaks_miss_all(input.words)
   }
 
+  // No header path has a leader in it.
+  claim if leaders.find(input.words) returns dots {
+    (every word in input.words { dots.has(word) == leaders.is_leader(word, input.words) })
+      and every each in result.tables { each.paths_leave_out(dots) }
+  }
+
   // An outline has its table's rules, once they have been joined and straightened.
   claim if find_outlines(input, leaders.find(input.words), settings) returns found {
     result.tables.size == found.size
@@ -272,6 +278,7 @@ fn fill_table(
   claim every word: Word { result.appearances(word) == words.count_of(word) }
   claim result.places_by_center()
   claim result.texts_spell_words()
+  claim result.paths_leave_out(dots)
   claim result.covers_its_grid()
   claim result.grid_fills_its_box() and result.boxes_match_spans()
   claim result.marks_unruled_sides(drafts[id].ruling)
@@ -310,7 +317,7 @@ fn fill_table(
     }
   })
 
-  Table {
+  filled = Table {
     id,
     box: layout.frame(),
     parent: draft.nesting.parent.map(outer => CellId {
@@ -327,6 +334,22 @@ fn fill_table(
       + headings.doubts
       + doubts.about_parting(draft.parted_at, layout.frame()),
   }
+
+  proof bare_texts_leave_out(filled, bare_texts, dots)
+  filled
+}
+
+proof fn bare_texts_leave_out(filled: Table, texts: [Text], dots: Leaders) {
+  require texts.size == filled.cells.size
+  require every at, written in texts {
+    text.spells(written, filled.cells[at].words.filter(word => not dots.has(word)))
+  }
+
+  require every cell in filled.cells {
+    headers.are_among(cell.column_path, texts) and headers.are_among(cell.row_path, texts)
+  }
+
+  claim filled.paths_leave_out(dots)
 }
 
 // The cell of table `outer` that table `inner` is nested in.

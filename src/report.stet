@@ -6,6 +6,7 @@ import ./doubts { Doubt }
 import ./geometry { Rect, Side }
 import ./grid { Span }
 import ./headers { Role }
+import ./leaders { Leaders }
 import ./page { Word }
 import ./placement { has_center }
 import ./rulings { Ruling }
@@ -72,6 +73,21 @@ pub spec fn Table.places_by_center(self) -> Bool {
 
 pub spec fn Table.texts_spell_words(self) -> Bool {
   every cell in @cells { text.spells(cell.text, cell.words) }
+}
+
+// Each heading in a path is one cell's words without its leaders, on one line.
+pub spec fn Table.paths_leave_out(self, dots: Leaders) -> Bool {
+  every cell in @cells {
+    (every name in cell.column_path { @has_heading(name, dots) })
+      and every name in cell.row_path { @has_heading(name, dots) }
+  }
+}
+
+spec fn Table.has_heading(self, name: Text, dots: Leaders) -> Bool {
+  any cell in @cells, written: Text {
+    text.spells(written, cell.words.filter(word => not dots.has(word)))
+      and name == written.replace("\n", " ")
+  }
 }
 
 pub spec fn Table.covers_its_grid(self) -> Bool {
