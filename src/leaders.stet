@@ -28,25 +28,58 @@ pub fn find(words: [Word]) -> Leaders {
   claim every word in words { result.has(word) == is_leader(word, words) }
 
   dots = words.filter_map(word => if is_dots(word.text) { word.box } else { none })
-  tallest = dots.map(box => box.height()).max() else return Leaders { boxes: Set() }
-  by_left = dots.sorted_by(box => box.left)
-  by_top = dots.sorted_by(box => box.top)
-  var boxes = Set<Rect>()
-  for at, word in words {
-    invariant every each in by_top {
-      boxes.has(each) == any other in words[..at] { comes_just_after(each, other.box) }
-    }
+  if dots.is_empty() { return Leaders { boxes: Set() } }
 
-    // Each of these has all the dots that follow the word. A long table has many in the first, and
-    // a wide one in the second.
-    box = word.box
-    after = between(by_left, box.left, box.right + box.height(), each => each.left)
-    level = between(by_top, box.top - tallest, box.bottom, each => each.top)
-    nearby = if after.size < level.size { after } else { level }
-    boxes.extend(nearby.filter(each => follows(each, box)))
+  index = Index.of(words)
+  leading = dots.filter(box => index.has_word_before(box))
+
+  prove every box in leading {
+    any word in index.by_top { comes_just_after(box, word) }
   }
 
-  Leaders { boxes }
+  prove every box in leading {
+    any other in words { comes_just_after(box, other.box) }
+  }
+
+  Leaders { boxes: Set.of(leading) }
+}
+
+// The boxes of a page's words, in two orders. None is taller or wider than it says.
+type Index { by_left: List<Rect>, by_top: List<Rect>, tallest: Int, widest: Int }
+  claim every box: Rect { @by_left.has(box) == @by_top.has(box) }
+  claim every box in @by_top {
+    box.bottom - box.top <= @tallest and box.right - box.left <= @widest
+  }
+  claim every i in 0..@by_left.size, j in i..@by_left.size { @by_left[i].left <= @by_left[j].left }
+  claim every i in 0..@by_top.size, j in i..@by_top.size { @by_top[i].top <= @by_top[j].top }
+
+fn Index.of(words: [Word]) -> Index {
+  claim every word in words { result.by_top.has(word.box) }
+  claim every box in result.by_top {
+    any word in words { word.box == box }
+  }
+
+  boxes = words.map(word => word.box)
+  Index {
+    tallest: boxes.map(box => box.height()).max() else panic("dots are a word"),
+    widest: boxes.map(box => box.width()).max() else panic("dots are a word"),
+    by_left: boxes.sorted_by(box => box.left),
+    by_top: boxes.sorted_by(box => box.top),
+  }
+}
+
+fn Index.has_word_before(self, dots: Rect) -> Bool {
+  claim result == any word in @by_top { comes_just_after(dots, word) }
+
+  // Each of these has every word that the dots can follow. A long table has many in the first, and
+  // a wide one in the second.
+  before = between(@by_left, dots.left - @widest - @tallest, dots.left - 1, word => word.left)
+  level = between(@by_top, dots.top - @tallest, dots.bottom, word => word.top)
+  if before.size < level.size {
+    before.any(word => follows(dots, word))
+  } else {
+    level.any(word => follows(dots, word))
+  }
 }
 
 fn is_dots(written: Str) -> Bool {

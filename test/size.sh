@@ -81,3 +81,19 @@ draw 'box(0, 0, 80, 1200000)
   }'
 expect_tables 1 '60,000 rows, 2 columns' 20000
 [ "$(grep -c 'so the cell was left whole' out)" = 20000 ]
+
+# Leaders follow half of the words, in a long table and a wide one.
+for columns in 2 100; do
+  draw 'width = 60 * '$columns'; height = 1000000 / '$columns'
+    box(0, 0, width, height)
+    for (y = 0; y < height; y += 20) for (x = 0; x < width; x += 60) {
+      word(x + 5, y + 5, x ? "1" : "w"); word(x + 18, y + 5, "........", 40)
+    }'
+  "$PROGRAM" page.json --format text > out
+  [ "$(grep -c ': 1 \.*  \[w; 1\]$' out)" = $(((50000 / columns - 1) * (columns - 1))) ]
+done
+
+# All of the dots lie on one another, so most follow thousands of words.
+draw 'box(0, 0, 80, 40); for (at = 0; at < 100000; at++) word(-1000 + at % 300, at % 7, "....", 400)'
+"$PROGRAM" page.json --format text > out
+[ "$(tail -n 1 out | wc -w)" = 100000 ]
