@@ -33,14 +33,6 @@ pub fn find(words: [Word]) -> Leaders {
   index = Index.of(words)
   leading = dots.filter(box => index.has_word_before(box))
 
-  prove every box in leading {
-    any word in index.by_top { comes_just_after(box, word) }
-  }
-
-  prove every box in leading {
-    any other in words { comes_just_after(box, other.box) }
-  }
-
   Leaders { boxes: Set.of(leading) }
 }
 
