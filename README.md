@@ -132,6 +132,22 @@ A row gets the first of these doubts that fits. With `ruled` it can only get the
 | `lone_label` | Was made by `auto`, and has a line with text in the first column that is no entry |
 | `unruled_rows` | Has several lines in every filled cell |
 
+## Dot leaders
+A *leader* is a word of four or more full stops and nothing else, which follows another word on its
+line by no more than that word's height. Tables, columns, rows and headers are found as if the leaders
+weren't there, so "Cash ........ 120" is two cells. A leader is then placed by its center, and shows in
+its cell's `words` and `text`, but in no path. A heading that has only leaders is blank.
+
+Where leaders reach into a gap, its break goes halfway from their furthest right end to the gap's right
+side, so the dots stay with the text that they follow. A break that continues a column line stays on it.
+- Anything else is an ordinary word, and can close a gap: "...", dots that are part of a label's word,
+  spaced dots, dashes and the character "…". Dots that stand alone for a missing figure are a figure.
+- Dots for a missing figure are a leader if they are that close to the word before, even across a rule.
+- No break passes through a leader. One that runs past its gap, as to a short figure under a wider
+  figure or heading, leaves its cell whole, with a `crossed_gap` doubt. So does one that crosses a
+  column line which the break continues. Headers then go by the cells as they are.
+- A leader in a row break's way keeps its two lines in one row.
+
 ## What is proved, and what is only tested
 These are proved of the report, for every page and every setting, if the program doesn't crash:
 - Every word appears exactly once. It is in a cell that has its center, or else it is unplaced and
@@ -144,6 +160,8 @@ These are proved of the report, for every page and every setting, if the program
   through a word on the page, and nor does an unruled right side there.
 - No row break passes through a word on the page, or through a table that is nested in one of its
   table's cells. A break that is exactly level with one of the table's own rules is only tested.
+- No header path has a leader in it: each of its headings is the words of one of the table's cells,
+  without just those that are leaders. Which cells a path names is only tested.
 
 The proofs start from the page as it was read, and stop before the report is written. They don't say
 that any table or break is found, and they take a table's rules as they are once they have been
@@ -167,6 +185,8 @@ joined and straightened. So the rest is only tested:
 | Where headings pair off, every figure is under its own | The same, and with vertical rules or a title. Ragged text, against a slow model |
 | Entries, where rows are split, their cells and their doubts, for each `--rows` | Generated accounts and random scrawls, against a slow model |
 | Two entries never share a row without a doubt | The same, and generated lines that overlap |
+| Leaders change no table's outline, and otherwise only move breaks or get in their way | Scrawls and accounts, against the same pages without them |
+| Where leaders move a break to | Generated tables with leaders in their gaps |
 | Header rows and columns, roles, paths and doubtful words | Generated pages, against slow models |
 | The order of the words in `text` | Generated lines with raised and lowered words |
 | Which gaps count as clear, and a table's other doubts | Drawn examples |
