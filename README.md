@@ -155,13 +155,13 @@ These are proved of the report, for every page and every setting, if the program
 - A cell's `text` is its `words`, each once and whole, with a space or a newline between them.
 - The spans of a table's cells stay inside its grid, and each slot of the grid is in exactly one.
   The rows and columns fill the table's box, and a cell's box is just the ones that it spans.
-- A cell's `unruled_sides` are just those that none of its table's straightened rules runs all along.
-- Inside a table, every unruled left side is marked `after_break`. No side that is so marked passes
-  through a word on the page, and nor does an unruled right side there.
-- No row break passes through a word on the page, or through a table that is nested in one of its
-  table's cells. A break that is exactly level with one of the table's own rules is only tested.
-- No header path has a leader in it: each of its headings is the words of one of the table's cells,
-  without just those that are leaders. Which cells a path names is only tested.
+- A cell's `unruled_sides` lists exactly the sides that its table's rules don't cover in full.
+- No unruled column break passes through a word. Each cell with one on its left is marked `after_break`.
+- No break that `--rows` makes passes through a word or a nested table. This is only tested where the
+  break is exactly level with one of the table's rules. It doesn't cover the cuts that get an
+  `irregular_region` doubt, which can pass through a word.
+- No header path has a leader in it. Each heading in a path is all of one cell's words but its leaders.
+  Which cells a path names is only tested.
 
 The proofs start from the page as it was read, and stop before the report is written. They don't say
 that any table or break is found, and they take a table's rules as they are once they have been
@@ -185,8 +185,8 @@ joined and straightened. So the rest is only tested:
 | Where headings pair off, every figure is under its own | The same, and with vertical rules or a title. Ragged text, against a slow model |
 | Entries, where rows are split, their cells and their doubts, for each `--rows` | Generated accounts and random scrawls, against a slow model |
 | Two entries never share a row without a doubt | The same, and generated lines that overlap |
-| Leaders change no table's outline, and otherwise only move breaks or get in their way | Scrawls and accounts, against the same pages without them |
-| Where leaders move a break to | Generated tables with leaders in their gaps |
+| Leaders change no table's outline, nor its cells if they neither move nor block a break | Scrawls and accounts, against the same pages without them |
+| Where leaders move a break to, and that this changes nothing else | Generated tables with no inner vertical rules. With one through only some rows, it can change the columns (see REVIEWS.md) |
 | Header rows and columns, roles, paths and doubtful words | Generated pages, against slow models |
 | The order of the words in `text` | Generated lines with raised and lowered words |
 | Which gaps count as clear, and a table's other doubts | Drawn examples |
