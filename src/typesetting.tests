@@ -29,6 +29,20 @@ pub fn typeset(width: Int, rule_ys: [Int], lines: [List<Phrase>]) -> Page {
   Page { rules: rule_ys.map(y => Rect { left: 0, top: y, right: width, bottom: y }), words }
 }
 
+// Rows that are 20 high from `top` down, with a word every 100 across. A `_` leaves a cell blank.
+pub fn in_columns(top: Int, rows: [Str]) -> List<List<Phrase>> {
+  List.filled_by(rows.size, row => {
+    cells = rows[row].words().list()
+    phrases = List.filled_by(cells.size, column => (100 * column + 10, cells[column]))
+    line(top + 20 * row + 5, phrases.filter(phrase => phrase.1 != "_"))
+  })
+}
+
+// A page of such rows, with a rule from 0 to 300 above and below each.
+pub fn tabulated(rows: [Str]) -> Page {
+  typeset(300, List.filled_by(rows.size + 1, row => 20 * row), in_columns(0, rows))
+}
+
 // The four rules that draw a box.
 pub fn sides_of(box: Rect) -> List<Rect> { geometry.Side.all.map(side => box.side(side)) }
 
