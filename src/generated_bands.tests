@@ -4,8 +4,10 @@ import random { Rng }
 import ./geometry { Rect }
 import ./page { Page, Word }
 import ./random_bands { Band, any_bands, page_width, rule_some, set_bands }
-import ./rebuild
+import ./random_pages { dotted }
+import ./rebuild { Settings }
 import ./report { Row, Table }
+import ./rows { Mode }
 import ./typesetting { sides_of }
 
 test "only prose parts two tables without a doubt, which is the lower one's last" (seed: u64) {
@@ -245,4 +247,29 @@ test "a ruled table keeps its rows as it grows, even if no rule closes its top o
 
   expect rebuild.rebuild(input).tables.map(each => each.rows)
     == [bands.map(band => Row { top: band.top, bottom: band.bottom })]
+}
+
+test "a row that is taken in spans a drawn line only where its text does, and then has a doubt" (
+  seed: u64,
+  mode: Mode,
+) {
+  var rng = random.new(seed)
+  var bands = any_bands(random_bands.Kind.all, edit rng)
+  rule_some(edit bands, edit rng)
+  input = dotted(set_bands(bands, edit rng), seed)
+  for found in rebuild.rebuild(input, Settings { rows: mode }).tables {
+    if not bands.any(band => band.is_ruled and found.box.top <= band.top < found.box.bottom) {
+      continue
+    }
+
+    for cell in found.cells {
+      for x in [100, 200].filter(x => cell.box.left < x < cell.box.right) {
+        line = Rect { ..cell.box, left: x, right: x }
+        expect found.doubts.any(doubt => doubt.kind is :crossed_gap and doubt.box == line)
+
+        // The line may fall in the space between two words, which is 3 wide.
+        expect input.words.any(word => word.box.is_near(line, 1))
+      }
+    }
+  }
 }

@@ -225,6 +225,40 @@ test "every figure is under its own heading, whichever rows the vertical rules r
   expect_as_set(rebuild.rebuild(input, Settings { min_gap }).tables, rows)
 }
 
+// Blanks cells at random, and often all of a column, but leaves two in each row to show columns.
+fn blank_some(edit rows: List<List<Text>>, edit rng: Rng) {
+  sparse = rng.below(rows[0].size)
+  for edit row in rows {
+    if row.size > 2 and rng.below(4) > 0 { row[sparse] = "" }
+    for _ in 3..row.size { row[rng.below(row.size)] = "" }
+  }
+}
+
+// Blanks can spoil the pairing, so each heading is set as its figures are.
+fn any_even_style(column_count: Size, min_gap: MinGap?, edit rng: Rng) -> Style {
+  style = any_style(column_count, min_gap, edit rng)
+  Style { ..style, headings: style.body }
+}
+
+test "every cell is as it was set, however blank, whichever rows the vertical rules run through" (
+  row_count: Count,
+  column_count: Count,
+  min_gap: MinGap?,
+  is_boxed: Bool,
+  seed: u64,
+) {
+  var rng = random.new(seed)
+  var rows = any_rows(row_count, column_count, edit rng)
+  blank_some(edit rows, edit rng)
+  style = any_even_style(column_count, min_gap, edit rng)
+  var input = set_table(rows, style)
+  rule_some_rows(edit input, style, edit rng)
+  if is_boxed { rule_down(edit input, [0, style.column_left(column_count)]) }
+  found = rebuild.rebuild(input, Settings { min_gap }).tables
+  expect_as_set(found, rows)
+  expect not found[0].doubts.any(doubt => doubt.kind is :spanning_heading)
+}
+
 test "every figure is under its own heading, wherever a title above them is set" (
   row_count: Count,
   column_count: Count,
