@@ -25,6 +25,7 @@
 11. An unruled row break never passes through a word or a nested table.
 12. Except with `--rows ruled`, two entries never share a row without a doubt.
 13. No header path has a leader in it.
+14. In a row that a ruled table takes in, no cell spans a drawn column line without a doubt.
 
 ## Other rules that a user would notice
 Rules and tables
@@ -48,8 +49,17 @@ Vertical rules through only some rows
   of the table's inner vertical rules. Prose beside a box doesn't show columns.
 - An underline in the band doesn't stop it. A rule that doesn't match, but reaches from the band's
   first column to its last, does.
-- If the rule is the edge of a table with only horizontal rules, all of that table comes with it. The
-  new rows split into columns as any others do.
+- If the rule is the edge of a table with only horizontal rules, all of that table comes with it.
+- A *drawn line* is a line between ruled cells, so a tick draws none. Each row that is taken in is split
+  on every drawn line, however blank its cells, and at gaps as any row is. Where text or a nested table
+  is in the way, the cell stays whole there, with a `crossed_gap` doubt.
+- A ruled cell that is as wide as its table is split likewise, if its own words show columns, as a
+  band's do, and neither they nor a nested table lie across any drawn line.
+- Text is across a drawn line even if that falls between two words, unless they are a gap's width apart.
+- A gap that is due such a break is clear, and has no `unclear_gap` doubt. But that splits no other ruled
+  cell, and raises no doubt there.
+- Rule 4 comes first. So a wide ruled cell whose text is all in one drawn column stays whole, if its table
+  took in no row and has no clear gap.
 - Where no rule closed the table's top or bottom, its rows still stay apart from the new ones, with an
   `irregular_region` doubt.
 - Wrapped text that keeps to one column gives the same `parted_table` doubt next to rows that were

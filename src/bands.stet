@@ -101,6 +101,10 @@ fn Contents.words_in(self, box: Rect) -> List<Word> {
   @words_by_height[first..end].filter(word => box.has(word.box.center()))
 }
 
+pub fn show_columns(words: [Word], min_gap: Int?) -> Bool {
+  filling_of(words, [], min_gap) is :columns(_)
+}
+
 fn filling_of(own: [Word], inner: [Rect], min_gap: Int?) -> Filling {
   // A row's text stands beside a nested table, while a caption is above or below its table.
   is_row = inner.any(frame => own.any(word => is_level(word.box, frame)))

@@ -1,8 +1,12 @@
 // Tests of blank cells, where vertical rules run through only some rows.
 
+import ./doubts { Kind }
+import ./geometry { Rect }
 import ./listing
+import ./page { Page }
 import ./rebuild
-import ./typesetting { tabulated, uprights }
+import ./report { Table }
+import ./typesetting { in_columns, line, sides_of, tabulated, typeset, uprights, with_dots }
 
 test "a blank corner in a row that is taken in is a cell of its own" {
   var input = tabulated(["_ Q1 Q2", "North 120 135", "South 98 101", "West 70 75"])
@@ -66,4 +70,79 @@ test "a total that is boxed right across its table is split on the drawn lines" 
       row 3, column 1:  [Total; Qty]
       row 3, column 2: 70  [Total; Cost]
     `
+}
+
+// Three rows of prices, and a fourth with these phrases.
+fn prices_above(phrases: [(Int, Str)]) -> Page {
+  rows = in_columns(0, ["Item Qty Cost", "Tea _ 30", "Cake _ 40"])
+  typeset(300, [0, 20, 40, 60, 80], rows + [line(65, phrases)])
+}
+
+// The same in a box, whose inner vertical rules stop at the last row.
+fn boxed_above(phrases: [(Int, Str)]) -> Page {
+  var input = prices_above(phrases)
+  input.rules += uprights([0, 300], 0, 80) + uprights([100, 200], 0, 60)
+  input
+}
+
+fn first_table(input: Page) -> Table { rebuild.rebuild(input).tables[0] }
+
+fn Table.row_text(self, row: Size) -> Text {
+  @cells.filter(cell => cell.span.row == row).map(cell => cell.text).join("|")
+}
+
+// The kind and the left of each doubt that isn't about an open side.
+fn Table.doubted(self) -> List<(Kind, Int)> {
+  @doubts.filter(doubt => doubt.kind is not :open_side).map(doubt => (doubt.kind, doubt.box.left))
+}
+
+test "a row that is taken in stays whole just where a phrase is in the way" {
+  var input = prices_above([(10, "Total of all before tax"), (210, "70")])
+  input.rules += uprights([0, 100, 200, 300], 0, each(20, 60))
+  found = first_table(input)
+  expect found.row_text(3) == "Total of all before tax|70"
+    and found.doubted() == [(:crossed_gap, 100)]
+}
+
+test "a wide ruled cell isn't split on the drawn lines unless its words show columns" {
+  found = first_table(boxed_above([(10, "Tax included")]))
+  expect found.row_text(3) == "Tax included" and found.doubts.is_empty()
+}
+
+test "nor is it if a word, a phrase or a nested table lies across one" {
+  var with_box = boxed_above([(10, "Paid"), (130, "5")])
+  with_box.rules += sides_of(Rect { left: 195, top: 65, right: 205, bottom: 75 })
+  found =
+    first_table(each(with_box, boxed_above([(10, "Paid"), (184, each("yesterday", "the rest"))])))
+  expect found.cells[9..].map(cell => cell.span.column_span) == [1, 2]
+  expect found.doubts.is_empty()
+}
+
+test "a title and a note stay whole, in a box whose total is split" {
+  var input = tabulated(["Prices", "Item Qty Cost", "Tea 2 30", "Total _ 30", "Estimated"])
+  input.rules += uprights([0, 300], 0, 100) + uprights([100, 200], 20, 60)
+  found = first_table(input)
+  expect [0, 3, 4].map(row => found.row_text(row)) == ["Prices", "Total||30", "Estimated"]
+  expect found.doubted() == [(:header_rows, 0)]
+}
+
+test "a leader across one drawn line leaves a wide ruled cell whole at that line alone" {
+  found = first_table(with_dots(boxed_above([(10, "Total"), (210, "70")]), [(65, 38, 190)]))
+  expect found.cells.last()?.column_path == ["Cost"] and found.doubted() == [(:crossed_gap, 100)]
+}
+
+test "a gap that no drawn line runs through is still unclear" {
+  found = first_table(boxed_above([(10, "Total"), (210, "70"), (260, "net")]))
+  expect found.row_text(3) == "Total||70 net" and found.doubted() == [(:unclear_gap, 240)]
+}
+
+test "a ruled table with no clear gap stays as drawn, though a wide cell's words show columns" {
+  var input = boxed_above([(10, "Note"), (60, "net")])
+  expect first_table(input).row_text(3) == "Note net"
+  expect first_table(input).doubted() == [(:unclear_gap, 45)]
+
+  input = tabulated(["Item Qty Cost", "Tea 2 30", "Total _ 30", "Note net"])
+  input.words[9].box = Rect { left: 60, top: 65, right: 75, bottom: 75 }
+  input.rules += uprights([0, 300], 0, 80) + uprights([100, 200], 0, 40)
+  expect first_table(input).cells.last()?.span.column_span == 1
 }

@@ -50,6 +50,9 @@ pub fn Edges.has(self, position: Int) -> Bool {
   @list.get(@list.partition_point(edge => edge < position)) == position
 }
 
+// All but the first and the last.
+pub fn Edges.inner(self) -> [Int] { @list[1..@list.size - 1] }
+
 pub fn Edges.intervals(self) -> List<(Int, Int)> {
   List.filled_by(@interval_count(), at => (@list[at], @list[at + 1]))
 }

@@ -9,10 +9,14 @@ import ./segments { Segment, Segments }
 pub data Outline {
   frame: Rect,
   ruling: Ruling,
-  strays: List<Rect> = [],  // Rules that reach into the frame, but belong to no table.
-  parted_at: Int? = none,   // The bottom of a table above, which this one may be the rest of.
-  seams: List<Rect> = [],   // Where its top or its bottom was, before it took in more rows.
+  strays: List<Rect> = [],   // Rules that reach into the frame, but belong to no table.
+  parted_at: Int? = none,    // The bottom of a table above, which this one may be the rest of.
+  seams: List<Rect> = [],    // Where its top or its bottom was, before it took in more rows.
+  grown_from: Rect? = none,  // Its frame before it took in any.
 }
+
+// The frame without the rows that were taken in.
+pub fn Outline.ruled_part(self) -> Rect { @grown_from else @frame }
 
 // What encloses its cells. A seam keeps two rows apart even if nobody drew it.
 pub fn Outline.borders(self) -> Ruling {

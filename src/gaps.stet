@@ -41,6 +41,7 @@ pub fn usual_min_width(text_height: Int) -> Int { text_height + 1 }
 // `lines` has the boxes of each line of text, from left to right. `known` has the table's column
 // lines so far, in order, and a break goes on one of them if it can. `drawn` has those that are
 // rules. The `leaders` aren't in `lines`. They can move a break, but never make or prevent one.
+// `settled` has the lines that get a break whatever the gaps, so no gap there is unclear.
 pub fn find(
   lines: [List<Rect>],
   leaders: [Rect],
@@ -48,6 +49,7 @@ pub fn find(
   known: [Int],
   drawn: [Int],
   paired: Pairing?,
+  settled: [Int] = [],
 ) -> Breaks {
   require min_width > 0
 
@@ -85,7 +87,8 @@ pub fn find(
     }
   }
 
-  Breaks { clear, unclear: all.filter(x => not clear.has(x)) }.past(leaders, spaces, known)
+  unclear = all.filter(x => not clear.has(x) and within(settled, spaces[x]).is_empty())
+  Breaks { clear, unclear }.past(leaders, spaces, known)
 }
 
 // Moves each break past the leaders that reach into its space, unless it is on a known line. It
@@ -159,6 +162,13 @@ pub fn phrase_extents(line: [Rect], min_width: Int) -> List<(Int, Int)> {
 // room.
 pub fn has_room(line: [Rect], x: Int, min_width: Int) -> Bool {
   phrase_extents(line, min_width).all(((left, right)) => not left < x < right)
+}
+
+// The same, at each of the ascending `xs`.
+pub fn has_room_at_each(line: [Rect], xs: [Int], min_width: Int) -> Bool {
+  phrase_extents(line, min_width).all(((left, right)) => {
+    xs.partition_point(x => x <= left) == xs.partition_point(x => x < right)
+  })
 }
 
 fn Spaces.of(spaces: [Extent]) -> Spaces {

@@ -158,6 +158,7 @@ fn Ground.is_row_of(self, outline: Outline, band: Band) -> Bool {
 }
 
 fn take_in(edit outline: Outline, piece: Piece, drifting: [Rect], tolerance: Size) {
+  outline.grown_from = outline.ruled_part()
   (top, bottom) = (piece.rules[0].top, piece.rules[piece.rules.size - 1].top)
   if top < outline.frame.top {
     outline.seams.push(outline.frame.side(:top))

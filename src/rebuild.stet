@@ -233,7 +233,14 @@ fn draft_table(
   outline = outlines[id]
   nested = relations.children.map(child => outlines[child].frame)
   words = dots.removed_from(pile)
-  plan = unruled.plan(ruled, words, dots.boxes_among(pile), nested, settings.min_gap)
+  plan = unruled.plan(
+    ruled,
+    outline.ruled_part(),
+    words,
+    dots.boxes_among(pile),
+    nested,
+    settings.min_gap,
+  )
   in_columns = plan.apply(ruled, page_words)
   crossed = plan.crossed_gaps(in_columns)
   has_columns = in_columns.columns.interval_count() > 1

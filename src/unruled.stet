@@ -1,5 +1,6 @@
 // Splits a table's ruled cells into the columns that their text falls in.
 
+import ./bands
 import ./doubts { Doubt }
 import ./gaps
 import ./geometry { Point, Rect }
@@ -14,8 +15,9 @@ import ./tiling { breaks_miss_all }
 data FilledCell {
   number: Size,
   box: Rect,
-  lines: List<List<Rect>>,  // The boxes of each line of text, from left to right.
-  has_table: Bool = false,  // If so, the nested table's frame counts as a line.
+  lines: List<List<Rect>>,      // The boxes of each line of text, from left to right.
+  has_table: Bool = false,      // If so, the nested table's frame counts as a line.
+  follows_rules: Bool = false,  // Whether it is split on each drawn line, whatever the gaps.
 }
 
 // The ruled cells that have the same left and right sides, from the top down.
@@ -32,15 +34,24 @@ pub data CrossedGap { cell: Size, x: Int, bare_x: Int, min_gap: Int }
 pub type Plan { cuts: List<Cut>, guesses: List<Doubt> }
 
 // Looks for gaps among the table's own words, and the frames of the tables that are nested in it.
-// Its `leaders` aren't among the words.
-pub fn plan(ruled: Grid, words: [Word], leaders: [Rect], nested: [Rect], min_gap: Int?) -> Plan {
+// Its `leaders` aren't among the words. Its rows outside `ruled_part` were taken in.
+pub fn plan(
+  ruled: Grid,
+  ruled_part: Rect,
+  words: [Word],
+  leaders: [Rect],
+  nested: [Rect],
+  min_gap: Int?,
+) -> Plan {
   var found = Plan { cuts: [], guesses: [] }, known = ruled.columns.list
   leaders_by_cell = leaders.group_by(box => ruled.cell_at(box.center()))
-  for column in ruled_columns(ruled, words, nested, min_gap) {
+  for column in ruled_columns(ruled, ruled_part, words, nested, min_gap) {
     headings = column.spanning_headings()
     rest = column.cells.filter(cell => not headings.has(cell.number))
     lines = rest.flat_map(cell => cell.lines)
     dots = rest.flat_map(cell => leaders_by_cell.get(cell.number) else [])
+    followed = if column.cells.any(cell => cell.follows_rules) { ruled.columns.inner() } else { [] }
+    settled = column.amid_text(followed)
     breaks = gaps.find(
       lines,
       dots,
@@ -48,27 +59,29 @@ pub fn plan(ruled: Grid, words: [Word], leaders: [Rect], nested: [Rect], min_gap
       known,
       drawn: ruled.columns.list,
       paired: column.paired,
+      settled: settled,
     )
-    for x in breaks.clear {
-      bare_x = breaks.moved_from.get(x) else x
-      heading = column.heading_across(x) else column.heading_across(bare_x)
-      kept_whole = if ruled.columns.list.has(x) { none } else { heading }
-      free = rest.filter(
-        cell => cell.has_room_at(x, bare_x, column.min_gap) and kept_whole != cell.number
-      )
-      found.cuts.push(Cut {
-        x,
-        bare_x,
-        min_gap: column.min_gap,
-        free_cells: Set.of(free.map(cell => cell.number)),
-        through: rest.map(cell => cell.box),
+
+    // Rule 4 in NOTES.md: a ruled table with no clear gap keeps the cells that were drawn.
+    is_as_drawn = ruled_part == ruled.frame()
+      and found.cuts.is_empty()
+      and breaks.clear.is_empty()
+      and settled.is_empty()
+    xs = if is_as_drawn { [] } else { Set.of(breaks.clear + followed).keys().sorted() }
+    for x in xs {
+      (is_clear, is_drawn) = (breaks.clear.has(x), ruled.columns.has(x))
+      cut = column.cut_at(x, breaks.moved_from.get(x) else x, is_drawn, cell => {
+        (is_drawn and cell.follows_rules) or (is_clear and not headings.has(cell.number))
       })
 
+      found.cuts.push(cut)
       gaps.insert_in_order(edit known, x)
     }
 
-    if not breaks.clear.is_empty() {
-      found.guesses += headings.map(cell => Doubt(:spanning_heading, ruled.box_of(cell)))
+    for cell in column.cells.filter(each => headings.has(each.number)) {
+      if breaks.clear.any(x => not (cell.follows_rules and ruled.columns.has(x))) {
+        found.guesses.push(Doubt(:spanning_heading, cell.box))
+      }
     }
 
     top = column.cells[0].box.top
@@ -79,6 +92,38 @@ pub fn plan(ruled: Grid, words: [Word], leaders: [Rect], nested: [Rect], min_gap
   }
 
   found
+}
+
+// Those of the `drawn` lines that have text on both sides, in a cell that follows them.
+fn RuledColumn.amid_text(self, drawn: [Int]) -> List<Int> {
+  reaches = @cells.filter_map(cell => {
+    if not cell.follows_rules { return none }
+
+    boxes = cell.lines.flat_map(line => line)
+    (try boxes.map(box => box.left).min(), try boxes.map(box => box.right).max())
+  })
+
+  drawn.filter(x => reaches.any(((left, right)) => left < x < right))
+}
+
+fn RuledColumn.cut_at(
+  self,
+  x: Int,
+  bare_x: Int,
+  is_drawn: Bool,
+  runs_through: fn(FilledCell) -> Bool,
+) -> Cut {
+  kept_whole = if is_drawn { none } else { @heading_across(x) else @heading_across(bare_x) }
+  var cut = Cut { x, bare_x, min_gap: @min_gap, free_cells: Set(), through: [] }
+  for cell in @cells {
+    if not runs_through(cell) { continue }
+    cut.through.push(cell.box)
+    if cell.has_room_at(x, bare_x, @min_gap) and kept_whole != cell.number {
+      _ = cut.free_cells.add(cell.number)
+    }
+  }
+
+  cut
 }
 
 // `piles` has each cell's words.
@@ -99,18 +144,42 @@ fn filled_cells(layout: Grid, piles: [List<Word>], nested: [Rect]) -> List<Fille
 }
 
 // The narrowest come first, so that a cell which spans several can follow their breaks.
-fn ruled_columns(ruled: Grid, words: [Word], nested: [Rect], min_gap: Int?) -> List<RuledColumn> {
+fn ruled_columns(
+  ruled: Grid,
+  ruled_part: Rect,
+  words: [Word],
+  nested: [Rect],
+  min_gap: Int?,
+) -> List<RuledColumn> {
   piles = placement.by_cell(words, ruled)
-  cells = filled_cells(ruled, piles, nested)
-  columns = cells.group_by(cell => (cell.box.left, cell.box.right)).filter_map((_, group) => {
+  var cells = filled_cells(ruled, piles, nested)
+  drawn = ruled.columns.inner()
+  for edit cell in cells {
+    if drawn.is_empty() or cell.box.width() < ruled.frame().width() { continue }
+    is_taken_in = not ruled_part.contains(cell.box)
+    cell.follows_rules = is_taken_in or cell.is_in_columns(piles[cell.number], drawn, min_gap)
+  }
+
+  columns = cells.group_by(cell => (cell.box.left, cell.box.right)).map((_, group) => {
     cell_words = group.map(cell => piles[cell.number])
-    height = try text.usual_height(cell_words.flat_map(pile => pile))
-    width = min_gap else gaps.usual_min_width(height)
+    width = gap_width(cell_words.flat_map(pile => pile), min_gap)
     is_first = group[0].box.left == ruled.frame().left
     RuledColumn { cells: group, min_gap: width, paired: pairing.find(cell_words, width, is_first) }
   })
 
   columns.sorted_by(column => column.cells[0].box.width())
+}
+
+// Where there are no words there are no gaps, so any width will do.
+fn gap_width(words: [Word], min_gap: Int?) -> Int {
+  min_gap else gaps.usual_min_width(text.usual_height(words) else 0)
+}
+
+// Whether its `words` show columns, and nothing in it lies across any of the `drawn` lines.
+fn FilledCell.is_in_columns(self, words: [Word], drawn: [Int], min_gap: Int?) -> Bool {
+  width = gap_width(words, min_gap)
+  bands.show_columns(words, min_gap)
+    and @lines.all(line => gaps.has_room_at_each(line, drawn, width))
 }
 
 // The cells above the first wide space whose text is centered, or starts at the left. A heading is
