@@ -146,3 +146,47 @@ test "a ruled table with no clear gap stays as drawn, though a wide cell's words
   input.rules += uprights([0, 300], 0, 80) + uprights([100, 200], 0, 40)
   expect first_table(input).cells.last()?.span.column_span == 1
 }
+
+test "a table reaches over a blank corner to take in its body" {
+  var input = tabulated(["_ Q1 Q2", "North 120 135", "South 98 101", "West 70 75"])
+  input.rules += uprights([100, 200], 0, 20)
+  expect listing.write(rebuild.rebuild(input)) == `
+    Table 0: 4 rows, 3 columns, at (0, 0)-(300, 80)
+      row 0, column 0:  (header)
+      row 0, column 1: Q1  (header)
+      row 0, column 2: Q2  (header)
+      row 1, column 0: North  (header)
+      row 1, column 1: 120  [North; Q1]
+      row 1, column 2: 135  [North; Q2]
+      row 2, column 0: South  (header)
+      row 2, column 1: 98  [South; Q1]
+      row 2, column 2: 101  [South; Q2]
+      row 3, column 0: West  (header)
+      row 3, column 1: 70  [West; Q1]
+      row 3, column 2: 75  [West; Q2]
+      Doubt at (0, 0)-(0, 80): No rule closes all of this side, so the table was ended here.
+      Doubt at (300, 0)-(300, 80): No rule closes all of this side, so the table was ended here.
+    `
+}
+
+test "a table reaches over an empty last column to take in its headings" {
+  var input = tabulated(["Item Out In", "Pay 900 _", "Gift 50 _", "Sale 12 _"])
+  input.rules += uprights([100, 200], 20, 80)
+  expect listing.write(rebuild.rebuild(input)) == `
+    Table 0: 4 rows, 3 columns, at (0, 0)-(300, 80)
+      row 0, column 0: Item  (header)
+      row 0, column 1: Out  (header)
+      row 0, column 2: In  (header)
+      row 1, column 0: Pay  (header)
+      row 1, column 1: 900  [Pay; Out]
+      row 1, column 2:  [Pay; In]
+      row 2, column 0: Gift  (header)
+      row 2, column 1: 50  [Gift; Out]
+      row 2, column 2:  [Gift; In]
+      row 3, column 0: Sale  (header)
+      row 3, column 1: 12  [Sale; Out]
+      row 3, column 2:  [Sale; In]
+      Doubt at (0, 0)-(0, 80): No rule closes all of this side, so the table was ended here.
+      Doubt at (300, 0)-(300, 80): No rule closes all of this side, so the table was ended here.
+    `
+}
