@@ -273,3 +273,49 @@ test "a row that is taken in spans a drawn line only where its text does, and th
     }
   }
 }
+
+fn without_side_borders(take input: Page) -> Page {
+  input.rules.retain(rule => rule.height() == 0 or 0 < rule.left < page_width)
+  input
+}
+
+test "every row that is found where ruled tables can't reach further is found where they can" (
+  seed: u64,
+) {
+  var rng = random.new(seed)
+  var bands = any_bands(random_bands.Kind.all, edit rng)
+  rule_some(edit bands, edit rng)
+  var input = without_side_borders(set_bands(bands, edit rng))
+  reached = rebuild.rebuild(input).tables.flat_map(each => each.rows)
+
+  // Cuts each ruled table's rules short, on the sides where it has no words.
+  for run in bands.chunks_by(band => band.is_ruled).filter(run => run[0].is_ruled) {
+    (top, bottom) = (run[0].top, run[run.size - 1].bottom)
+    words = input.words.filter(word => top < word.box.top < bottom)
+    for edit rule in input.rules {
+      if rule.height() > 0 or not top <= rule.top <= bottom { continue }
+      if words.all(word => word.box.left > 100) { rule.left = 100 }
+      if words.all(word => word.box.left < 200) { rule.right = 200 }
+    }
+  }
+
+  for row in rebuild.rebuild(input).tables.flat_map(each => each.rows) { expect reached.has(row) }
+}
+
+test "a lone ruled table takes in the same rows, with the same doubts, without its side borders" (
+  seed: u64,
+) {
+  var rng = random.new(seed)
+  bands = any_bands([:empty, :one_line, :wrapped_label, :wrapped_label, :prose], edit rng)
+  plain = set_bands(bands, edit rng)
+  for band in bands.filter(each => each.kind is :headings | :figures) {
+    var input = copy plain
+    input.rules += typesetting.uprights([0, 100, 200, page_width], band.top, band.bottom)
+    bordered = rebuild.rebuild(input).tables
+    if bordered.any(each => (each.box.top, each.box.bottom) == (band.top, band.bottom)) { continue }
+
+    open = rebuild.rebuild(without_side_borders(input)).tables
+    expect open.map(each => (each.box, each.doubts))
+      == bordered.map(each => (each.box, each.doubts))
+  }
+}

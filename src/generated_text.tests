@@ -259,6 +259,31 @@ test "every cell is as it was set, however blank, whichever rows the vertical ru
   expect not found[0].doubts.any(doubt => doubt.kind is :spanning_heading)
 }
 
+test "the same holds with a side border missing, though a table then reaches only as far as it must" (
+  row_count: Count,
+  column_count: Count,
+  min_gap: MinGap?,
+  seed: u64,
+) {
+  var rng = random.new(seed)
+  var rows = any_rows(row_count, column_count, edit rng)
+  blank_some(edit rows, edit rng)
+  style = any_even_style(column_count, min_gap, edit rng)
+  var input = set_table(rows, style)
+  rule_some_rows(edit input, style, edit rng)
+  is_all_ruled = input.rules.any(rule => rule.height() == input.rules[row_count].top)
+  for side in [Int(column_count), 0] {
+    if rng.below(4) == 0 { continue }
+    input.rules.retain(rule => rule.height() == 0 or rule.left != style.column_left(side))
+    outer = min(side, column_count - 1)
+    if is_all_ruled and rows.all(row => row[outer].is_empty()) {
+      for edit row in rows { _ = row.remove(outer) }
+    }
+  }
+
+  expect_as_set(rebuild.rebuild(input, Settings { min_gap }).tables, rows)
+}
+
 test "every figure is under its own heading, wherever a title above them is set" (
   row_count: Count,
   column_count: Count,
