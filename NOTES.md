@@ -26,6 +26,7 @@
 12. Except with `--rows ruled`, two entries never share a row without a doubt.
 13. No header path has a leader in it.
 14. In a row that a ruled table takes in, no cell spans a drawn column line without a doubt.
+15. Reaching further to take in a row never loses a row with text in several columns.
 
 ## Other rules that a user would notice
 Rules and tables
@@ -45,6 +46,9 @@ Rules and tables
 Vertical rules through only some rows
 - A ruled table takes in the next horizontal rule above or below it whose ends match its sides, and so
   on outward. No other ruled table may have that rule, and the upper table wins a tie.
+- A table that takes in nothing reaches past its outermost vertical rules, to where most of the rules
+  that meet them end, even with no words there, if it can then take in a row. It does so on just the
+  sides that it must. By rule 15, it gets no rule that a lower table can take in without reaching.
 - The band between has to show columns, and none of its words or boxes may lie across the line of one
   of the table's inner vertical rules. Prose beside a box doesn't show columns.
 - An underline in the band doesn't stop it. A rule that doesn't match, but reaches from the band's

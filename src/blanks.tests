@@ -190,3 +190,29 @@ test "a table reaches over an empty last column to take in its headings" {
       Doubt at (300, 0)-(300, 80): No rule closes all of this side, so the table was ended here.
     `
 }
+
+fn boxes_of(input: Page) -> List<(Int, Int, Int, Int)> {
+  rebuild.rebuild(input).tables
+    .map(each => (each.box.left, each.box.top, each.box.right, each.box.bottom))
+}
+
+test "a table reaches out on just the sides that a row needs" {
+  var input = tabulated(["_ _ Q1 Q2", "_ _ 120 135"])
+  (left, right) = (each(0, 200), each(400, 500))
+  for edit rule in input.rules { rule.right = 500 }
+  input.rules[2] = Rect { left, top: 40, right, bottom: 40 }
+  input.rules += uprights([200, 300, 400], 0, 20)
+  expect boxes_of(input) == [(left, 0, right, 40)]
+}
+
+test "a table doesn't reach out for a band that is no row of it" {
+  var input = tabulated(["_ Q1 Q2", each("Estimated", "Northumberlandshires _ 135")])
+  input.rules += uprights([100, 200], 0, 20)
+  expect boxes_of(input) == [(100, 0, 300, 20)]
+}
+
+test "nor for a rule that a lower table can take in as it is" {
+  var input = tabulated(["_ Q1 Q2", "North 120 135", "South 98 101", "All 218 236"])
+  input.rules += uprights([100, 200], 0, 20) + uprights([100, 200], 60, 80)
+  expect boxes_of(input) == [(100, 0, 300, 20), (0, 40, 300, 80)]
+}

@@ -13,7 +13,10 @@ pub data Outline {
   parted_at: Int? = none,    // The bottom of a table above, which this one may be the rest of.
   seams: List<Rect> = [],    // Where its top or its bottom was, before it took in more rows.
   grown_from: Rect? = none,  // Its frame before it took in any.
+  wider: List<Rect> = [],    // The frames that it may reach to in order to do so, the widest last.
 }
+
+pub fn Outline.has_grown(self) -> Bool { @grown_from is not none }
 
 // The frame without the rows that were taken in.
 pub fn Outline.ruled_part(self) -> Rect { @grown_from else @frame }
@@ -58,7 +61,13 @@ pub fn outline_of(ruling: Ruling, words: [Word], tolerance: Size) -> Outline? {
   if has_words(Rect { ..reach, top: ruled.bottom }, words) { frame.bottom = reach.bottom }
   if not frame.has_area() { return none }
 
-  Outline { frame, ruling: ruling.snapped_to(frame, tolerance) }
+  Outline { frame, ruling: ruling.snapped_to(frame, tolerance), wider: wider_frames(frame, reach) }
+}
+
+// Moves one side of the frame out to `reach`, or both.
+fn wider_frames(frame: Rect, reach: Rect) -> List<Rect> {
+  sides = [(reach.left, frame.right), (frame.left, reach.right), (reach.left, reach.right)]
+  Set.of(sides).map(((left, right)) => Rect { ..frame, left, right }).filter(box => box != frame)
 }
 
 // A chart has a vertical rule near one end of its horizontal one, which is too long to be a tick.

@@ -33,21 +33,23 @@ pub fn Ground.new(
     lines += piece.rules.map(rule => Line { rule, piece: number })
   }
 
-  for outline in crossed {
-    lines += [outline.frame.side(:top), outline.frame.side(:bottom)].map(rule => Line {
-      rule,
-      piece: none,
-    })
+  var ground = Ground { contents, lines, tolerance }
+  ground.add_edges(crossed.map(outline => outline.frame))
+  ground
+}
+
+fn Ground.add_edges(edit self, boxes: [Rect]) {
+  for box in boxes {
+    @lines += [box.side(:top), box.side(:bottom)].map(rule => Line { rule, piece: none })
   }
 
-  lines.sort_by(line => line.rule.top)
-  Ground { contents, lines, tolerance }
+  @lines.sort_by(line => line.rule.top)
 }
 
 // Returns the ruled tables as they have grown, and the pieces that none of them took. `drifting`
 // has all of the page's drifting rules.
 pub fn Ground.grow(
-  self,
+  edit self,
   crossed: [Outline],
   pieces: [Piece],
   drifting: [Rect],
@@ -55,18 +57,16 @@ pub fn Ground.grow(
   // The upper table goes first, so it wins a tie.
   var grown = crossed.sorted_by(outline => (outline.frame.top, outline.frame.left))
   var is_taken = List.filled(pieces.size, false)
-  for edit outline in grown {
-    for direction in Direction.all {
-      loop {
-        line = @next_line(outline.frame, direction) else break
-        number = line.piece else break
-        if is_taken[number] or not @is_row_of(outline, @band_to(line, outline.frame, direction)) {
-          break
-        }
+  for edit outline in grown { @take_in_rows(edit outline, pieces, edit is_taken, drifting) }
 
-        is_taken[number] = true
-        take_in(edit outline, pieces[number], drifting, @tolerance)
-      }
+  // Tables only reach further now. One that took another's next rule would lose it that row.
+  @add_edges(crossed.flat_map(outline => outline.wider))
+  for edit outline in grown {
+    for frame in copy outline.wider {
+      if outline.has_grown() { break }
+      var reached = Outline { frame, ruling: outline.ruling.snapped_to(frame, @tolerance) }
+      @take_in_rows(edit reached, pieces, edit is_taken, drifting)
+      if reached.has_grown() { outline = reached }
     }
   }
 
@@ -74,11 +74,32 @@ pub fn Ground.grow(
   (grown, left_over.map(at => pieces[at]))
 }
 
+fn Ground.take_in_rows(
+  self,
+  edit outline: Outline,
+  pieces: [Piece],
+  edit is_taken: [Bool],
+  drifting: [Rect],
+) {
+  for direction in Direction.all {
+    loop {
+      line = @next_line(outline.frame, direction) else break
+      number = line.piece else break
+      if is_taken[number] or not @is_row_of(outline, @band_to(line, outline.frame, direction)) {
+        break
+      }
+
+      is_taken[number] = true
+      take_in(edit outline, pieces[number], drifting, @tolerance)
+    }
+  }
+}
+
 // Notes where only wrapped text parts a table that has grown from another table.
 pub fn Ground.mark_partings(self, edit outlines: [Outline]) {
   frames = outlines.map(outline => outline.frame)
   for at, frame in frames {
-    if outlines[at].seams.is_empty() { continue }
+    if not outlines[at].has_grown() { continue }
     for direction in Direction.all {
       far = @past_wrapped_text(frame, direction) else continue
       facing = frames.map(box => direction.opposite().edge_of(box))

@@ -192,7 +192,7 @@ fn use_spare_rules(
 
   contents = Contents(words, crossed, rules, settings.min_gap)
   pieces = stacks.find(rules, contents, tolerance)
-  ground = Ground(contents, crossed, pieces, tolerance)
+  var ground = Ground(contents, crossed, pieces, tolerance)
   var (outlines, left_over) = ground.grow(crossed, pieces, drifting)
   var unused = upright.flat_map(ruling => ruling.rules())
   for piece in left_over {
