@@ -26,7 +26,7 @@ pub fn typeset(width: Int, rule_ys: [Int], lines: [List<Phrase>]) -> Page {
     }
   }
 
-  Page { rules: rule_ys.map(y => Rect { left: 0, top: y, right: width, bottom: y }), words }
+  Page { rules: across(rule_ys, 0, width), words }
 }
 
 // Rows that are 20 high from `top` down, with a word every 100 across. A `_` leaves a cell blank.
@@ -49,6 +49,11 @@ pub fn sides_of(box: Rect) -> List<Rect> { geometry.Side.all.map(side => box.sid
 // A vertical rule at each x.
 pub fn uprights(xs: [Int], top: Int, bottom: Int) -> List<Rect> {
   xs.map(x => Rect { left: x, top, right: x, bottom })
+}
+
+// A horizontal rule at each y.
+pub fn across(ys: [Int], left: Int, right: Int) -> List<Rect> {
+  ys.map(y => Rect { left, top: y, right, bottom: y })
 }
 
 // Adds a word of dots for each (top, left, right), with as many as fit.
