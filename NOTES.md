@@ -26,7 +26,8 @@
 12. Except with `--rows ruled`, two entries never share a row without a doubt.
 13. No header path has a leader in it.
 14. In a row that a ruled table takes in, no cell spans a drawn column line without a doubt.
-15. Reaching further to take in a row never loses a row with text in several columns.
+15. Reaching further to take in a row, or ending a table at a narrower one, never loses a row with
+    text in several columns.
 
 ## Other rules that a user would notice
 Rules and tables
@@ -89,6 +90,11 @@ Tables with only horizontal rules
 - But several lines that show no columns without those tables are prose, unless they keep to one
   column. That is judged by the nearest bands above and below that have lanes of their own, in the
   table that they would otherwise be a row of. With no such band they are a row.
+- A band ends a table, or stops a ruled one from growing, if it holds a narrower table with only
+  horizontal rules. That one has to lie between the band's rules, but may stick out at a side.
+- The band stays a row if its other words show columns, if one of them is level with a table in it, or
+  if a band that shows columns would otherwise be in no table. A band that itself only holds a table
+  doesn't count for that. If either of two such bands would save a row, the lower one stays.
 - Ends match within the tolerance, directly or through other rules. The table is as wide as its
   longest rule, and a rule whose ends are further than the tolerance from that one's is a doubt.
 - A rule counts even if vertical ones touch it, unless they make a table with it, or a chart's axes.

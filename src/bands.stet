@@ -19,7 +19,7 @@ pub type Filling =
   | wrapped(reach: Extent)
   // Text on several lines, beside a ruled table, that runs across the columns of the rows near it.
   | prose
-  // A table with vertical rules, which isn't nested in a row.
+  // A table with vertical rules, or a narrower one without, which isn't nested in a row.
   | other_table
 
 pub data Band {
@@ -42,7 +42,7 @@ pub fn Contents.new(words: [Word], crossed: [Outline], spare: [Rect], min_gap: I
   top_down = spare.sorted_by(rule => rule.top)
   ruled = crossed.map(outline => {
     frame = outline.frame
-    if rules_level_with(frame, top_down).any(rule => frame.contains(rule)) {
+    if starting_within(frame, top_down).any(rule => frame.contains(rule)) {
       Ruled { frame, cells: Grid.of(enclosure.enclosed_cells(outline.ruling, frame)) }
     } else {
       Ruled { frame, cells: none }
@@ -52,8 +52,8 @@ pub fn Contents.new(words: [Word], crossed: [Outline], spare: [Rect], min_gap: I
   Contents { words_by_height: words.sorted_by(word => word.box.center().y), ruled, min_gap }
 }
 
-// Those of the rules that are below the box's top and above its bottom.
-fn rules_level_with(box: Rect, top_down: [Rect]) -> [Rect] {
+// Those of the rules or frames that start below the box's top and above its bottom.
+fn starting_within(box: Rect, top_down: [Rect]) -> [Rect] {
   below_top = top_down[top_down.partition_point(rule => rule.top <= box.top)..]
   below_top[..below_top.partition_point(rule => rule.top < box.bottom)]
 }
@@ -88,6 +88,20 @@ pub fn Contents.band_between(self, upper: Rect, lower: Rect) -> Band {
   Band { box, words, tables: inner, filling, hidden_wrap }
 }
 
+// Whether the band is no row, but just the space around a narrower table. `stacked` has the frames
+// of the tables with only horizontal rules, from the top down.
+pub fn Contents.is_around_narrower(self, band: Band, stacked: [Rect]) -> Bool {
+  box = band.box
+  held = starting_within(box, stacked).filter(frame => {
+    frame.overlaps(box) and frame.bottom < box.bottom and frame.width() < box.width()
+  })
+
+  if held.is_empty() { return false }
+
+  others = band.words.filter(word => not held.any(frame => frame.has(word.box.center())))
+  not stand_beside(others, held + band.tables) and not show_columns(others, @min_gap)
+}
+
 // What the lanes of the words in a box divide them into.
 pub fn Contents.columns_in(self, box: Rect) -> List<Extent> {
   words = @words_in(box)
@@ -106,9 +120,7 @@ pub fn show_columns(words: [Word], min_gap: Int?) -> Bool {
 }
 
 fn filling_of(own: [Word], inner: [Rect], min_gap: Int?) -> Filling {
-  // A row's text stands beside a nested table, while a caption is above or below its table.
-  is_row = inner.any(frame => own.any(word => is_level(word.box, frame)))
-  if not inner.is_empty() and not is_row { return :other_table }
+  if not inner.is_empty() and not stand_beside(own, inner) { return :other_table }
 
   height = text.usual_height(own) else return :one_line
   width = min_gap else gaps.usual_min_width(height)
@@ -125,6 +137,11 @@ fn filling_of(own: [Word], inner: [Rect], min_gap: Int?) -> Filling {
   if lines.size == 1 { return :one_line }
 
   :wrapped(Extent { left: whole.left - width, right: whole.right + width })
+}
+
+// A row's text stands beside a nested table, while a caption is above or below its table.
+fn stand_beside(words: [Word], tables: [Rect]) -> Bool {
+  tables.any(frame => words.any(word => is_level(word.box, frame)))
 }
 
 fn is_level(a: Rect, b: Rect) -> Bool { a.top < b.bottom and b.top < a.bottom }

@@ -3,6 +3,7 @@
 import ./bands { Band, Contents }
 import ./frames { Outline }
 import ./geometry { Rect }
+import ./lone_rows { LoneRows }
 import ./rulings { Ruling }
 import ./stacks { Piece, ends_match }
 
@@ -19,8 +20,13 @@ fn Direction.edge_of(self, box: Rect) -> Rect {
 // A spare rule and the number of its piece, or else the top or the bottom of a ruled table.
 data Line { rule: Rect, piece: Size? }
 
-// What the ruled tables can grow over. `lines` run from the top down.
-pub type Ground { contents: read Contents, lines: List<Line>, tolerance: Size }
+// What the ruled tables can grow over. `lines` and `stacked` run from the top down.
+pub type Ground {
+  contents: read Contents,
+  lines: List<Line>,
+  stacked: List<Rect>,  // The frames of the tables with only horizontal rules.
+  tolerance: Size,
+}
 
 pub fn Ground.new(
   contents: Contents,
@@ -33,7 +39,7 @@ pub fn Ground.new(
     lines += piece.rules.map(rule => Line { rule, piece: number })
   }
 
-  var ground = Ground { contents, lines, tolerance }
+  var ground = Ground { contents, lines, stacked: stacks.table_frames(pieces), tolerance }
   ground.add_edges(crossed.map(outline => outline.frame))
   ground
 }
@@ -53,11 +59,14 @@ pub fn Ground.grow(
   crossed: [Outline],
   pieces: [Piece],
   drifting: [Rect],
+  edit lone: LoneRows,
 ) -> (List<Outline>, List<Piece>) {
   // The upper table goes first, so it wins a tie.
   var grown = crossed.sorted_by(outline => (outline.frame.top, outline.frame.left))
   var is_taken = List.filled(pieces.size, false)
-  for edit outline in grown { @take_in_rows(edit outline, pieces, edit is_taken, drifting) }
+  for edit outline in grown {
+    @take_in_rows(edit outline, pieces, edit is_taken, drifting, edit lone)
+  }
 
   // Tables only reach further now. One that took another's next rule would lose it that row.
   @add_edges(crossed.flat_map(outline => outline.wider))
@@ -65,7 +74,7 @@ pub fn Ground.grow(
     for frame in copy outline.wider {
       if outline.has_grown() { break }
       var reached = Outline { frame, ruling: outline.ruling.snapped_to(frame, @tolerance) }
-      @take_in_rows(edit reached, pieces, edit is_taken, drifting)
+      @take_in_rows(edit reached, pieces, edit is_taken, drifting, edit lone)
       if reached.has_grown() { outline = reached }
     }
   }
@@ -80,19 +89,42 @@ fn Ground.take_in_rows(
   pieces: [Piece],
   edit is_taken: [Bool],
   drifting: [Rect],
+  edit lone: LoneRows,
 ) {
   for direction in Direction.all {
     loop {
-      line = @next_line(outline.frame, direction) else break
-      number = line.piece else break
-      if is_taken[number] or not @is_row_of(outline, @band_to(line, outline.frame, direction)) {
-        break
+      (row, number) = @next_row(outline, outline.frame, direction, is_taken) else break
+      if @is_around_narrower(row) {
+        // That ends the table, unless a single row beyond it would then be lost.
+        if pieces[number].is_table() { break }
+        (beyond, _) = @next_row(outline, row.box, direction, is_taken) else break
+        if @is_around_narrower(beyond) or lone.try_leaving(beyond.box) { break }
       }
 
       is_taken[number] = true
       take_in(edit outline, pieces[number], drifting, @tolerance)
     }
   }
+}
+
+// The band next to the box, and the piece that has its far rule, if the table could take them in.
+fn Ground.next_row(
+  self,
+  outline: Outline,
+  box: Rect,
+  direction: Direction,
+  is_taken: [Bool],
+) -> (Band, Size)? {
+  line = try @next_line(box, direction)
+  number = try line.piece
+  if is_taken[number] { return none }
+
+  band = @band_to(line, box, direction)
+  if @is_row_of(outline, band) { (band, number) } else { none }
+}
+
+fn Ground.is_around_narrower(self, band: Band) -> Bool {
+  @contents.is_around_narrower(band, @stacked)
 }
 
 // Notes where only wrapped text parts a table that has grown from another table.
@@ -122,6 +154,8 @@ fn Ground.past_wrapped_text(self, frame: Rect, direction: Direction) -> Rect? {
 
   loop {
     band = @band_to(try @next_line(edge, direction), edge, direction)
+    if @is_around_narrower(band) { return none }
+
     passed.push(band)
     match band.filling {
       :columns(_) => break

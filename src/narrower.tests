@@ -1,8 +1,9 @@
 // Tests of a narrower table between the rules of a wider one, with only horizontal rules.
 
 import ./listing
+import ./page { Page }
 import ./rebuild
-import ./typesetting { across, in_columns, line, typeset }
+import ./typesetting { Phrase, across, in_columns, line, typeset, uprights }
 
 test "a narrower table between two others keeps them apart" {
   var input = typeset(
@@ -48,4 +49,53 @@ test "a narrower table between two others keeps them apart" {
     Unplaced words
       Towns People
     `
+}
+
+// Each letter is a band that is 100 high. An `r` is a row, an `R` is one with vertical rules, and
+// an `n` has a narrower table from 30 to 70, under a caption. `others` are any further words.
+fn banded(letters: Str, others: List<Phrase> = []) -> Page {
+  var lines: List<List<Phrase>> = [others], rules = across([0], 0, 300)
+  for at, letter in letters.bytes {
+    top = 100 * at
+    rules += across([top + 100], 0, 300)
+    if letter == 'R' { rules += uprights([0, 100, 200, 300], top, top + 100) }
+    if letter == 'n' {
+      lines += in_columns(top + 10, ["Towns", "_ Town Pop", "_ Ely 20"])
+      rules += across([top + 30, top + 50, top + 70], 105, 240 + 5 * at)
+    } else {
+      lines += in_columns(top, ["Tea 2 30"])
+    }
+  }
+
+  Page { ..typeset(300, [], lines), rules }
+}
+
+// The letters of each wide table.
+fn tables_in(letters: Str, others: List<Phrase> = []) -> List<Text> {
+  rebuild.rebuild(banded(letters, others)).tables
+    .filter(each => each.box.width() == 300)
+    .map(each => "{letters[each.box.top / 100..each.box.bottom / 100]}")
+}
+
+test "the band stays a row if its other words show columns, or one is level with the table" {
+  expect tables_in("rrnrr", line(each(220, 270), [(10, "Key")])) == ["rr", "rr"]
+  expect tables_in("rrnrr", line(each(221, 269), [(10, "Key")])) == ["rrnrr"]
+  expect tables_in("rrnrr", line(280, [(210, "25")])) == ["rrnrr"]
+}
+
+test "it stays a row just where a row would otherwise be in no table" {
+  for letters in ["rn", "nr", "rnrr", "rrnr", "rnnr"] { expect tables_in(letters) == [letters] }
+  expect tables_in("nn").is_empty()
+  expect tables_in("nrrn") == ["rr"]
+  expect tables_in("rnnrr") == ["rn", "rr"]
+  expect tables_in("rnrnrr") == ["rnr", "rr"]
+  expect tables_in("rrnrnrr") == ["rr", "rnrr"]
+}
+
+test "it ends a ruled table too, and a row that one takes in isn't left over" {
+  expect tables_in("Rnrr") == ["R", "rr"]
+  expect tables_in("RrrnrrR") == ["Rrr", "rrR"]
+  expect tables_in("RnrrR") == ["R", "rrR"]
+  expect tables_in("Rnrnrr") == ["R", "rnrr"]
+  for letters in ["Rnr", "rnR", "Rrnr"] { expect tables_in(letters) == [letters] }
 }

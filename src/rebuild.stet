@@ -10,6 +10,7 @@ import ./grid { Grid }
 import ./growth { Ground }
 import ./headers
 import ./leaders { Leaders }
+import ./lone_rows { LoneRows }
 import ./nesting { Nesting }
 import ./page { Page, Word }
 import ./placement { total_count }
@@ -185,26 +186,31 @@ fn use_spare_rules(
   tolerance = settings.tolerance
 
   // Without the vertical rules, a tick can't move the end of the rule that it's on.
-  lone = rulings.find(spare.filter(rule => rule.height() == 0), tolerance)
-  drifting = lone.flat_map(ruling => ruling.drifting)
-  rules = lone.flat_map(ruling => ruling.rules())
+  level = rulings.find(spare.filter(rule => rule.height() == 0), tolerance)
+  drifting = level.flat_map(ruling => ruling.drifting)
+  rules = level.flat_map(ruling => ruling.rules())
   upright = rulings.find(spare.filter(rule => rule.height() > 0), tolerance)
 
   contents = Contents(words, crossed, rules, settings.min_gap)
-  pieces = stacks.find(rules, contents, tolerance)
-  var ground = Ground(contents, crossed, pieces, tolerance)
-  var (outlines, left_over) = ground.grow(crossed, pieces, drifting)
-  var unused = upright.flat_map(ruling => ruling.rules())
-  for piece in left_over {
-    if piece.is_table() {
-      outlines.push(piece.outline(drifting, tolerance))
-    } else {
-      unused += piece.rules
+  var lone = LoneRows()
+  loop {
+    pieces = stacks.find(rules, contents, tolerance, edit lone)
+    var ground = Ground(contents, crossed, pieces, tolerance)
+    var (outlines, left_over) = ground.grow(crossed, pieces, drifting, edit lone)
+    var unused = upright.flat_map(ruling => ruling.rules())
+    for piece in left_over {
+      if piece.is_table() {
+        outlines.push(piece.outline(drifting, tolerance))
+      } else {
+        unused += piece.rules
+      }
+    }
+
+    if lone.end_attempt(outlines, tolerance) {
+      ground.mark_partings(edit outlines)
+      return (outlines, unused)
     }
   }
-
-  ground.mark_partings(edit outlines)
-  (outlines, unused)
 }
 
 // Splits a table's ruled cells into columns, and then into rows. `pile` has the table's own words.

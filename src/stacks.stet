@@ -6,6 +6,7 @@ import ./bands { Band, Contents, keeps_to_columns }
 import ./frames { Outline }
 import ./geometry { Rect }
 import ./lanes { Extent }
+import ./lone_rows { LoneRows }
 import ./rulings { Ruling }
 
 // Consecutive bands, of which the first and the last show columns.
@@ -29,25 +30,73 @@ pub data Piece {
 pub fn Piece.is_table(self) -> Bool { @rules.size > 1 }
 
 // Puts each of the horizontal rules in one piece.
-pub fn find(rules: [Rect], contents: Contents, tolerance: Size) -> List<Piece> {
-  var found = List<Piece>()
-  for stack in equally_wide(rules, tolerance) {
+pub fn find(
+  rules: [Rect],
+  contents: Contents,
+  tolerance: Size,
+  edit lone: LoneRows,
+) -> List<Piece> {
+  all = equally_wide(rules, tolerance)
+  widths = all.map(stack => longest_of(stack).width())
+  var found = List.filled(all.size, List<Piece>()), stacked = List<Rect>()
+
+  // The narrowest go first, since their tables can end wider ones.
+  for number in List.filled_by(all.size, at => at).sorted_by(at => widths[at]) {
+    stack = all[number]
     var between =
       List.filled_by(stack.size - 1, at => contents.band_between(stack[at], stack[at + 1]))
     mark_prose(edit between)
+    ends = between.map(band => contents.is_around_narrower(band, stacked))
+    mark_other_tables(edit between, ends, edit lone)
 
-    var next = 0
-    for run in tables_among(between) {
-      parted_at = if run.is_parted { stack[next - 1].top } else { none }
-      found += stack[next..run.first].map(rule => Piece { rules: [rule] })
-      next = run.last + 2
-      found.push(Piece { rules: stack[run.first..next], parted_at })
+    found[number] = pieces_of(stack, between)
+    for frame in table_frames(found[number]) {
+      stacked.insert(stacked.partition_point(other => other.top <= frame.top), frame)
     }
-
-    found += stack[next..].map(rule => Piece { rules: [rule] })
   }
 
-  found
+  found.flat_map(pieces => pieces)
+}
+
+// From the top down.
+pub fn table_frames(pieces: [Piece]) -> List<Rect> {
+  pieces.filter(piece => piece.is_table()).map(piece => piece.frame()).sorted_by(frame => frame.top)
+}
+
+fn pieces_of(stack: [Rect], between: [Band]) -> List<Piece> {
+  var found = List<Piece>(), next = 0
+  for run in tables_among(between) {
+    parted_at = if run.is_parted { stack[next - 1].top } else { none }
+    found += stack[next..run.first].map(rule => Piece { rules: [rule] })
+    next = run.last + 2
+    found.push(Piece { rules: stack[run.first..next], parted_at })
+  }
+
+  found + stack[next..].map(rule => Piece { rules: [rule] })
+}
+
+// `ends` says which bands are around narrower tables. Where they would lose a row, it stays with
+// the next one below, or else with the one above.
+fn mark_other_tables(edit between: [Band], take ends: List<Bool>, edit lone: LoneRows) {
+  if not ends.has(true) { return }
+
+  shown = List.filled_by(between.size, at => at).filter(at => between[at].filling is :columns(_))
+  for at, row in shown {
+    if ends[row] { continue }
+    links = [at + 1, at - 1]
+      .filter_map(next => shown.get(next))
+      .map(other => Run { first: min(row, other), last: max(row, other) })
+      .filter(run => not tables_among(between[run.first..=run.last]).is_empty())
+    link = links.first() else continue
+    is_alone = links.all(run => ends[run.first..=run.last].has(true))
+    if is_alone and not lone.try_leaving(between[row].box) {
+      for kept in link.positions() { ends[kept] = false }
+    }
+  }
+
+  for at, edit band in between {
+    if ends[at] { band.filling = :other_table }
+  }
 }
 
 // A box beside prose makes it look like a row. So it's judged by the rows above and below it, but
@@ -143,10 +192,18 @@ pub fn ends_match(a: Rect, b: Rect, tolerance: Size) -> Bool {
   (a.left - b.left).abs() <= tolerance and (a.right - b.right).abs() <= tolerance
 }
 
-// A table is as wide as its longest rule. `drifting` has all of the page's drifting rules.
+fn longest_of(rules: [Rect]) -> Rect {
+  rules.max_by(rule => rule.width()) else panic("a stack has rules")
+}
+
+// A table is as wide as its longest rule.
+fn Piece.frame(self) -> Rect {
+  Rect { ..longest_of(@rules), top: @rules[0].top, bottom: @rules[@rules.size - 1].top }
+}
+
+// `drifting` has all of the page's drifting rules.
 pub fn Piece.outline(self, drifting: [Rect], tolerance: Size) -> Outline {
-  longest = @rules.max_by(rule => rule.width()) else panic("a table has rules")
-  frame = Rect { ..longest, top: @rules[0].top, bottom: @rules[@rules.size - 1].top }
+  frame = @frame()
   Outline {
     frame,
     ruling: ruling_across(frame, @rules, drifting, tolerance),
