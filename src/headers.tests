@@ -1,6 +1,8 @@
+import ./listing
 import ./pictures { drawn }
 import ./rebuild { Settings }
 import ./report { Table }
+import ./typesetting { in_columns, typeset }
 
 fn table_in(picture: Str, settings: Settings = Settings {}) -> Table {
   rebuild.rebuild(drawn(picture), settings).tables[0]
@@ -96,4 +98,26 @@ test "a table always keeps a row and a column for its body" {
     `)
       .facts()
     == ["a / b = c"]
+}
+
+test "figures that become headings, because no rule is above the real ones, are a doubt" {
+  rows = in_columns(0, ["Item Qty Cost", "Tea 2 30", "Cake 3 40", "Jam 1 9", "Oil 4 25"])
+  expect listing.write(rebuild.rebuild(typeset(300, [20, 40, 60, 80], rows))) == `
+    Table 0: 3 rows, 3 columns, at (0, 20)-(300, 80)
+      row 0, column 0: Tea  (header)
+      row 0, column 1: 2  (header)
+      row 0, column 2: 30  (header)
+      row 1, column 0: Cake  (header)
+      row 1, column 1: 3  [Cake; 2]
+      row 1, column 2: 40  [Cake; 30]
+      row 2, column 0: Jam  (header)
+      row 2, column 1: 1  [Jam; 2]
+      row 2, column 2: 9  [Jam; 30]
+      Doubt at (0, 20)-(0, 80): No rule closes all of this side, so the table was ended here.
+      Doubt at (300, 20)-(300, 80): No rule closes all of this side, so the table was ended here.
+      Doubt at (0, 20)-(300, 40): These rows were taken as headers from their spans and text, but there may be more or fewer.
+
+    Unplaced words
+      Item Qty Cost Oil 4 25
+    `
 }

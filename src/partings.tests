@@ -39,6 +39,7 @@ test "a wrapped label that parts a table is a doubt of the lower part" {
       row 1, column 2: 2,115  [Gamma; 980]
       Doubt at (0, 74)-(0, 114): No rule closes all of this side, so the table was ended here.
       Doubt at (300, 74)-(300, 114): No rule closes all of this side, so the table was ended here.
+      Doubt at (0, 74)-(300, 94): These rows were taken as headers from their spans and text, but there may be more or fewer.
       Doubt at (0, 40)-(300, 74): This was taken to part two tables, but may be a row of a single one.
 
     Unplaced words
