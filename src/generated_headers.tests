@@ -109,3 +109,24 @@ test "on any page, the headers are those that were given, or that the rules infe
       == header_count(lefts, options.header_columns, x => continues_header_columns(found, x))
   }
 }
+
+test "a figure in an inferred header row gets one doubt, and a plain row of headings gets none" (
+  seed: u64,
+  options: Options,
+) {
+  for found in any_tables(seed, options) {
+    heads = found.cells.filter(cell => cell.role is :column_header)
+    has_figure = heads.any(cell => {
+      cell.box.left > found.box.left and not cell.text.is_blank() and not has_label(cell)
+    })
+
+    count = found.doubts.count(doubt => doubt.kind is :header_rows)
+    if options.header_rows is not none {
+      expect count == 0
+    } else if has_figure {
+      expect count == 1
+    } else if found.header_rows <= 1 and heads.all(cell => cell.span.column_span == 1) {
+      expect count == 0
+    }
+  }
+}

@@ -81,6 +81,11 @@ pub fn rebuild(input: Page, settings: Settings = Settings {}) -> Report {
       and every each in result.tables { each.paths_leave_out(dots) }
   }
 
+  // Right of the first column, a figure is never inferred to be a heading without a doubt.
+  claim if settings.header_rows is none and leaders.find(input.words) returns dots {
+    every each in result.tables { each.doubts_figures_in_headers(dots) }
+  }
+
   // An outline has its table's rules, once they have been joined and straightened.
   claim if find_outlines(input, leaders.find(input.words), settings) returns found {
     result.tables.size == found.size
@@ -292,6 +297,7 @@ fn fill_table(
   claim result.places_by_center()
   claim result.texts_spell_words()
   claim result.paths_leave_out(dots)
+  claim if settings.header_rows is none { result.doubts_figures_in_headers(dots) }
   claim result.covers_its_grid()
   claim result.grid_fills_its_box() and result.boxes_match_spans()
   claim result.marks_unruled_sides(drafts[id].ruling)

@@ -90,6 +90,19 @@ spec fn Table.has_heading(self, name: Text, dots: Leaders) -> Bool {
   }
 }
 
+// Unless there is a doubt, each column header that begins right of the first column is blank or a
+// label, once its leaders are left out.
+pub spec fn Table.doubts_figures_in_headers(self, dots: Leaders) -> Bool {
+  (any doubt in @doubts { doubt.kind is :header_rows }) or every cell in @cells {
+    if cell.role is :column_header and cell.span.column > 0 {
+      any written: Text {
+        text.spells(written, cell.words.filter(word => not dots.has(word)))
+          and (written.is_blank() or headers.is_label(written))
+      }
+    }
+  }
+}
+
 pub spec fn Table.covers_its_grid(self) -> Bool {
   grid.is_exact_cover(@cells.map(cell => cell.span), @rows.size, @columns.size)
 }
