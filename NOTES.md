@@ -28,6 +28,7 @@
 14. In a row that a ruled table takes in, no cell spans a drawn column line without a doubt.
 15. Reaching further to take in a row, or ending a table at a narrower one, never loses a row with
     text in several columns.
+16. Right of the first column, a figure is never inferred to be a column's heading without a doubt.
 
 ## Other rules that a user would notice
 Rules and tables
@@ -180,6 +181,8 @@ Headers
   divide a heading or name a blank column. A label has a letter, or is a year from 1900 to 2099.
 - A header that reaches the table's bottom doesn't count for that. Nor does naming the first column,
   or naming any in a row that also has figures.
+- A table gets one `header_rows` doubt if an inferred header row has a figure in a cell that begins right
+  of the first column. Blank cells and leaders aren't figures. `--header-rows` gives no such doubt.
 - The first column is a header, and so is each next one whose labels divide a heading.
 - The last row and the last column are headers only if an option says so.
 - A path has the headings that cover all of a cell, without the blank ones.

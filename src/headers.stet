@@ -36,7 +36,7 @@ pub fn find(layout: Grid, texts: [Text], given_rows: Size?, given_columns: Size?
   }
 
   var found = List<Doubt>()
-  if rows.is_guess {
+  if rows.is_guess or (given_rows is none and has_figure_heading(cells, rows.tiers)) {
     found.push(Doubt(:header_rows, Rect { ..layout.frame(), bottom: layout.rows.list[rows.tiers] }))
   }
 
@@ -69,6 +69,15 @@ fn header_rows(cells: [Heading], row_count: Size) -> Depth {
   }
 
   depth
+}
+
+// A figure in the first rows may mean that the table's real headings were missed.
+fn has_figure_heading(cells: [Heading], tiers: Size) -> Bool {
+  cells.any(cell => {
+    cell.span.row < tiers
+      and cell.span.column > 0
+      and not (cell.text.is_blank() or is_label(cell.text))
+  })
 }
 
 // The first column is a header. So is the next, if its labels divide a heading. The last never is.
