@@ -1,6 +1,7 @@
+import ./listing
 import ./page { Page }
 import ./rebuild
-import ./typesetting { line, typeset, uprights }
+import ./typesetting { across, in_columns, line, typeset, uprights }
 
 // Whether a line with these cells is doubted in one row with an entry. Two more entries, in rows of
 // their own, keep the table from being split.
@@ -61,4 +62,20 @@ fn counts_in_whole_cell(text: Str, left: Int) -> Bool {
 test "a crossed gap divides only the lines that have room there" {
   expect counts_in_whole_cell("D", 150)
   expect not counts_in_whole_cell("a label that runs right across it", 180)
+}
+
+test "entries whose labels are in a cell that spans rows are a doubt, except with `ruled`" {
+  var input =
+    typeset(300, [0, 20, 80], in_columns(0, ["Item _ Cost", "Tea _ 30", "Cake _ 40", "Total _ 70"]))
+  input.rules += uprights([0, 200, 300], 0, 80) + across([60], 200, 300)
+  expect rebuild.rebuild(input, rebuild.Settings { rows: :ruled }).tables[0].doubts.is_empty()
+  expect listing.write(rebuild.rebuild(input)) == `
+    Table 0: 3 rows, 2 columns, at (0, 0)-(300, 80)
+      row 0, column 0: Item  (header)
+      row 0, column 1: Cost  (header)
+      rows 1-2, column 0: Tea / Cake / Total  (header)
+      row 1, column 1: 30 / 40  [Tea Cake Total; Cost]
+      row 2, column 1: 70  [Tea Cake Total; Cost]
+      Doubt at (0, 20)-(300, 60): This row has several lines with figures. They were kept together, but may be separate rows.
+    `
 }
