@@ -7,7 +7,7 @@ import ./geometry { Rect }
 import ./page { Page, Word }
 import ./random_pages { Options, Small, dotted, scrawled_page }
 import ./rebuild { Settings }
-import ./report { Report, Table }
+import ./report { Cell, Report, Table }
 import ./rows { Mode }
 import ./text
 import ./typesetting { sides_of, uprights }
@@ -89,18 +89,35 @@ fn pieces(box: Rect, xs: [Int], ys: [Int]) -> List<Rect> {
 
 fn lines_of(ruled: Table, row: Int, min_gap: Int) -> List<Line> {
   cells = ruled.cells.filter(cell => cell.span.row == row and cell.span.row_span == 1)
+  lines_among(cells, ruled, min_gap)
+}
+
+// A row's lines with the words that cells which span rows have in it, if there are any.
+fn lines_with_spanning(found: Table, row: report.Row, min_gap: Int) -> List<Line> {
+  var cells = found.cells.sorted_by(cell => cell.box.left)
+  for edit cell in cells {
+    cell.words.retain(word => row.top <= word.box.center().y < row.bottom)
+  }
+
+  if cells.all(cell => cell.span.row_span == 1 or cell.words.is_empty()) { return [] }
+
+  lines_among(cells, found, min_gap)
+}
+
+// The `cells` of the table run from left to right.
+fn lines_among(cells: [Cell], found: Table, min_gap: Int) -> List<Line> {
   text.lines(cells.flat_map(cell => cell.words).sorted_by(word => word.id)).map(words => {
     var line = Line { words, label: none, is_entry: false }, is_named = false
     for cell in cells {
       own = words.filter(word => cell.words.has(word))
-      gaps = crossed_gaps(ruled)
+      gaps = crossed_gaps(found)
         .filter(gap => cell.box.contains(gap) and has_room(own, gap.left, min_gap))
       for box in pieces(cell.box, gaps.map(gap => gap.left), []) {
         part = own.filter(word => box.has(word.box.center())).map(word => word.text).join(" ")
         if part.is_blank() { continue }
         if is_named and is_figure(part) { line.is_entry = true }
-        if box.left == ruled.box.left { line.label = part.trim() }
-        if box.left == ruled.box.left or not is_figure(part) { is_named = true }
+        if box.left == found.box.left { line.label = part.trim() }
+        if box.left == found.box.left or not is_figure(part) { is_named = true }
       }
     }
 
@@ -202,7 +219,8 @@ fn Model.row_doubts(self, found: Table, breaks: [Int]) -> List<(Kind, Rect)> {
     filled = found.cells.filter(
       cell => cell.span.row == at and cell.span.row_span == 1 and not cell.words.is_empty()
     )
-    if @mode is not :ruled and entry_count(lines) > 1 {
+    most_entries = max(entry_count(lines), entry_count(lines_with_spanning(found, row, @min_gap)))
+    if @mode is not :ruled and most_entries > 1 {
       expected.push((:joined_entries, box))
     } else if @mode is :auto
         and (breaks.has(row.top) or breaks.has(row.bottom))
@@ -277,9 +295,10 @@ test "no row break cuts a word or a nested table" (seed: u64, options: Options) 
 }
 
 // Each line is known to be an entry, so this doesn't rely on the model.
-test "two amounts never share a cell without a doubt, however close their lines" (
+test "two amounts never share a cell without a doubt, however close their lines or short the rules" (
   seed: u64,
   by_lines: Bool,
+  has_short_rules: Bool,
 ) {
   var rng = random.new(seed)
   var rule_ys: List<Int> = [0]
@@ -295,6 +314,10 @@ test "two amounts never share a cell without a doubt, however close their lines"
   }
 
   var input = typesetting.typeset(200, rule_ys + [top + 10], lines)
+  for edit rule in input.rules[1..rule_ys.size] {
+    if has_short_rules and rng.below(2) == 0 { rule.left = 100 }
+  }
+
   input.rules += uprights([0, 100, 200], 0, top + 10)
   found = rebuild.rebuild(input, Settings { rows: if by_lines { :lines } else { :auto } }).tables[0]
   for cell in found.cells.filter(each => each.span.column == 1) {
