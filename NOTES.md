@@ -160,6 +160,8 @@ Unruled rows
 - A row gets the first doubt that fits: `joined_entries` if it has several entries, `lone_label` if
   `auto` made it by a break and a line with text in the first column isn't an entry, or `unruled_rows`
   if its filled cells all have several lines. `ruled` gives only the last.
+- A row also gets `joined_entries` if it has several entries once the words of cells that span rows are
+  counted, each in the row that has its center. Those words still split no row.
 
 Headings and blocks
 - In a ruled column, the lanes of the topmost cell that has any divide it into *headings*. The lanes

@@ -26,6 +26,28 @@ pub fn lines_by_row(layout: Grid, words: [Word], crossed: [CrossedGap]) -> List<
     if span.row_span == 1 { rows[span.row].push(word) }
   }
 
+  lines_of(rows, layout, crossed)
+}
+
+// The same with the words of cells that span rows, each in the row that has its center. A row that
+// has none of those gets no lines.
+pub fn lines_with_spanning(layout: Grid, words: [Word], crossed: [CrossedGap]) -> List<List<Line>> {
+  shared = Set.of(words.filter_map(word => {
+    center = word.box.center()
+    is_spanning = layout.spans[layout.cell_at(center)].row_span > 1
+    if is_spanning { layout.rows.interval_at(center.y) } else { none }
+  }))
+
+  var rows = List.filled(layout.rows.interval_count(), List<Word>())
+  for word in words {
+    row = layout.rows.interval_at(word.box.center().y)
+    if shared.has(row) { rows[row].push(word) }
+  }
+
+  lines_of(rows, layout, crossed)
+}
+
+fn lines_of(rows: [List<Word>], layout: Grid, crossed: [CrossedGap]) -> List<List<Line>> {
   var gaps_by_cell = List.filled(layout.spans.size, List<CrossedGap>())
   for gap in crossed.sorted_by(each => each.bare_x) { gaps_by_cell[gap.cell].push(gap) }
   rows.map(row => text.lines(row).map(line => Line.of(line, layout, gaps_by_cell)))

@@ -267,7 +267,7 @@ fn draft_table(
   Draft {
     ruling: outline.ruling,
     doubts: ruled_doubts(outline, ruled, relations, words) + plan.doubts(layout),
-    row_doubts: row_plan.doubts(layout),
+    row_doubts: row_plan.doubts(layout, words, plan.crossed_gaps(layout)),
     layout,
     nesting: relations,
     parted_at: outline.parted_at,

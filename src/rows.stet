@@ -109,11 +109,17 @@ pub fn Plan.apply(self, layout: Grid, page_words: [Word], nested: [Rect]) -> Gri
   Grid.of(layout.cells.split_along(segments.join(@breaks), page_words, nested))
 }
 
-// The doubt, if any, that its lines raise about each of the resulting rows.
-pub fn Plan.doubts(self, split: Grid) -> List<Kind?> {
+// The doubt, if any, that its lines raise about each of the resulting rows. `crossed` are the gaps
+// at which `split` still has whole cells.
+pub fn Plan.doubts(self, split: Grid, words: [Word], crossed: [CrossedGap]) -> List<Kind?> {
+  if @mode is :ruled { return List.filled(split.rows.interval_count(), none) }
+
+  with_spanning = entries.lines_with_spanning(split, words, crossed)
   var by_row = List.filled(split.rows.interval_count(), List<Line>())
   for line in @lines { by_row[split.rows.interval_at(line.level)].push(line) }
   List.filled_by(by_row.size, row => {
+    if entry_count(with_spanning[row]) > 1 { return :joined_entries }
+
     is_new = not (@ruled.has(split.rows.list[row]) and @ruled.has(split.rows.list[row + 1]))
     doubt_about(by_row[row], is_guessed: @mode is :auto and is_new)
   })
