@@ -1,15 +1,12 @@
 # Notes
 
 ## Open questions
-- A leader can lie where its break has to go: it runs on to a short figure, under a wider figure or
-  heading, or it crosses a column line that the break continues. Rule 3 outranks reading through it,
-  so that cell is left whole, with a `crossed_gap` doubt, and its figure gets no cell of its own. This
-  may be common with figures that are set right. Should a break be allowed to pass through a leader?
+None.
 
 ## Rules that must always hold
 1. Every word appears exactly once, in a cell or in the list of unplaced words.
 2. The cells of a table cover its grid without overlapping.
-3. An unruled column break is never placed through a word.
+3. An unruled column break is never placed through a word, even a leader.
 4. A table that is cleanly ruled, with no clear gaps in its columns, comes back with exactly the
    cells and spans that were drawn, unless `--rows auto` or `lines` splits its rows.
 5. A cell border that nobody drew is never passed off as a drawn one.
@@ -18,7 +15,7 @@
    within its column.
 8. Where headings and blocks pair off, every figure is under its own heading, whether the headings
    are set left, centered or right. This doesn't cover a heading that `--rows` has itself cut into
-   rows.
+   rows. Rule 3 outranks it.
 9. Growing a ruled table, or parting one at a caption, never loses a row with text in several
    columns.
 10. A border drawn clear around a page changes none of its tables' cells or paths.
@@ -124,7 +121,9 @@ Leaders
 - A cell whose text lies across a gap stays whole, even if leaders move the break past that text.
 - A leader is still a word for rules 3 and 11. One in a column break's way leaves its cell whole, and
   one in a row break's way keeps the lines in one row. Headers then go by the cells as they are.
-- Paths leave leaders out, and a heading that has only leaders is blank.
+- Where no straight break misses every word and keeps the dots with the text that they follow, leaders
+  can add a column or leave a cell whole.
+, and a heading that has only leaders is blank.
 
 Unruled columns
 - A gap is clear if more lines of text have it than cross it, and two lines have it. One is enough if

@@ -146,6 +146,9 @@ side, so the dots stay with the text that they follow. A break that continues a 
 - No break passes through a leader. One that runs past its gap, as to a short figure under a wider
   figure or heading, leaves its cell whole, with a `crossed_gap` doubt. So does one that crosses a
   column line which the break continues. Headers then go by the cells as they are.
+- Sometimes no straight break misses every word and keeps the dots with the text that they follow, as
+  when a total is wider than the figures above it. Leaders can then add a column or leave a cell whole,
+  and a figure can lose its heading. Cutting no word, which is rule 3 in NOTES.md, outranks rule 8.
 - A leader in a row break's way keeps its two lines in one row.
 
 ## What is proved, and what is only tested
@@ -186,7 +189,7 @@ joined and straightened. So the rest is only tested:
 | Entries, where rows are split, their cells and their doubts, for each `--rows` | Generated accounts and random scrawls, against a slow model |
 | Two entries never share a row without a doubt | The same, and generated lines that overlap |
 | Leaders change no table's outline, nor its cells if they neither move nor block a break | Scrawls and accounts, against the same pages without them |
-| Where leaders move a break to, and that this changes nothing else | Generated tables with no inner vertical rules. With one through only some rows, it can change the columns (see REVIEWS.md) |
+| Where leaders move a break to, and that this changes nothing else | Generated tables with no inner vertical rules. With one through only some rows, they can add a column or leave a cell whole |
 | Header rows and columns, roles, paths and doubtful words | Generated pages, against slow models |
 | The order of the words in `text` | Generated lines with raised and lowered words |
 | Which gaps count as clear, and a table's other doubts | Drawn examples |

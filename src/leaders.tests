@@ -392,3 +392,44 @@ test "a leader in a spanning heading moves no break, and one in an unclear gap m
   expect rebuild.rebuild(with_dots(one_line, [(25, 28, 160)])).tables[0].doubted()
     == [(:unclear_gap, Rect { left: 165, top: 0, right: 165, bottom: 60 })]
 }
+
+// A box of four rows, whose one inner vertical rule is at `x`, from `top` to the last row.
+fn partly_ruled(rows: [List<(Int, Str)>], x: Int, top: Int) -> Page {
+  var input =
+    typeset(300, [0, 20, 40, 60, 80], List.filled_by(4, at => line(20 * at + 5, rows[at])))
+  input.rules += uprights([0, 300], 0, 80) + uprights([x], top, 60)
+  input
+}
+
+test "leaders can add a column, where no straight break misses every word and keeps the dots" {
+  plain = partly_ruled(
+    [
+      [(5, "Item"), (160, "Qty"), (275, "Cost")],
+      [(5, "Tea"), (165, "12"), (280, "300")],
+      [(5, "Cake"), (165, "30"), (280, "900")],
+      [(5, "Total"), (165, "42"), (270, "1,200")],
+    ],
+    x: 100,
+    top: 20,
+  )
+
+  found = rebuild.rebuild(with_dots(plain, [(25, 178, 277), (45, 178, 277)])).tables[0]
+  expect found.columns.map(column => column.left) == [0, 100, 222, 278]
+}
+
+test "or they can leave a cell whole there" {
+  plain = partly_ruled(
+    [
+      [(5, "Item"), (195, "Qty"), (275, "Cost")],
+      [(5, "Tea"), (200, "12"), (285, "30")],
+      [(5, "Cake"), (195, "999"), (285, "40")],
+      [(5, "Total"), (185, "1,011"), (285, "70")],
+    ],
+    x: 220,
+    top: 0,
+  )
+
+  found = rebuild.rebuild(with_dots(plain, [(25, 23, 190), (45, 28, 190)])).tables[0]
+  expect found.sketch() == ["Item|Qty|Cost", "Tea|12|30", "Cake|999|40", "Total 1,011|70"]
+  expect found.doubted() == [(:unclear_gap, Rect { left: 107, top: 60, right: 107, bottom: 80 })]
+}
