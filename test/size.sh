@@ -97,3 +97,26 @@ done
 draw 'box(0, 0, 80, 40); for (at = 0; at < 100000; at++) word(-1000 + at % 300, at % 7, "....", 400)'
 "$PROGRAM" page.json --format text > out
 [ "$(tail -n 1 out | wc -w)" = 100000 ]
+
+# Vertical rules run through the headings alone, under a blank corner, and every other column is empty.
+draw 'for (y = 0; y <= 20000; y += 20) rule(0, y, 8000, y)
+  for (x = 40; x < 8000; x += 40) { rule(x, 0, x, 20); word(x + 5, 5) }
+  for (y = 20; y < 20000; y += 20) for (x = 0; x < 8000; x += 80) word(x + 5, y + 5)'
+expect_tables 1 '1,000 rows, 200 columns' 100099
+
+# Every other table is narrower. The last of those stays nested, or the row below it would be lost.
+draw 'for (y = 0; y < 600000; y += 60) {
+    for (at = 0; at <= 40; at += 20) rule(0, y + at, y % 120 ? 70 : 80, y + at)
+    word(5, y + 5); word(45, y + 5); word(5, y + 25); word(45, y + 25)
+    if (y % 120 == 0) { word(5, y - 12, "Caption", 50); word(5, y + 42, "Note", 50) }
+  }
+  rule(0, y, 80, y); word(5, y + 5); word(45, y + 5); rule(0, y + 20, 80, y + 20)'
+expect_tables 9999 '2 rows, 2 columns' 40002
+grep -q '^Table 9999: .* nested in table 9998$' out
+
+# A rule follows every second entry, but half of those rules cross only the amounts.
+draw 'box(0, 0, 80, 1000000); rule(40, 0, 40, 1000000)
+  for (y = 0; y < 1000000; y += 20) { word(5, y + 5); word(45, y + 5, "1") }
+  for (y = 0; y < 1000000; y += 40) rule(y % 80, y, 80, y)'
+"$PROGRAM" page.json --format text > out
+[ "$(grep -c 'several lines with figures' out)" = 25000 ]
