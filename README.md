@@ -72,7 +72,22 @@ it reaches a table with only horizontal rules, all of that table comes with it.
 - A note or a page's header that happens to show columns is taken in too.
 - A heading that spans columns, a lone heading, a section's label or a double rule can stop it. What
   is beyond is unplaced, or a table of its own, and no doubt says why.
-- The new rows split into columns at gaps, so a row whose cells share no line may stay whole.
+
+**Blank outer cells.** A table with no side border reaches past its outermost vertical rule, to where
+most of its horizontal rules end, if there are words there, or if only then can it take in a row.
+- It doesn't reach over blanks if it can take in some row without that, or if there is none to take.
+- Nor does it for a rule that a lower table can take in without reaching, since that table would lose a
+  row. So the band next to its own rows can still be unplaced.
+- Rules that merely overshoot a border look the same, and can give the table a blank outer column.
+
+**A narrower table in between.** A band that holds a narrower table with only horizontal rules ends the
+wider one, with no doubt, and its other words are unplaced. But it stays a row if those words show
+columns, if one of them is level with the narrower table, or if a band that shows columns would
+otherwise be in no table.
+- So two tables are still joined by a note beside the narrower one, by captions at opposite sides of
+  the band, or if one of the two has just one band that shows columns. No doubt says so.
+- A table that is meant to be nested, with nothing beside it, parts the one around it.
+- A wider table between two narrower ones can still join them, with an `overlapping_table` doubt.
 
 **Captions.** With only horizontal rules, a band that is empty, or has one line and shows no columns,
 parts two tables if it is over one and a half times as tall as the band below, that band has only
@@ -95,6 +110,17 @@ several lines that show no columns of their own, and don't keep to one column, a
 - A narrow paragraph beside a box passes for a row, and so do paragraphs with no row next to them.
 - A wrapped label that runs across two columns passes for prose, even beside a check box.
 
+## Columns that are ruled in only some rows
+Every row that a ruled table takes in is split on each column line that a vertical rule draws, however
+blank its cells. Where text or a nested table is in the way, the cell stays whole there, with a
+`crossed_gap` doubt. A ruled cell that is as wide as its table is split likewise, but only if its words
+show columns and nothing in it lies across any of those lines. A gap that gets such a break is clear.
+- Words that are less than a gap's width apart are one phrase, and a line between them crosses it.
+- A title or a note that happens to show columns is split too. But one that is all in one drawn column
+  stays as it was drawn, if its table took in no row and has no clear gap.
+- A ruled cell that spans only some of the columns is split only at clear gaps, so its blanks can merge.
+- So can a blank beside an unruled column break. A figure may then have no heading, and no doubt.
+
 ## Columns with no vertical rules
 Headings pair off in order with the blocks of text below them, whether they are set left, centered
 or right. That takes as many headings as blocks, or one fewer under a blank corner, and a gap between
@@ -102,6 +128,14 @@ each pair and the next, which is then a break however few lines have it. When th
 a heading that stands to one side of its figures may still be parted from them. An empty column
 under a blank corner can mislead the pairing: the counts then match, so the first heading can be
 paired with the labels, and no doubt says so.
+
+## Figures as headings
+With no rule above them, a table's headings are unplaced, and its first row of figures takes their
+place. Its cells and paths are left so, but a table gets one `header_rows` doubt whenever an inferred
+header row has a figure in a cell that begins right of the first column. `--header-rows` gives none.
+- Blank cells and leaders aren't figures. Nor are "12 kg" and 2000, so a row of those raises no doubt.
+- Nor does a figure whose cell begins in the first column, even if it spans others.
+- Real headings such as "1", "%" or "2025/26" are figures, and do get the doubt.
 
 ## Rows that no rule divides
 Tables and columns are found first, and `--rows ruled` stops there. Otherwise the words of each ruled
@@ -122,15 +156,18 @@ columns. So it parts wrapped text and wrapped headings, and you may need `--head
 
 A break goes halfway between the lines. It isn't made if it would pass through a word or a nested
 table, so lines that overlap stay in one row. A cell that spans several ruled rows stays whole, and its
-text makes no entry. A cell that was left whole at a gap is split there in each new row that has room.
+text starts no row. A cell that was left whole at a gap is split there in each new row that has room.
 
 A row gets the first of these doubts that fits. With `ruled` it can only get the last.
 
 | Doubt | The row |
 |-|-|
-| `joined_entries` | Has several entries |
+| `joined_entries` | Has several entries, with or without the words of cells that span rows |
 | `lone_label` | Was made by `auto`, and has a line with text in the first column that is no entry |
 | `unruled_rows` | Has several lines in every filled cell |
+
+A word of a cell that spans rows counts in the row that has its center. So a wrapped heading whose lines
+are level with two figures raises `joined_entries` too, and labels that are level with none don't.
 
 ## Dot leaders
 A *leader* is a word of four or more full stops and nothing else, which follows another word on its
@@ -165,6 +202,8 @@ These are proved of the report, for every page and every setting, if the program
   `irregular_region` doubt, which can pass through a word.
 - No header path has a leader in it. Each heading in a path is all of one cell's words but its leaders.
   Which cells a path names is only tested.
+- Without `--header-rows`, a table has a `header_rows` doubt if any column header that begins right of its
+  first column is a figure. What counts as a figure is only tested, as is that there is just one doubt.
 
 The proofs start from the page as it was read, and stop before the report is written. They don't say
 that any table or break is found, and they take a table's rules as they are once they have been
@@ -181,23 +220,28 @@ joined and straightened. So the rest is only tested:
 | A box changes nothing beside prose, and makes a row of a wrapped label | The same |
 | Which rows a ruled table takes in | The same, and generated text with vertical rules through any rows |
 | Growing or parting a table loses no row with text in several columns | Random bands of text |
+| Blank cells stay apart, and a table reaches over them to take in its rows | Generated text with any blanks, and with or without side borders |
+| A row that is taken in spans no drawn column line without a doubt | Random bands of text, with leaders |
+| A narrower table ends a wider one | Random bands, against the same pages with it boxed |
+| Neither that nor reaching further loses a row with text in several columns | Random bands, against the same pages where they can't happen |
 | A border drawn clear around a page changes no table's cells, paths or doubts | Random scrawls, and random bands in any cell of a ruled table |
 | The rules' order and the page's position change nothing | Random scrawls |
 | Nesting, which of two overlapping tables gets a word, and the order of tables and cells | Random scrawls |
 | Wrapped text loses no row | Generated text in every alignment, with `--min-gap` unset or from 5 to 40 |
 | Where headings pair off, every figure is under its own | The same, and with vertical rules or a title. Ragged text, against a slow model |
 | Entries, where rows are split, their cells and their doubts, for each `--rows` | Generated accounts and random scrawls, against a slow model |
-| Two entries never share a row without a doubt | The same, and generated lines that overlap |
+| Two entries never share a row without a doubt | The same, and generated lines that overlap or have short rules |
 | Leaders change no table's outline, nor its cells if they neither move nor block a break | Scrawls and accounts, against the same pages without them |
 | Where leaders move a break to, and that this changes nothing else | Generated tables with no inner vertical rules. With one through only some rows, they can add a column or leave a cell whole |
 | Header rows and columns, roles, paths and doubtful words | Generated pages, against slow models |
 | The order of the words in `text` | Generated lines with raised and lowered words |
 | Which gaps count as clear, and a table's other doubts | Drawn examples |
-| No crashes | All of those, and pages of up to 100,000 words or 10,000 tables, which take a second or two each |
+| No crashes | All of those, and pages of up to 100,000 words or 10,000 tables, most of which take a second or two |
 
 Indexes and arithmetic that the compiler couldn't prove safe are checked at run time, where a failure
 stops the program.
 
 Time grows with the square of some counts, which shows only far beyond a real page. A table of 20,000
 columns takes about 3 seconds, and 100,000 rules that touch nothing can take about 7. With 100,000
-words, 10,000 tables that all split into rows take about 5, and 10,000 unruled columns up to 12.
+words, 10,000 tables that all split into rows take about 5, and 10,000 unruled columns up to 12. It also
+takes about 5 for 10,000 tables that each reach over a blank corner, or that alternate in width.
