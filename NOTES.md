@@ -123,7 +123,7 @@ Leaders
   one in a row break's way keeps the lines in one row. Headers then go by the cells as they are.
 - Where no straight break misses every word and keeps the dots with the text that they follow, leaders
   can add a column or leave a cell whole.
-, and a heading that has only leaders is blank.
+- Paths leave leaders out, and a heading that has only leaders is blank.
 
 Unruled columns
 - A gap is clear if more lines of text have it than cross it, and two lines have it. One is enough if

@@ -68,7 +68,7 @@ pub fn Ground.grow(
     @take_in_rows(edit outline, pieces, edit is_taken, drifting, edit lone)
   }
 
-  // Tables only reach further now. One that took another's next rule would lose it that row.
+  // Reaching further comes last, or a table could take another's next rule, and lose that row.
   @add_edges(crossed.flat_map(outline => outline.wider))
   for edit outline in grown {
     for frame in copy outline.wider {
