@@ -216,3 +216,20 @@ test "nor for a rule that a lower table can take in as it is" {
   input.rules += uprights([100, 200], 0, 20) + uprights([100, 200], 60, 80)
   expect boxes_of(input) == [(100, 0, 300, 20), (0, 40, 300, 80)]
 }
+
+test "a note that is all in one drawn column stays whole, with a doubt about its gap" {
+  var input = tabulated(["Item Qty Cost", "Tea 2 30", "Note net"])
+  input.words[7].box = Rect { left: 60, top: 45, right: 75, bottom: 55 }
+  input.rules += uprights([0, 300], 0, 60) + uprights([100, 200], 0, 40)
+  expect listing.write(rebuild.rebuild(input)) == `
+    Table 0: 3 rows, 3 columns, at (0, 0)-(300, 60)
+      row 0, column 0: Item  (header)
+      row 0, column 1: Qty  (header)
+      row 0, column 2: Cost  (header)
+      row 1, column 0: Tea  (header)
+      row 1, column 1: 2  [Tea; Qty]
+      row 1, column 2: 30  [Tea; Cost]
+      row 2, columns 0-2: Note net  (header)
+      Doubt at (45, 40)-(45, 60): There may be a column break here, but the gap is narrow or too few lines show it, so none was made.
+    `
+}

@@ -1,5 +1,7 @@
+import ./listing
 import ./pictures { drawn }
 import ./rebuild
+import ./typesetting { line, typeset, uprights }
 
 // The doubts about one word, in a table whose vertical rules are at 4, 36 and 68.
 fn doubts_about(left: Int, right: Int) -> List<(Reason, Size?)> {
@@ -94,4 +96,39 @@ test "a word that reaches into a nested table is doubtful" {
   input.words = [Word { id: 0, text: "long", box: Rect { left: 10, top: 34, right, bottom: 46 } }]
   expect rebuild.rebuild(input).doubtful_words.map(word => (word.table_id, word.reason))
     == if right == 72 { [(0, :crosses_border)] } else { [] }
+}
+
+test "the doubtful words of a page are listed in order, each with its reason" {
+  var input = typeset(
+    200,
+    [0, 20, 40, 60, 80],
+    [
+      line(5, [(10, "Item"), (150, "Cost")]),
+      line(25, [(10, "Tea"), (150, "30 approximate")]),
+      line(45, [(10, "Jam"), (150, "9")]),
+      line(65, [(10, "Discontinued-until-next-spring")]),
+      line(45, [(-14, "Note")]),
+    ],
+  )
+
+  input.rules += uprights([0, 200], 0, 80)
+  expect listing.write(rebuild.rebuild(input)) == `
+    Table 0: 4 rows, 2 columns, at (0, 0)-(200, 80)
+      row 0, column 0: Item  (header)
+      row 0, column 1: Cost  (header)
+      row 1, column 0: Tea  (header)
+      row 1, column 1: 30 approximate  [Tea; Cost]
+      row 2, column 0: Jam  (header)
+      row 2, column 1: 9  [Jam; Cost]
+      row 3, columns 0-1: Discontinued-until-next-spring  (header)
+      Doubt at (90, 60)-(90, 80): The column has a clear gap here, but something in this cell crosses it, so the cell was left whole.
+
+    Doubtful words
+      approximate (word 4, table 0): It reaches past the border of its cell. It was put in the cell that has its center.
+      Discontinued-until-next-spring (word 7, table 0): It lies across a gap between columns, and may belong to just one of them.
+      Note (word 8, table 0): It reaches into the table, but its center is outside, so it is unplaced.
+
+    Unplaced words
+      Note
+    `
 }

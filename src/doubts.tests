@@ -1,6 +1,8 @@
+import ./listing
 import ./page { Page }
 import ./pictures { drawn, drawn_box }
 import ./rebuild
+import ./typesetting { across, in_columns, typeset, uprights }
 
 fn doubts_of(input: Page) -> List<(Kind, Rect)> {
   rebuild.rebuild(input).tables.flat_map(each => each.doubts.map(doubt => (doubt.kind, doubt.box)))
@@ -88,4 +90,38 @@ test "a rule that stops short at both ends is a doubt too" {
     +-------+
     `))
     == [(:loose_rule, drawn_box(2, 2, 6, 2))]
+}
+
+test "a region that isn't a rectangle and an underline in it are both listed" {
+  lines = in_columns(0, ["Item Cost", "Tea 30"]) + in_columns(50, ["Paid"])
+  var input = typeset(200, [0, 20, 80], lines)
+  input.rules += uprights([0, 200], 0, 80) + uprights([100], 0, 40)
+  input.rules += across([40], 0, 100) + across([70], 10, 60)
+  expect listing.write(rebuild.rebuild(input)) == `
+    Table 0: 3 rows, 2 columns, at (0, 0)-(200, 80)
+      row 0, column 0: Item  (header)
+      row 0, column 1: Cost  (header)
+      row 1, column 0: Tea  (header)
+      row 1, column 1: 30  [Tea; Cost]
+      row 2, columns 0-1: Paid  (header)
+      Doubt at (0, 40)-(200, 40): The rules enclose a region that isn't a rectangle, so it was cut here. A rule may be missing.
+      Doubt at (10, 70)-(60, 70): Part of this rule borders no cell and was ignored. It may be an underline, or a border that stops short.
+    `
+}
+
+test "a low tolerance leaves a double rule a sliver, and still joins rules that drift" {
+  lines = in_columns(0, ["Item Cost"]) + in_columns(23, ["Tea 30"])
+  var input = typeset(200, [0, 20, 23, 43], lines)
+  input.rules += uprights([0, 100, 200], 0, 43) + across([45, 47], 0, 30)
+  expect listing.write(rebuild.rebuild(input, rebuild.Settings { tolerance: 2 })) == `
+    Table 0: 3 rows, 2 columns, at (0, 0)-(200, 43)
+      row 0, column 0: Item  (header)
+      row 0, column 1: Cost  (header)
+      row 1, column 0:  (header)
+      row 1, column 1:  [Cost]
+      row 2, column 0: Tea  (header)
+      row 2, column 1: 30  [Tea; Cost]
+      Doubt at (0, 43)-(200, 43): Rules that stray further than the tolerance were joined into this one. They may be separate borders.
+      Doubt at (0, 20)-(200, 23): This row or column is too thin for text. Its two sides may be one double or misaligned rule.
+    `
 }

@@ -2,7 +2,7 @@ import ./listing
 import ./pictures { drawn }
 import ./rebuild { Settings }
 import ./report { Table }
-import ./typesetting { in_columns, typeset }
+import ./typesetting { in_columns, line, typeset, uprights }
 
 fn table_in(picture: Str, settings: Settings = Settings {}) -> Table {
   rebuild.rebuild(drawn(picture), settings).tables[0]
@@ -119,5 +119,28 @@ test "figures that become headings, because no rule is above the real ones, are 
 
     Unplaced words
       Item Qty Cost Oil 4 25
+    `
+}
+
+test "given counts put a spanning heading in every path, and leave no row headers" {
+  var input = typeset(
+    200,
+    [0, 20, 40, 60],
+    [
+      line(5, [(85, "Prices")]),
+      line(25, [(10, "Low"), (150, "High")]),
+      line(45, [(10, "12"), (150, "30")]),
+    ],
+  )
+
+  input.rules += uprights([0, 200], 0, 60)
+  expect listing.write(rebuild.rebuild(input, Settings { header_rows: 2, header_columns: 0 })) == `
+    Table 0: 3 rows, 2 columns, at (0, 0)-(200, 60)
+      row 0, columns 0-1: Prices  (header)
+      row 1, column 0: Low  (header)
+      row 1, column 1: High  (header)
+      row 2, column 0: 12  [Prices > Low]
+      row 2, column 1: 30  [Prices > High]
+      Doubt at (0, 0)-(200, 20): This was taken as a heading over all the unruled columns below it, but may name just one.
     `
 }

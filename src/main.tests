@@ -24,7 +24,11 @@ test "a page is read from a file or from standard input" with scenarios {
 
 test "a bad page exits with 1, and a bad command line with 2" with scenarios {
   with_tool(() => {
-    slanted = `{"words": [], "rules": [{"x1": 0, "y1": 0, "x2": 5, "y2": 5}]}`
+    slanted = each(
+      `{"words": [], "rules": [{"x1": 0, "y1": 0, "x2": 5, "y2": 5}]}`,
+      `{"rules":[{"x1":0,"y1":0,"x2":50,"y2":1}],"words":[]}`,
+    )
+
     expect run_command("", input: slanted) == CommandResult {
       exit_code: 1,
       stderr: "retable: \"rules[0]\": must be horizontal or vertical\n",

@@ -99,3 +99,36 @@ test "it ends a ruled table too, and a row that one takes in isn't left over" {
   expect tables_in("Rnrnrr") == ["R", "rnrr"]
   for letters in ["Rnr", "rnR", "Rrnr"] { expect tables_in(letters) == [letters] }
 }
+
+test "a narrower table is nested where ending the wider one would lose its headings" {
+  var input = typeset(
+    300,
+    [0, 20, 100, 120, 140],
+    in_columns(0, ["Item _ Qty", "Towns"])
+      + in_columns(45, ["_ Town Pop", "_ Ely 20"])
+      + in_columns(100, ["Tea _ 2", "Jam _ 3"]),
+  )
+
+  input.rules += across([45, 65, 85], 105, 250)
+  expect listing.write(rebuild.rebuild(input)) == `
+    Table 0: 4 rows, 2 columns, at (0, 0)-(300, 140)
+      row 0, column 0: Item  (header)
+      row 0, column 1: Qty  (header)
+      row 1, column 0: Towns  (header)
+      row 1, column 1: <table 1>  [Towns; Qty]
+      row 2, column 0: Tea  (header)
+      row 2, column 1: 2  [Tea; Qty]
+      row 3, column 0: Jam  (header)
+      row 3, column 1: 3  [Jam; Qty]
+      Doubt at (0, 0)-(0, 140): No rule closes all of this side, so the table was ended here.
+      Doubt at (300, 0)-(300, 140): No rule closes all of this side, so the table was ended here.
+
+    Table 1: 2 rows, 2 columns, at (105, 45)-(250, 85), nested in table 0
+      row 0, column 0: Town  (header)
+      row 0, column 1: Pop  (header)
+      row 1, column 0: Ely  (header)
+      row 1, column 1: 20  [Ely; Pop]
+      Doubt at (105, 45)-(105, 85): No rule closes all of this side, so the table was ended here.
+      Doubt at (250, 45)-(250, 85): No rule closes all of this side, so the table was ended here.
+    `
+}

@@ -2,7 +2,7 @@ import ./listing
 import ./pictures { drawn, drawn_box }
 import ./rebuild
 import ./report { CellId }
-import ./typesetting { line, sides_of, typeset }
+import ./typesetting { across, in_columns, line, sides_of, typeset, uprights }
 
 test "a table inside a cell is nested in it, and keeps its own words" {
   tables = rebuild.rebuild(drawn(`
@@ -92,4 +92,25 @@ test "rules that are spread over two cells aren't a table" {
 
   expect tables.size == 1
   expect tables[0].doubts.count(doubt => doubt.kind is :loose_rule) == 4
+}
+
+test "a box that reaches into a table's missing corner overlaps it, and keeps its word" {
+  var input =
+    typeset(200, [40, 60], [line(15, [(10, "Item"), (160, "Draft")])] + in_columns(40, ["Tea 30"]))
+  input.rules += across([0], 0, 100) + uprights([0, 100], 0, 60) + uprights([200], 40, 60)
+  input.rules += sides_of(Rect { left: 150, top: 10, right: 260, bottom: 30 })
+  expect listing.write(rebuild.rebuild(input)) == `
+    Table 0: 2 rows, 2 columns, at (0, 0)-(200, 60)
+      row 0, column 0: Item  (header)
+      row 0, column 1:  (header)
+      row 1, column 0: Tea  (header)
+      row 1, column 1: 30  [Tea]
+      Doubt at (0, 0)-(200, 0): No rule closes all of this side, so the table was ended here.
+      Doubt at (200, 0)-(200, 60): No rule closes all of this side, so the table was ended here.
+      Doubt at (150, 10)-(200, 30): Another table overlaps this one without being inside one cell. The smaller table got the words here.
+
+    Table 1: 1 row, 1 column, at (150, 10)-(260, 30)
+      row 0, column 0: Draft
+      Doubt at (150, 10)-(200, 30): Another table overlaps this one without being inside one cell. The smaller table got the words here.
+    `
 }
