@@ -66,8 +66,13 @@ pub fn outline_of(ruling: Ruling, words: [Word], tolerance: Size) -> Outline? {
 
 // Moves one side of the frame out to `reach`, or both.
 fn wider_frames(frame: Rect, reach: Rect) -> List<Rect> {
-  sides = [(reach.left, frame.right), (frame.left, reach.right), (reach.left, reach.right)]
-  Set.of(sides).map(((left, right)) => Rect { ..frame, left, right }).filter(box => box != frame)
+  moved = [
+    Rect { ..frame, left: reach.left },
+    Rect { ..frame, right: reach.right },
+    Rect { ..frame, left: reach.left, right: reach.right },
+  ]
+
+  Set.of(moved).keys().filter(box => box != frame)
 }
 
 // A chart has a vertical rule near one end of its horizontal one, which is too long to be a tick.

@@ -6,7 +6,7 @@ import ./pairing { Pair, Pairing }
 
 // Text in one line that has no wide space in it. It is inner if the line has text on both its
 // sides.
-data Phrase { left: Int, right: Int, is_inner: Bool }
+data Phrase { extent: Extent, is_inner: Bool }
 
 // Spaces that each lie between two phrases of one line. Both lists are sorted.
 type Spaces { starts: List<Int>, ends: List<Int> }
@@ -97,7 +97,8 @@ fn Breaks.past(self, leaders: [Rect], spaces: Map<Int, Extent>, known: [Int]) ->
   dotted = phrase_extents(leaders.sorted_by(box => box.left), min_width: 0)
   var moved_to = Map<Int, Int>()
   for x, space in spaces {
-    (_, end) = dotted[..dotted.partition_point(run => run.0 < space.right)].last() else continue
+    end = dotted[..dotted.partition_point(run => run.left < space.right)].last()?.right
+      else continue
     if space.left < end and within(known, space).is_empty() {
       moved_to[x] = min((end + space.right).floor_div(2), space.right)
     }
@@ -143,15 +144,15 @@ pub fn insert_in_order(edit xs: List<Int>, x: Int) {
 }
 
 // Joins the boxes of one line wherever they are less than `min_width` apart.
-pub fn phrase_extents(line: [Rect], min_width: Int) -> List<(Int, Int)> {
-  var found = List<(Int, Int)>()
+pub fn phrase_extents(line: [Rect], min_width: Int) -> List<Extent> {
+  var found = List<Extent>()
   for box in line {
     // A break may touch a phrase's end, and would then send a word with no width to its right.
     right = max(box.right, box.left + 1)
-    if edit found.last() is some(last) and box.left - last.1 < min_width {
-      last.1 = max(last.1, right)
+    if edit found.last() is some(last) and box.left - last.right < min_width {
+      last.right = max(last.right, right)
     } else {
-      found.push((box.left, right))
+      found.push(Extent { left: box.left, right })
     }
   }
 
@@ -161,13 +162,13 @@ pub fn phrase_extents(line: [Rect], min_width: Int) -> List<(Int, Int)> {
 // Whether one line has room for a break at `x`. The space between two words of one phrase isn't
 // room.
 pub fn has_room(line: [Rect], x: Int, min_width: Int) -> Bool {
-  phrase_extents(line, min_width).all(((left, right)) => not left < x < right)
+  phrase_extents(line, min_width).all(phrase => not phrase.crosses(x))
 }
 
 // The same, at each of the ascending `xs`.
 pub fn has_room_at_each(line: [Rect], xs: [Int], min_width: Int) -> Bool {
-  phrase_extents(line, min_width).all(((left, right)) => {
-    xs.partition_point(x => x <= left) == xs.partition_point(x => x < right)
+  phrase_extents(line, min_width).all(phrase => {
+    xs.partition_point(x => x <= phrase.left) == xs.partition_point(x => x < phrase.right)
   })
 }
 
@@ -187,9 +188,11 @@ fn Profile.of(lines: [List<Rect>], min_width: Int, pairs: [Pair]) -> Profile {
   var phrases = List<Phrase>(), spaces = List<Extent>()
   for line in lines {
     extents = phrase_extents(line, min_width)
-    for at, (left, right) in extents {
-      phrases.push(Phrase { left, right, is_inner: 0 < at < extents.size - 1 })
-      if at > 0 { spaces.push(Extent { left: extents[at - 1].1, right: left }) }
+    for at, extent in extents {
+      phrases.push(Phrase { extent, is_inner: 0 < at < extents.size - 1 })
+      if at > 0 {
+        spaces.push(Extent { left: extents[at - 1].right, right: extent.left })
+      }
     }
   }
 
@@ -200,8 +203,8 @@ fn Profile.of(lines: [List<Rect>], min_width: Int, pairs: [Pair]) -> Profile {
 
   Profile {
     min_width,
-    phrases: phrases.sorted_by(phrase => phrase.left),
-    phrase_ends: phrases.map(phrase => phrase.right).sorted(),
+    phrases: phrases.sorted_by(phrase => phrase.extent.left),
+    phrase_ends: phrases.map(phrase => phrase.extent.right).sorted(),
     spaces: Spaces.of(spaces),
     pairs,
     spaces_in_pairs: Spaces.of(spaces_in_pairs),
@@ -213,8 +216,8 @@ fn Profile.of(lines: [List<Rect>], min_width: Int, pairs: [Pair]) -> Profile {
 fn Profile.gaps(self, known: [Int]) -> List<Gap> {
   var found = List<Gap>()
   for at, left in @phrase_ends {
-    started = @phrases.partition_point(phrase => phrase.left < left + @min_width)
-    right = @phrases.get(started)?.left else break
+    started = @phrases.partition_point(phrase => phrase.extent.left < left + @min_width)
+    right = @phrases.get(started)?.extent.left else break
     if @phrase_ends.get(at + 1) is some(next_end) and next_end + @min_width <= right { continue }
 
     support = @spaces.count_over(left, left + @min_width)
@@ -248,7 +251,9 @@ fn Profile.leaves_text(self, x: Int, breaks: [Int], needs_inner: Bool) -> Bool {
 fn Profile.has_phrase(self, left: Int, right: Int, needs_inner: Bool) -> Bool {
   if pairing.has_pair_between(@pairs, left, right) { return true }
 
-  first = @phrases.partition_point(phrase => phrase.left < left)
-  end = @phrases.partition_point(phrase => phrase.left < right)
-  @phrases[first..end].any(phrase => phrase.right <= right and (phrase.is_inner or not needs_inner))
+  first = @phrases.partition_point(phrase => phrase.extent.left < left)
+  end = @phrases.partition_point(phrase => phrase.extent.left < right)
+  @phrases[first..end].any(
+    phrase => phrase.extent.right <= right and (phrase.is_inner or not needs_inner)
+  )
 }

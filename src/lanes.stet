@@ -4,7 +4,7 @@
 import ./gaps
 import ./page { Word }
 
-// How far some text reaches across the page.
+// A stretch across the page, such as that of some text or of a space in it.
 pub data Extent { left: Int, right: Int }
 
 pub fn Extent.crosses(self, x: Int) -> Bool { @left < x < @right }
@@ -18,7 +18,7 @@ pub fn Extent.contains(self, inner: Extent) -> Bool {
 // Divides the words at each lane that is at least `min_width` wide, from left to right.
 pub fn divide(words: [Word], min_width: Int) -> List<Extent> {
   boxes = words.map(word => word.box).sorted_by(box => box.left)
-  gaps.phrase_extents(boxes, min_width).map(((left, right)) => Extent { left, right })
+  gaps.phrase_extents(boxes, min_width)
 }
 
 pub fn has_lane(words: [Word], min_width: Int) -> Bool { divide(words, min_width).size > 1 }

@@ -11,6 +11,7 @@ import ./placement
 import ./segments { Segments }
 import ./text
 import ./tiling { breaks_miss_all }
+import ./lanes { Extent }
 
 data FilledCell {
   number: Size,
@@ -100,10 +101,13 @@ fn RuledColumn.amid_text(self, drawn: [Int]) -> List<Int> {
     if not cell.follows_rules { return none }
 
     boxes = cell.lines.flat_map(line => line)
-    (try boxes.map(box => box.left).min(), try boxes.map(box => box.right).max())
+    Extent {
+      left: try boxes.map(box => box.left).min(),
+      right: try boxes.map(box => box.right).max(),
+    }
   })
 
-  drawn.filter(x => reaches.any(((left, right)) => left < x < right))
+  drawn.filter(x => reaches.any(reach => reach.crosses(x)))
 }
 
 fn RuledColumn.cut_at(
@@ -192,9 +196,9 @@ fn RuledColumn.spanning_headings(self) -> Set<Size> {
     else panic("a cell with a space has a line")
   headings = @cells[..first_spaced].filter(cell => {
     line = cell.lines.first() else return false
-    (left, right) = gaps.phrase_extents(line, @min_gap)[0]
-    is_centered = (left + right - cell.box.left - cell.box.right).abs() < 2 * @min_gap
-    not cell.has_table and (is_centered or left < margin + @min_gap)
+    phrase = gaps.phrase_extents(line, @min_gap)[0]
+    is_centered = (phrase.left + phrase.right - cell.box.left - cell.box.right).abs() < 2 * @min_gap
+    not cell.has_table and (is_centered or phrase.left < margin + @min_gap)
   })
 
   Set.of(headings.map(cell => cell.number))
