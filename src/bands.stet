@@ -35,10 +35,15 @@ pub data Band {
 data Ruled { frame: Rect, cells: Grid? }
 
 // What a page has that can fill a band, or be around one.
-pub type Contents { words_by_height: List<Word>, ruled: List<Ruled>, min_gap: Int? }
+pub type Contents { words_by_height: List<Word>, ruled: List<Ruled>, given_min_gap: Int? }
 
 // `crossed` are the tables with vertical rules, and `spare` the horizontal rules that they left.
-pub fn Contents.new(words: [Word], crossed: [Outline], spare: [Rect], min_gap: Int?) -> Contents {
+pub fn Contents.new(
+  words: [Word],
+  crossed: [Outline],
+  spare: [Rect],
+  given_min_gap: Int?,
+) -> Contents {
   top_down = spare.sorted_by(rule => rule.top)
   ruled = crossed.map(outline => {
     frame = outline.frame
@@ -49,7 +54,7 @@ pub fn Contents.new(words: [Word], crossed: [Outline], spare: [Rect], min_gap: I
     }
   })
 
-  Contents { words_by_height: words.sorted_by(word => word.box.center().y), ruled, min_gap }
+  Contents { words_by_height: words.sorted_by(word => word.box.center().y), ruled, given_min_gap }
 }
 
 // Those of the rules or frames that start below the box's top and above its bottom.
@@ -79,12 +84,12 @@ pub fn Contents.band_between(self, upper: Rect, lower: Rect) -> Band {
   }
 
   words = @words_in(box).filter(word => not inner.any(frame => frame.has(word.box.center())))
-  filling = filling_of(words, inner, @min_gap)
+  filling = filling_of(words, inner, @given_min_gap)
   if inner.is_empty() or filling is not :columns(_) | :one_line {
     return Band { box, words, tables: inner, filling }
   }
 
-  hidden_wrap = if filling_of(words, [], @min_gap) is :wrapped(reach) { reach } else { none }
+  hidden_wrap = if filling_of(words, [], @given_min_gap) is :wrapped(reach) { reach } else { none }
   Band { box, words, tables: inner, filling, hidden_wrap }
 }
 
@@ -99,14 +104,13 @@ pub fn Contents.is_around_narrower(self, band: Band, stacked: [Rect]) -> Bool {
   if held.is_empty() { return false }
 
   others = band.words.filter(word => not held.any(frame => frame.has(word.box.center())))
-  not stand_beside(others, held + band.tables) and not show_columns(others, @min_gap)
+  not stand_beside(others, held + band.tables) and not show_columns(others, @given_min_gap)
 }
 
 // What the lanes of the words in a box divide them into.
 pub fn Contents.columns_in(self, box: Rect) -> List<Extent> {
   words = @words_in(box)
-  height = text.usual_height(words) else return []
-  lanes.divide(words, @min_gap else gaps.usual_min_width(height))
+  lanes.divide(words, gaps.min_gap_for(words, @given_min_gap))
 }
 
 fn Contents.words_in(self, box: Rect) -> List<Word> {
@@ -115,28 +119,28 @@ fn Contents.words_in(self, box: Rect) -> List<Word> {
   @words_by_height[first..end].filter(word => box.has(word.box.center()))
 }
 
-pub fn show_columns(words: [Word], min_gap: Int?) -> Bool {
-  filling_of(words, [], min_gap) is :columns(_)
+pub fn show_columns(words: [Word], given_min_gap: Int?) -> Bool {
+  filling_of(words, [], given_min_gap) is :columns(_)
 }
 
-fn filling_of(own: [Word], inner: [Rect], min_gap: Int?) -> Filling {
+fn filling_of(own: [Word], inner: [Rect], given_min_gap: Int?) -> Filling {
   if not inner.is_empty() and not stand_beside(own, inner) { return :other_table }
+  if own.is_empty() { return :one_line }
 
-  height = text.usual_height(own) else return :one_line
-  width = min_gap else gaps.usual_min_width(height)
+  min_gap = gaps.min_gap_for(own, given_min_gap)
 
   // A nested table takes up room as one word would.
   words = own + inner.map(frame => Word { id: 0, text: "", box: frame })
-  parts = lanes.divide(words, width)
+  parts = lanes.divide(words, min_gap)
   [whole] = parts else return :columns(parts)
 
   // One line that spans the columns closes every lane, but the others may still show them.
   lines = text.lines(words)
-  with_gaps = lines.count(line => gaps.phrase_extents(line.map(word => word.box), width).size > 1)
+  with_gaps = lines.count(line => gaps.phrase_extents(line.map(word => word.box), min_gap).size > 1)
   if 2 * with_gaps > lines.size { return :columns(parts) }
   if lines.size == 1 { return :one_line }
 
-  :wrapped(Extent { left: whole.left - width, right: whole.right + width })
+  :wrapped(Extent { left: whole.left - min_gap, right: whole.right + min_gap })
 }
 
 // A row's text stands beside a nested table, while a caption is above or below its table.

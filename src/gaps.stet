@@ -2,7 +2,9 @@
 
 import ./geometry { Rect }
 import ./lanes { Extent }
+import ./page { Word }
 import ./pairing { Pair, Pairing }
+import ./text
 
 // Text in one line that has no wide space in it. It is inner if the line has text on both its
 // sides.
@@ -11,9 +13,9 @@ data Phrase { extent: Extent, is_inner: Bool }
 // Spaces that each lie between two phrases of one line. Both lists are sorted.
 type Spaces { starts: List<Int>, ends: List<Int> }
 
-// The text of a column, in phrases that are at least `min_width` apart. Every list is sorted.
+// The text of a column, in phrases that are at least `min_gap` apart. Every list is sorted.
 type Profile {
-  min_width: Int,
+  min_gap: Int,
   phrases: List<Phrase>,
   phrase_ends: List<Int>,
   spaces: Spaces,
@@ -35,8 +37,12 @@ data Gap {
 // `moved_from` has those that leaders moved, with where each would otherwise be.
 pub data Breaks { clear: List<Int>, unclear: List<Int>, moved_from: Map<Int, Int> = Map() }
 
-// A space between words is well under their height, even in a typewriter's font.
-pub fn usual_min_width(text_height: Int) -> Int { text_height + 1 }
+// The narrowest gap that splits these words into columns. Unless an option gives it, it is just
+// over their height, since a space between words is well under that even in a typewriter's font.
+pub fn min_gap_for(words: [Word], given_min_gap: Int?) -> Int {
+  // Where there are no words there are no gaps, so any width will do.
+  given_min_gap else ((text.usual_height(words) else 0) + 1)
+}
 
 // `lines` has the boxes of each line of text, from left to right. `known` has the table's column
 // lines so far, in order, and a break goes on one of them if it can. `drawn` has those that are
@@ -45,17 +51,17 @@ pub fn usual_min_width(text_height: Int) -> Int { text_height + 1 }
 pub fn find(
   lines: [List<Rect>],
   leaders: [Rect],
-  min_width: Int,
+  min_gap: Int,
   known: [Int],
   drawn: [Int],
   paired: Pairing?,
   settled: [Int] = [],
 ) -> Breaks {
-  require min_width > 0
+  require min_gap > 0
 
   pairs = paired?.pairs else []
   var clear = List<Int>(), spaces = Map<Int, Extent>()
-  strict = Profile.of(lines, min_width, pairs)
+  strict = Profile.of(lines, min_gap, pairs)
   for gap in strict.gaps(known) {
     if gap.parts_a_pair() and not drawn.has(gap.x) { continue }
 
@@ -78,7 +84,7 @@ pub fn find(
   }
 
   var all = copy clear
-  lenient = Profile.of(lines, (2 * min_width).ceil_div(3), pairs)
+  lenient = Profile.of(lines, (2 * min_gap).ceil_div(3), pairs)
   for gap in lenient.gaps(known) {
     if gap.is_margin { continue }
     if gap.is_possible() and lenient.leaves_text(gap.x, all, needs_inner: false) {
@@ -94,7 +100,7 @@ pub fn find(
 // Moves each break past the leaders that reach into its space, unless it is on a known line. It
 // never leaves the space, since it would then cut the text on the right.
 fn Breaks.past(self, leaders: [Rect], spaces: Map<Int, Extent>, known: [Int]) -> Breaks {
-  dotted = phrase_extents(leaders.sorted_by(box => box.left), min_width: 0)
+  dotted = phrase_extents(leaders.sorted_by(box => box.left), min_gap: 0)
   var moved_to = Map<Int, Int>()
   for x, space in spaces {
     end = dotted[..dotted.partition_point(run => run.left < space.right)].last()?.right
@@ -143,13 +149,13 @@ pub fn insert_in_order(edit xs: List<Int>, x: Int) {
   if xs.get(at) != x { xs.insert(at, x) }
 }
 
-// Joins the boxes of one line wherever they are less than `min_width` apart.
-pub fn phrase_extents(line: [Rect], min_width: Int) -> List<Extent> {
+// Joins the boxes of one line wherever they are less than `min_gap` apart.
+pub fn phrase_extents(line: [Rect], min_gap: Int) -> List<Extent> {
   var found = List<Extent>()
   for box in line {
     // A break may touch a phrase's end, and would then send a word with no width to its right.
     right = max(box.right, box.left + 1)
-    if edit found.last() is some(last) and box.left - last.right < min_width {
+    if edit found.last() is some(last) and box.left - last.right < min_gap {
       last.right = max(last.right, right)
     } else {
       found.push(Extent { left: box.left, right })
@@ -161,13 +167,13 @@ pub fn phrase_extents(line: [Rect], min_width: Int) -> List<Extent> {
 
 // Whether one line has room for a break at `x`. The space between two words of one phrase isn't
 // room.
-pub fn has_room(line: [Rect], x: Int, min_width: Int) -> Bool {
-  phrase_extents(line, min_width).all(phrase => not phrase.crosses(x))
+pub fn has_room(line: [Rect], x: Int, min_gap: Int) -> Bool {
+  phrase_extents(line, min_gap).all(phrase => not phrase.crosses(x))
 }
 
 // The same, at each of the ascending `xs`.
-pub fn has_room_at_each(line: [Rect], xs: [Int], min_width: Int) -> Bool {
-  phrase_extents(line, min_width).all(phrase => {
+pub fn has_room_at_each(line: [Rect], xs: [Int], min_gap: Int) -> Bool {
+  phrase_extents(line, min_gap).all(phrase => {
     xs.partition_point(x => x <= phrase.left) == xs.partition_point(x => x < phrase.right)
   })
 }
@@ -184,10 +190,10 @@ fn Spaces.count_over(self, left: Int, right: Int) -> Int {
   @starts.partition_point(start => start <= left) - @ends.partition_point(end => end < right)
 }
 
-fn Profile.of(lines: [List<Rect>], min_width: Int, pairs: [Pair]) -> Profile {
+fn Profile.of(lines: [List<Rect>], min_gap: Int, pairs: [Pair]) -> Profile {
   var phrases = List<Phrase>(), spaces = List<Extent>()
   for line in lines {
-    extents = phrase_extents(line, min_width)
+    extents = phrase_extents(line, min_gap)
     for at, extent in extents {
       phrases.push(Phrase { extent, is_inner: 0 < at < extents.size - 1 })
       if at > 0 {
@@ -202,7 +208,7 @@ fn Profile.of(lines: [List<Rect>], min_width: Int, pairs: [Pair]) -> Profile {
   })
 
   Profile {
-    min_width,
+    min_gap,
     phrases: phrases.sorted_by(phrase => phrase.extent.left),
     phrase_ends: phrases.map(phrase => phrase.extent.right).sorted(),
     spaces: Spaces.of(spaces),
@@ -211,16 +217,16 @@ fn Profile.of(lines: [List<Rect>], min_width: Int, pairs: [Pair]) -> Profile {
   }
 }
 
-// Slides a window that is `min_width` wide across the column. A gap is where it has just left one
+// Slides a window that is `min_gap` wide across the column. A gap is where it has just left one
 // phrase behind, and next meets another. Returns those that some line supports, the best first.
 fn Profile.gaps(self, known: [Int]) -> List<Gap> {
   var found = List<Gap>()
   for at, left in @phrase_ends {
-    started = @phrases.partition_point(phrase => phrase.extent.left < left + @min_width)
+    started = @phrases.partition_point(phrase => phrase.extent.left < left + @min_gap)
     right = @phrases.get(started)?.extent.left else break
-    if @phrase_ends.get(at + 1) is some(next_end) and next_end + @min_width <= right { continue }
+    if @phrase_ends.get(at + 1) is some(next_end) and next_end + @min_gap <= right { continue }
 
-    support = @spaces.count_over(left, left + @min_width)
+    support = @spaces.count_over(left, left + @min_gap)
     if support == 0 { continue }
 
     space = Extent { left, right }
@@ -233,7 +239,7 @@ fn Profile.gaps(self, known: [Int]) -> List<Gap> {
       blockers: started - (at + 1),
       continues_line: within(known, space).size == 1,
       pair,
-      is_margin: pair is not none and @spaces_in_pairs.count_over(left, left + @min_width) == 0,
+      is_margin: pair is not none and @spaces_in_pairs.count_over(left, left + @min_gap) == 0,
     })
   }
 

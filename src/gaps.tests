@@ -2,9 +2,9 @@ import ./pictures { drawn }
 import ./text
 
 // A picture's characters are 8 wide, so by default a gap takes two spaces.
-fn breaks_in(picture: Str, known: [Int] = [], min_width: Int = 13) -> Breaks {
+fn breaks_in(picture: Str, known: [Int] = [], min_gap: Int = 13) -> Breaks {
   lines = text.lines(drawn(picture).words).map(line => line.map(word => word.box))
-  find(lines, leaders: [], min_width, known, drawn: known, paired: none)
+  find(lines, leaders: [], min_gap, known, drawn: known, paired: none)
 }
 
 const ragged = `
@@ -21,9 +21,9 @@ test "a break continues a line that the table already has" {
 }
 
 test "a gap that is a little too narrow is unclear, and a much narrower one is nothing" {
-  expect breaks_in(ragged, min_width: 16).clear == [48]
-  expect breaks_in(ragged, min_width: 17) == Breaks { clear: [], unclear: [48] }
-  expect breaks_in(ragged, min_width: 25) == Breaks { clear: [], unclear: [] }
+  expect breaks_in(ragged, min_gap: 16).clear == [48]
+  expect breaks_in(ragged, min_gap: 17) == Breaks { clear: [], unclear: [48] }
+  expect breaks_in(ragged, min_gap: 25) == Breaks { clear: [], unclear: [] }
 }
 
 test "a gap in one line is unclear, unless one known line leads to it" {

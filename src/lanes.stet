@@ -15,10 +15,10 @@ pub fn Extent.contains(self, inner: Extent) -> Bool {
   @left <= inner.left and inner.right <= @right
 }
 
-// Divides the words at each lane that is at least `min_width` wide, from left to right.
-pub fn divide(words: [Word], min_width: Int) -> List<Extent> {
+// Divides the words at each lane that is at least `min_gap` wide, from left to right.
+pub fn divide(words: [Word], min_gap: Int) -> List<Extent> {
   boxes = words.map(word => word.box).sorted_by(box => box.left)
-  gaps.phrase_extents(boxes, min_width)
+  gaps.phrase_extents(boxes, min_gap)
 }
 
-pub fn has_lane(words: [Word], min_width: Int) -> Bool { divide(words, min_width).size > 1 }
+pub fn has_lane(words: [Word], min_gap: Int) -> Bool { divide(words, min_gap).size > 1 }

@@ -18,10 +18,10 @@ pub data Pairing {
 }
 
 // `cells` has the words of each ruled cell, from the top down. Returns none if no pairing stands.
-pub fn find(cells: [List<Word>], min_width: Int, is_first_column: Bool) -> Pairing? {
-  heading_cell = try cells.find_where(words => lanes.has_lane(words, min_width))
-  headings = lanes.divide(cells[heading_cell], min_width)
-  blocks = lanes.divide(cells[heading_cell + 1..].flat_map(words => words), min_width)
+pub fn find(cells: [List<Word>], min_gap: Int, is_first_column: Bool) -> Pairing? {
+  heading_cell = try cells.find_where(words => lanes.has_lane(words, min_gap))
+  headings = lanes.divide(cells[heading_cell], min_gap)
+  blocks = lanes.divide(cells[heading_cell + 1..].flat_map(words => words), min_gap)
   blank_corners = blocks.size - headings.size
   if blank_corners is not 0 | 1 { return none }
 
@@ -37,7 +37,7 @@ pub fn find(cells: [List<Word>], min_width: Int, is_first_column: Bool) -> Pairi
     right: parts[at + 1].left,
   })
 
-  if lanes_between.any(lane => lane.right - lane.left < min_width) { return none }
+  if lanes_between.any(lane => lane.right - lane.left < min_gap) { return none }
 
   Pairing { heading_cell, pairs, lanes_between }
 }

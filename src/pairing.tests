@@ -128,9 +128,9 @@ test "a heading over an empty column keeps it" {
 }
 
 // Takes each line of the picture as a ruled cell. Returns where each heading and its block start.
-fn starts_in(picture: Str, min_width: Int = 13) -> List<(Int, Int)>? {
+fn starts_in(picture: Str, min_gap: Int = 13) -> List<(Int, Int)>? {
   cells = drawn(picture).words.group_by(word => word.box.top).values()
-  found = try find(cells, min_width, is_first_column: true)
+  found = try find(cells, min_gap, is_first_column: true)
   found.pairs.map(pair => (pair.heading.left, pair.block.left))
 }
 
@@ -144,8 +144,8 @@ test "nothing pairs off if there are too few blocks, or two too many" {
 
 test "a pairing stands only if a lane parts each pair, or the first block, from the next" {
   picture = each("a     b\n   1     2", "   a      b\n1     2     3")
-  expect starts_in(picture, min_width: 16) is not none
-  expect starts_in(picture, min_width: 17) is none
+  expect starts_in(picture, min_gap: 16) is not none
+  expect starts_in(picture, min_gap: 17) is none
 }
 
 // The cells of each row, and the x of each unclear gap.

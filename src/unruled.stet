@@ -42,11 +42,11 @@ pub fn plan(
   words: [Word],
   leaders: [Rect],
   nested: [Rect],
-  min_gap: Int?,
+  given_min_gap: Int?,
 ) -> Plan {
   var found = Plan { cuts: [], guesses: [] }, known = ruled.columns.list
   leaders_by_cell = leaders.group_by(box => ruled.cell_at(box.center()))
-  for column in ruled_columns(ruled, ruled_part, words, nested, min_gap) {
+  for column in ruled_columns(ruled, ruled_part, words, nested, given_min_gap) {
     headings = column.spanning_headings()
     rest = column.cells.filter(cell => not headings.has(cell.number))
     lines = rest.flat_map(cell => cell.lines)
@@ -153,7 +153,7 @@ fn ruled_columns(
   ruled_part: Rect,
   words: [Word],
   nested: [Rect],
-  min_gap: Int?,
+  given_min_gap: Int?,
 ) -> List<RuledColumn> {
   piles = placement.by_cell(words, ruled)
   var cells = filled_cells(ruled, piles, nested)
@@ -161,29 +161,24 @@ fn ruled_columns(
   for edit cell in cells {
     if drawn.is_empty() or cell.box.width() < ruled.frame().width() { continue }
     is_taken_in = not ruled_part.contains(cell.box)
-    cell.follows_rules = is_taken_in or cell.is_in_columns(piles[cell.number], drawn, min_gap)
+    cell.follows_rules = is_taken_in or cell.is_in_columns(piles[cell.number], drawn, given_min_gap)
   }
 
   columns = cells.group_by(cell => (cell.box.left, cell.box.right)).map((_, group) => {
     cell_words = group.map(cell => piles[cell.number])
-    width = gap_width(cell_words.flat_map(pile => pile), min_gap)
+    min_gap = gaps.min_gap_for(cell_words.flat_map(pile => pile), given_min_gap)
     is_first = group[0].box.left == ruled.frame().left
-    RuledColumn { cells: group, min_gap: width, paired: pairing.find(cell_words, width, is_first) }
+    RuledColumn { cells: group, min_gap, paired: pairing.find(cell_words, min_gap, is_first) }
   })
 
   columns.sorted_by(column => column.cells[0].box.width())
 }
 
-// Where there are no words there are no gaps, so any width will do.
-fn gap_width(words: [Word], min_gap: Int?) -> Int {
-  min_gap else gaps.usual_min_width(text.usual_height(words) else 0)
-}
-
 // Whether its `words` show columns, and nothing in it lies across any of the `drawn` lines.
-fn FilledCell.is_in_columns(self, words: [Word], drawn: [Int], min_gap: Int?) -> Bool {
-  width = gap_width(words, min_gap)
-  bands.show_columns(words, min_gap)
-    and @lines.all(line => gaps.has_room_at_each(line, drawn, width))
+fn FilledCell.is_in_columns(self, words: [Word], drawn: [Int], given_min_gap: Int?) -> Bool {
+  min_gap = gaps.min_gap_for(words, given_min_gap)
+  bands.show_columns(words, given_min_gap)
+    and @lines.all(line => gaps.has_room_at_each(line, drawn, min_gap))
 }
 
 // The cells above the first wide space whose text is centered, or starts at the left. A heading is
