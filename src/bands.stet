@@ -37,15 +37,15 @@ data Ruled { frame: Rect, cells: Grid? }
 // What a page has that can fill a band, or be around one.
 pub type Contents { words_by_height: List<Word>, ruled: List<Ruled>, given_min_gap: Int? }
 
-// `crossed` are the tables with vertical rules, and `spare` the horizontal rules that they left.
+// `spare` has the horizontal rules that the ruled tables left.
 pub fn Contents.new(
   words: [Word],
-  crossed: [Outline],
+  ruled_tables: [Outline],
   spare: [Rect],
   given_min_gap: Int?,
 ) -> Contents {
   top_down = spare.sorted_by(rule => rule.top)
-  ruled = crossed.map(outline => {
+  ruled = ruled_tables.map(outline => {
     frame = outline.frame
     if starting_within(frame, top_down).any(rule => frame.contains(rule)) {
       Ruled { frame, cells: Grid.of(enclosure.enclosed_cells(outline.ruling, frame)) }

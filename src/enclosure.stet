@@ -1,6 +1,6 @@
 // Finds the cells that a ruling encloses.
 //
-// The horizontal rules cut the frame into bands, and the vertical ones cut each band into strips.
+// The horizontal rules cut the frame into rows, and the vertical ones cut each row into strips.
 // Strips that can be reached from each other without crossing a rule make up a region.
 
 import graph
@@ -8,7 +8,7 @@ import ./edges { Edges }
 import ./geometry { Rect }
 import ./rulings { Ruling }
 import ./segments { Segment, Segments }
-import ./tiling { Band, Tiling }
+import ./tiling { StripRow, Tiling }
 
 // A region that isn't a rectangle is cut into several, along the lines of its corners.
 pub fn enclosed_cells(ruling: Ruling, frame: Rect) -> Tiling {
@@ -23,10 +23,10 @@ pub fn enclosed_cells(ruling: Ruling, frame: Rect) -> Tiling {
   }
 
   rows = Edges.between(frame.top, frame.bottom, ruling.horizontal.positions())
-  var bands = List<Band>(), strip_count = 0
+  var strip_rows = List<StripRow>(), strip_count = 0
   for row in 0..rows.interval_count() {
-    invariant every at, band in bands {
-      band.has_only_walls(rows.list[at], rows.list[at + 1], frame, ruling.vertical)
+    invariant every at, strips in strip_rows {
+      strips.has_only_walls(rows.list[at], rows.list[at + 1], frame, ruling.vertical)
     }
 
     walls = ruling.vertical.list.filter_map(rule => {
@@ -38,7 +38,7 @@ pub fn enclosed_cells(ruling: Ruling, frame: Rect) -> Tiling {
     })
 
     edges = Edges.between(frame.left, frame.right, walls)
-    bands.push(Band {
+    strip_rows.push(StripRow {
       edges,
       regions: List.filled_by(edges.interval_count(), at => strip_count + at),
     })
@@ -47,22 +47,28 @@ pub fn enclosed_cells(ruling: Ruling, frame: Rect) -> Tiling {
   }
 
   var connected = graph.UnionFind.new()
-  for row in 1..bands.size {
-    connect(bands[row - 1], bands[row], rows.list[row], ruling.horizontal, edit connected)
+  for row in 1..strip_rows.size {
+    connect(strip_rows[row - 1], strip_rows[row], rows.list[row], ruling.horizontal, edit connected)
   }
 
   labels = connected.labels(strip_count)
   tiling.stack(
     frame,
     rows,
-    bands.map(band => merge_strips(band, labels, frame)),
+    strip_rows.map(strips => merge_strips(strips, labels, frame)),
     proof_only(ruling.vertical),
   )
 }
 
-// Connects the strips of two bands, which meet at `y`, wherever no rule closes the way between
+// Connects the strips of two rows, which meet at `y`, wherever no rule closes the way between
 // them.
-fn connect(upper: Band, lower: Band, y: Int, rules: Segments, edit connected: graph.UnionFind) {
+fn connect(
+  upper: StripRow,
+  lower: StripRow,
+  y: Int,
+  rules: Segments,
+  edit connected: graph.UnionFind,
+) {
   var above = 0, below = 0
   while above < upper.regions.size and below < lower.regions.size {
     from = max(upper.edges.list[above], lower.edges.list[below])
@@ -77,19 +83,19 @@ fn connect(upper: Band, lower: Band, y: Int, rules: Segments, edit connected: gr
 }
 
 // Drops each wall that has the same region on both sides, since it separates nothing.
-fn merge_strips(band: Band, labels: [Size], frame: Rect) -> Band {
+fn merge_strips(strips: StripRow, labels: [Size], frame: Rect) -> StripRow {
   require frame.has_area()
   claim result.edges.runs(frame.left, frame.right)
   claim every x in result.edges.list {
-    x == frame.left or x == frame.right or band.edges.list.has(x)
+    x == frame.left or x == frame.right or strips.edges.list.has(x)
   }
 
   var walls = List<Int>(), regions = List<Size>()
-  for at, strip in band.regions {
+  for at, strip in strips.regions {
     if regions.last() == labels[strip] { continue }
-    walls.push(band.edges.list[at])
+    walls.push(strips.edges.list[at])
     regions.push(labels[strip])
   }
 
-  Band { edges: Edges.between(frame.left, frame.right, walls), regions }
+  StripRow { edges: Edges.between(frame.left, frame.right, walls), regions }
 }

@@ -30,7 +30,7 @@ pub type Ground {
 
 pub fn Ground.new(
   contents: Contents,
-  crossed: [Outline],
+  ruled_tables: [Outline],
   pieces: [Piece],
   tolerance: Size,
 ) -> Ground {
@@ -40,7 +40,7 @@ pub fn Ground.new(
   }
 
   var ground = Ground { contents, lines, stacked: stacks.table_frames(pieces), tolerance }
-  ground.add_edges(crossed.map(outline => outline.frame))
+  ground.add_edges(ruled_tables.map(outline => outline.frame))
   ground
 }
 
@@ -56,20 +56,20 @@ fn Ground.add_edges(edit self, boxes: [Rect]) {
 // has all of the page's drifting rules.
 pub fn Ground.grow(
   edit self,
-  crossed: [Outline],
+  ruled_tables: [Outline],
   pieces: [Piece],
   drifting: [Rect],
   edit lone: LoneRows,
 ) -> (List<Outline>, List<Piece>) {
   // The upper table goes first, so it wins a tie.
-  var grown = crossed.sorted_by(outline => (outline.frame.top, outline.frame.left))
+  var grown = ruled_tables.sorted_by(outline => (outline.frame.top, outline.frame.left))
   var is_taken = List.filled(pieces.size, false)
   for edit outline in grown {
     @take_in_rows(edit outline, pieces, edit is_taken, drifting, edit lone)
   }
 
   // Reaching further comes last, or a table could take another's next rule, and lose that row.
-  @add_edges(crossed.flat_map(outline => outline.wider))
+  @add_edges(ruled_tables.flat_map(outline => outline.wider))
   for edit outline in grown {
     for frame in copy outline.wider {
       if outline.has_grown() { break }

@@ -164,26 +164,26 @@ pub fn rebuild(input: Page, settings: Settings = Settings {}) -> Report {
 // Returns the tables' outlines in reading order.
 fn find_outlines(input: Page, dots: Leaders, settings: Settings) -> List<Outline> {
   words = dots.removed_from(input.words)
-  var crossed = List<Outline>(), axes = List<Rect>(), spare = List<Rect>()
+  var ruled_tables = List<Outline>(), axes = List<Rect>(), spare = List<Rect>()
   for group in rulings.touching_groups(input.rules, settings.tolerance) {
     ruling = rulings.straighten(group, settings.tolerance)
     match frames.outline_of(ruling, words, settings.tolerance) {
-      some(outline) => crossed.push(outline)
+      some(outline) => ruled_tables.push(outline)
       none if frames.are_axes(ruling) => axes += ruling.rules()
       none => spare += group
     }
   }
 
-  var (outlines, unused) = use_spare_rules(crossed, spare, words, settings)
+  var (outlines, unused) = use_spare_rules(ruled_tables, spare, words, settings)
   outlines.sort_by(each => (each.frame.top, each.frame.left))
   frames.add_strays(edit outlines, axes + unused, settings.tolerance)
   outlines
 }
 
-// `crossed` are the tables with vertical rules, and `spare` are rules that they left over. Returns
+// `spare` has the rules that the ruled tables left over. Returns
 // all of the tables, and the rules that are still in none.
 fn use_spare_rules(
-  crossed: [Outline],
+  ruled_tables: [Outline],
   spare: [Rect],
   words: [Word],
   settings: Settings,
@@ -196,12 +196,12 @@ fn use_spare_rules(
   rules = level.flat_map(ruling => ruling.rules())
   upright = rulings.find(spare.filter(rule => rule.height() > 0), tolerance)
 
-  contents = Contents(words, crossed, rules, settings.min_gap)
+  contents = Contents(words, ruled_tables, rules, settings.min_gap)
   var lone = LoneRows()
   loop {
     pieces = stacks.find(rules, contents, tolerance, edit lone)
-    var ground = Ground(contents, crossed, pieces, tolerance)
-    var (outlines, left_over) = ground.grow(crossed, pieces, drifting, edit lone)
+    var ground = Ground(contents, ruled_tables, pieces, tolerance)
+    var (outlines, left_over) = ground.grow(ruled_tables, pieces, drifting, edit lone)
     var unused = upright.flat_map(ruling => ruling.rules())
     for piece in left_over {
       if piece.is_table() {

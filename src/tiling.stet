@@ -19,14 +19,20 @@ pub spec fn tiles_at(tiles: [Tile], point: Point) -> Int {
 }
 
 // One row of the frame, cut into strips. Each strip belongs to a numbered region.
-pub data Band { edges: Edges, regions: List<Size> }
+pub data StripRow { edges: Edges, regions: List<Size> }
 
 // Whether a vertical line at `x`, from `top` to `bottom`, is on a side of the frame or on a rule.
 pub spec fn is_wall(x: Int, top: Int, bottom: Int, frame: Rect, rules: Segments) -> Bool {
   x == frame.left or x == frame.right or rules.has_line(x, top, bottom)
 }
 
-pub spec fn Band.has_only_walls(self, top: Int, bottom: Int, frame: Rect, rules: Segments) -> Bool {
+pub spec fn StripRow.has_only_walls(
+  self,
+  top: Int,
+  bottom: Int,
+  frame: Rect,
+  rules: Segments,
+) -> Bool {
   every x in @edges.list { is_wall(x, top, bottom, frame, rules) }
 }
 
@@ -37,12 +43,17 @@ pub spec fn Tile.is_between_walls(self, frame: Rect, rules: Segments) -> Bool {
 
 // Makes a tile of each run of strips, one below the other, that have the same sides and region. So
 // a region that is a rectangle becomes one tile. `rules` are the table's vertical ones.
-pub fn stack(frame: Rect, rows: Edges, bands: [Band], rules: ProofOnly<Segments>) -> Tiling {
+pub fn stack(
+  frame: Rect,
+  rows: Edges,
+  strip_rows: [StripRow],
+  rules: ProofOnly<Segments>,
+) -> Tiling {
   proved require frame.has_area() and rows.runs(frame.top, frame.bottom)
-  proved require bands.size == rows.interval_count()
-  proved require every band in bands { band.edges.runs(frame.left, frame.right) }
-  proved require every row, band in bands {
-    band.has_only_walls(rows.list[row], rows.list[row + 1], frame, rules)
+  proved require strip_rows.size == rows.interval_count()
+  proved require every strips in strip_rows { strips.edges.runs(frame.left, frame.right) }
+  proved require every row, strips in strip_rows {
+    strips.has_only_walls(rows.list[row], rows.list[row + 1], frame, rules)
   }
 
   claim result.frame == frame
@@ -51,28 +62,28 @@ pub fn stack(frame: Rect, rows: Edges, bands: [Band], rules: ProofOnly<Segments>
 
   var tiles = List<Tile>()
   var latest = Map<(Size, Int), Size>()  // The latest tile with a given region and left side.
-  for row, band in bands {
+  for row, strips in strip_rows {
     invariant every tile in tiles { tile.box.has_area() and frame.contains(tile.box) }
 
-    // The tiles so far cover the frame above this band once, and nothing else.
+    // The tiles so far cover the frame above this row once, and nothing else.
     invariant every point: Point {
       tiles_at(tiles, point) == Int(frame.has(point) and point.y < rows.list[row])
     }
 
     top = rows.list[row]
     bottom = rows.list[row + 1]
-    for at in 0..band.edges.interval_count() {
+    for at in 0..strips.edges.interval_count() {
       // A tile that grows downward stays on one rule, since no two rules in a line touch.
       invariant every tile in tiles { tile.is_between_walls(frame, rules) }
       invariant every point: Point {
         tiles_at(tiles, point) == Int(
           frame.has(point)
-            and (point.y < top or (point.y < bottom and point.x < band.edges.list[at]))
+            and (point.y < top or (point.y < bottom and point.x < strips.edges.list[at]))
         )
       }
 
-      strip = Rect { left: band.edges.list[at], top, right: band.edges.list[at + 1], bottom }
-      key = (band.regions[at], strip.left)
+      strip = Rect { left: strips.edges.list[at], top, right: strips.edges.list[at + 1], bottom }
+      key = (strips.regions[at], strip.left)
       if latest.get(key) is some(above) and is_right_above(tiles[above].box, strip) {
         tiles[above].box.bottom = bottom
       } else {
