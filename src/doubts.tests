@@ -2,6 +2,7 @@ import ./listing
 import ./page { Page }
 import ./pictures { drawn, drawn_box }
 import ./rebuild
+import ./settings { Settings }
 import ./typesetting { across, in_columns, typeset, uprights }
 
 fn doubts_of(input: Page) -> List<(Kind, Rect)> {
@@ -56,7 +57,7 @@ test "a double rule is a sliver, unless the tolerance joins it" {
   var input = drawn(clean)
   input.rules.push(Rect { left: 4, top: 13, right: 68, bottom: 13 })
   expect doubts_of(input) == [(:sliver, Rect { left: 4, top: 8, right: 68, bottom: 13 })]
-  expect rebuild.rebuild(input, rebuild.Settings { tolerance: 5 }).tables[0].rows.size == 1
+  expect rebuild.rebuild(input, Settings { tolerance: 5 }).tables[0].rows.size == 1
 }
 
 test "rules that are only joined through others are a doubt" {
@@ -113,7 +114,7 @@ test "a low tolerance leaves a double rule a sliver, and still joins rules that 
   lines = in_columns(0, ["Item Cost"]) + in_columns(23, ["Tea 30"])
   var input = typeset(200, [0, 20, 23, 43], lines)
   input.rules += uprights([0, 100, 200], 0, 43) + across([45, 47], 0, 30)
-  expect listing.write(rebuild.rebuild(input, rebuild.Settings { tolerance: 2 })) == `
+  expect listing.write(rebuild.rebuild(input, Settings { tolerance: 2 })) == `
     Table 0: 3 rows, 2 columns, at (0, 0)-(200, 43)
       row 0, column 0: Item  (header)
       row 0, column 1: Cost  (header)

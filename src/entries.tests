@@ -1,6 +1,7 @@
 import ./listing
 import ./page { Page }
 import ./rebuild
+import ./settings { Settings }
 import ./typesetting { across, in_columns, line, typeset, uprights }
 
 // Whether a line with these cells is doubted in one row with an entry. Two more entries, in rows of
@@ -68,7 +69,7 @@ test "entries whose labels are in a cell that spans rows are a doubt, except wit
   var input =
     typeset(300, [0, 20, 80], in_columns(0, ["Item _ Cost", "Tea _ 30", "Cake _ 40", "Total _ 70"]))
   input.rules += uprights([0, 200, 300], 0, 80) + across([60], 200, 300)
-  expect rebuild.rebuild(input, rebuild.Settings { rows: :ruled }).tables[0].doubts.is_empty()
+  expect rebuild.rebuild(input, Settings { rows: :ruled }).tables[0].doubts.is_empty()
   expect listing.write(rebuild.rebuild(input)) == `
     Table 0: 3 rows, 2 columns, at (0, 0)-(300, 80)
       row 0, column 0: Item  (header)

@@ -8,6 +8,7 @@ import ./random_pages { Merge, Options, merged_cells, scrawled_page, shaky_page 
 import ./rebuild
 import ./report { Cell, Column, Report, Row, Table }
 import ./rulings
+import ./settings { Settings }
 
 test "a ruled table comes back as it was drawn" (merges: List<Merge>, origin: i16, seed: u64) {
   cells = merged_cells(merges)
@@ -69,7 +70,7 @@ fn units_of(line: Rect) -> List<Rect> {
 
 test "with no tolerance, a side that wasn't drawn in full is called unruled" (seed: u64) {
   input = scrawled_page(seed)
-  for cell in rebuild.rebuild(input, rebuild.Settings { tolerance: 0 }).tables
+  for cell in rebuild.rebuild(input, Settings { tolerance: 0 }).tables
       .flat_map(each => each.cells) {
     for side in geometry.Side.all {
       line = cell.box.side(side)
@@ -90,7 +91,7 @@ test "with no tolerance, all that is drawn inside a table is a cell's side or a 
 ) {
   var input = scrawled_page(seed)
   if not has_verticals { input.rules.retain(rule => rule.height() == 0) }
-  tables = rebuild.rebuild(input, rebuild.Settings { tolerance: 0 }).tables
+  tables = rebuild.rebuild(input, Settings { tolerance: 0 }).tables
   explained = tables.flat_map(each => {
     each.cells.flat_map(cell => geometry.Side.all.map(side => cell.box.side(side)))
       + each.doubts.filter(doubt => doubt.kind is :loose_rule).map(doubt => doubt.box)

@@ -5,9 +5,10 @@ import ./geometry { Rect }
 import ./page { Page, Word }
 import ./random_bands { Band, any_bands, page_width, rule_some, set_bands }
 import ./random_pages { dotted }
-import ./rebuild { Settings }
+import ./rebuild
 import ./report { Row, Table }
 import ./rows { Mode }
+import ./settings { Settings }
 import ./typesetting { sides_of }
 
 test "only prose parts two tables without a doubt, which is the lower one's last" (seed: u64) {

@@ -5,8 +5,9 @@ import ./geometry { Rect }
 import ./page { Page }
 import ./random_bands { any_bands, page_width, rule_some, set_bands }
 import ./random_pages { Options, scrawled_page }
-import ./rebuild { Settings }
+import ./rebuild
 import ./report { Cell, CellId, Table }
+import ./settings { Settings }
 import ./typesetting { sides_of }
 
 // Has a margin of `clearance`, or somewhat more, on each side.

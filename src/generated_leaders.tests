@@ -6,9 +6,10 @@ import ./geometry { Rect }
 import ./leaders
 import ./page { Page }
 import ./random_pages { Options, dotted, is_leader, scrawled_page, without_leaders }
-import ./rebuild { Settings }
+import ./rebuild
 import ./report { Table }
 import ./rows { Mode }
+import ./settings { Settings }
 import ./typesetting { Phrase, typeset, uprights, with_dots }
 
 test "the leaders are those that the model gives" (seed: u64) {

@@ -6,9 +6,10 @@ import ./doubts { Kind }
 import ./geometry { Rect }
 import ./page { Page, Word }
 import ./random_pages { Options, Small, dotted, scrawled_page }
-import ./rebuild { Settings }
+import ./rebuild
 import ./report { Cell, Report, Table }
 import ./rows { Mode }
+import ./settings { GapWidth, Settings }
 import ./text
 import ./typesetting { sides_of, uprights }
 
@@ -234,7 +235,7 @@ fn Model.row_doubts(self, found: Table, breaks: [Int]) -> List<(Kind, Rect)> {
   expected
 }
 
-fn expect_as_modeled(input: Page, tolerance: Small, min_gap: rebuild.GapWidth, mode: Mode) {
+fn expect_as_modeled(input: Page, tolerance: Small, min_gap: GapWidth, mode: Mode) {
   before = rebuild.rebuild(input, Settings { tolerance, min_gap, rows: :ruled }).tables
   after = rebuild.rebuild(input, Settings { tolerance, min_gap, rows: mode }).tables
   expect after.map(each => (each.box, each.parent?.table_id))

@@ -3,8 +3,9 @@
 import random { Rng }
 import ./geometry { Rect }
 import ./page { Page, Word }
-import ./rebuild { Settings }
+import ./rebuild
 import ./report { Cell, Table }
+import ./settings { Settings }
 import ./typesetting { Phrase, typeset }
 
 const text_width = 88

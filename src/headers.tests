@@ -1,7 +1,8 @@
 import ./listing
 import ./pictures { drawn }
-import ./rebuild { Settings }
+import ./rebuild
 import ./report { Table }
+import ./settings { Settings }
 import ./typesetting { in_columns, line, typeset, uprights }
 
 fn table_in(picture: Str, settings: Settings = Settings {}) -> Table {

@@ -1,8 +1,9 @@
 import ./doubts
 import ./listing
 import ./page { Page }
-import ./rebuild { Settings }
+import ./rebuild
 import ./report { Table }
+import ./settings { Settings }
 import ./typesetting { line, typeset, uprights, with_dots }
 
 fn word_at(written: Str, left: Int, right: Int, top: Int = 0, height: Int = 10) -> Word {

@@ -3,8 +3,9 @@ import io
 import json
 import ./listing
 import ./page
-import ./rebuild { Distance, GapWidth, Settings }
+import ./rebuild
 import ./rows
+import ./settings { Distance, GapWidth, Settings }
 
 type Format = json | text
 
@@ -15,7 +16,7 @@ data Options {
   // json for programs, or text for people
   format: Format = :json,
   // rules up to N units apart touch or line up
-  tolerance: Distance = rebuild.default_tolerance,
+  tolerance: Distance = settings.default_tolerance,
   // split columns at gaps of N units or more. Without it, a gap has to exceed the text height
   min_gap: GapWidth?,
   // auto splits ruled rows between lines with figures, lines at every line, and ruled nowhere

@@ -3,9 +3,9 @@
 import random
 import ./geometry { Rect }
 import ./page { Page, Word }
-import ./rebuild { Settings }
 import ./report { Table }
 import ./rows
+import ./settings { Settings }
 import ./text
 
 // A rectangle of slots in a grid of five rows and five columns.

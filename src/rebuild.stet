@@ -17,24 +17,11 @@ import ./placement { total_count }
 import ./report { Cell, CellId, Column, Report, Row, Table }
 import ./rows
 import ./rulings { Ruling }
+import ./settings { Settings }
 import ./stacks
 import ./text
 import ./tiling
 import ./unruled
-
-pub type Distance = Int where 0 <= it < 1 << 32
-
-pub type GapWidth = Int where 1 <= it < 1 << 32
-
-pub const default_tolerance = 3
-
-pub data Settings {
-  tolerance: Distance = default_tolerance,
-  min_gap: GapWidth? = none,
-  rows: rows.Mode = :auto,
-  header_rows: Size? = none,
-  header_columns: Size? = none,
-}
 
 // A table whose cells are settled, but not yet filled.
 data Draft {

@@ -1,7 +1,8 @@
 import ./page { Page }
 import ./pictures
-import ./rebuild { Settings }
+import ./rebuild
 import ./report { Table }
+import ./settings { Settings }
 import ./typesetting { line, sides_of, typeset, uprights }
 
 fn first_table(input: Page, mode: Mode = :auto) -> Table {

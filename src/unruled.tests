@@ -1,7 +1,8 @@
 import ./page { Page }
 import ./pictures { drawn }
-import ./rebuild { Settings }
+import ./rebuild
 import ./report { Table }
+import ./settings { Settings }
 
 fn first_table(input: Page, settings: Settings = Settings {}) -> Table {
   rebuild.rebuild(input, settings).tables[0]
