@@ -1,5 +1,6 @@
 import ./pictures { drawn, drawn_box }
 import ./geometry
+import ./report { Row }
 
 // Each cell as (row, column, row span, column span).
 fn Table.spans(self) -> List<(Int, Int, Int, Int)> {
