@@ -23,6 +23,9 @@ data Line { rule: Rect, piece: Size? }
 // What the ruled tables can grow over. `lines` and `stacked` run from the top down.
 pub type Ground {
   contents: read Contents,
+  pieces: [Piece],
+  is_taken: List<Bool>,  // Whether a ruled table has taken each piece.
+  drifting: [Rect],      // All of the page's drifting rules.
   lines: List<Line>,
   stacked: List<Rect>,  // The frames of the tables with only horizontal rules.
   tolerance: Size,
@@ -30,8 +33,8 @@ pub type Ground {
 
 pub fn Ground.new(
   contents: Contents,
-  ruled_tables: [Outline],
   pieces: [Piece],
+  drifting: [Rect],
   tolerance: Size,
 ) -> Ground {
   var lines = List<Line>()
@@ -39,9 +42,10 @@ pub fn Ground.new(
     lines += piece.rules.map(rule => Line { rule, piece: number })
   }
 
-  var ground = Ground { contents, lines, stacked: stacks.table_frames(pieces), tolerance }
-  ground.add_edges(ruled_tables.map(outline => outline.frame))
-  ground
+  lines.sort_by(line => line.rule.top)
+  is_taken = List.filled(pieces.size, false)
+  stacked = stacks.table_frames(pieces)
+  Ground { contents, pieces, is_taken, drifting, lines, stacked, tolerance }
 }
 
 fn Ground.add_edges(edit self, boxes: [Rect]) {
@@ -52,21 +56,13 @@ fn Ground.add_edges(edit self, boxes: [Rect]) {
   @lines.sort_by(line => line.rule.top)
 }
 
-// Returns the ruled tables as they have grown, and the pieces that none of them took. `drifting`
-// has all of the page's drifting rules.
-pub fn Ground.grow(
-  edit self,
-  ruled_tables: [Outline],
-  pieces: [Piece],
-  drifting: [Rect],
-  edit lone: LoneRows,
-) -> (List<Outline>, List<Piece>) {
+// Returns the ruled tables as they have grown.
+pub fn Ground.grow(edit self, ruled_tables: [Outline], edit lone: LoneRows) -> List<Outline> {
+  @add_edges(ruled_tables.map(outline => outline.frame))
+
   // The upper table goes first, so it wins a tie.
   var grown = ruled_tables.sorted_by(outline => (outline.frame.top, outline.frame.left))
-  var is_taken = List.filled(pieces.size, false)
-  for edit outline in grown {
-    @take_in_rows(edit outline, pieces, edit is_taken, drifting, edit lone)
-  }
+  for edit outline in grown { @take_in_rows(edit outline, edit lone) }
 
   // Reaching further comes last, or a table could take another's next rule, and lose that row.
   @add_edges(ruled_tables.flat_map(outline => outline.wider))
@@ -74,50 +70,40 @@ pub fn Ground.grow(
     for frame in copy outline.wider {
       if outline.has_grown() { break }
       var reached = Outline { frame, ruling: outline.ruling.snapped_to(frame, @tolerance) }
-      @take_in_rows(edit reached, pieces, edit is_taken, drifting, edit lone)
+      @take_in_rows(edit reached, edit lone)
       if reached.has_grown() { outline = reached }
     }
   }
 
-  left_over = List.filled_by(pieces.size, at => at).filter(at => not is_taken[at])
-  (grown, left_over.map(at => pieces[at]))
+  grown
 }
 
-fn Ground.take_in_rows(
-  self,
-  edit outline: Outline,
-  pieces: [Piece],
-  edit is_taken: [Bool],
-  drifting: [Rect],
-  edit lone: LoneRows,
-) {
+// The pieces that no ruled table has taken.
+pub fn Ground.left_over(self) -> List<Piece> {
+  List.filled_by(@pieces.size, at => at).filter(at => not @is_taken[at]).map(at => @pieces[at])
+}
+
+fn Ground.take_in_rows(edit self, edit outline: Outline, edit lone: LoneRows) {
   for direction in Direction.all {
     loop {
-      (row, number) = @next_row(outline, outline.frame, direction, is_taken) else break
+      (row, number) = @next_row(outline, outline.frame, direction) else break
       if @is_around_narrower(row) {
         // That ends the table, unless a single row beyond it would then be lost.
-        if pieces[number].is_table() { break }
-        (beyond, _) = @next_row(outline, row.box, direction, is_taken) else break
+        if @pieces[number].is_table() { break }
+        (beyond, _) = @next_row(outline, row.box, direction) else break
         if @is_around_narrower(beyond) or lone.try_leaving(beyond.box) { break }
       }
 
-      is_taken[number] = true
-      take_in(edit outline, pieces[number], drifting, @tolerance)
+      @take_in(edit outline, number)
     }
   }
 }
 
 // The band next to the box, and the piece that has its far rule, if the table could take them in.
-fn Ground.next_row(
-  self,
-  outline: Outline,
-  box: Rect,
-  direction: Direction,
-  is_taken: [Bool],
-) -> (Band, Size)? {
+fn Ground.next_row(self, outline: Outline, box: Rect, direction: Direction) -> (Band, Size)? {
   line = try @next_line(box, direction)
   number = try line.piece
-  if is_taken[number] { return none }
+  if @is_taken[number] { return none }
 
   band = @band_to(line, box, direction)
   if @is_row_of(outline, band) { (band, number) } else { none }
@@ -212,7 +198,9 @@ fn Ground.is_row_of(self, outline: Outline, band: Band) -> Bool {
   })
 }
 
-fn take_in(edit outline: Outline, piece: Piece, drifting: [Rect], tolerance: Size) {
+fn Ground.take_in(edit self, edit outline: Outline, number: Size) {
+  @is_taken[number] = true
+  piece = @pieces[number]
   outline.grown_from = outline.ruled_part()
   (top, bottom) = (piece.rules[0].top, piece.rules[piece.rules.size - 1].top)
   if top < outline.frame.top {
@@ -226,7 +214,7 @@ fn take_in(edit outline: Outline, piece: Piece, drifting: [Rect], tolerance: Siz
     outline.frame.bottom = bottom
   }
 
-  added = stacks.ruling_across(outline.frame, piece.rules, drifting, tolerance)
+  added = stacks.ruling_across(outline.frame, piece.rules, @drifting, @tolerance)
   outline.ruling = Ruling {
     ..Ruling.exactly(outline.ruling.rules() + added.rules()),
     drifting: outline.ruling.drifting + added.drifting,

@@ -50,10 +50,10 @@ fn use_spare_rules(
   var lone = LoneRows()
   loop {
     pieces = stacks.find(rules, contents, tolerance, edit lone)
-    var ground = Ground(contents, ruled_tables, pieces, tolerance)
-    var (outlines, left_over) = ground.grow(ruled_tables, pieces, drifting, edit lone)
+    var ground = Ground(contents, pieces, drifting, tolerance)
+    var outlines = ground.grow(ruled_tables, edit lone)
     var unused = upright.flat_map(ruling => ruling.rules())
-    for piece in left_over {
+    for piece in ground.left_over() {
       if piece.is_table() {
         outlines.push(piece.outline(drifting, tolerance))
       } else {
