@@ -58,7 +58,7 @@ pub fn Contents.new(
 }
 
 // Those of the rules or frames that start below the box's top and above its bottom.
-fn starting_within(box: Rect, top_down: [Rect]) -> [Rect] {
+pub fn starting_within(box: Rect, top_down: [Rect]) -> [Rect] {
   below_top = top_down[top_down.partition_point(rule => rule.top <= box.top)..]
   below_top[..below_top.partition_point(rule => rule.top < box.bottom)]
 }
@@ -91,20 +91,6 @@ pub fn Contents.band_between(self, upper: Rect, lower: Rect) -> Band {
 
   hidden_wrap = if filling_of(words, [], @given_min_gap) is :wrapped(reach) { reach } else { none }
   Band { box, words, tables: inner, filling, hidden_wrap }
-}
-
-// Whether the band is no row, but just the space around a narrower table. `stacked` has the frames
-// of the tables with only horizontal rules, from the top down.
-pub fn Contents.is_around_narrower(self, band: Band, stacked: [Rect]) -> Bool {
-  box = band.box
-  held = starting_within(box, stacked).filter(frame => {
-    frame.overlaps(box) and frame.bottom < box.bottom and frame.width() < box.width()
-  })
-
-  if held.is_empty() { return false }
-
-  others = band.words.filter(word => not held.any(frame => frame.has(word.box.center())))
-  not stand_beside(others, held + band.tables) and not show_columns(others, @given_min_gap)
 }
 
 // What the lanes of the words in a box divide them into.
@@ -144,7 +130,7 @@ fn filling_of(own: [Word], inner: [Rect], given_min_gap: Int?) -> Filling {
 }
 
 // A row's text stands beside a nested table, while a caption is above or below its table.
-fn stand_beside(words: [Word], tables: [Rect]) -> Bool {
+pub fn stand_beside(words: [Word], tables: [Rect]) -> Bool {
   tables.any(frame => words.any(word => is_level(word.box, frame)))
 }
 

@@ -3,7 +3,7 @@
 import ./bands { Band, Contents }
 import ./frames { Outline }
 import ./geometry { Rect }
-import ./lone_rows { LoneRows }
+import ./narrower { Attempt }
 import ./rulings { Ruling }
 import ./stacks { Piece, ends_match }
 
@@ -20,14 +20,14 @@ fn Direction.edge_of(self, box: Rect) -> Rect {
 // A spare rule and the number of its piece, or else the top or the bottom of a ruled table.
 data Line { rule: Rect, piece: Size? }
 
-// What the ruled tables can grow over. `lines` and `stacked` run from the top down.
+// What the ruled tables can grow over. `lines` run from the top down.
 pub type Ground {
   contents: read Contents,
   pieces: [Piece],
   is_taken: List<Bool>,  // Whether a ruled table has taken each piece.
   drifting: [Rect],      // All of the page's drifting rules.
   lines: List<Line>,
-  stacked: List<Rect>,  // The frames of the tables with only horizontal rules.
+  pub readonly attempt: Attempt,
   tolerance: Size,
 }
 
@@ -35,6 +35,7 @@ pub fn Ground.new(
   contents: Contents,
   pieces: [Piece],
   drifting: [Rect],
+  take attempt: Attempt,
   tolerance: Size,
 ) -> Ground {
   var lines = List<Line>()
@@ -44,8 +45,7 @@ pub fn Ground.new(
 
   lines.sort_by(line => line.rule.top)
   is_taken = List.filled(pieces.size, false)
-  stacked = stacks.table_frames(pieces)
-  Ground { contents, pieces, is_taken, drifting, lines, stacked, tolerance }
+  Ground { contents, pieces, is_taken, drifting, lines, attempt, tolerance }
 }
 
 fn Ground.add_edges(edit self, boxes: [Rect]) {
@@ -57,12 +57,12 @@ fn Ground.add_edges(edit self, boxes: [Rect]) {
 }
 
 // Returns the ruled tables as they have grown.
-pub fn Ground.grow(edit self, ruled_tables: [Outline], edit lone: LoneRows) -> List<Outline> {
+pub fn Ground.grow(edit self, ruled_tables: [Outline]) -> List<Outline> {
   @add_edges(ruled_tables.map(outline => outline.frame))
 
   // The upper table goes first, so it wins a tie.
   var grown = ruled_tables.sorted_by(outline => (outline.frame.top, outline.frame.left))
-  for edit outline in grown { @take_in_rows(edit outline, edit lone) }
+  for edit outline in grown { @take_in_rows(edit outline) }
 
   // Reaching further comes last, or a table could take another's next rule, and lose that row.
   @add_edges(ruled_tables.flat_map(outline => outline.wider))
@@ -70,7 +70,7 @@ pub fn Ground.grow(edit self, ruled_tables: [Outline], edit lone: LoneRows) -> L
     for frame in copy outline.wider {
       if outline.has_grown() { break }
       var reached = Outline { frame, ruling: outline.ruling.snapped_to(frame, @tolerance) }
-      @take_in_rows(edit reached, edit lone)
+      @take_in_rows(edit reached)
       if reached.has_grown() { outline = reached }
     }
   }
@@ -83,18 +83,25 @@ pub fn Ground.left_over(self) -> List<Piece> {
   List.filled_by(@pieces.size, at => at).filter(at => not @is_taken[at]).map(at => @pieces[at])
 }
 
-fn Ground.take_in_rows(edit self, edit outline: Outline, edit lone: LoneRows) {
+fn Ground.take_in_rows(edit self, edit outline: Outline) {
   for direction in Direction.all {
     loop {
       (row, number) = @next_row(outline, outline.frame, direction) else break
-      if @is_around_narrower(row) {
-        // That ends the table, unless a single row beyond it would then be lost.
-        if @pieces[number].is_table() { break }
-        (beyond, _) = @next_row(outline, row.box, direction) else break
-        if @is_around_narrower(beyond) or lone.try_leaving(beyond.box) { break }
-      }
+      verdict = @attempt.judge_growth(row, () => {
+        if @pieces[number].is_table() { return none }
 
-      @take_in(edit outline, number)
+        (beyond, _) = try @next_row(outline, row.box, direction)
+        beyond
+      })
+
+      match verdict {
+        :grows => @take_in(edit outline, number)
+        :ends => break
+        :ends_leaving(lone_row) => {
+          @attempt.leave_alone(lone_row)
+          break
+        }
+      }
     }
   }
 }
@@ -107,10 +114,6 @@ fn Ground.next_row(self, outline: Outline, box: Rect, direction: Direction) -> (
 
   band = @band_to(line, box, direction)
   if @is_row_of(outline, band) { (band, number) } else { none }
-}
-
-fn Ground.is_around_narrower(self, band: Band) -> Bool {
-  @contents.is_around_narrower(band, @stacked)
 }
 
 // Notes where only wrapped text parts a table that has grown from another table.
@@ -140,7 +143,7 @@ fn Ground.past_wrapped_text(self, frame: Rect, direction: Direction) -> Rect? {
 
   loop {
     band = @band_to(try @next_line(edge, direction), edge, direction)
-    if @is_around_narrower(band) { return none }
+    if @attempt.is_around_narrower(band) { return none }
 
     passed.push(band)
     match band.filling {

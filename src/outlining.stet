@@ -5,7 +5,7 @@ import ./frames { Outline }
 import ./geometry { Rect }
 import ./growth { Ground }
 import ./leaders { Leaders }
-import ./lone_rows { LoneRows }
+import ./narrower { Attempt }
 import ./page { Page, Word }
 import ./rulings
 import ./settings { Settings }
@@ -30,8 +30,8 @@ pub fn find_outlines(input: Page, dots: Leaders, settings: Settings) -> List<Out
   outlines
 }
 
-// `spare` has the rules that the ruled tables left over. Returns
-// all of the tables, and the rules that are still in none.
+// `spare` has the rules that the ruled tables left over. Returns all of the tables, and the rules
+// that are still in none.
 fn use_spare_rules(
   ruled_tables: [Outline],
   spare: [Rect],
@@ -47,11 +47,13 @@ fn use_spare_rules(
   upright = rulings.find(spare.filter(rule => rule.height() > 0), tolerance)
 
   contents = Contents(words, ruled_tables, rules, settings.min_gap)
-  var lone = LoneRows()
+
+  // This repeats only if a narrower table cost a row. narrower.stet says how, and why that ends.
+  var attempt = Attempt.first(settings.min_gap)
   loop {
-    pieces = stacks.find(rules, contents, tolerance, edit lone)
-    var ground = Ground(contents, pieces, drifting, tolerance)
-    var outlines = ground.grow(ruled_tables, edit lone)
+    pieces = stacks.find(rules, contents, tolerance, edit attempt)
+    var ground = Ground(contents, pieces, drifting, attempt, tolerance)
+    var outlines = ground.grow(ruled_tables)
     var unused = upright.flat_map(ruling => ruling.rules())
     for piece in ground.left_over() {
       if piece.is_table() {
@@ -61,7 +63,7 @@ fn use_spare_rules(
       }
     }
 
-    if lone.end_attempt(outlines, tolerance) {
+    attempt = ground.attempt.retry(outlines, tolerance) else {
       ground.mark_partings(edit outlines)
       return (outlines, unused)
     }

@@ -6,11 +6,11 @@ import ./bands { Band, Contents, keeps_to_columns }
 import ./frames { Outline }
 import ./geometry { Rect }
 import ./lanes { Extent }
-import ./lone_rows { LoneRows }
+import ./narrower { Attempt }
 import ./rulings { Ruling }
 
 // Consecutive bands, of which the first and the last show columns.
-data Run {
+pub data Run {
   first: Size,
   last: Size,
   is_parted: Bool = false,  // Whether it may belong to the table before it.
@@ -19,7 +19,7 @@ data Run {
 // One band isn't enough, or a page in two columns would be a table between its two rules.
 fn Run.is_table(self) -> Bool { @first < @last }
 
-fn Run.positions(self) -> List<Int> { List.filled_by(@last - @first + 1, at => @first + at) }
+pub fn Run.positions(self) -> List<Int> { List.filled_by(@last - @first + 1, at => @first + at) }
 
 // The rules of one table from the top down, or else one rule that is in none.
 pub data Piece {
@@ -34,11 +34,11 @@ pub fn find(
   rules: [Rect],
   contents: Contents,
   tolerance: Size,
-  edit lone: LoneRows,
+  edit attempt: Attempt,
 ) -> List<Piece> {
   all = equally_wide(rules, tolerance)
   widths = all.map(stack => longest_of(stack).width())
-  var found = List.filled(all.size, List<Piece>()), stacked = List<Rect>()
+  var found = List.filled(all.size, List<Piece>())
 
   // The narrowest go first, since their tables can end wider ones.
   for number in List.filled_by(all.size, at => at).sorted_by(at => widths[at]) {
@@ -46,21 +46,15 @@ pub fn find(
     var between =
       List.filled_by(stack.size - 1, at => contents.band_between(stack[at], stack[at + 1]))
     mark_prose(edit between)
-    ends = between.map(band => contents.is_around_narrower(band, stacked))
-    mark_other_tables(edit between, ends, edit lone)
+    attempt.mark_ends(edit between)
 
     found[number] = pieces_of(stack, between)
-    for frame in table_frames(found[number]) {
-      stacked.insert(stacked.partition_point(other => other.top <= frame.top), frame)
+    for piece in found[number] {
+      if piece.is_table() { attempt.add_stacked(piece.frame()) }
     }
   }
 
   found.flat_map(pieces => pieces)
-}
-
-// From the top down.
-pub fn table_frames(pieces: [Piece]) -> List<Rect> {
-  pieces.filter(piece => piece.is_table()).map(piece => piece.frame()).sorted_by(frame => frame.top)
 }
 
 fn pieces_of(stack: [Rect], between: [Band]) -> List<Piece> {
@@ -73,30 +67,6 @@ fn pieces_of(stack: [Rect], between: [Band]) -> List<Piece> {
   }
 
   found + stack[next..].map(rule => Piece { rules: [rule] })
-}
-
-// `ends` says which bands are around narrower tables. Where they would lose a row, it stays with
-// the next one below, or else with the one above.
-fn mark_other_tables(edit between: [Band], take ends: List<Bool>, edit lone: LoneRows) {
-  if not ends.has(true) { return }
-
-  shown = List.filled_by(between.size, at => at).filter(at => between[at].filling is :columns(_))
-  for at, row in shown {
-    if ends[row] { continue }
-    links = [at + 1, at - 1]
-      .filter_map(next => shown.get(next))
-      .map(other => Run { first: min(row, other), last: max(row, other) })
-      .filter(run => not tables_among(between[run.first..=run.last]).is_empty())
-    link = links.first() else continue
-    is_alone = links.all(run => ends[run.first..=run.last].has(true))
-    if is_alone and not lone.try_leaving(between[row].box) {
-      for kept in link.positions() { ends[kept] = false }
-    }
-  }
-
-  for at, edit band in between {
-    if ends[at] { band.filling = :other_table }
-  }
 }
 
 // A box beside prose makes it look like a row. So it's judged by the rows above and below it, but
@@ -127,6 +97,8 @@ fn mark_prose_in_order(edit between: [Band], order: [Int]) {
     }
   }
 }
+
+pub fn have_a_table(between: [Band]) -> Bool { not tables_among(between).is_empty() }
 
 // Between two tables, narrow text may well be a caption, so it parts them. But it's taken for a row
 // where parting would leave a band of columns in no table.
