@@ -1,6 +1,6 @@
 // Reads the lines of text that run across a table's ruled rows, and finds which are entries.
 
-import ./gaps
+import ./gaps { Break }
 import ./grid { Grid }
 import ./headers
 import ./page { Word }
@@ -48,12 +48,12 @@ pub fn lines_with_spanning(layout: Grid, words: [Word], crossed: [CrossedGap]) -
 }
 
 fn lines_of(rows: [List<Word>], layout: Grid, crossed: [CrossedGap]) -> List<List<Line>> {
-  var gaps_by_cell = List.filled(layout.spans.size, List<CrossedGap>())
-  for gap in crossed.sorted_by(each => each.bare_x) { gaps_by_cell[gap.cell].push(gap) }
+  var gaps_by_cell = List.filled(layout.spans.size, List<Break>())
+  for gap in crossed.sorted_by(each => each.place.bare_x) { gaps_by_cell[gap.cell].push(gap.place) }
   rows.map(row => text.lines(row).map(line => Line.of(line, layout, gaps_by_cell)))
 }
 
-fn Line.of(words: [Word], layout: Grid, gaps_by_cell: [List<CrossedGap>]) -> Line {
+fn Line.of(words: [Word], layout: Grid, gaps_by_cell: [List<Break>]) -> Line {
   var parts = List<Part>()
   for cell, own in words.group_by(word => layout.cell_at(word.box.center())) {
     parts += divide(own, layout.box_of(cell).left, gaps_by_cell[cell])
@@ -73,7 +73,7 @@ fn Line.of(words: [Word], layout: Grid, gaps_by_cell: [List<CrossedGap>]) -> Lin
 
 // Divides a line's words in one cell at each of the cell's gaps, which ascend, where they leave
 // room.
-fn divide(words: [Word], cell_left: Int, crossed: [CrossedGap]) -> List<Part> {
+fn divide(words: [Word], cell_left: Int, crossed: [Break]) -> List<Part> {
   boxes = words.map(word => word.box)
   var sides: List<Int> = [cell_left]
   sides += crossed

@@ -33,9 +33,15 @@ data Gap {
   is_margin: Bool,       // Whether it is in a pair, whose text no line has on both its sides.
 }
 
-// The x's at which to break the column, and those at which there may be a break. Both ascend.
-// `moved_from` has those that leaders moved, with where each would otherwise be.
-pub data Breaks { clear: List<Int>, unclear: List<Int>, moved_from: Map<Int, Int> = Map() }
+// A place to break a column.
+pub data Break {
+  x: Int,
+  bare_x: Int,   // Where it would be if there were no leaders.
+  min_gap: Int,  // Words that are closer than this are one phrase, which it can't go through.
+}
+
+// Where to break the column, and the x's at which there may be a break. Both ascend.
+pub data Breaks { clear: List<Break>, unclear: List<Int> }
 
 // The narrowest gap that splits these words into columns. Unless an option gives it, it is just
 // over their height, since a space between words is well under that even in a typewriter's font.
@@ -94,12 +100,17 @@ pub fn find(
   }
 
   unclear = all.filter(x => not clear.has(x) and within(settled, spaces[x]).is_empty())
-  Breaks { clear, unclear }.past(leaders, spaces, known)
+  moved_to = moves_past(leaders, spaces, known)
+  bare_xs = Map.of_pairs(moved_to.map((bare_x, x) => (x, bare_x)))
+  Breaks {
+    clear: moved(clear, moved_to).map(x => Break { x, bare_x: bare_xs.get(x) else x, min_gap }),
+    unclear: moved(unclear, moved_to),
+  }
 }
 
-// Moves each break past the leaders that reach into its space, unless it is on a known line. It
+// Where each break moves to if leaders reach into its space, unless it is on a known line. It
 // never leaves the space, since it would then cut the text on the right.
-fn Breaks.past(self, leaders: [Rect], spaces: Map<Int, Extent>, known: [Int]) -> Breaks {
+fn moves_past(leaders: [Rect], spaces: Map<Int, Extent>, known: [Int]) -> Map<Int, Int> {
   dotted = phrase_extents(leaders.sorted_by(box => box.left), min_gap: 0)
   var moved_to = Map<Int, Int>()
   for x, space in spaces {
@@ -110,11 +121,7 @@ fn Breaks.past(self, leaders: [Rect], spaces: Map<Int, Extent>, known: [Int]) ->
     }
   }
 
-  Breaks {
-    clear: moved(@clear, moved_to),
-    unclear: moved(@unclear, moved_to),
-    moved_from: Map.of_pairs(moved_to.map((from, to) => (to, from))),
-  }
+  moved_to
 }
 
 fn moved(xs: [Int], moved_to: Map<Int, Int>) -> List<Int> {

@@ -2,16 +2,16 @@
 
 import ./bands
 import ./doubts { Doubt }
-import ./gaps
+import ./gaps { Break }
 import ./geometry { Point, Rect }
 import ./grid { Grid }
+import ./lanes { Extent }
 import ./page { Word }
 import ./pairing { Pairing }
 import ./placement
 import ./segments { Segments }
 import ./text
 import ./tiling { breaks_miss_all }
-import ./lanes { Extent }
 
 data FilledCell {
   number: Size,
@@ -24,13 +24,11 @@ data FilledCell {
 // The ruled cells that have the same left and right sides, from the top down.
 data RuledColumn { cells: List<FilledCell>, min_gap: Int, paired: Pairing? }
 
-// A clear gap at `x`, the ruled cells that have room for a break there, and all that it runs
-// through. The break would be at `bare_x` if there were no leaders.
-data Cut { x: Int, bare_x: Int, min_gap: Int, free_cells: Set<Size>, through: List<Rect> }
+// A break, the ruled cells that have room for it, and all that it runs through.
+data Cut { place: Break, free_cells: Set<Size>, through: List<Rect> }
 
-// A clear gap at `x`, where a cell was left whole. Words closer than `min_gap` are one phrase
-// there.
-pub data CrossedGap { cell: Size, x: Int, bare_x: Int, min_gap: Int }
+// A cell that was left whole where its column breaks.
+pub data CrossedGap { cell: Size, place: Break }
 
 pub type Plan { cuts: List<Cut>, guesses: List<Doubt> }
 
@@ -68,10 +66,12 @@ pub fn plan(
       and found.cuts.is_empty()
       and breaks.clear.is_empty()
       and settled.is_empty()
-    xs = if is_as_drawn { [] } else { Set.of(breaks.clear + followed).keys().sorted() }
+    clear = Map.of(breaks.clear, place => (place.x, place))
+    xs = if is_as_drawn { [] } else { Set.of(clear.keys() + followed).keys().sorted() }
     for x in xs {
-      (is_clear, is_drawn) = (breaks.clear.has(x), ruled.columns.has(x))
-      cut = column.cut_at(x, breaks.moved_from.get(x) else x, is_drawn, cell => {
+      (is_clear, is_drawn) = (clear.has(x), ruled.columns.has(x))
+      place = clear.get(x) else Break { x, bare_x: x, min_gap: column.min_gap }
+      cut = column.cut_at(place, is_drawn, cell => {
         (is_drawn and cell.follows_rules) or (is_clear and not headings.has(cell.number))
       })
 
@@ -80,7 +80,7 @@ pub fn plan(
     }
 
     for cell in column.cells.filter(each => headings.has(each.number)) {
-      if breaks.clear.any(x => not (cell.follows_rules and ruled.columns.has(x))) {
+      if breaks.clear.any(place => not (cell.follows_rules and ruled.columns.has(place.x))) {
         found.guesses.push(Doubt(:spanning_heading, cell.box))
       }
     }
@@ -112,19 +112,21 @@ fn RuledColumn.amid_text(self, drawn: [Int]) -> List<Int> {
 
 fn RuledColumn.cut_at(
   self,
-  x: Int,
-  bare_x: Int,
+  place: Break,
   is_drawn: Bool,
   runs_through: fn(FilledCell) -> Bool,
 ) -> Cut {
-  kept_whole = if is_drawn { none } else { @heading_across(x) else @heading_across(bare_x) }
-  var cut = Cut { x, bare_x, min_gap: @min_gap, free_cells: Set(), through: [] }
+  kept_whole = if is_drawn {
+    none
+  } else {
+    @heading_across(place.x) else @heading_across(place.bare_x)
+  }
+
+  var cut = Cut { place, free_cells: Set(), through: [] }
   for cell in @cells {
     if not runs_through(cell) { continue }
     cut.through.push(cell.box)
-    if cell.has_room_at(x, bare_x, @min_gap) and kept_whole != cell.number {
-      _ = cut.free_cells.add(cell.number)
-    }
+    if cell.has_room_at(place) and kept_whole != cell.number { _ = cut.free_cells.add(cell.number) }
   }
 
   cut
@@ -212,7 +214,8 @@ fn FilledCell.has_wide_space(self, min_gap: Int) -> Bool {
 }
 
 // Text that lies across a gap still does if leaders have moved the break past its end.
-fn FilledCell.has_room_at(self, x: Int, bare_x: Int, min_gap: Int) -> Bool {
+fn FilledCell.has_room_at(self, place: Break) -> Bool {
+  Break { x, bare_x, min_gap } = place
   @lines.all(line => {
     gaps.has_room(line, x, min_gap) and (bare_x == x or gaps.has_room(line, bare_x, min_gap))
   })
@@ -235,18 +238,18 @@ pub fn Plan.apply(self, ruled: Grid, page_words: [Word]) -> Grid {
 
   var cells = copy ruled.cells
   for cut in @cuts {
-    cells =
-      cells.split_at(cut.x, page_words, box => cut.free_cells.has(ruled.cell_at(box.top_left())))
+    cells = cells.split_at(
+      cut.place.x,
+      page_words,
+      box => cut.free_cells.has(ruled.cell_at(box.top_left())),
+    )
   }
 
   Grid.of(cells)
 }
 
 pub fn Plan.crossed_gaps(self, split: Grid) -> List<CrossedGap> {
-  @cuts.flat_map(cut => {
-    cut.whole_cells(split)
-      .map(cell => CrossedGap { cell, x: cut.x, bare_x: cut.bare_x, min_gap: cut.min_gap })
-  })
+  @cuts.flat_map(cut => cut.whole_cells(split).map(cell => CrossedGap { cell, place: cut.place }))
 }
 
 // The cells of `split` that the break had to pass over, from the top down.
@@ -255,8 +258,8 @@ fn Cut.whole_cells(self, split: Grid) -> List<Size> {
   for box in @through {
     var y = box.top
     while y < box.bottom {
-      cell = split.cell_at(Point { x: @x, y })
-      if split.box_of(cell).left != @x { found.push(cell) }
+      cell = split.cell_at(Point { x: @place.x, y })
+      if split.box_of(cell).left != @place.x { found.push(cell) }
       y = split.box_of(cell).bottom
     }
   }
@@ -272,7 +275,7 @@ pub fn Plan.for_new_rows(self, before: Grid, after: Grid, words: [Word], nested:
     free = cut.whole_cells(after).filter(number => {
       cell = cells[number]
       is_new = cell.box != before.box_of(before.cell_at(cell.box.top_left()))
-      is_new and cell.has_room_at(cut.x, cut.bare_x, cut.min_gap)
+      is_new and cell.has_room_at(cut.place)
     })
 
     if free.is_empty() { none } else { Cut { ..cut, free_cells: Set.of(free) } }
@@ -283,7 +286,7 @@ pub fn Plan.for_new_rows(self, before: Grid, after: Grid, words: [Word], nested:
 
 // Explains each cell that a break had to pass over, and what the plan had to guess.
 pub fn Plan.doubts(self, split: Grid) -> List<Doubt> {
-  missing =
-    @crossed_gaps(split).map(gap => Rect { ..split.box_of(gap.cell), left: gap.x, right: gap.x })
+  missing = @crossed_gaps(split)
+    .map(gap => Rect { ..split.box_of(gap.cell), left: gap.place.x, right: gap.place.x })
   missing.map(line => Doubt(:crossed_gap, line)) + @guesses
 }
