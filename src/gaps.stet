@@ -33,6 +33,21 @@ data Gap {
   is_margin: Bool,       // Whether it is in a pair, whose text no line has on both its sides.
 }
 
+// What there is in one ruled column.
+pub data ColumnText {
+  lines: List<List<Rect>>,   // The boxes of each line of text, from left to right, without leaders.
+  leaders: List<Rect> = [],  // They can move a break, but never make or prevent one.
+  min_gap: Int,
+  paired: Pairing? = none,
+}
+
+// The column lines that the table has so far. Each list ascends.
+pub data Guides {
+  known: [Int],         // All of them. A break goes on one if it can.
+  drawn: [Int] = [],    // Those that are rules, where a break may part a pair.
+  settled: [Int] = [],  // Those that get a break whatever the gaps, so no gap there is unclear.
+}
+
 // A place to break a column.
 pub data Break {
   x: Int,
@@ -50,21 +65,11 @@ pub fn min_gap_for(words: [Word], given_min_gap: Int?) -> Int {
   given_min_gap else ((text.usual_height(words) else 0) + 1)
 }
 
-// `lines` has the boxes of each line of text, from left to right. `known` has the table's column
-// lines so far, in order, and a break goes on one of them if it can. `drawn` has those that are
-// rules. The `leaders` aren't in `lines`. They can move a break, but never make or prevent one.
-// `settled` has the lines that get a break whatever the gaps, so no gap there is unclear.
-pub fn find(
-  lines: [List<Rect>],
-  leaders: [Rect],
-  min_gap: Int,
-  known: [Int],
-  drawn: [Int],
-  paired: Pairing?,
-  settled: [Int] = [],
-) -> Breaks {
-  require min_gap > 0
+pub fn find(column: ColumnText, guides: Guides) -> Breaks {
+  require column.min_gap > 0
 
+  ColumnText { lines, leaders, min_gap, paired } = column
+  Guides { known, drawn, settled } = guides
   pairs = paired?.pairs else []
   var clear = List<Int>(), spaces = Map<Int, Extent>()
   strict = Profile.of(lines, min_gap, pairs)

@@ -6,7 +6,7 @@ data Positions { clear: List<Int>, unclear: List<Int> }
 // A picture's characters are 8 wide, so by default a gap takes two spaces.
 fn breaks_in(picture: Str, known: [Int] = [], min_gap: Int = 13) -> Positions {
   lines = text.lines(drawn(picture).words).map(line => line.map(word => word.box))
-  found = find(lines, leaders: [], min_gap, known, drawn: known, paired: none)
+  found = find(ColumnText { lines, min_gap }, Guides { known, drawn: known })
   expect found.clear.all(place => place.bare_x == place.x and place.min_gap == min_gap)
   Positions { clear: found.clear.map(place => place.x), unclear: found.unclear }
 }
@@ -76,7 +76,7 @@ test "a break parts the centers of the words on its two sides, however narrow th
   left = max(before.right, 1) + 1 + spare_room
   after = Rect { ..before, left, right: left + widths.1 }
   lines: List<List<Rect>> = [[before, after], [before, after]]
-  found = find(lines, leaders: [], 1, [known].filter_map(x => x), drawn: [], paired: none)
+  found = find(ColumnText { lines, min_gap: 1 }, Guides { known: [known].filter_map(x => x) })
   expect found.clear.size == 1
   expect before.center().x < found.clear[0].x <= after.center().x
 }

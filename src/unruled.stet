@@ -2,7 +2,8 @@
 
 import ./bands
 import ./doubts { Doubt }
-import ./gaps { Break }
+import ./edges { Edges }
+import ./gaps { Break, Breaks, ColumnText, Guides }
 import ./geometry { Point, Rect }
 import ./grid { Grid }
 import ./lanes { Extent }
@@ -22,7 +23,15 @@ data FilledCell {
 }
 
 // The ruled cells that have the same left and right sides, from the top down.
-data RuledColumn { cells: List<FilledCell>, min_gap: Int, paired: Pairing? }
+data RuledColumn {
+  cells: List<FilledCell>,
+  min_gap: Int,
+  paired: Pairing?,
+  settled: List<Int>,  // The drawn lines that have text on both sides, in a cell that follows them.
+}
+
+// Where a ruled column breaks, and the numbers of its cells that are headings over those breaks.
+data Division { column: read RuledColumn, headings: Set<Size>, breaks: Breaks }
 
 // A break, the ruled cells that have room for it, and all that it runs through.
 data Cut { place: Break, free_cells: Set<Size>, through: List<Rect> }
@@ -42,62 +51,80 @@ pub fn plan(
   nested: [Rect],
   given_min_gap: Int?,
 ) -> Plan {
-  var found = Plan { cuts: [], guesses: [] }, known = ruled.columns.list
+  columns = ruled_columns(ruled, ruled_part, words, nested, given_min_gap)
+  divisions = find_breaks(columns, ruled, leaders)
+  guesses = divisions.flat_map(each => each.guesses(ruled.columns))
+
+  // Rule 4 in NOTES.md: a table that is all ruled, and has no clear gap, keeps the cells that were
+  // drawn. That outranks splitting a wide cell on the drawn lines.
+  if ruled_part == ruled.frame() and not divisions.any(each => each.has_clear_gap()) {
+    return Plan { cuts: [], guesses }
+  }
+
+  Plan { cuts: divisions.flat_map(each => each.cuts(ruled.columns)), guesses }
+}
+
+// Each column's breaks can continue those of the columns before it.
+fn find_breaks(columns: [RuledColumn], ruled: Grid, leaders: [Rect]) -> List<Division> {
   leaders_by_cell = leaders.group_by(box => ruled.cell_at(box.center()))
-  for column in ruled_columns(ruled, ruled_part, words, nested, given_min_gap) {
+  var found = List<Division>(), known = copy ruled.columns.list
+  for column in columns {
     headings = column.spanning_headings()
     rest = column.cells.filter(cell => not headings.has(cell.number))
-    lines = rest.flat_map(cell => cell.lines)
-    dots = rest.flat_map(cell => leaders_by_cell.get(cell.number) else [])
-    followed = if column.cells.any(cell => cell.follows_rules) { ruled.columns.inner() } else { [] }
-    settled = column.amid_text(followed)
-    breaks = gaps.find(
-      lines,
-      dots,
-      column.min_gap,
-      known,
-      drawn: ruled.columns.list,
+    contents = ColumnText {
+      lines: rest.flat_map(cell => cell.lines),
+      leaders: rest.flat_map(cell => leaders_by_cell.get(cell.number) else []),
+      min_gap: column.min_gap,
       paired: column.paired,
-      settled: settled,
-    )
-
-    // Rule 4 in NOTES.md: a ruled table with no clear gap keeps the cells that were drawn.
-    is_as_drawn = ruled_part == ruled.frame()
-      and found.cuts.is_empty()
-      and breaks.clear.is_empty()
-      and settled.is_empty()
-    clear = Map.of(breaks.clear, place => (place.x, place))
-    xs = if is_as_drawn { [] } else { Set.of(clear.keys() + followed).keys().sorted() }
-    for x in xs {
-      (is_clear, is_drawn) = (clear.has(x), ruled.columns.has(x))
-      place = clear.get(x) else Break { x, bare_x: x, min_gap: column.min_gap }
-      cut = column.cut_at(place, is_drawn, cell => {
-        (is_drawn and cell.follows_rules) or (is_clear and not headings.has(cell.number))
-      })
-
-      found.cuts.push(cut)
-      gaps.insert_in_order(edit known, x)
     }
 
-    for cell in column.cells.filter(each => headings.has(each.number)) {
-      if breaks.clear.any(place => not (cell.follows_rules and ruled.columns.has(place.x))) {
-        found.guesses.push(Doubt(:spanning_heading, cell.box))
-      }
-    }
-
-    top = column.cells[0].box.top
-    bottom = column.cells[column.cells.size - 1].box.bottom
-    for x in breaks.unclear {
-      found.guesses.push(Doubt(:unclear_gap, Rect { left: x, top, right: x, bottom }))
-    }
+    guides = Guides { known, drawn: ruled.columns.list, settled: column.settled }
+    breaks = gaps.find(contents, guides)
+    for place in breaks.clear { gaps.insert_in_order(edit known, place.x) }
+    found.push(Division { column, headings, breaks })
   }
 
   found
 }
 
-// Those of the `drawn` lines that have text on both sides, in a cell that follows them.
-fn RuledColumn.amid_text(self, drawn: [Int]) -> List<Int> {
-  reaches = @cells.filter_map(cell => {
+fn Division.has_clear_gap(self) -> Bool {
+  not (@breaks.clear.is_empty() and @column.settled.is_empty())
+}
+
+// Chooses the cells that each break runs through, from left to right.
+fn Division.cuts(self, drawn: Edges) -> List<Cut> {
+  at_gaps =
+    @breaks.clear.map(place => @column.cut_at(place, drawn, cell => not @spans(cell, place, drawn)))
+  if not @column.cells.any(cell => cell.follows_rules) { return at_gaps }
+
+  // A drawn line that is no clear gap still splits the cells that follow the rules.
+  clear = Set.of(@breaks.clear.map(place => place.x))
+  on_rules = drawn.inner().filter(x => not clear.has(x)).map(x => {
+    place = Break { x, bare_x: x, min_gap: @column.min_gap }
+    @column.cut_at(place, drawn, cell => cell.follows_rules)
+  })
+
+  (at_gaps + on_rules).sorted_by(cut => cut.place.x)
+}
+
+// Whether the cell is a heading over the columns on both sides of the break.
+fn Division.spans(self, cell: FilledCell, place: Break, drawn: Edges) -> Bool {
+  @headings.has(cell.number) and not (cell.follows_rules and drawn.has(place.x))
+}
+
+// The doubts about the headings that span a break, and about the gaps that got none.
+fn Division.guesses(self, drawn: Edges) -> List<Doubt> {
+  cells = @column.cells
+  spanning = cells
+    .filter(cell => @headings.has(cell.number))
+    .filter(cell => @breaks.clear.any(place => @spans(cell, place, drawn)))
+  whole = Rect { ..cells[0].box, bottom: cells[cells.size - 1].box.bottom }
+  spanning.map(cell => Doubt(:spanning_heading, cell.box))
+    + @breaks.unclear.map(x => Doubt(:unclear_gap, Rect { ..whole, left: x, right: x }))
+}
+
+fn settled_lines(cells: [FilledCell], drawn: [Int]) -> List<Int> {
+  reaches = cells.filter_map(cell => {
     if not cell.follows_rules { return none }
 
     boxes = cell.lines.flat_map(line => line)
@@ -107,16 +134,18 @@ fn RuledColumn.amid_text(self, drawn: [Int]) -> List<Int> {
     }
   })
 
+  if reaches.is_empty() { return [] }
+
   drawn.filter(x => reaches.any(reach => reach.crosses(x)))
 }
 
 fn RuledColumn.cut_at(
   self,
   place: Break,
-  is_drawn: Bool,
+  drawn: Edges,
   runs_through: fn(FilledCell) -> Bool,
 ) -> Cut {
-  kept_whole = if is_drawn {
+  kept_whole = if drawn.has(place.x) {
     none
   } else {
     @heading_across(place.x) else @heading_across(place.bare_x)
@@ -170,7 +199,8 @@ fn ruled_columns(
     cell_words = group.map(cell => piles[cell.number])
     min_gap = gaps.min_gap_for(cell_words.flat_map(pile => pile), given_min_gap)
     is_first = group[0].box.left == ruled.frame().left
-    RuledColumn { cells: group, min_gap, paired: pairing.find(cell_words, min_gap, is_first) }
+    paired = pairing.find(cell_words, min_gap, is_first)
+    RuledColumn { cells: group, min_gap, paired, settled: settled_lines(group, drawn) }
   })
 
   columns.sorted_by(column => column.cells[0].box.width())
