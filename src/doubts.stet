@@ -3,9 +3,7 @@
 import json { Json }
 import ./geometry { Rect, Side }
 import ./grid { Grid }
-import ./page { Word }
 import ./rulings { Ruling }
-import ./text
 
 pub table Kind      | message: Str {
   open_side         | "No rule closes all of this side, so the table was ended here."
@@ -63,27 +61,4 @@ pub fn about_slivers(layout: Grid, text_height: Int) -> List<Doubt> {
     + columns.filter(column => 2 * column.width() < text_height)
 
   thin.map(box => Doubt(:sliver, box))
-}
-
-// Finds the rows whose text may be several rows with no rules between them. `cell_words` has each
-// cell's words. A row that already has a doubt in `known` gets just that one.
-pub fn about_unruled_rows(layout: Grid, cell_words: [List<Word>], known: [Kind?]) -> List<Doubt> {
-  var line_counts = List.filled(layout.rows.interval_count(), List<Int>())
-  for cell, span in layout.spans {
-    if span.row_span == 1 and not cell_words[cell].is_empty() {
-      line_counts[span.row].push(text.lines(cell_words[cell]).size)
-    }
-  }
-
-  var found = List<Doubt>()
-  for row, (top, bottom) in layout.rows.intervals() {
-    box = Rect { ..layout.frame(), top, bottom }
-    if known[row] is some(kind) {
-      found.push(Doubt(kind, box))
-    } else if line_counts[row].size >= 2 and line_counts[row].all(count => count >= 2) {
-      found.push(Doubt(:unruled_rows, box))
-    }
-  }
-
-  found
 }

@@ -20,7 +20,6 @@ pub data Draft {
   layout: Grid,
   nesting: Nesting,
   doubts: List<Doubt>,
-  row_doubts: List<doubts.Kind?>,
   parted_at: Int?,
 }
 
@@ -96,8 +95,9 @@ pub fn draft_table(
 
   Draft {
     ruling: outline.ruling,
-    doubts: ruled_doubts(outline, ruled, relations, words) + plan.doubts(layout),
-    row_doubts: row_plan.doubts(layout, words, plan.crossed_gaps(layout)),
+    doubts: ruled_doubts(outline, ruled, relations, words)
+      + plan.doubts(layout)
+      + row_plan.doubts(layout, words, plan.crossed_gaps(layout)),
     layout,
     nesting: relations,
     parted_at: outline.parted_at,

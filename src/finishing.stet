@@ -37,11 +37,9 @@ pub fn fill_table(
   layout = draft.layout
   piles = placement.by_cell(words, layout)
   texts = piles.map(pile => text.joined(pile))
-  bare_piles = piles.map(pile => dots.removed_from(pile))
-  bare_texts = List.filled_by(piles.size, at => {
-    if bare_piles[at].size == piles[at].size { texts[at] } else { text.joined(bare_piles[at]) }
-  })
 
+  // Headers are found, and named in paths, as if the leaders weren't there.
+  bare_texts = List.filled_by(piles.size, at => without_leaders(texts[at], piles[at], dots))
   headings = headers.find(layout, bare_texts, settings.header_rows, settings.header_columns)
   nested = draft.nesting.children.group_by(child => cell_around(drafts, id, child))
   cells = List.filled_by(layout.spans.size, at => {
@@ -73,14 +71,16 @@ pub fn fill_table(
     rows: layout.rows.intervals().map(((top, bottom)) => Row { top, bottom }),
     columns: layout.columns.intervals().map(((left, right)) => Column { left, right }),
     cells,
-    doubts: draft.doubts
-      + doubts.about_unruled_rows(layout, bare_piles, draft.row_doubts)
-      + headings.doubts
-      + doubts.about_parting(draft.parted_at, layout.frame()),
+    doubts: draft.doubts + headings.doubts + doubts.about_parting(draft.parted_at, layout.frame()),
   }
 
   proof bare_texts_leave_out(filled, bare_texts, dots)
   filled
+}
+
+// `written` is the text of all the `words`, which most cells can keep.
+fn without_leaders(written: Text, words: [Word], dots: Leaders) -> Text {
+  if words.any(word => dots.has(word)) { text.joined(dots.removed_from(words)) } else { written }
 }
 
 proof fn bare_texts_leave_out(filled: Table, texts: [Text], dots: Leaders) {

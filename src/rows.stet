@@ -1,13 +1,15 @@
 // Splits a table's ruled rows where their text shows that they are several.
 
 import unicode
-import ./doubts { Kind }
+import ./doubts { Doubt, Kind }
 import ./edges { Edges }
 import ./entries { Line }
 import ./geometry { Rect }
 import ./grid { Grid }
 import ./page { Word }
+import ./placement
 import ./segments { Segment, Segments }
+import ./text
 import ./tiling { breaks_miss_all }
 import ./unruled { CrossedGap }
 
@@ -109,30 +111,68 @@ pub fn Plan.apply(self, layout: Grid, page_words: [Word], nested: [Rect]) -> Gri
   Grid.of(layout.cells.split_along(segments.join(@breaks), page_words, nested))
 }
 
-// The doubt, if any, that its lines raise about each of the resulting rows. `crossed` are the gaps
-// at which `split` still has whole cells.
-pub fn Plan.doubts(self, split: Grid, words: [Word], crossed: [CrossedGap]) -> List<Kind?> {
-  if @mode is :ruled { return List.filled(split.rows.interval_count(), none) }
-
-  with_spanning = entries.lines_with_spanning(split, words, crossed)
-  var by_row = List.filled(split.rows.interval_count(), List<Line>())
-  for line in @lines { by_row[split.rows.interval_at(line.level)].push(line) }
-  List.filled_by(by_row.size, row => {
-    if entry_count(with_spanning[row]) > 1 { return :joined_entries }
-
-    is_new = not (@ruled.has(split.rows.list[row]) and @ruled.has(split.rows.list[row + 1]))
-    doubt_about(by_row[row], is_guessed: @mode is :auto and is_new)
-  })
+// What is known about one of the resulting rows.
+data RowText {
+  lines: [Line],
+  with_spanning: [Line],  // Its lines with the words of cells that span rows, if it has any.
+  line_counts: [Int],     // How many lines each of its filled cells has.
+  is_guessed: Bool,       // Whether `auto` made it by a break.
 }
 
-fn doubt_about(lines: [Line], is_guessed: Bool) -> Kind? {
-  if entry_count(lines) > 1 {
+// A row gets the first of these that fits.
+fn RowText.doubt(self) -> Kind? {
+  if max(entry_count(@lines), entry_count(@with_spanning)) > 1 {
     :joined_entries
-  } else if is_guessed and lines.any(line => line.first_column is not none and not line.is_entry) {
+  } else if @is_guessed
+      and @lines.any(line => line.first_column is not none and not line.is_entry) {
     :lone_label
+  } else if @line_counts.size >= 2 and @line_counts.all(count => count >= 2) {
+    :unruled_rows
   } else {
     none
   }
+}
+
+// The doubts about the rows of `split`, from the top down. `crossed` are the gaps at which it still
+// has whole cells.
+pub fn Plan.doubts(self, split: Grid, words: [Word], crossed: [CrossedGap]) -> List<Doubt> {
+  row_count = split.rows.interval_count()
+  var by_row = List.filled(row_count, List<Line>())
+  for line in @lines { by_row[split.rows.interval_at(line.level)].push(line) }
+
+  // `ruled` reads no lines across a row, so it finds no entries.
+  with_spanning = if @mode is :ruled {
+    List.filled(row_count, List<Line>())
+  } else {
+    entries.lines_with_spanning(split, words, crossed)
+  }
+
+  line_counts = line_counts_by_row(split, words)
+  var found = List<Doubt>()
+  for row, (top, bottom) in split.rows.intervals() {
+    row_text = RowText {
+      lines: by_row[row],
+      with_spanning: with_spanning[row],
+      line_counts: line_counts[row],
+      is_guessed: @mode is :auto and not (@ruled.has(top) and @ruled.has(bottom)),
+    }
+
+    kind = row_text.doubt() else continue
+    found.push(Doubt(kind, Rect { ..split.frame(), top, bottom }))
+  }
+
+  found
+}
+
+// A cell that spans rows counts in none of them.
+fn line_counts_by_row(layout: Grid, words: [Word]) -> List<List<Int>> {
+  var counts = List.filled(layout.rows.interval_count(), List<Int>())
+  for cell, pile in placement.by_cell(words, layout) {
+    span = layout.spans[cell]
+    if span.row_span == 1 and not pile.is_empty() { counts[span.row].push(text.lines(pile).size) }
+  }
+
+  counts
 }
 
 fn entry_count(lines: [Line]) -> Size { lines.count(line => line.is_entry) }
