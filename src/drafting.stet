@@ -73,22 +73,19 @@ pub fn draft_table(
   outline = outlines[id]
   nested = relations.children.map(child => outlines[child].frame)
   words = dots.removed_from(pile)
-  plan = unruled.plan(
-    ruled,
-    outline.ruled_part(),
-    words,
-    dots.boxes_among(pile),
-    nested,
-    settings.min_gap,
-  )
-  in_columns = plan.apply(ruled, page_words)
-  crossed = plan.crossed_gaps(in_columns)
+  leaders = dots.boxes_among(pile)
+  column_plan = unruled.plan(ruled, outline.ruled_part(), words, leaders, nested, settings.min_gap)
+  in_columns = column_plan.apply(ruled, page_words)
+
+  crossed = column_plan.crossed_gaps(in_columns)
   has_columns = in_columns.columns.interval_count() > 1
-    or (not crossed.is_empty() and splits_but_for_leaders(plan, ruled, page_words, dots))
+    or (not crossed.is_empty() and splits_but_for_leaders(column_plan, ruled, page_words, dots))
   row_plan = rows.plan(in_columns, words, crossed, has_columns, settings.rows)
   var layout = row_plan.apply(in_columns, page_words, nested)
+
+  // What kept a cell whole may be in just one of its new rows, so the others get another try.
   if not crossed.is_empty() and layout.rows != in_columns.rows {
-    layout = plan.for_new_rows(in_columns, layout, words, nested).apply(layout, page_words)
+    layout = column_plan.for_new_rows(in_columns, layout, words, nested).apply(layout, page_words)
   }
 
   prove tiling.new_tops_miss_all(layout.cells.tiles, ruled.cells.tiles, page_words, nested)
@@ -96,14 +93,17 @@ pub fn draft_table(
   Draft {
     ruling: outline.ruling,
     doubts: ruled_doubts(outline, ruled, relations, words)
-      + plan.doubts(layout)
-      + row_plan.doubts(layout, words, plan.crossed_gaps(layout)),
+      + column_plan.doubts(layout)
+      + row_plan.doubts(layout, words, column_plan.crossed_gaps(layout)),
     layout,
     nesting: relations,
     parted_at: outline.parted_at,
   }
 }
 
+// `--rows lines` only splits a table of several columns, and rows are found as if the leaders
+// weren't there. But one leader can block the only column break of a table with one ruled row, so
+// this asks whether a break would have been made without them.
 fn splits_but_for_leaders(plan: unruled.Plan, ruled: Grid, words: [Word], dots: Leaders) -> Bool {
   others = words.filter(word => word.box.overlaps(ruled.frame()) and not dots.has(word))
   plan.apply(ruled, others).columns.interval_count() > 1
