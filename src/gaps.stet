@@ -180,7 +180,9 @@ pub fn phrase_extents(line: [Rect], min_gap: Int) -> List<Extent> {
 // Whether one line has room for a break at `x`. The space between two words of one phrase isn't
 // room.
 pub fn has_room(line: [Rect], x: Int, min_gap: Int) -> Bool {
-  phrase_extents(line, min_gap).all(phrase => not phrase.crosses(x))
+  // Of the words from `x` on, only the first can make a phrase reach across it.
+  near = line.first_items(line.partition_point(box => box.left < x) + 1)
+  phrase_extents(near, min_gap).all(phrase => not phrase.crosses(x))
 }
 
 // The same, at each of the ascending `xs`.
