@@ -1,11 +1,10 @@
 // Tests of blank cells, where vertical rules run through only some rows.
 
-import ./doubts { Kind }
 import ./geometry { Rect }
 import ./listing
 import ./page { Page }
 import ./rebuild
-import ./report { Table }
+import ./sketches { doubted, first_table, sketch }
 import ./typesetting { in_columns, line, sides_of, tabulated, typeset, uprights, with_dots }
 
 test "a blank corner in a row that is taken in is a cell of its own" {
@@ -85,28 +84,17 @@ fn boxed_above(phrases: [(Int, Str)]) -> Page {
   input
 }
 
-fn first_table(input: Page) -> Table { rebuild.rebuild(input).tables[0] }
-
-fn Table.row_text(self, row: Size) -> Text {
-  @cells.filter(cell => cell.span.row == row).map(cell => cell.text).join("|")
-}
-
-// The kind and the left of each doubt that isn't about an open side.
-fn Table.doubted(self) -> List<(Kind, Int)> {
-  @doubts.filter(doubt => doubt.kind is not :open_side).map(doubt => (doubt.kind, doubt.box.left))
-}
-
 test "a row that is taken in stays whole just where a phrase is in the way" {
   var input = prices_above([(10, "Total of all before tax"), (210, "70")])
   input.rules += uprights([0, 100, 200, 300], 0, each(20, 60))
   found = first_table(input)
-  expect found.row_text(3) == "Total of all before tax|70"
-    and found.doubted() == [(:crossed_gap, 100)]
+  expect sketch(found)[3] == "Total of all before tax>|70"
+    and doubted(found) == [(:crossed_gap, 100, 60, 100, 80)]
 }
 
 test "a wide ruled cell isn't split on the drawn lines unless its words show columns" {
   found = first_table(boxed_above([(10, "Tax included")]))
-  expect found.row_text(3) == "Tax included" and found.doubts.is_empty()
+  expect sketch(found)[3] == "Tax included>>" and found.doubts.is_empty()
 }
 
 test "nor is it if a word, a phrase or a nested table lies across one" {
@@ -122,24 +110,26 @@ test "a title and a note stay whole, in a box whose total is split" {
   var input = tabulated(["Prices", "Item Qty Cost", "Tea 2 30", "Total _ 30", "Estimated"])
   input.rules += uprights([0, 300], 0, 100) + uprights([100, 200], 20, 60)
   found = first_table(input)
-  expect [0, 3, 4].map(row => found.row_text(row)) == ["Prices", "Total||30", "Estimated"]
-  expect found.doubted() == [(:header_rows, 0)]
+  expect [0, 3, 4].map(row => sketch(found)[row]) == ["Prices>>", "Total||30", "Estimated>>"]
+  expect doubted(found) == [(:header_rows, 0, 0, 300, 40)]
 }
 
 test "a leader across one drawn line leaves a wide ruled cell whole at that line alone" {
   found = first_table(with_dots(boxed_above([(10, "Total"), (210, "70")]), [(65, 38, 190)]))
-  expect found.cells.last()?.column_path == ["Cost"] and found.doubted() == [(:crossed_gap, 100)]
+  expect found.cells.last()?.column_path == ["Cost"]
+    and doubted(found) == [(:crossed_gap, 100, 60, 100, 80)]
 }
 
 test "a gap that no drawn line runs through is still unclear" {
   found = first_table(boxed_above([(10, "Total"), (210, "70"), (260, "net")]))
-  expect found.row_text(3) == "Total||70 net" and found.doubted() == [(:unclear_gap, 240)]
+  expect sketch(found)[3] == "Total||70 net"
+    and doubted(found) == [(:unclear_gap, 240, 60, 240, 80)]
 }
 
 test "a ruled table with no clear gap stays as drawn, though a wide cell's words show columns" {
   var input = boxed_above([(10, "Note"), (60, "net")])
-  expect first_table(input).row_text(3) == "Note net"
-  expect first_table(input).doubted() == [(:unclear_gap, 45)]
+  expect sketch(first_table(input))[3] == "Note net>>"
+  expect doubted(first_table(input)) == [(:unclear_gap, 45, 60, 45, 80)]
 
   input = tabulated(["Item Qty Cost", "Tea 2 30", "Total _ 30", "Note net"])
   input.words[9].box = Rect { left: 60, top: 65, right: 75, bottom: 75 }

@@ -3,10 +3,11 @@ import ./pictures { drawn }
 import ./rebuild
 import ./report { Table }
 import ./settings { Settings }
+import ./sketches { doubt_kinds, first_table }
 import ./typesetting { in_columns, line, typeset, uprights }
 
 fn table_in(picture: Str, settings: Settings = Settings {}) -> Table {
-  rebuild.rebuild(drawn(picture), settings).tables[0]
+  first_table(drawn(picture), settings)
 }
 
 // Each body cell, as "row path / column path = text".
@@ -15,8 +16,6 @@ fn Table.facts(self) -> List<Text> {
     "{cell.row_path.join(">")} / {cell.column_path.join(">")} = {cell.text}"
   })
 }
-
-fn Table.doubt_kinds(self) -> List<doubts.Kind> { @doubts.map(doubt => doubt.kind) }
 
 const sales = `
   +-------+------+---------+-----+
@@ -41,7 +40,7 @@ test "a cell's paths have the headings that cover all of it" {
     "North>Alta / All tax = 5",
   ]
 
-  expect found.doubt_kinds() == [:header_columns]
+  expect doubt_kinds(found) == [:header_columns]
 }
 
 test "the counts of headers can be given, even if a table is smaller" {
@@ -71,7 +70,7 @@ test "labels and years under a wide heading are headers, figures aren't, and eit
   expect under_a_wide_heading("low  | high").facts() == ["a / Price>low = 7", "a / Price>high = 8"]
   expect under_a_wide_heading("2025 | 2026").header_rows == 2
   expect under_a_wide_heading("$1.5 | 3000").header_rows == 1
-  expect under_a_wide_heading(each("low  | high", "$1.5 | 3000")).doubt_kinds() == [:header_rows]
+  expect doubt_kinds(under_a_wide_heading(each("low  | high", "$1.5 | 3000"))) == [:header_rows]
 }
 
 test "a short title doesn't hide the headings below it" {

@@ -1,9 +1,9 @@
-import ./doubts
 import ./listing
 import ./page { Page }
 import ./rebuild
 import ./report { Table }
 import ./settings { Settings }
+import ./sketches { doubted, first_table, sketch }
 import ./typesetting { line, typeset, uprights, with_dots }
 
 fn word_at(written: Str, left: Int, right: Int, top: Int = 0, height: Int = 10) -> Word {
@@ -119,7 +119,7 @@ test "a heading that has only a leader is blank, so the row below can name its c
   )
 
   plain.rules += uprights([0, 100, 200], 0, 60)
-  found = rebuild.rebuild(with_dots(plain, [(5, 103, 123)])).tables[0]
+  found = first_table(with_dots(plain, [(5, 103, 123)]))
   expect found.cells[1].text == "...."
   expect found.header_rows == 2 and found.cells[5].column_path == ["Cost"]
 }
@@ -301,15 +301,8 @@ test "a leader can run from one figure to the next" {
     `
 }
 
-// Each row's cells, without their full stops.
-fn Table.sketch(self) -> List<Text> {
-  @cells.chunks_by(cell => cell.span.row).map(row => {
-    row.map(cell => cell.text.words().filter(word => word[0] != '.').join(" ")).join("|")
-  })
-}
-
-fn Table.doubted(self) -> List<(doubts.Kind, Rect)> {
-  @doubts.filter(doubt => doubt.kind is not :open_side).map(doubt => (doubt.kind, doubt.box))
+fn undotted_sketch(found: Table) -> List<Text> {
+  sketch(found).map(row => row.replace(" .", "").replace(".", ""))
 }
 
 // The gap runs from 25 to 170.
@@ -323,40 +316,38 @@ fn accounts(rule_ys: [Int]) -> Page {
 
 test "a leader may touch its break, but one that runs past the gap leaves its cell whole" {
   rule_ys: List<Int> = if each(true, false) { [0, 20, 40, 60] } else { [0, 20, 60] }
-  touching = rebuild.rebuild(with_dots(accounts(rule_ys), [(25, 28, 167), (45, 28, 170)])).tables[0]
-  expect touching.sketch() == ["Item|Sum", "Cash|1,200", "Rent|75"]
-  expect touching.columns[1].left == 170 and touching.doubted().is_empty()
+  touching = first_table(with_dots(accounts(rule_ys), [(25, 28, 167), (45, 28, 170)]))
+  expect undotted_sketch(touching) == ["Item|Sum", "Cash|1,200", "Rent|75"]
+  expect touching.columns[1].left == 170 and doubted(touching).is_empty()
 
   past = rebuild.rebuild(with_dots(accounts(rule_ys), [(25, 28, 167), (45, 28, each(171, 182))]))
-  expect past.tables[0].sketch() == ["Item|Sum", "Cash|1,200", "Rent 75"]
-  expect past.tables[0].doubted()
-    == [(:crossed_gap, Rect { left: 170, top: 40, right: 170, bottom: 60 })]
+  expect undotted_sketch(past.tables[0]) == ["Item|Sum", "Cash|1,200", "Rent 75>"]
+  expect doubted(past.tables[0]) == [(:crossed_gap, 170, 40, 170, 60)]
   expect past.doubtful_words.map(word => (word.word_id, word.reason)) == [(7, :crosses_gap)]
 }
 
 test "a break stays on the rule that it continues, and a leader across that leaves its cell whole" {
   var input = with_dots(accounts([0, 20, 40, 60]), [(25, 28, 90), (45, 28, 167)])
   input.rules += uprights([0, 100, 200], 0, 20)
-  found = rebuild.rebuild(input).tables[0]
-  expect found.sketch() == ["Item|Sum", "Cash|1,200", "Rent 75"]
-  expect found.doubted() == [(:crossed_gap, Rect { left: 100, top: 40, right: 100, bottom: 60 })]
+  found = first_table(input)
+  expect undotted_sketch(found) == ["Item|Sum", "Cash|1,200", "Rent 75>"]
+  expect doubted(found) == [(:crossed_gap, 100, 40, 100, 60)]
 }
 
 test "rows are split even if a leader leaves their one ruled row whole" {
   var input = with_dots(accounts([0, 60]), [(25, 28, 167), (45, 28, 182)])
   input.rules += uprights([0, 200], 0, 60)
-  expect rebuild.rebuild(input, Settings { rows: each(:auto, :lines) }).tables[0].sketch()
-    == ["Item|Sum", "Cash|1,200", "Rent 75"]
+  expect undotted_sketch(first_table(input, Settings { rows: each(:auto, :lines) }))
+    == ["Item|Sum", "Cash|1,200", "Rent 75>"]
 }
 
 test "a leader doesn't move a row break, but stops one that would cut it" {
   var input = with_dots(accounts([0, 20, 60]), [(25, 28, 167)])
   input.words[6].box.bottom = 40
-  expect rebuild.rebuild(input).tables[0].rows.map(row => row.top) == [0, 20, 40]
+  expect first_table(input).rows.map(row => row.top) == [0, 20, 40]
 
   input.words[6].box.bottom = 41
-  expect rebuild.rebuild(input).tables[0].doubted()
-    == [(:joined_entries, Rect { left: 0, top: 20, right: 200, bottom: 60 })]
+  expect doubted(first_table(input)) == [(:joined_entries, 0, 20, 200, 60)]
 }
 
 test "a heading stays over both of its columns when leaders move their break past its end" {
@@ -370,8 +361,8 @@ test "a heading stays over both of its columns when leaders move their break pas
     ],
   )
 
-  found = rebuild.rebuild(with_dots(plain, [(25, 118, 162), (45, 118, 162)])).tables[0]
-  expect found.sketch() == ["Stop|Distances to", "York|112|14", "Hull|136|17"]
+  found = first_table(with_dots(plain, [(25, 118, 162), (45, 118, 162)]))
+  expect undotted_sketch(found) == ["Stop|Distances to>", "York|112|14", "Hull|136|17"]
   expect found.columns[2].left == 163 and found.cells[4].column_path == ["Distances to"]
 }
 
@@ -389,9 +380,9 @@ test "a leader in a spanning heading moves no break, and one in an unclear gap m
   titled.rules += uprights([0, 200], 0, 60)
   one_line = Page { ..titled, words: titled.words[1..3] }
   titled.rules.push(Rect { left: 0, top: 20, right: 200, bottom: 20 })
-  expect rebuild.rebuild(with_dots(titled, [(5, 48, 160)])).tables[0].columns[1].left == 97
-  expect rebuild.rebuild(with_dots(one_line, [(25, 28, 160)])).tables[0].doubted()
-    == [(:unclear_gap, Rect { left: 165, top: 0, right: 165, bottom: 60 })]
+  expect first_table(with_dots(titled, [(5, 48, 160)])).columns[1].left == 97
+  expect doubted(first_table(with_dots(one_line, [(25, 28, 160)])))
+    == [(:unclear_gap, 165, 0, 165, 60)]
 }
 
 // A box of four rows, whose one inner vertical rule is at `x`, from `top` to the last row.
@@ -414,7 +405,7 @@ test "leaders can add a column, where no straight break misses every word and ke
     top: 20,
   )
 
-  found = rebuild.rebuild(with_dots(plain, [(25, 178, 277), (45, 178, 277)])).tables[0]
+  found = first_table(with_dots(plain, [(25, 178, 277), (45, 178, 277)]))
   expect found.columns.map(column => column.left) == [0, 100, 222, 278]
 }
 
@@ -430,7 +421,7 @@ test "or they can leave a cell whole there" {
     top: 0,
   )
 
-  found = rebuild.rebuild(with_dots(plain, [(25, 23, 190), (45, 28, 190)])).tables[0]
-  expect found.sketch() == ["Item|Qty|Cost", "Tea|12|30", "Cake|999|40", "Total 1,011|70"]
-  expect found.doubted() == [(:unclear_gap, Rect { left: 107, top: 60, right: 107, bottom: 80 })]
+  found = first_table(with_dots(plain, [(25, 23, 190), (45, 28, 190)]))
+  expect undotted_sketch(found) == ["Item|Qty|Cost", "Tea|12|30", "Cake|999|40", "Total 1,011>|70"]
+  expect doubted(found) == [(:unclear_gap, 107, 60, 107, 80)]
 }

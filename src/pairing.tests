@@ -1,6 +1,7 @@
 import ./listing
 import ./pictures { drawn }
 import ./rebuild
+import ./sketches { first_table, sketch }
 import ./typesetting { line, typeset }
 
 test "centered headings stay over their figures" {
@@ -148,16 +149,15 @@ test "a pairing stands only if a lane parts each pair, or the first block, from 
   expect starts_in(picture, min_gap: 17) is none
 }
 
-// The cells of each row, and the x of each unclear gap.
-fn rebuilt(picture: Str) -> (List<Text>, List<Int>) {
-  found = rebuild.rebuild(drawn(picture)).tables[0]
-  rows = found.cells.chunks_by(cell => cell.span.row)
+// The table's sketch, and the x of each unclear gap.
+fn sketch_and_gaps(picture: Str) -> (List<Text>, List<Int>) {
+  found = first_table(drawn(picture))
   unclear = found.doubts.filter(doubt => doubt.kind is :unclear_gap)
-  (rows.map(row => row.map(cell => cell.text).join("|")), unclear.map(doubt => doubt.box.left))
+  (sketch(found), unclear.map(doubt => doubt.box.left))
 }
 
 test "short figures stay under a heading that only the longest reaches" {
-  expect rebuilt(`
+  expect sketch_and_gaps(`
     +-------------------+
     | a   sum         c |
     +-------------------+
@@ -170,7 +170,7 @@ test "short figures stay under a heading that only the longest reaches" {
 }
 
 test "a pair is a column even if no line has text on both its sides" {
-  expect rebuilt(`
+  expect sketch_and_gaps(`
     +---------------+
     |      out   in |
     +---------------+
@@ -182,7 +182,7 @@ test "a pair is a column even if no line has text on both its sides" {
 }
 
 test "headings that share no line aren't taken for one that spans" {
-  expect rebuilt(`
+  expect sketch_and_gaps(`
     +-----------+
     | day       |
     |       sum |
@@ -195,7 +195,7 @@ test "headings that share no line aren't taken for one that spans" {
 }
 
 test "a gap between pairs that only one line has is a break" {
-  expect rebuilt(`
+  expect sketch_and_gaps(`
     +-----------+
     | day   sum |
     +-----------+
@@ -207,7 +207,7 @@ test "a gap between pairs that only one line has is a break" {
 }
 
 test "pairs are parted even if no line has the gap, and a title still spans them" {
-  expect rebuilt(`
+  expect sketch_and_gaps(`
     +-----------+
     | May       |
     +-----------+
@@ -218,11 +218,11 @@ test "pairs are parted even if no line has the gap, and a title still spans them
     |        12 |
     +-----------+
     `)
-    == (["May", "day|sum", "mon|12"], [])
+    == (["May>", "day|sum", "mon|12"], [])
 }
 
 test "labels under a blank corner are parted from figures that share no line with them" {
-  expect rebuilt(`
+  expect sketch_and_gaps(`
     +---------------+
     |      out   in |
     +---------------+
@@ -234,7 +234,7 @@ test "labels under a blank corner are parted from figures that share no line wit
 }
 
 test "pairs are parted even if more lines of a title cross the gap than have it" {
-  expect rebuilt(`
+  expect sketch_and_gaps(`
     +-------------+
     |     Monthly |
     |     ledgers |
@@ -244,11 +244,11 @@ test "pairs are parted even if more lines of a title cross the gap than have it"
     | mon      12 |
     +-------------+
     `)
-    == (["Monthly\nledgers", "day|sum", "mon|12"], [])
+    == (["Monthly\nledgers>", "day|sum", "mon|12"], [])
 }
 
 test "a break that continues a drawn rule stays, whatever the pairing" {
-  expect rebuilt(`
+  expect sketch_and_gaps(`
     +-----+-----+----+
     | day | out | in |
     +-----+-----+----+
@@ -261,7 +261,7 @@ test "a break that continues a drawn rule stays, whatever the pairing" {
 }
 
 test "an unruled break from elsewhere in the table doesn't part a pair" {
-  expect rebuilt(`
+  expect sketch_and_gaps(`
     +-----+-----------+
     | a   | b       c |
     | d   | e       f |
@@ -272,11 +272,11 @@ test "an unruled break from elsewhere in the table doesn't part a pair" {
     | tue          34 |
     +-----------------+
     `)
-    == (["a\nd|b\ne|c\nf", "day|sum", "mon|12", "tue|34"], [])
+    == (["a\nd|b\ne|c\nf", "day|sum>", "mon|12>", "tue|34>"], [])
 }
 
 test "a gap inside a block is only a doubt if a break would leave figures with no heading" {
-  expect rebuilt(`
+  expect sketch_and_gaps(`
     +-----------------+
     | a   sum         |
     +-----------------+
@@ -289,7 +289,7 @@ test "a gap inside a block is only a doubt if a break would leave figures with n
 }
 
 test "a block is split at a clear gap that its heading spans" {
-  expect rebuilt(`
+  expect sketch_and_gaps(`
     +-----------+
     | a   sales |
     +-----------+
@@ -300,11 +300,11 @@ test "a block is split at a clear gap that its heading spans" {
     | e   later |
     +-----------+
     `)
-    == (["a|sales", "b|1|2", "c|3|4", "d|5|6", "e|later"], [])
+    == (["a|sales>", "b|1|2", "c|3|4", "d|5|6", "e|later>"], [])
 }
 
 test "labels are parted from the figures that one long label reaches" {
-  expect rebuilt(`
+  expect sketch_and_gaps(`
     +------------------+
     |      2025   2026 |
     +------------------+
@@ -314,7 +314,7 @@ test "labels are parted from the figures that one long label reaches" {
     | Creditors        |
     +------------------+
     `)
-    == (["|2025|2026", "a|1|2", "b|3|4", "Creditors|"], [])
+    == (["|2025|2026", "a|1|2", "b|3|4", "Creditors>|"], [])
 }
 
 test "a heading stays whole over its figures, even if one of its lines has a wide space" {
@@ -328,12 +328,12 @@ test "a heading stays whole over its figures, even if one of its lines has a wid
     ],
   )
 
-  cells = rebuild.rebuild(input).tables[0].cells
+  cells = first_table(input).cells
   expect cells.filter(cell => cell.text == "80").map(cell => cell.column_path) == [["Cost in kr"]]
 }
 
 test "figures in the first block aren't parted from a heading on their left" {
-  expect rebuilt(`
+  expect sketch_and_gaps(`
     +-------------+
     | In      day |
     +-------------+

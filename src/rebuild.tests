@@ -1,6 +1,7 @@
 import ./pictures { drawn, drawn_box }
 import ./geometry
 import ./report { Row }
+import ./sketches { sketch }
 
 // Each cell as (row, column, row span, column span).
 fn Table.spans(self) -> List<(Int, Int, Int, Int)> {
@@ -35,12 +36,6 @@ test "tables come in reading order, and a lone rule isn't one" {
     == [(0, drawn_box(8, 0, 11, 2)), (1, drawn_box(0, 1, 3, 3))]
 }
 
-// The cells' texts, with `|` between cells and `/` between rows.
-fn Table.summary(self) -> Text {
-  rows = @cells.chunks_by(cell => cell.span.row)
-  rows.map(row => row.map(cell => cell.text).join("|")).join(" / ")
-}
-
 test "words go in the cell that they are in, and the rest are unplaced" {
   found = rebuild(drawn(`
     Table 1
@@ -51,7 +46,7 @@ test "words go in the cell that they are in, and the rest are unplaced" {
     +---------+-----+
     `))
 
-  expect found.tables.map(each => each.summary()) == ["Big red\npen|12 / "]
+  expect found.tables.map(each => sketch(each)) == [["Big red\npen|12", ""]]
   expect found.unplaced_words.map(word => word.text) == ["Table", "1", "note"]
 }
 
@@ -63,20 +58,20 @@ test "a word that is centered on a rule goes to the right of it, once" {
     `)
 
   input.words = [Word { id: 0, text: "on", box: drawn_box(3, 1, 5, 1) }]
-  expect rebuild(input).tables.map(each => each.summary()) == ["|on"]
+  expect rebuild(input).tables.map(each => sketch(each)) == [["|on"]]
 }
 
-fn summaries(input: Page) -> List<Text> { rebuild(input).tables.map(each => each.summary()) }
+fn sketches_of(input: Page) -> List<List<Text>> { rebuild(input).tables.map(each => sketch(each)) }
 
 test "a table with no outer border ends where its rules do" {
-  expect summaries(drawn(`
+  expect sketches_of(drawn(`
        |   |
      a | b | c
     ---+---+---
      d | e | f
        |   |
     `))
-    == ["a|b|c / d|e|f"]
+    == [["a|b|c", "d|e|f"]]
 }
 
 test "rules that end unevenly at an open side still divide its rows" {
@@ -89,20 +84,20 @@ test "rules that end unevenly at an open side still divide its rows" {
     `)
 
   input.rules.push(geometry.Rect { left: 6, top: 40, right: 20, bottom: 40 })
-  expect summaries(input) == ["a|b / c|d"]
+  expect sketches_of(input) == [["a|b", "c|d"]]
 }
 
 test "a table doesn't grow where one rule runs on, or where there are no words" {
-  expect summaries(drawn(`
+  expect sketches_of(drawn(`
     ---+---+------
        | a | note
     ---+---+
     `))
-    == ["a"]
+    == [["a"]]
 }
 
 test "a chart's axes aren't a table" {
-  expect summaries(drawn(`
+  expect sketches_of(drawn(`
     |
     | rising
     +--------

@@ -3,25 +3,8 @@ import ./pictures
 import ./rebuild
 import ./report { Table }
 import ./settings { Settings }
+import ./sketches { doubted, first_table, sketch }
 import ./typesetting { line, sides_of, typeset, uprights }
-
-fn first_table(input: Page, mode: Mode = :auto) -> Table {
-  rebuild.rebuild(input, Settings { rows: mode }).tables[0]
-}
-
-// Each row's cells, with a `>` for each further column that one spans.
-fn Table.sketch(self) -> List<Text> {
-  @cells.chunks_by(cell => cell.span.row).map(row => {
-    row.map(cell => cell.text + ">".repeat(cell.span.column_span - 1)).join("|")
-  })
-}
-
-// The kind, the top and the bottom of each doubt that isn't about an open side.
-fn Table.doubted(self) -> List<(Kind, Int, Int)> {
-  @doubts
-    .filter(doubt => doubt.kind is not :open_side)
-    .map(doubt => (doubt.kind, doubt.box.top, doubt.box.bottom))
-}
 
 fn products(rule_ys: [Int], tops: [Int]) -> Page {
   typeset(300, rule_ys, [
@@ -37,16 +20,16 @@ test "a table isn't split if only half of its entries share a row, but that row 
   var input = products([0, 20, 40, 74, 94], [25, 45, 59, 79])
   input.rules += uprights([0, 100, 200, 300], 0, 94)
   found = first_table(input)
-  expect found.sketch()
+  expect sketch(found)
     == ["Product|Units|Revenue", "Alpha|12|1,340", "Beta\nGamma|7\n31|980\n2,115", "Delta|5|410"]
-  expect found.doubted() == [(:joined_entries, 40, 74)]
+  expect doubted(found) == [(:joined_entries, 0, 40, 300, 74)]
 }
 
 test "`ruled` keeps the ruled rows, and doesn't look for entries" {
-  found = first_table(products([0, 20, 84], [25, 39, 53, 67]), :ruled)
-  expect found.sketch()
+  found = first_table(products([0, 20, 84], [25, 39, 53, 67]), Settings { rows: :ruled })
+  expect sketch(found)
     == ["Product|Units|Revenue", "Alpha\nBeta\nGamma\nDelta|12\n7\n31\n5|1,340\n980\n2,115\n410"]
-  expect found.doubted() == [(:unruled_rows, 20, 84)]
+  expect doubted(found) == [(:unruled_rows, 0, 20, 300, 84)]
 }
 
 fn glossary() -> Page {
@@ -62,20 +45,20 @@ fn glossary() -> Page {
 }
 
 test "`lines` starts a row at every line, and the break is an unruled side" {
-  found = first_table(glossary(), :lines)
-  expect found.sketch() == ["Code|Meaning", "n/a|missing", "est|estimated"]
+  found = first_table(glossary(), Settings { rows: :lines })
+  expect sketch(found) == ["Code|Meaning", "n/a|missing", "est|estimated"]
   expect found.rows.map(row => row.top) == [0, 20, 37]
   expect found.cells[3].unruled_sides == [:left, :right, :bottom]
   expect found.cells[5].unruled_sides == [:left, :top, :right]
   expect found.cells[4..].map(cell => cell.after_break) == [false, true]
   expect found.cells[5].row_path == ["est"] and found.cells[5].column_path == ["Meaning"]
-  expect found.doubted().is_empty()
+  expect doubted(found).is_empty()
 }
 
 test "`lines` leaves a table of one column alone" {
   var input = typeset(200, [0, 40], [line(5, [(5, "One")]), line(25, [(5, "Two")])])
   input.rules += uprights([0, 200], 0, 40)
-  expect first_table(input, :lines).sketch() == ["One\nTwo"]
+  expect sketch(first_table(input, Settings { rows: :lines })) == ["One\nTwo"]
 }
 
 test "a word from outside the table stops a break that would cut it, but not one that touches it" {
@@ -87,11 +70,11 @@ test "a word from outside the table stops a break that would cut it, but not one
     box: Rect { left: -30, top: 32, right, bottom: 42 },
   })
 
-  expect first_table(input, :lines).rows.size == 3 - right
+  expect first_table(input, Settings { rows: :lines }).rows.size == 3 - right
 }
 
 test "the header rows that are given count the new rows" {
-  found = rebuild.rebuild(glossary(), Settings { rows: :lines, header_rows: 2 }).tables[0]
+  found = first_table(glossary(), Settings { rows: :lines, header_rows: 2 })
   expect found.cells[5].column_path == ["Meaning", "missing"]
 }
 
@@ -112,7 +95,7 @@ test "each entry starts a row, and keeps the standard errors below it" {
     )
   )
 
-  expect found.sketch() == [
+  expect sketch(found) == [
     "Variable|Men|Women",
     "age|0.12\n(0.03)|0.09\n(0.02)",
     "log income|1.40\n(0.21)|1.75\n(0.30)",
@@ -121,7 +104,7 @@ test "each entry starts a row, and keeps the standard errors below it" {
   ]
 
   expect found.cells[8].row_path == ["log income"] and found.cells[8].column_path == ["Women"]
-  expect found.doubted().is_empty()
+  expect doubted(found).is_empty()
 }
 
 test "a statement's entry starts a row even with no date, and its description may wrap" {
@@ -141,7 +124,7 @@ test "a statement's entry starts a row even with no date, and its description ma
 
   input.rules += uprights([0, 60, 220, 280, 340, 410], 0, 110)
   found = first_table(input)
-  expect found.sketch() == [
+  expect sketch(found) == [
     "Date|Description|Out|In|Balance",
     "02 Jan|Card payment\nCorner shop|12.50||987.50",
     "03 Jan|Salary||2,000.00|",
@@ -171,10 +154,10 @@ test "a break may touch a word or a nested table, but isn't made through one" {
   input.rules += sides_of(Rect { left: 220, top: 68, right: 240, bottom: 88 })
   input.rules += sides_of(Rect { left: 220, top: each(102, 99), right: 232, bottom: 114 })
   found = first_table(input)
-  expect found.sketch()
+  expect sketch(found)
     == ["Item|Qty|Done", "Bolts|4|", "Nuts\nPins|9\n2|", "Rods\nClips|6\n3|", "Hooks|8|"]
   expect found.cells[11].nested_tables == [1] and found.cells[14].nested_tables == [2]
-  expect found.doubted() == [(:joined_entries, 35, 59), (:joined_entries, 59, 99)]
+  expect doubted(found) == [(:joined_entries, 0, 35, 260, 59), (:joined_entries, 0, 59, 260, 99)]
 }
 
 test "a cell that spans ruled rows spans the new ones, and breaks round toward the page's top" {
@@ -194,10 +177,10 @@ test "a cell that spans ruled rows spans the new ones, and breaks round toward t
   input.rules += uprights([0, 100, 200, 300], -100, 0)
   input.rules.push(Rect { left: 100, top: -40, right: 300, bottom: -40 })
   found = first_table(input)
-  expect found.sketch() == ["Region|City|Units", "Europe|Lyon|12", "Nice|7", "Bonn|31", "Kiel|5"]
+  expect sketch(found) == ["Region|City|Units", "Europe|Lyon|12", "Nice|7", "Bonn|31", "Kiel|5"]
   expect found.rows.map(row => row.top) == [-100, -80, -61, -40, -21]
   expect found.cells[3].span.row_span == 4 and found.cells[7].row_path == ["Europe", "Nice"]
-  expect found.doubted() == [(:header_columns, -100, 0)]
+  expect doubted(found) == [(:header_columns, 0, -100, 200, 0)]
 }
 
 fn with_middle_line(label: Str, mode: Mode = :auto) -> Table {
@@ -215,26 +198,26 @@ fn with_middle_line(label: Str, mode: Mode = :auto) -> Table {
   )
 
   input.words[4].text = label
-  first_table(input, mode)
+  first_table(input, Settings { rows: mode })
 }
 
 test "a capital or a digit in the first column starts a row, if its ruled row has several entries" {
   label = each("Red", "Écru", "3 red", " Red")
   found = with_middle_line(label)
-  expect found.sketch() == ["Item|Cost", "pens|1", "{label}\nink|2", "Total\nDue|3"]
-  expect found.doubted() == [(:lone_label, 37, 68)]
+  expect sketch(found) == ["Item|Cost", "pens|1", "{label}\nink|2", "Total\nDue|3"]
+  expect doubted(found) == [(:lone_label, 0, 37, 200, 68)]
 }
 
 test "any other label stays with the row above" {
   label = each("red", "écru", "(Red)")
   found = with_middle_line(label)
-  expect found.sketch() == ["Item|Cost", "pens\n{label}|1", "ink|2", "Total\nDue|3"]
-  expect found.doubted() == [(:lone_label, 20, 51)]
+  expect sketch(found) == ["Item|Cost", "pens\n{label}|1", "ink|2", "Total\nDue|3"]
+  expect doubted(found) == [(:lone_label, 0, 20, 200, 51)]
 }
 
 test "a blank line is no lone label, and `lines` doubts none" {
-  expect with_middle_line(" ").doubted().is_empty()
-  expect with_middle_line("Red", :lines).doubted().is_empty()
+  expect doubted(with_middle_line(" ")).is_empty()
+  expect doubted(with_middle_line("Red", :lines)).is_empty()
 }
 
 test "an entry with no height that lies on a break goes below it, and that row is a doubt" {
@@ -244,8 +227,8 @@ test "an entry with no height that lies on a break goes below it, and that row i
   }
 
   found = first_table(input)
-  expect found.sketch()[2..4] == ["||", "Beta\nGamma|7\n31|980\n2,115"]
-  expect found.doubted() == [(:joined_entries, 39, 58)]
+  expect sketch(found)[2..4] == ["||", "Beta\nGamma|7\n31|980\n2,115"]
+  expect doubted(found) == [(:joined_entries, 0, 39, 300, 58)]
 }
 
 test "a cell left whole at a gap is split in each new row that has room" {
@@ -268,7 +251,7 @@ test "a cell left whole at a gap is split in each new row that has room" {
     )
   )
 
-  expect found.tables[0].sketch() == [
+  expect sketch(found.tables[0]) == [
     "|2026|2025",
     "Assets||",
     "Cash|1,200|900",
@@ -279,12 +262,12 @@ test "a cell left whole at a gap is split in each new row that has room" {
     "Tax|41|37",
   ]
 
-  expect found.tables[0].doubted() == [
-    (:crossed_gap, 93, 107),
-    (:lone_label, 20, 37),
-    (:lone_label, 51, 79),
-    (:lone_label, 93, 107),
-    (:lone_label, 107, 135),
+  expect doubted(found.tables[0]) == [
+    (:crossed_gap, 125, 93, 125, 107),
+    (:lone_label, 0, 20, 300, 37),
+    (:lone_label, 0, 51, 300, 79),
+    (:lone_label, 0, 93, 300, 107),
+    (:lone_label, 0, 107, 300, 135),
   ]
 
   expect found.doubtful_words.is_empty()
@@ -308,10 +291,13 @@ test "each new row with a word or a nested table in the gap keeps the doubt" {
   input.rules += uprights([0, 200], 0, 120)
     + sides_of(Rect { left: 28, top: 85, right: 148, bottom: 95 })
   found = rebuild.rebuild(input)
-  expect found.tables[0].sketch()
+  expect sketch(found.tables[0])
     == ["Item|Cost", "Pens|1", "Counterrevolutionaries>", "Ink|2", "Tape 3>", "Glue|4"]
-  expect found.tables[0].doubted()
-    == [(:crossed_gap, 40, 60), (:crossed_gap, 80, 100), (:lone_label, 40, 60)]
+  expect doubted(found.tables[0]) == [
+    (:crossed_gap, 87, 40, 87, 60),
+    (:crossed_gap, 87, 80, 87, 100),
+    (:lone_label, 0, 40, 200, 60),
+  ]
   expect found.doubtful_words.map(word => (word.word_id, word.reason)) == [(4, :crosses_gap)]
 }
 
@@ -326,9 +312,9 @@ test "a spanning heading spans in each of its new rows, and keeps its one doubt"
       | c     d |
       +---------+
       `),
-    :lines,
+    Settings { rows: :lines },
   )
 
-  expect found.sketch() == ["Net>", "sales>", "a|b", "c|d"]
-  expect found.doubted() == [(:spanning_heading, 8, 56)]
+  expect sketch(found) == ["Net>", "sales>", "a|b", "c|d"]
+  expect doubted(found) == [(:spanning_heading, 4, 8, 84, 56)]
 }

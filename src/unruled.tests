@@ -1,21 +1,7 @@
-import ./page { Page }
 import ./pictures { drawn }
-import ./rebuild
 import ./report { Table }
 import ./settings { Settings }
-
-fn first_table(input: Page, settings: Settings = Settings {}) -> Table {
-  rebuild.rebuild(input, settings).tables[0]
-}
-
-// Each row's cells, with a `>` for each further column that one spans.
-fn Table.sketch(self) -> List<Text> {
-  @cells.chunks_by(cell => cell.span.row).map(row => {
-    row.map(cell => cell.text + ">".repeat(cell.span.column_span - 1)).join("|")
-  })
-}
-
-fn Table.doubt_kinds(self) -> List<doubts.Kind> { @doubts.map(doubt => doubt.kind) }
+import ./sketches { doubt_kinds, first_table, sketch }
 
 const prices = `
   +----------------+
@@ -29,7 +15,7 @@ const prices = `
 
 test "a clear gap splits every cell of its column" {
   found = first_table(drawn(prices))
-  expect found.sketch() == ["Item|Price", "Red pen|12", "Ink|"]
+  expect sketch(found) == ["Item|Price", "Red pen|12", "Ink|"]
   expect found.cells.map(cell => cell.after_break) == [false, true, false, true, false, true]
   expect found.cells[1].unruled_sides == [:left]
 }
@@ -49,8 +35,8 @@ test "a phrase across the gap spans it, even if the break would fall between its
     +-----------+
     `))
 
-  expect found.sketch() == ["low|top", "123|456", "Unit cost>"]
-  expect found.doubt_kinds() == [:crossed_gap]
+  expect sketch(found) == ["low|top", "123|456", "Unit cost>"]
+  expect doubt_kinds(found) == [:crossed_gap]
 }
 
 fn under_heading(heading: Str) -> Table {
@@ -71,9 +57,9 @@ fn under_heading(heading: Str) -> Table {
 
 test "a short heading spans the columns below it, if it is centered or at the left" {
   found = under_heading(each("      Top", "Top"))
-  expect found.sketch() == ["Top>", "a|b", "1|2"]
-  expect found.doubt_kinds() == [:spanning_heading, :header_rows]
-  expect under_heading("            Top").sketch() == ["|Top", "a|b", "1|2"]
+  expect sketch(found) == ["Top>", "a|b", "1|2"]
+  expect doubt_kinds(found) == [:spanning_heading, :header_rows]
+  expect sketch(under_heading("            Top")) == ["|Top", "a|b", "1|2"]
 }
 
 test "breaks continue the rules of a heading" {
@@ -85,7 +71,7 @@ test "breaks continue the rules of a heading" {
     +-------------+
     `))
 
-  expect found.sketch() == ["a|b|c", "d|e|f"]
+  expect sketch(found) == ["a|b|c", "d|e|f"]
   expect found.doubts.is_empty()
 }
 
@@ -105,8 +91,8 @@ test "a word that hangs into the next cell keeps the break out of that cell too"
   })
 
   found = first_table(input)
-  expect found.sketch() == ["a b>", "c|d"]
-  expect found.doubt_kinds() == [:crossed_gap]
+  expect sketch(found) == ["a b>", "c|d"]
+  expect doubt_kinds(found) == [:crossed_gap]
 }
 
 test "a break doesn't cut a nested table" {
@@ -121,7 +107,7 @@ test "a break doesn't cut a nested table" {
     +-------------+
     `))
 
-  expect found.sketch() == ["a\nc|b\nd", ">"]
+  expect sketch(found) == ["a\nc|b\nd", ">"]
   expect found.cells[2].nested_tables == [1]
 }
 
@@ -132,7 +118,7 @@ test "a gap in a single line is only a doubt" {
     +--------+
     `))
 
-  expect found.sketch() == ["a b"]
+  expect sketch(found) == ["a b"]
   expect found.doubts == [Doubt(:unclear_gap, Rect { left: 40, top: 8, right: 40, bottom: 40 })]
 }
 
@@ -142,5 +128,5 @@ test "a word with no width stays on its own side of a gap" {
     if word.box.right < 80 { word.box = Rect { ..word.box, left: 4, right: 4 } }  // On the border.
   }
 
-  expect first_table(input).sketch() == ["Item|Price", "Red pen|12", "Ink|"]
+  expect sketch(first_table(input)) == ["Item|Price", "Red pen|12", "Ink|"]
 }
