@@ -9,6 +9,7 @@ import ./rebuild
 import ./report { Cell, Column, Report, Row, Table }
 import ./rulings
 import ./settings { Settings }
+import ./typesetting { sides_of }
 
 test "a ruled table comes back as it was drawn" (merges: List<Merge>, origin: i16, seed: u64) {
   cells = merged_cells(merges)
@@ -93,7 +94,7 @@ test "with no tolerance, all that is drawn inside a table is a cell's side or a 
   if not has_verticals { input.rules.retain(rule => rule.height() == 0) }
   tables = rebuild.rebuild(input, Settings { tolerance: 0 }).tables
   explained = tables.flat_map(each => {
-    each.cells.flat_map(cell => geometry.Side.all.map(side => cell.box.side(side)))
+    each.cells.flat_map(cell => sides_of(cell.box))
       + each.doubts.filter(doubt => doubt.kind is :loose_rule).map(doubt => doubt.box)
   })
 

@@ -3,10 +3,10 @@
 import random { Rng }
 import ./geometry { Rect }
 import ./page { Page, Word }
-import ./random_bands { Band, any_bands, page_width, rule_some, set_bands }
+import ./random_bands { Band, any_bands, page_width, rule_some, set_bands, wide_tables }
 import ./random_pages { dotted }
 import ./rebuild
-import ./report { Row, Table }
+import ./report { Row }
 import ./rows { Mode }
 import ./settings { Settings }
 import ./typesetting { sides_of }
@@ -111,10 +111,6 @@ fn draw_box_beside(edit input: Page, band: Band, gap: Int, edit rng: Rng) -> Rec
   box = Rect { left, top, right: left + 5 + rng.below(15), bottom: top + 5 + rng.below(16) }
   input.rules += sides_of(box)
   box
-}
-
-fn wide_tables(input: Page) -> List<Table> {
-  rebuild.rebuild(input).tables.filter(each => each.box.width() == page_width)
 }
 
 test "a box beside prose changes no table" (seed: u64) {

@@ -1,7 +1,8 @@
 // Compares headers and paths with a slow model, which goes by the cells' boxes and not their spans.
 
+import ./leader_model { without_leaders }
 import ./page { Page }
-import ./random_pages { Options, dotted, scrawled_page, without_leaders, worded_page }
+import ./random_pages { Options, dotted, scrawled_page, worded_page }
 import ./rebuild
 import ./report { Cell, Table }
 

@@ -1,11 +1,11 @@
 // Compares generated pages that have leaders with the same pages without them.
 
 import random
-import ./generated_rows { accounts_page }
 import ./geometry { Rect }
+import ./leader_model { is_leader, without_leaders }
 import ./leaders
 import ./page { Page }
-import ./random_pages { Options, dotted, is_leader, scrawled_page, without_leaders }
+import ./random_pages { Options, accounts_page, dotted, scrawled_page }
 import ./rebuild
 import ./report { Table }
 import ./rows { Mode }

@@ -4,8 +4,7 @@
 import random
 import ./geometry { Rect }
 import ./page { Page, Word }
-import ./random_bands { Band, any_bands, page_width, rule_some, set_bands }
-import ./rebuild
+import ./random_bands { Band, any_bands, page_width, rule_some, set_bands, wide_tables }
 import ./report { Row, Table }
 import ./typesetting { across, line, typeset, uprights }
 
@@ -51,10 +50,6 @@ fn Sheet.drawn(self, is_boxed: Bool) -> Page {
   }
 
   input
-}
-
-fn wide_tables(input: Page) -> List<Table> {
-  rebuild.rebuild(input).tables.filter(each => each.box.width() == page_width)
 }
 
 // The bands that show columns, and are rows only while the narrower tables have no rules.

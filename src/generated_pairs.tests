@@ -1,9 +1,10 @@
 // Tests rule 8 on ragged text, against a slow model of which headings and blocks pair off.
 
 import random
-import ./geometry { Rect, Side }
+import ./geometry { Rect }
 import ./page { Page, Word }
 import ./rebuild
+import ./typesetting { sides_of }
 
 const column_width = 90
 const min_gap = 11
@@ -33,7 +34,7 @@ fn ragged_table(edit rng: random.Rng) -> (Page, List<List<Word>>) {
 
     rows.push(drawn.words[first_word..])
     box = Rect { left: 0, top, right: 3 * column_width, bottom: top + 3 + 14 * line_count }
-    drawn.rules += Side.all.map(side => box.side(side))
+    drawn.rules += sides_of(box)
     top = box.bottom
   }
 

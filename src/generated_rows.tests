@@ -1,62 +1,17 @@
 // Tests the splitting of ruled rows on generated pages. The slow model starts from what `ruled`
 // reports, and shares only the forming of lines with the code, which text.tests checks.
 
-import random { Rng }
+import random
 import ./doubts { Kind }
 import ./geometry { Rect }
 import ./page { Page, Word }
-import ./random_pages { Options, Small, dotted, scrawled_page }
+import ./random_pages { Options, Small, account_texts, accounts_page, dotted, scrawled_page }
 import ./rebuild
 import ./report { Cell, Report, Table }
 import ./rows { Mode }
 import ./settings { GapWidth, Settings }
 import ./text
-import ./typesetting { sides_of, uprights }
-
-const texts: List<Text> = ["Cash", "Tax", "due", "(net)", "2026", " ", "12", "0.5", "(3)", "7%"]
-
-// Words in four columns. A few are long, tall, raised or flat.
-fn add_line(edit words: List<Word>, line_top: Int, edit rng: Rng) {
-  for column in 0..4 {
-    if rng.below(4) == 0 { continue }
-    left = 60 * column + 5 + rng.below(4)
-    top = line_top - if rng.below(12) == 0 { rng.below(8) } else { 0 }
-    width = if rng.below(14) == 0 { 30 + rng.below(50) } else { 20 }
-    height = if rng.below(14) == 0 { rng.below(24) } else { 10 }
-    box = Rect { left, top, right: left + width, bottom: top + height }
-    words.push(Word { id: words.size, text: texts[rng.below(texts.size)], box })
-  }
-}
-
-// One table with several lines to a ruled row, some rules that stop short, and some check boxes.
-pub fn accounts_page(seed: u64) -> Page {
-  var rng = random.new(seed), drawn = Page { rules: [], words: [] }, y = -100
-  xs = [60, 120, 180].filter(_ => rng.below(2) == 0)
-  for _ in 0..1 + rng.below(4) {
-    for _ in 0..1 + rng.below(2) * rng.below(7) {
-      add_line(edit drawn.words, y + 4, edit rng)
-      if rng.below(10) == 0 {
-        left = 60 * rng.below(4) + 38
-        drawn.rules += sides_of(Rect {
-          left,
-          top: y + 6,
-          right: left + 12,
-          bottom: y + 12 + rng.below(8),
-        })
-      }
-
-      y += 9 + rng.below(8)
-    }
-
-    y += 10
-    left = if rng.below(3) == 0 { xs.first() else 0 } else { 0 }
-    drawn.rules.push(Rect { left, top: y, right: 240, bottom: y })
-  }
-
-  drawn.rules += sides_of(Rect { left: 0, top: -100, right: 240, bottom: y })
-    + uprights(xs, -100, y)
-  drawn
-}
+import ./typesetting { uprights }
 
 data Line { words: List<Word>, label: Text?, is_entry: Bool }
 
@@ -306,7 +261,7 @@ test "two amounts never share a cell without a doubt, however close their lines 
   var lines = List<List<typesetting.Phrase>>()
   var top = 4
   for _ in 0..2 + rng.below(8) {
-    lines.push(typesetting.line(top, [(5, texts[rng.below(5)]), (105, "1,200")]))
+    lines.push(typesetting.line(top, [(5, account_texts[rng.below(5)]), (105, "1,200")]))
     top += 6 + rng.below(8)
     if rng.below(2) == 0 {
       rule_ys.push(top + 6)

@@ -6,7 +6,7 @@ import ./page { Page, Word }
 import ./rebuild
 import ./report { Cell, Table }
 import ./settings { Settings }
-import ./typesetting { Phrase, typeset }
+import ./typesetting { Phrase, sides_of, typeset }
 
 const text_width = 88
 const padding = 6
@@ -381,7 +381,7 @@ fn box_in(edit input: Page, text: Str) {
     around.bottom = max(around.bottom, box.bottom)
   }
 
-  input.rules += geometry.Side.all.map(side => around.side(side))
+  input.rules += sides_of(around)
 }
 
 test "a ruled table beside a row's text is nested in that row, and no row is lost" (

@@ -2,6 +2,7 @@
 
 import ./listing
 import ./page { Page }
+import ./random_bands { wide_tables }
 import ./rebuild
 import ./typesetting { Phrase, across, in_columns, line, typeset, uprights }
 
@@ -72,8 +73,7 @@ fn banded(letters: Str, others: List<Phrase> = []) -> Page {
 
 // The letters of each wide table.
 fn tables_in(letters: Str, others: List<Phrase> = []) -> List<Text> {
-  rebuild.rebuild(banded(letters, others)).tables
-    .filter(each => each.box.width() == 300)
+  wide_tables(banded(letters, others))
     .map(each => "{letters[each.box.top / 100..each.box.bottom / 100]}")
 }
 

@@ -3,6 +3,8 @@
 
 import random { Rng }
 import ./page { Page }
+import ./rebuild
+import ./report { Table }
 import ./typesetting { Phrase, line, typeset }
 
 pub const page_width = 300
@@ -77,3 +79,8 @@ fn text_of(band: Band, edit rng: Rng) -> List<Phrase> {
 }
 
 fn any_label(edit rng: Rng) -> Str { ["Item", "Net cost", "Week 12", "2024"][rng.below(4)] }
+
+// The tables that are as wide as such a page, which leaves out boxes and narrower tables.
+pub fn wide_tables(input: Page) -> List<Table> {
+  rebuild.rebuild(input).tables.filter(each => each.box.width() == page_width)
+}

@@ -1,12 +1,11 @@
 // Pages and settings for the tests that generate their input.
 
-import random
+import random { Rng }
 import ./geometry { Rect }
 import ./page { Page, Word }
-import ./report { Table }
 import ./rows
 import ./settings { Settings }
-import ./text
+import ./typesetting { sides_of, uprights }
 
 // A rectangle of slots in a grid of five rows and five columns.
 pub type Slot = Int where 0 <= it < 5
@@ -125,7 +124,7 @@ pub fn scrawled_page(seed: u64) -> Page {
     left = rng.below(8) * 12 + 4
     top = rng.below(8) * 12 + 4
     box = Rect { left, top, right: left + 4 + 12 * rng.below(2), bottom: top + 4 }
-    drawn.rules += geometry.Side.all.map(side => box.side(side))
+    drawn.rules += sides_of(box)
   }
 
   for id in 0..rng.below(80) {
@@ -135,6 +134,54 @@ pub fn scrawled_page(seed: u64) -> Page {
     drawn.words.push(Word { id, text: if rng.below(2) == 0 { "w{id}" } else { "{id}" }, box })
   }
 
+  drawn
+}
+
+// Five labels, a blank and four figures.
+pub const account_texts: List<Text> = [
+  "Cash", "Tax", "due", "(net)", "2026", " ", "12", "0.5", "(3)", "7%",
+]
+
+// Words in four columns. A few are long, tall, raised or flat.
+fn add_line(edit words: List<Word>, line_top: Int, edit rng: Rng) {
+  for column in 0..4 {
+    if rng.below(4) == 0 { continue }
+    left = 60 * column + 5 + rng.below(4)
+    top = line_top - if rng.below(12) == 0 { rng.below(8) } else { 0 }
+    width = if rng.below(14) == 0 { 30 + rng.below(50) } else { 20 }
+    height = if rng.below(14) == 0 { rng.below(24) } else { 10 }
+    box = Rect { left, top, right: left + width, bottom: top + height }
+    words.push(Word { id: words.size, text: account_texts[rng.below(account_texts.size)], box })
+  }
+}
+
+// One table with several lines to a ruled row, some rules that stop short, and some check boxes.
+pub fn accounts_page(seed: u64) -> Page {
+  var rng = random.new(seed), drawn = Page { rules: [], words: [] }, y = -100
+  xs = [60, 120, 180].filter(_ => rng.below(2) == 0)
+  for _ in 0..1 + rng.below(4) {
+    for _ in 0..1 + rng.below(2) * rng.below(7) {
+      add_line(edit drawn.words, y + 4, edit rng)
+      if rng.below(10) == 0 {
+        left = 60 * rng.below(4) + 38
+        drawn.rules += sides_of(Rect {
+          left,
+          top: y + 6,
+          right: left + 12,
+          bottom: y + 12 + rng.below(8),
+        })
+      }
+
+      y += 9 + rng.below(8)
+    }
+
+    y += 10
+    left = if rng.below(3) == 0 { xs.first() else 0 } else { 0 }
+    drawn.rules.push(Rect { left, top: y, right: 240, bottom: y })
+  }
+
+  drawn.rules += sides_of(Rect { left: 0, top: -100, right: 240, bottom: y })
+    + uprights(xs, -100, y)
   drawn
 }
 
@@ -152,31 +199,6 @@ pub fn dotted(take input: Page, seed: u64) -> Page {
   }
 
   input
-}
-
-// The slow model of which words are leaders.
-pub fn is_leader(word: Word, input: Page) -> Bool {
-  word.text.starts_with("....") and word.text.replace(".", "") == "" and input.words.any(other => {
-    (shorter, taller) = if other.box.height() < word.box.height() {
-      (other.box, word.box)
-    } else {
-      (word.box, other.box)
-    }
-
-    2 * taller.top <= shorter.top + shorter.bottom <= 2 * taller.bottom
-      and other.box.left < word.box.left
-      and word.box.left - other.box.right <= other.box.height()
-  })
-}
-
-// The table with the input's leaders taken out of its cells' words and texts.
-pub fn without_leaders(take found: Table, input: Page) -> Table {
-  for edit cell in found.cells {
-    cell.words.retain(word => not is_leader(word, input))
-    cell.text = text.joined(cell.words)
-  }
-
-  found
 }
 
 pub type Small = Int where 0 <= it <= 6

@@ -2,7 +2,7 @@ import ./listing
 import ./page { Page }
 import ./pictures { drawn }
 import ./rebuild
-import ./typesetting { line, typeset }
+import ./typesetting { line, sides_of, typeset }
 import ./report
 
 fn texts_of(input: Page) -> List<List<Text>> {
@@ -276,7 +276,7 @@ test "ticks near a rule's end don't move it away from the others' ends" {
 test "a check box in a row is nested there, and doesn't end the table" {
   var input = costs()
   box = Rect { left: 60, top: 45, right: 70, bottom: 55 }
-  input.rules += geometry.Side.all.map(side => box.side(side))
+  input.rules += sides_of(box)
   expect texts_of(input) == [texts_of(costs())[0], [""]]
   expect rebuild.rebuild(input).tables[1].parent == report.CellId { table_id: 0, cell: 4 }
 }
