@@ -58,7 +58,7 @@ test "wrapped text between the unruled rows of two tables is a doubt, whichever 
 fn height_of(band: Band) -> Int { band.bottom - band.top }
 
 // The top and bottom of each table among bands that have no wrapped label, by the rules in
-// NOTES.md.
+// README.md and NOTES.md.
 fn modeled_tables(bands: [Band]) -> List<(Int, Int)> {
   var tables = List<(Int, Int)>()
   for unbroken in bands.split_where(band => band.kind is :prose) {

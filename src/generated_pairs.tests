@@ -1,4 +1,5 @@
-// Tests rule 8 on ragged text, against a slow model of which headings and blocks pair off.
+// Tests on ragged text that every figure is under its own heading, which is rule 8 in NOTES.md,
+// against a slow model of which headings and blocks pair off.
 
 import random
 import ./geometry { Rect }
