@@ -3,10 +3,10 @@
 import random { Rng }
 import ./geometry { Rect }
 import ./page { Page }
-import ./random_bands { any_bands, page_width, rule_some, set_bands }
+import ./random_bands { any_bands, rule_some, set_bands }
 import ./random_pages { Options, scrawled_page }
 import ./rebuild
-import ./report { Cell, CellId, Table }
+import ./report { Cell }
 import ./settings { Settings }
 import ./typesetting { sides_of }
 

@@ -7,7 +7,7 @@ import ./geometry { Rect }
 import ./page { Page, Word }
 import ./random_pages { Options, Small, account_texts, accounts_page, dotted, scrawled_page }
 import ./rebuild
-import ./report { Cell, Report, Table }
+import ./report { Cell, Table }
 import ./rows { Mode }
 import ./settings { GapWidth, Settings }
 import ./text
